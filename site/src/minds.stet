@@ -1,0 +1,61 @@
+// What one player knows. It's all whole numbers, so that its rules are proved on any GPU.
+import ./partners { Partners }
+import ./picking
+import ./roster { PlayerId }
+import ./shouts { Shout }
+
+// A shout stops being news after this many milliseconds.
+pub const news_lasts_ms = 10_000
+
+pub type NewsAge = u32 where it <= news_lasts_ms
+
+// `shout` is the one that the player obeys. Only `hear` can change it.
+pub type Mind {
+  pub readonly partners: Partners,
+  pub readonly shout: Shout,
+  pub readonly news_age_ms: NewsAge,
+}
+
+pub fn Mind.new(player: PlayerId) -> Mind {
+  claim result.partners.player == player and result.shout == shouts.silence
+
+  partners = picking.pick(player, shouts.silence)
+  Mind { partners, shout: shouts.silence, news_age_ms: news_lasts_ms }
+}
+
+// A newer shout is adopted, with new partners to go with it. Any other changes nothing.
+pub fn Mind.hear(edit self, heard: Shout) {
+  claim @partners.player == old @partners.player
+  claim if heard.number() > old @shout.number() { @shout == heard } else { self == old self }
+
+  if not heard.is_newer_than(@shout) { return }
+  self = Mind { partners: picking.pick(@partners.player, heard), shout: heard, news_age_ms: 0 }
+}
+
+pub fn Mind.wait(edit self, ms: u8) {
+  claim @partners == old @partners and @shout == old @shout
+
+  @news_age_ms = min(@news_age_ms + ms, news_lasts_ms)
+}
+
+// A player takes a breath before passing a shout on, which is what sets its speed. Then they'll
+// tell anyone who hasn't heard.
+pub fn Mind.telling(self) -> Shout? {
+  claim result is none or result == some(@shout)
+  claim if @news_age_ms >= 500 { result is not none }
+
+  breath_ms = 120 + roster.dice(@partners.player, @shout.code) % 380
+  if @news_age_ms >= breath_ms { @shout } else { none }
+}
+
+// Two shouts can reach a player in either order, and the stale one must never win.
+pub proof fn the_order_of_hearing_makes_no_difference(mind: Mind, older: Shout, newer: Shout) {
+  require newer.number() > older.number() and newer.number() > mind.shout.number()
+  claim after_hearing(after_hearing(mind, older), newer).shout == newer
+  claim after_hearing(after_hearing(mind, newer), older).shout == newer
+}
+
+fn after_hearing(take mind: Mind, heard: Shout) -> Mind {
+  mind.hear(heard)
+  mind
+}
