@@ -1,0 +1,42 @@
+import test_tabs { BrowserTab, TestColor, css, open_blank_tab, open_tab, wait }
+
+with test_tabs
+
+// The GPU is run in software, so the window is small and nothing is drawn until a test looks. At
+// this size a meter is 1.6 pixels, and the playground's center is at (320, 190).
+fn open_playground() -> BrowserTab {
+  set_up = open_blank_tab()
+  set_up.add_gpu()
+  set_up.resize(640, 400)
+  set_up.set_frame_rate(10)
+  set_up.set_gpu_drawing(false)
+  set_up.visit("/")
+  set_up
+}
+
+fn draw_frames(tab: BrowserTab, count: Int) {
+  tab.set_gpu_drawing(true)
+  wait(100ms * count)
+}
+
+// The colors of a small square of pixels, since any one of them may fall between the players.
+fn colors_around(tab: BrowserTab, x: F64, y: F64) -> List<TestColor> {
+  List.filled_by(25, k => tab.color_at(css("canvas"), x + F64(k % 5 - 2), y + F64(k / 5 - 2)))
+}
+
+fn is_asphalt(color: TestColor) -> Bool { 10 < color.r <= color.g <= color.b < 60 }
+
+fn is_wanderer(color: TestColor) -> Bool { color.b > 80 and color.b > color.g }
+
+test "a cloud of players drifts over the asphalt" {
+  set_time_limit(2m)
+  tab = open_playground()
+  draw_frames(tab, 2)
+  expect colors_around(tab, 320, 190).count(is_wanderer) > 5
+  expect colors_around(tab, 70, 35).all(is_asphalt)
+}
+
+test "a browser with no GPU is told so" {
+  tab = open_tab("/")
+  expect tab.is_visible("This page needs a browser with WebGPU.")
+}

@@ -1,0 +1,25 @@
+// The chalk box. Each rule has its own range of colors, so a shout can be seen as it spreads.
+import shading { Rgb, srgb }
+import ./minds { Mind }
+import ./shouts { Rule }
+import ./strolling
+
+table chalks(rule: Rule) -> (u32, u32, u32) {
+  :wander   => (0x6f8fe8, 0xb9a8f0, 0xf5dfe6)
+  :hide     => (0xff4f81, 0xff9248, 0xffe08a)
+  :midway   => (0x3d9bff, 0x35e0cf, 0xc8ffd9)
+  :triangle => (0x45d68a, 0xc4ee5c, 0xfff0a0)
+  :chase    => (0x7d6bff, 0xdd6bff, 0xffa8d2)
+}
+
+// `shade` runs from 0.0 to 1.0 through the rule's range.
+pub fn chalk(rule: Rule, shade: F32) -> Rgb {
+  (deep, middle, pale) = chalks(rule)
+  if shade < 0.5 { return srgb(deep).mix(srgb(middle), shade * 2) }
+  srgb(middle).mix(srgb(pale), shade * 2 - 1)
+}
+
+pub fn of(mind: Mind) -> Rgb {
+  desk = strolling.desk(mind.partners.player)
+  chalk(mind.shout.rule(), 0.5 + 0.5 * shading.sin(desk.y * 7 + desk.x * 3))
+}

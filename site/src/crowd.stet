@@ -1,0 +1,32 @@
+// All of the players, who live on the GPU.
+import gpu
+import ./bodies { Aim, Body }
+import ./minds { Mind }
+import ./roster { PlayerId, player_count }
+import ./strolling
+
+// Each step works out the new bodies from the old, so two buffers take turns.
+pub type Crowd {
+  pub readonly minds: gpu.Buffer<Mind>,
+  pub readonly bodies: gpu.Buffer<Body>,
+  spare_bodies: gpu.Buffer<Body>,
+}
+  where minds.size == player_count
+    and bodies.size == player_count
+    and spare_bodies.size == player_count
+
+pub fn Crowd.new() -> Crowd {
+  minds = gpu.Buffer.filled_by(player_count, k => Mind(PlayerId(k)))
+  bodies =
+    gpu.Buffer.filled_by(player_count, k => Body { at: strolling.place_in_cloud(PlayerId(k), 0) })
+  Crowd { minds, bodies, spare_bodies: bodies }
+}
+
+pub fn Crowd.run(edit self, time: F32, seconds: F32) {
+  @spare_bodies.each((k, edit body) => {
+    body =
+      @bodies.items()[k].run(Aim { goal: strolling.place_in_cloud(PlayerId(k), time) }, seconds)
+  })
+
+  swap(edit @bodies, edit @spare_bodies)
+}

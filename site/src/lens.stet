@@ -1,0 +1,27 @@
+// Which part of the playground is in the picture.
+import shading { Vec2, vec2 }
+import ./yard
+
+// `origin` is the pixel where the playground's center is drawn, and `east` is the step in pixels
+// for each meter along its x axis.
+pub data Lens { size: Vec2, origin: Vec2, east: Vec2 }
+
+// Shows the whole playground, above the buttons. A tall window shows it on its side.
+pub fn Lens.fitting(size: Vec2) -> Lens {
+  room = size * vec2(0.98, 0.84) / 2
+  east = if size.x >= size.y {
+    vec2(min(room.x / yard.half_size.x, room.y / yard.half_size.y), 0)
+  } else {
+    vec2(0, min(room.y / yard.half_size.x, room.x / yard.half_size.y))
+  }
+
+  Lens { size, origin: size * vec2(0.5, 0.475), east }
+}
+
+pub fn Lens.pixels_per_meter(self) -> F32 { @east.length() }
+
+pub fn Lens.to_picture(self, at: Vec2) -> Vec2 { @origin + at.rotate(@east) }
+
+pub fn Lens.to_yard(self, pixel: Vec2) -> Vec2 {
+  (pixel - @origin).rotate(vec2(@east.x, -@east.y)) / @east.length_squared()
+}
