@@ -2,7 +2,7 @@
 import browser
 import gpu
 import graphics
-import ./picture
+import ./picture { Picture }
 import ./world { World }
 
 var screen: HTMLCanvasElement? = none
@@ -24,14 +24,14 @@ task find_gpu {
 task play {
   run while @has_gpu == true and @screen is some(canvas)
 
-  var world = World()
+  var world = World(), scene = Picture()
   var last_frame = await Window.next_frame()
   loop {
     now = await Window.next_frame()
     world.advance((now - last_frame) / 1000)
     last_frame = now
     graphics.resize_to_display(canvas)
-    picture.draw(world, canvas)
+    scene.draw(world, canvas)
   }
 }
 

@@ -36,6 +36,20 @@ test "a cloud of players drifts over the asphalt" {
   expect colors_around(tab, 70, 35).all(is_asphalt)
 }
 
+fn brightness_around(tab: BrowserTab, x: F64, y: F64) -> Int {
+  colors_around(tab, x, y).sum(color => Int(color.r) + color.g + color.b) / 75
+}
+
+test "chalk builds up under the crowd, and nowhere else" {
+  set_time_limit(2m)
+  tab = open_playground()
+  draw_frames(tab, 1)
+  at_first = brightness_around(tab, 320, 190)
+  draw_frames(tab, 8)
+  expect brightness_around(tab, 320, 190) > at_first + 5
+  expect colors_around(tab, 70, 35).all(is_asphalt)
+}
+
 test "a browser with no GPU is told so" {
   tab = open_tab("/")
   expect tab.is_visible("This page needs a browser with WebGPU.")

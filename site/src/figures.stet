@@ -22,7 +22,7 @@ pub fn Figure.color_at(self, spot: Vec2, lens: Lens, time: F32) -> Rgba {
   if size < 1.5 {
     // A speck that's smaller than a pixel is drawn fainter, so the crowd is as bright at any size.
     nearness = saturate((max(size, 0.5) + 0.5) * (1 - spot.length()))
-    return @color.with_alpha(nearness * min(size * 0.6, 1))
+    return @color.with_alpha(nearness * min(size * 0.45, 1))
   }
 
   pace = saturate(@velocity.length() / lens.pixels_per_meter())

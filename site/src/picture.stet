@@ -3,6 +3,7 @@ import browser
 import gpu
 import graphics { Frame }
 import shading { Vec2, vec2 }
+import ./chalk
 import ./colors
 import ./figures { Figure }
 import ./lens { Lens }
@@ -12,19 +13,32 @@ import ./strolling
 import ./world { World }
 import ./yard
 
-pub fn draw(world: World, canvas: HTMLCanvasElement) {
+// The chalk trails go on from the last frame's, so this remembers that frame's lens and time.
+pub type Picture { players: gpu.Buffer<Figure>, last_lens: Lens? = none, last_time: F32 = 0 }
+
+pub fn Picture.new() -> Picture {
+  nobody = Figure { at: Vec2.zero(), velocity: Vec2.zero(), color: shading.black, quirk: 0 }
+  Picture { players: gpu.Buffer.filled(player_count, nobody) }
+}
+
+pub fn Picture.draw(edit self, world: World, canvas: HTMLCanvasElement) {
   var frame = Frame.new(canvas)
-  lens = Lens.fitting(vec2(F32(frame.width), F32(frame.height)))
-  (players, time) = (figures_of(world, lens), world.time())
+  (lens, time) = (Lens.fitting(vec2(F32(frame.width), F32(frame.height))), world.time())
+  @dress_players(world, lens)
+  trails = chalk.update(edit frame, @players, lens, @last_lens else lens, max(time - @last_time, 0))
+  (@last_lens, @last_time) = (lens, time)
+
   frame.render_to_screen(shading.black, (edit pass) => {
     pass.fill(pixel => {
       at = lens.to_yard(pixel.position_2d())
-      yard.ground(at, lens.pixels_per_meter(), yard.grain(at, lens.pixels_per_meter()))
+      roughness = yard.grain(at, lens.pixels_per_meter())
+      ground = yard.ground(at, lens.pixels_per_meter(), roughness)
+      chalk.over(ground, pixel.sample(trails, pixel.uv), roughness)
     })
 
     quads.draw(
       edit pass,
-      players,
+      @players,
       :alpha,
       figure => figure.quad(lens),
       (spot, figure) => figure.color_at(spot, lens, time),
@@ -32,11 +46,11 @@ pub fn draw(world: World, canvas: HTMLCanvasElement) {
   })
 }
 
-fn figures_of(world: World, lens: Lens) -> gpu.Buffer<Figure> {
+fn Picture.dress_players(edit self, world: World, lens: Lens) {
   crowd = world.crowd
-  gpu.Buffer.filled_by(player_count, k => {
+  @players.each((k, edit figure) => {
     body = crowd.bodies.items()[k]
-    Figure {
+    figure = Figure {
       at: lens.to_picture(body.at),
       velocity: body.velocity.rotate(lens.east),
       color: colors.of(crowd.minds.items()[k]),

@@ -1,16 +1,29 @@
 // The game as a whole, which the page steps and draws.
+import shading { Vec2 }
 import ./crowd { Crowd }
+import ./hearing { Call }
+import ./shouts { Rule }
 
 // A longer step than this would make the players overshoot.
 const longest_step = 0.034
 
-pub type World { pub readonly crowd: Crowd, seconds: F64 = 0.0 }
+// `call` is the teacher's latest.
+pub type World {
+  pub readonly crowd: Crowd,
+  pub readonly call: Call = Call { shout: shouts.silence, at: Vec2.zero(), age: 100 },
+  seconds: F64 = 0.0,
+  steps: u32 = 0,
+}
 
 pub fn World.new() -> World { World { crowd: Crowd() } }
 
 // The time for things that go round and round. It starts again every two hours, before it's too
 // large for an F32 to count milliseconds.
 pub fn World.time(self) -> F32 { F32(@seconds - (@seconds / 7200).floor() * 7200) }
+
+pub fn World.shout(edit self, rule: Rule, at: Vec2) {
+  if @call.shout.next(rule) is some(shout) { @call = Call { shout, at } }
+}
 
 // A hidden tab gets no frames, so a long gap is cut short.
 pub fn World.advance(edit self, seconds: F64) {
@@ -19,6 +32,10 @@ pub fn World.advance(edit self, seconds: F64) {
 }
 
 fn World.step(edit self, seconds: F64) {
+  ms = ((@seconds + seconds) * 1000).floor() - (@seconds * 1000).floor()
   @seconds += seconds
+  @steps = @steps +% 1
+  @call.age += F32(seconds)
+  @crowd.listen(@call, @steps, u8(ms.to_int_clamped(0, 255)))
   @crowd.run(@time(), F32(seconds))
 }
