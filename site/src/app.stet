@@ -1,47 +1,49 @@
-// The page, which steps the world and draws it on each frame.
+// The page: the playground, with the teacher's controls over it.
 import browser
-import gpu
-import graphics
-import ./picture { Picture }
-import ./world { World }
+import shading { Vec2, vec2 }
+import ./game
+import ./rule_bar { RuleBar }
+import ./shouts { Rule }
+import ./words
 
-var screen: HTMLCanvasElement? = none
-var has_gpu: Bool? = none
+var rule = Rule.hide
 
-// A browser may take its GPU away, as after a long sleep, and then have none for a while.
-task find_gpu {
-  loop {
-    @has_gpu = await gpu.start()
-    if @has_gpu == true {
-      await gpu.lost()
-      @has_gpu = none
-    }
-
-    await sleep(2s)
-  }
-}
-
-task play {
-  run while @has_gpu == true and @screen is some(canvas)
-
-  var world = World(), scene = Picture()
-  var last_frame = await Window.next_frame()
-  loop {
-    now = await Window.next_frame()
-    world.advance((now - last_frame) / 1000)
-    last_frame = now
-    graphics.resize_to_display(canvas)
-    scene.draw(world, canvas)
-  }
+fn place_of(event: PointerEvent) -> Vec2 {
+  vec2(F32(event.x / max(event.width, 1)), F32(event.y / max(event.height, 1)))
 }
 
 view Page() {
-  <main>
+  <main class="dark">
     <canvas
       role="img"
       aria-label="A playground with a hundred thousand players"
-      on.mount={@screen = element}
+      on.mount={game.show_on(element)}
+      on.pointerdown={game.shout(@rule, place_of(event))}
     ></canvas>
-    if @has_gpu == false { <p>"This page needs a browser with WebGPU."</p> }
+    <header>
+      <h1>"Keep Someone Between You"</h1>
+      if game.has_gpu == false {
+        <p role="alert">"This page needs a browser with WebGPU."</p>
+      } else {
+        <p class="hint">"Tap the crowd to shout “{words.cry(@rule)}”"</p>
+      }
+    </header>
+    <Bubble/>
+    <footer><RuleBar chosen={@rule} on.choose={@rule = value}/></footer>
   </main>
+}
+
+// The teacher's words, over the place where they were shouted.
+view Bubble() {
+  <div role="status">
+    if game.announcement is some(said) {
+      <p
+        class="bubble rule-{said.rule.name}"
+        style.--x="{F64(said.at.x * 100).round_to(1)}%"
+        style.--y="{F64(said.at.y * 100).round_to(1)}%"
+      >
+        {words.cry(said.rule)}
+      </p>
+    }
+  </div>
 }

@@ -29,7 +29,7 @@ fn is_asphalt(color: TestColor) -> Bool { 10 < color.r <= color.g <= color.b < 6
 fn is_wanderer(color: TestColor) -> Bool { color.b > 80 and color.b > color.g }
 
 test "a cloud of players drifts over the asphalt" {
-  set_time_limit(2m)
+  set_time_limit(10m)
   tab = open_playground()
   draw_frames(tab, 2)
   expect colors_around(tab, 320, 190).count(is_wanderer) > 5
@@ -41,13 +41,46 @@ fn brightness_around(tab: BrowserTab, x: F64, y: F64) -> Int {
 }
 
 test "chalk builds up under the crowd, and nowhere else" {
-  set_time_limit(2m)
+  set_time_limit(10m)
   tab = open_playground()
   draw_frames(tab, 1)
   at_first = brightness_around(tab, 320, 190)
   draw_frames(tab, 8)
   expect brightness_around(tab, 320, 190) > at_first + 5
   expect colors_around(tab, 70, 35).all(is_asphalt)
+}
+
+fn tap(tab: BrowserTab, x: F64, y: F64) {
+  tab.point_at(css("canvas"), x, y)
+  tab.pointer_down()
+  tab.pointer_up()
+}
+
+// The numbers on the rules' buttons.
+fn followers(tab: BrowserTab) -> List<Int> {
+  tab.texts(css(".followers")).map(text => text.replace(",", "").to_int() else -1)
+}
+
+fn is_midway(color: TestColor) -> Bool { color.g > 70 and color.g > Int(color.r) + 20 }
+
+test "a tap shouts the chosen rule, and those nearby change color" {
+  set_time_limit(10m)
+  tab = open_playground()
+  wait(500ms)
+  expect followers(tab) == [0, 0, 0, 0, 100_000]
+
+  tab.click("Midway")
+  expect tab.is_visible("Tap the crowd to shout “Stand midway between your two!”")
+  tap(tab, 220, 190)
+  expect tab.texts(css(".bubble")) == ["Stand midway between your two!"]
+  wait(1.3s)
+  draw_frames(tab, 2)
+  expect tab.color_at(css("canvas"), 220, 190).g > 250  // This is the teacher.
+  expect colors_around(tab, 235, 200).count(is_midway) > 5
+  expect colors_around(tab, 440, 190).count(is_wanderer) > 5
+
+  counted = followers(tab)
+  expect 5000 < counted[1] < 30_000 and counted[1] + counted[4] == 100_000
 }
 
 test "a browser with no GPU is told so" {

@@ -19,7 +19,9 @@ pub fn chalk(rule: Rule, shade: F32) -> Rgb {
   srgb(middle).mix(srgb(pale), shade * 2 - 1)
 }
 
+// Players flash white as they hear a shout.
 pub fn of(mind: Mind) -> Rgb {
   desk = strolling.desk(mind.partners.player)
-  chalk(mind.shout.rule(), 0.5 + 0.5 * shading.sin(desk.y * 7 + desk.x * 3))
+  color = chalk(mind.shout.rule(), 0.5 + 0.5 * shading.sin(desk.y * 7 + desk.x * 3))
+  color + shading.gray(1.5 * shading.exp(F32(mind.news_age_ms) / -130))
 }

@@ -10,6 +10,7 @@ import ./lens { Lens }
 import ./quads
 import ./roster { PlayerId, player_count }
 import ./strolling
+import ./teacher
 import ./world { World }
 import ./yard
 
@@ -21,9 +22,9 @@ pub fn Picture.new() -> Picture {
   Picture { players: gpu.Buffer.filled(player_count, nobody) }
 }
 
-pub fn Picture.draw(edit self, world: World, canvas: HTMLCanvasElement) {
+pub fn Picture.draw(edit self, world: World, lens: Lens, canvas: HTMLCanvasElement) {
   var frame = Frame.new(canvas)
-  (lens, time) = (Lens.fitting(vec2(F32(frame.width), F32(frame.height))), world.time())
+  (time, call) = (world.time(), world.call)
   @dress_players(world, lens)
   trails = chalk.update(edit frame, @players, lens, @last_lens else lens, max(time - @last_time, 0))
   (@last_lens, @last_time) = (lens, time)
@@ -33,7 +34,8 @@ pub fn Picture.draw(edit self, world: World, canvas: HTMLCanvasElement) {
       at = lens.to_yard(pixel.position_2d())
       roughness = yard.grain(at, lens.pixels_per_meter())
       ground = yard.ground(at, lens.pixels_per_meter(), roughness)
-      chalk.over(ground, pixel.sample(trails, pixel.uv), roughness)
+      chalked = chalk.over(ground, pixel.sample(trails, pixel.uv), roughness)
+      chalked + teacher.voice(call, at, lens.pixels_per_meter())
     })
 
     quads.draw(

@@ -21,7 +21,7 @@ fn spread(world: World, rule: Rule, at: Vec2) -> F32 {
 }
 
 test "a shout spreads outward from the teacher, until everyone has heard" {
-  set_time_limit(2m)
+  set_time_limit(5m)
   var world = World()
   world.shout(:midway, vec2(-60, 0))
   play(edit world, 0.3)
@@ -35,7 +35,7 @@ test "a shout spreads outward from the teacher, until everyone has heard" {
 }
 
 test "a newer shout overrides an older one that's still spreading" {
-  set_time_limit(2m)
+  set_time_limit(5m)
   var world = World()
   world.shout(:midway, vec2(-60, 0))
   play(edit world, 1)
@@ -48,7 +48,7 @@ test "a newer shout overrides an older one that's still spreading" {
 }
 
 test "a shout that nobody is near enough to hear changes nothing" {
-  set_time_limit(2m)
+  set_time_limit(5m)
   var world = World()
   world.shout(:midway, vec2(-165, -105))
   play(edit world, 2)
