@@ -8,7 +8,7 @@ import ./lens { Lens }
 import ./quads
 
 // A trail fades to about a third in this long.
-const fade_seconds: F32 = 1.3
+const fade_seconds: F32 = 0.9
 
 // Adds what the players drew in the last `seconds`. The old layer was drawn through `last_lens`, so
 // it's moved to stay on the same ground.
@@ -57,7 +57,7 @@ fn mark(spot: Vec2, figure: Figure, lens: Lens, seconds: F32) -> Rgba {
   scale = lens.pixels_per_meter()
   speed = figure.velocity.length() / scale
   travel = speed * scale * seconds
-  pressure = min(scale * 0.035, 0.7) / (1 + speed * 0.06)
+  pressure = min(scale * 0.07, 0.9) / (1 + speed * 0.3)
   amount = pressure * (travel + scale * seconds * 0.5) / (travel + stroke_radius(lens))
   figure.color.opaque() * (amount * (1 - abs(spot.y)))
 }
@@ -65,6 +65,6 @@ fn mark(spot: Vec2, figure: Figure, lens: Lens, seconds: F32) -> Rgba {
 // Thin chalk only catches the high points of the asphalt, and thick chalk pales toward white.
 pub fn over(ground: Rgb, layer: Rgba, roughness: F32) -> Rgb {
   color = layer.rgb() / max(layer.a, 0.0001)
-  cover = 1 - exp(-layer.a * (0.15 + smoothstep(0.2, 0.8, roughness) * 0.9))
-  ground.mix(color.mix(shading.white, saturate(layer.a / 40) * 0.6), cover * 0.92)
+  cover = 1 - exp(-layer.a * (0.3 + roughness * 0.9))
+  ground.mix(color.mix(shading.white, saturate(layer.a / 30) * 0.6), cover * 0.92)
 }

@@ -1,6 +1,8 @@
 // The chalk box. Each rule has its own range of colors, so a shout can be seen as it spreads.
-import shading { Rgb, srgb }
+import shading { Rgb, sin, srgb }
 import ./minds { Mind }
+import ./picking
+import ./roster { PlayerId }
 import ./shouts { Rule }
 import ./strolling
 
@@ -21,7 +23,20 @@ pub fn chalk(rule: Rule, shade: F32) -> Rgb {
 
 // Players flash white as they hear a shout.
 pub fn of(mind: Mind) -> Rgb {
-  desk = strolling.desk(mind.partners.player)
-  color = chalk(mind.shout.rule(), 0.5 + 0.5 * shading.sin(desk.y * 7 + desk.x * 3))
+  color = chalk(mind.shout.rule(), shade_of(mind.partners.player, mind.shout.rule()))
   color + shading.gray(1.5 * shading.exp(F32(mind.news_age_ms) / -130))
+}
+
+// Shades follow whatever holds a shape together, so that its parts stand out from each other.
+fn shade_of(player: PlayerId, rule: Rule) -> F32 {
+  desk = strolling.desk(player)
+  youth = F32(player) / roster.player_count
+  class_shade = shading.fract(F32(roster.class_of(player)) * 0.618)
+  match rule {
+    :wander => 0.5 + 0.5 * sin(desk.y * 7 + desk.x * 3)
+    :midway => F32(player % picking.thread_count) / picking.thread_count
+    :hide => class_shade * 0.6 + (1 - youth) * 0.4
+    :triangle => 0.5 + 0.5 * sin(desk.y * 6.3 + class_shade * 6)
+    :chase => 1 - youth
+  }
 }

@@ -1,6 +1,7 @@
 // All of the players, who live on the GPU.
 import gpu
-import ./bodies { Aim, Body }
+import ./aims { Sight }
+import ./bodies { Body }
 import ./hearing { Call, Voices }
 import ./minds { Mind }
 import ./roster { PlayerId, player_count }
@@ -36,8 +37,13 @@ pub fn Crowd.listen(edit self, call: Call, step: u32, ms: u8) {
 
 pub fn Crowd.run(edit self, time: F32, seconds: F32) {
   @spare_bodies.each((k, edit body) => {
-    body =
-      @bodies.items()[k].run(Aim { goal: strolling.place_in_cloud(PlayerId(k), time) }, seconds)
+    (mind, everyone) = (@minds.items()[k], @bodies.items())
+    sight = Sight {
+      first: everyone[mind.partners.first].at,
+      second: everyone[mind.partners.second].at,
+    }
+
+    body = everyone[k].run(aims.aim_of(mind, sight, time), seconds)
   })
 
   swap(edit @bodies, edit @spare_bodies)

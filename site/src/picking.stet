@@ -1,6 +1,7 @@
 // How a player picks two partners on hearing a rule. If everyone picked at random, every rule would
 // make the same blur. So players pick from those who are older, in a way that suits the rule, and
 // the shapes grow outward from the eldest.
+import ./lace
 import ./partners { Partners }
 import ./roster { PlayerId, dice }
 import ./seating { Desk, FullYear }
@@ -16,7 +17,8 @@ pub fn pick(player: PlayerId, shout: Shout) -> Partners {
 fn wanted_by(player: PlayerId, shout: Shout) -> (PlayerId, PlayerId) {
   if roster.seat_of(player) == 0 { return fellow_captains(player) }
   match shout.rule() {
-    :wander | :midway => older_deskmates(player, shout)
+    :wander => older_deskmates(player, shout)
+    :midway => on_a_thread(player, shout)
     :hide | :chase => ahead_in_line(player, shout)
     :triangle => ends_of_gap(player, shout)
   }
@@ -30,46 +32,62 @@ fn fellow_captains(captain: PlayerId) -> (PlayerId, PlayerId) {
 
 // ## Deskmates
 
+// Players pick from the year above, and lean toward someone much older. That makes a few players
+// popular, and the crowd ties itself in knots around them. Some shouts make tighter knots.
 fn older_deskmates(player: PlayerId, shout: Shout) -> (PlayerId, PlayerId) {
   year = seating.year_of(player)
   if year == 0 {
     return (roster.class_of(player), seating.next_in_house(roster.class_of(player)))
   }
 
+  own = seating.desk_of(player)
+  idol = seating.desk_of(seating.nearest_in(max(year, 4) - 4, own))
+  eighths = if year < 4 { i32(0) } else { i32(2 + shout.number() % 3) }
+  desk = Desk {
+    x: own.x + (idol.x - own.x) * eighths / 8,
+    y: own.y + (idol.y - own.y) * eighths / 8,
+  }
+
   luck = dice(player, shout.code)
-  desk = seating.desk_of(player)
   first = someone_near(desk, year - 1, luck)
   second = someone_near(desk, year - 1, dice(luck, 1))
-  if second != first { return (first, second) }
-  (first, someone_near(desk, (year - 1) / 2, dice(luck, 2)))
+  (first, if second != first { second } else { someone_near(desk, year - 1, dice(luck, 2)) })
 }
 
 fn someone_near(desk: Desk, year: FullYear, luck: u32) -> PlayerId {
-  reach = seating.spacing_in(year) * 3 / 4
-  across = i32((luck & 0xffff) % (reach * 2 + 1)) - i32(reach)
-  down = i32((luck >> 16) % (reach * 2 + 1)) - i32(reach)
-  seating.nearest_in(year, Desk { x: desk.x +% across, y: desk.y +% down })
+  (across, down) = seating.spacing_in(year)
+  x = desk.x +% (i32((luck & 0xffff) % (across * 2 + 1)) - i32(across))
+  y = desk.y +% (i32((luck >> 16) % (down * 2 + 1)) - i32(down))
+  seating.nearest_in(year, Desk { x, y })
+}
+
+// ## Threads
+
+// The eldest in each class stand between older deskmates, and so each makes a thread of a web.
+// Everyone else is dealt out among those threads, to fill the gaps along them.
+pub const thread_count = 64 * roster.class_count
+
+fn on_a_thread(player: PlayerId, shout: Shout) -> (PlayerId, PlayerId) {
+  eldest = player % thread_count
+  (start, end) = older_deskmates(eldest, shout)
+  (before, after) = gap_filled_on(player / thread_count + 1)
+  first = if before == 0 { start } else { eldest + (before - 1) * thread_count }
+  second = if after == 0 { end } else { eldest + (after - 1) * thread_count }
+  (first, second)
 }
 
 // ## Lines
 
 // A class lines up behind its captain in rows of this many.
-pub const line_width = 90
+pub const line_width = 110
 
-// The further ahead the second partner is, the more loosely the line holds together. Shouts take
-// turns at ropes, smoke and silk.
+// A player hides behind someone in the row ahead. Shouts take turns at whom they hide from: their
+// partner's own partner, which twists the line into a rope, or the captain, which fans it out.
 fn ahead_in_line(player: PlayerId, shout: Shout) -> (PlayerId, PlayerId) {
   class = roster.class_of(player)
   first = one_row_ahead(player, shout.code)
   if first == class { return (first, seating.next_in_house(class)) }
-
-  second = match shout.number() % 3 {
-    0 => one_row_ahead(first, shout.code)
-    1 => class
-    else => one_row_ahead(one_row_ahead(one_row_ahead(player, 1), 2), 3)
-  }
-
-  (first, second)
+  (first, if shout.number() % 2 == 1 { one_row_ahead(first, shout.code) } else { class })
 }
 
 // Someone in the row ahead, either straight ahead or one place to the side.
@@ -89,56 +107,25 @@ fn one_row_ahead(player: PlayerId, salt: u32) -> PlayerId {
 // their gap, and which side depends on which end they pick first.
 fn ends_of_gap(player: PlayerId, shout: Shout) -> (PlayerId, PlayerId) {
   (class, seat) = (roster.class_of(player), roster.seat_of(player))
-  start = roster.player_in(class, gap_end(seat, 1))
-  end_seat = gap_end(seat, 0)
+  (start_seat, end_seat) = gap_filled_on(seat)
+  start = roster.player_in(class, start_seat)
   end = if end_seat == 0 { seating.next_in_house(class) } else { roster.player_in(class, end_seat) }
-  if lace_of(player, shout).turns_back(player) { (end, start) } else { (start, end) }
+  if lace.of(player, shout).turns_back(player) { (end, start) } else { (start, end) }
 }
 
-// A seat's bits say which half was taken at each split, so an end of its gap is the seat that made
-// the last split to that side.
-fn gap_end(seat: u32, side: u32) -> u32 {
-  claim result <= seat / 2
+// Turn 1 splits a chain in two, turns 2 and 3 split its halves, and so on. This gives the turns of
+// those on each side of the gap that a turn fills, with 0 for an end of the whole chain.
+fn gap_filled_on(turn: u32) -> (u32, u32) { (gap_end(turn, 1), gap_end(turn, 0)) }
 
-  var rest = seat
+// A turn's bits say which half was taken at each split, so an end of its gap is the last turn that
+// split it to that side.
+fn gap_end(turn: u32, side: u32) -> u32 {
+  claim result <= turn / 2
+
+  var rest = turn
   for _ in 0..13 {
     if rest % 2 != side { rest /= 2 }
   }
 
   rest / 2
-}
-
-// The pattern that a house's triangles add up to. `height` is a triangle's height, in hundredths of
-// its base.
-pub table Lace | height: u32 {
-  snowflake    | 29
-  ferns        | 42
-  dragons      | 48
-  clouds       | 37
-  tapestry     | 46
-  brambles     | 40
-}
-
-// No two houses make the same lace, and each shout moves the patterns along.
-pub fn lace_of(player: PlayerId, shout: Shout) -> Lace {
-  match (seating.house_of(roster.class_of(player)) + shout.number()) % seating.house_count {
-    0 => :snowflake
-    1 => :dragons
-    2 => :ferns
-    3 => :tapestry
-    4 => :brambles
-    else => :clouds
-  }
-}
-
-fn Lace.turns_back(self, player: PlayerId) -> Bool {
-  (is_odd_year, is_odd_seat) = (seating.year_of(player) % 2 == 1, roster.seat_of(player) % 2 == 1)
-  match self {
-    :snowflake => is_odd_year
-    :ferns => not is_odd_year
-    :dragons => is_odd_seat
-    :clouds => false
-    :tapestry => true
-    :brambles => is_odd_seat != is_odd_year
-  }
 }

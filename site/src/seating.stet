@@ -57,8 +57,12 @@ pub fn nearest_in(year: FullYear, desk: Desk) -> PlayerId {
   roster.player_in(class, columns * rows + row * columns + column)
 }
 
-// How far apart the desks of one year are.
-pub fn spacing_in(year: Year) -> u32 { class_width / rows_in(year) }
+// How far apart the desks of one year are, across and down.
+pub fn spacing_in(year: Year) -> (u32, u32) {
+  claim 2 <= result.0 <= class_width and 2 <= result.1 <= class_width
+
+  (class_width / columns_in(year), class_width / rows_in(year))
+}
 
 // Each block of four classes is a house.
 pub const house_count = 6

@@ -45,3 +45,28 @@ fn gathered(at: Vec2, time: F32) -> Vec2 {
   down = sin(at.y * 0.09 + sin(at.x * 0.04 - time * 0.09) * 2 - time * 0.13)
   at + vec2(across * 7, down * 6)
 }
+
+// ## The eldest, who set the others going
+
+// A captain loops round and round their class's part of the playground.
+pub fn place_in_loops(captain: PlayerId, time: F32) -> Vec2 {
+  turning = time * (if captain % 2 == 0 { 0.5 } else { -0.43 }) + quirk(captain, 6) * 60
+  loops = direction(turning) * 16 + direction(turning * (-1.4 - quirk(captain, 7))) * 8
+  gathered(desk(captain) * vec2(142, 94), time) + loops
+}
+
+// The anchors of a web amble in slow circles, and each class's huddle together in a knot.
+pub fn place_as_anchor(player: PlayerId, time: F32) -> Vec2 {
+  amble = direction(time * (quirk(player, 6) - 0.5) * 0.9 + quirk(player, 7) * math.tau) * 8
+  huddled = desk(player).mix(desk(roster.class_of(player)), 0.65)
+  gathered(rounded(huddled) * vec2(182, 121), time) + amble
+}
+
+// A house's four captains turn slowly in a ring, and neighboring houses turn opposite ways.
+pub fn place_in_ring(captain: PlayerId, radius: F32, time: F32) -> Vec2 {
+  class = roster.class_of(captain)
+  house = seating.house_of(class)
+  center = vec2(F32(house % 3) * 106 - 106, F32(house / 3) * 102 - 51)
+  turned = time * (if house % 2 == 0 { 0.04 } else { -0.04 })
+  center + direction((F32(seating.corner_of(class)) + 2.5) * math.tau / 4 + turned) * radius
+}

@@ -9,29 +9,49 @@ fn followers(world: World, rule: Rule) -> Int {
   world.crowd.minds.items().count(mind => mind.shout.rule() == rule)
 }
 
-// How far from `at` the furthest follower of a rule is.
-fn spread(world: World, rule: Rule, at: Vec2) -> F32 {
-  var furthest: F32 = 0
-  for k, mind in world.crowd.minds.items() {
-    distance = (world.crowd.bodies.items()[k].at - at).length()
-    if mind.shout.rule() == rule { furthest = max(furthest, distance) }
-  }
-
-  furthest
+// Where everyone is who has heard a shout.
+fn listeners(world: World) -> List<Vec2> {
+  world.crowd.minds.items()
+    .filter(mind => mind.shout.number() > 0)
+    .map(mind => world.crowd.bodies.items()[mind.partners.player].at)
 }
 
+fn spread(world: World, from: Vec2) -> F32 {
+  listeners(world).map(at => (at - from).length()).max() else 0
+}
+
+// The rule is the one that they already obey, so nobody runs off with the news.
 test "a shout spreads outward from the teacher, until everyone has heard" {
   set_time_limit(5m)
   var world = World()
-  world.shout(:midway, vec2(-60, 0))
+  world.shout(:wander, vec2(-60, 0))
   play(edit world, 0.3)
-  expect followers(world, :midway) > 300 and spread(world, :midway, vec2(-60, 0)) < 20
+  expect listeners(world).size > 300 and spread(world, vec2(-60, 0)) < 20
 
   play(edit world, 1.7)
-  expect 50 < spread(world, :midway, vec2(-60, 0)) < 110
+  expect 50 < spread(world, vec2(-60, 0)) < 110
 
   play(edit world, 7)
-  expect followers(world, :midway) == 100_000
+  expect listeners(world).size == 100_000
+}
+
+// Nobody hollers this early. A voice carries 7.5 meters, and the grid's cells can add almost 3.
+test "a player adopts a shout only within earshot of the teacher, or of someone who knew it" {
+  set_time_limit(5m)
+  var world = World(), passed_on = 0
+  world.shout(:triangle, vec2(100, 30))
+  for _ in 0..35 {
+    (minds, bodies) = (world.crowd.minds.read(), world.crowd.bodies.read())
+    tellers = listeners(world)
+    world.advance(0.033)
+    for k, mind in world.crowd.minds.items() {
+      if mind.shout == minds[k].shout or (bodies[k].at - vec2(100, 30)).length() < 26 { continue }
+      expect tellers.any(at => (at - bodies[k].at).length() < 10.5)
+      passed_on += 1
+    }
+  }
+
+  expect passed_on > 1000
 }
 
 test "a newer shout overrides an older one that's still spreading" {
@@ -53,4 +73,47 @@ test "a shout that nobody is near enough to hear changes nothing" {
   world.shout(:midway, vec2(-165, -105))
   play(edit world, 2)
   expect followers(world, :wander) == 100_000
+}
+
+// Where a player and their partners stand.
+data Trio { player: Vec2, first: Vec2, second: Vec2 }
+
+// How many players stand as `is_right` asks, some time after a shout from the middle.
+fn obeying(rule: Rule, is_right: fn(Trio) -> Bool) -> Int {
+  var world = World()
+  world.shout(rule, Vec2.zero())
+  play(edit world, 12)
+  bodies = world.crowd.bodies.items()
+  world.crowd.minds.items().count(mind => {
+    picked = mind.partners
+    is_right(Trio {
+      player: bodies[picked.player].at,
+      first: bodies[picked.first].at,
+      second: bodies[picked.second].at,
+    })
+  })
+}
+
+test "those who hide have their first partner between them and their second" {
+  set_time_limit(5m)
+  hidden = obeying(:hide, trio => (trio.player - trio.first).dot(trio.second - trio.first) < 0)
+  expect hidden > 90_000
+}
+
+test "those who stand midway are halfway between their partners" {
+  set_time_limit(5m)
+  expect obeying(:midway, trio => (trio.player - trio.first.mix(trio.second, 0.5)).length() < 1)
+    > 95_000
+}
+
+test "those who make a triangle are equally far from their partners, and not in line with them" {
+  set_time_limit(5m)
+  cornered = obeying(:triangle, trio => {
+    (to_first, to_second) =
+      ((trio.first - trio.player).length(), (trio.second - trio.player).length())
+    (to_first - to_second).abs() < 0.6
+      and to_first + to_second > (trio.first - trio.second).length() * 1.1
+  })
+
+  expect cornered > 90_000
 }

@@ -16,7 +16,7 @@ pub fn inside(at: Vec2, margin: F32) -> Vec2 {
 // The roughness of the asphalt, from 0.0 to 1.0. It's fixed to the ground, so as the view zooms in,
 // a finer grain takes over from each coarser one.
 pub fn grain(at: Vec2, pixels_per_meter: F32) -> F32 {
-  octave = shading.log2(pixels_per_meter * 0.4)
+  octave = shading.log2(pixels_per_meter * 0.75)
   coarse = at.rotate(vec2(0.8, 0.6)) * F32(2).pow(shading.floor(octave))
   shading.mix(noise(coarse), noise(coarse * 2), fract(octave))
 }
