@@ -1,15 +1,18 @@
 // Where each rule tells a player to be. Nobody knows what shape the crowd is making, since a player
-// looks only at their two partners.
-import shading { Vec2 }
+// looks only at their two partners, and in a chase at the ribbon.
+import shading { Vec2, smoothstep }
 import ./bodies { Aim }
 import ./lace
 import ./minds { Mind }
-import ./roster
+import ./picking { line_width }
+import ./roster { PlayerId }
+import ./seating
 import ./strolling { quirk }
 import ./yard
 
-// Where a player's partners are standing.
-pub data Sight { first: Vec2, second: Vec2 }
+// Where a player's partners are standing, and where their house's ribbon is. If the player has a
+// ribbon, `held_seconds` is how long they've had it.
+pub data Sight { first: Vec2, second: Vec2, ribbon: Vec2, held_seconds: F32? }
 
 // Those who please themselves still lean this far toward what their rule asks.
 const heed: F32 = 0.1
@@ -20,7 +23,8 @@ const web_anchors = 8
 
 pub fn aim_of(mind: Mind, sight: Sight, time: F32) -> Aim {
   match mind.shout.rule() {
-    :wander | :chase => wander(mind, sight, time)
+    :wander => wander(mind, sight, time)
+    :chase => chase(mind, sight, time)
     :hide => hide(mind, sight, time)
     :midway => midway(mind, sight, time)
     :triangle => triangle(mind, sight, time)
@@ -68,4 +72,27 @@ fn triangle(mind: Mind, sight: Sight, time: F32) -> Aim {
   spot = sight.apex(F32(pattern.height) / 100)
   if roster.seat_of(player) > 0 { return Aim { goal: spot, eagerness: 7, agility: 28 } }
   Aim { goal: strolling.place_in_ring(player, F32(pattern.radius), time).mix(spot, heed) }
+}
+
+// The front row runs at the ribbon. The rest follow their partners, and fan out to cut it off.
+fn chase(mind: Mind, sight: Sight, time: F32) -> Aim {
+  player = mind.partners.player
+  if sight.held_seconds is some(held) { return flee(player, held, time) }
+
+  seat = roster.seat_of(player)
+  if seat <= line_width {
+    // A house's classes start one behind another, so that their rows fall between each other's.
+    lag = F32(4 + seating.corner_of(roster.class_of(player))) / 24
+    return Aim { goal: sight.ribbon, eagerness: 1 / lag, top_speed: 46 }
+  }
+
+  lane = F32((seat - 1) % line_width) / (line_width - 1) * 2 - 1
+  sideways = (sight.ribbon - sight.middle()).normalize_or_zero().perpendicular()
+  Aim { goal: sight.middle() + sideways * (lane * 0.62), eagerness: 6, top_speed: 46 }
+}
+
+// Whoever has a ribbon sprints away with it, until they tire and are caught.
+fn flee(player: PlayerId, held_seconds: F32, time: F32) -> Aim {
+  top_speed = shading.mix(34, 9, smoothstep(3, 8, held_seconds))
+  Aim { goal: strolling.place_in_flight(player, time), top_speed, agility: 1.6 }
 }

@@ -1,4 +1,6 @@
 import test_tabs { BrowserTab, TestColor, css, open_blank_tab, open_tab, wait }
+import ./ribbons
+import ./strolling
 
 with test_tabs
 
@@ -80,7 +82,22 @@ test "a tap shouts the chosen rule, and those nearby change color" {
   expect colors_around(tab, 440, 190).count(is_wanderer) > 5
 
   counted = followers(tab)
-  expect 5000 < counted[1] < 30_000 and counted[1] + counted[4] == 100_000
+  expect 5000 < counted[1] < 50_000 and counted[1] + counted[4] == 100_000
+}
+
+fn is_ribbon(color: TestColor) -> Bool { color.r > 180 and color.b < Int(color.r) - 50 }
+
+test "each ribbon is drawn at its holder" {
+  set_time_limit(10m)
+  tab = open_playground()
+  draw_frames(tab, 2)
+  for holder in ribbons.Ribbons().holders {
+    at = strolling.place_in_cloud(holder, 0)
+
+    // A ribbon begins by trailing toward the middle.
+    along = (at - at.normalize_or_zero() * 2.5) * 1.6
+    expect colors_around(tab, 320 + F64(along.x), 190 + F64(along.y)).any(is_ribbon)
+  }
 }
 
 test "a browser with no GPU is told so" {

@@ -3,6 +3,7 @@ import shading { Rgb, sin, srgb }
 import ./minds { Mind }
 import ./picking
 import ./roster { PlayerId }
+import ./seating
 import ./shouts { Rule }
 import ./strolling
 
@@ -37,6 +38,11 @@ fn shade_of(player: PlayerId, rule: Rule) -> F32 {
     :midway => F32(player % picking.thread_count) / picking.thread_count
     :hide => class_shade * 0.6 + (1 - youth) * 0.4
     :triangle => 0.5 + 0.5 * sin(desk.y * 6.3 + class_shade * 6)
-    :chase => 1 - youth
+    :chase => 0.5
+      - youth * 0.35
+      + 0.4 * sin(
+        F32(seating.house_of(roster.class_of(player))) * 2
+          + F32(roster.seat_of(player) % picking.line_width) * 0.05
+      )
   }
 }

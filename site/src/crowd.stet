@@ -2,9 +2,13 @@
 import gpu
 import ./aims { Sight }
 import ./bodies { Body }
+import ./chase { Chase }
 import ./hearing { Call, Voices }
 import ./minds { Mind }
+import ./partners { Partners }
 import ./roster { PlayerId, player_count }
+import ./seating
+import ./shouts { Shout }
 import ./strolling
 
 // Each step works out the new bodies from the old, so two buffers take turns.
@@ -12,39 +16,64 @@ pub type Crowd {
   pub readonly minds: gpu.Buffer<Mind>,
   pub readonly bodies: gpu.Buffer<Body>,
   spare_bodies: gpu.Buffer<Body>,
+  pub readonly chase: gpu.Buffer<Chase>,
   voices: Voices,
+  heard: gpu.Buffer<Shout>,
 }
   where minds.size == player_count
     and bodies.size == player_count
     and spare_bodies.size == player_count
+    and heard.size == player_count
+    and chase.size == 1
 
 pub fn Crowd.new() -> Crowd {
   minds = gpu.Buffer.filled_by(player_count, k => Mind(PlayerId(k)))
   bodies =
     gpu.Buffer.filled_by(player_count, k => Body { at: strolling.place_in_cloud(PlayerId(k), 0) })
-  Crowd { minds, bodies, spare_bodies: bodies, voices: Voices() }
+  Crowd {
+    minds,
+    bodies,
+    spare_bodies: bodies,
+    chase: gpu.Buffer.of([Chase()]),
+    voices: Voices(),
+    heard: gpu.Buffer.filled(player_count, shouts.silence),
+  }
 }
 
-// Everyone hears what their neighbors knew before this step, so nobody's turn comes first.
+// Everyone hears what their neighbors knew before this step, so nobody's turn comes first. Who's in
+// earshot is a matter of floats, so it's worked out apart from the proved change of mind.
 pub fn Crowd.listen(edit self, call: Call, step: u32, ms: u8) {
   @voices.gather(@minds, @bodies)
-  @minds.each((k, edit mind) => {
+  @heard.each((k, edit shout) => {
     at = @bodies.items()[k].at
-    mind.wait(ms)
-    mind.hear(if call.reaches(at) { call.shout } else { @voices.heard_by(PlayerId(k), at, step) })
+    shout = if call.reaches(at) { call.shout } else { @voices.heard_by(PlayerId(k), at, step) }
   })
+
+  @minds.edit_items((edit everyone) => minds.hear_all(edit everyone, @heard.items(), ms))
+}
+
+pub fn Crowd.tag(edit self, step: u32, ms: u8) {
+  chase.play(edit @chase, @minds, @bodies, step, ms)
 }
 
 pub fn Crowd.run(edit self, time: F32, seconds: F32) {
   @spare_bodies.each((k, edit body) => {
-    (mind, everyone) = (@minds.items()[k], @bodies.items())
-    sight = Sight {
-      first: everyone[mind.partners.first].at,
-      second: everyone[mind.partners.second].at,
-    }
-
-    body = everyone[k].run(aims.aim_of(mind, sight, time), seconds)
+    mind = @minds.items()[k]
+    sight = sight_of(mind.partners, @bodies.items(), @chase.items()[0])
+    body = @bodies.items()[k].run(aims.aim_of(mind, sight, time), seconds)
   })
 
   swap(edit @bodies, edit @spare_bodies)
+}
+
+fn sight_of(picked: Partners, bodies: [Body], state: Chase) -> Sight {
+  require bodies.size == player_count
+
+  house = seating.house_of(roster.class_of(picked.player))
+  Sight {
+    first: bodies[picked.first].at,
+    second: bodies[picked.second].at,
+    ribbon: bodies[state.ribbons.holders[house]].at,
+    held_seconds: state.ribbons.held_by(picked.player).map(ribbon => state.held_seconds(ribbon)),
+  }
 }

@@ -1,4 +1,5 @@
 // What one player knows. It's all whole numbers, so that its rules are proved on any GPU.
+import gpu
 import ./partners { Partners }
 import ./picking
 import ./roster { PlayerId }
@@ -46,6 +47,24 @@ pub fn Mind.telling(self) -> Shout? {
 
   breath_ms = 120 + roster.dice(@partners.player, @shout.code) % 380
   if @news_age_ms >= breath_ms { @shout } else { none }
+}
+
+// One step for the whole crowd, in which each player hears the shout that has their number.
+pub fn hear_all(edit everyone: [Mind], heard: [Shout], ms: u8) {
+  require heard.size == everyone.size
+  claim every k, mind in everyone {
+    before = (old everyone)[k]
+    if heard[k].number() > before.shout.number() {
+      mind.shout == heard[k] and mind.partners.player == before.partners.player
+    } else {
+      mind.shout == before.shout and mind.partners == before.partners
+    }
+  }
+
+  gpu.each_index(everyone.size, k => {
+    everyone[k].wait(ms)
+    everyone[k].hear(heard[k])
+  })
 }
 
 // Two shouts can reach a player in either order, and the stale one must never win.

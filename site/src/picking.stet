@@ -19,7 +19,8 @@ fn wanted_by(player: PlayerId, shout: Shout) -> (PlayerId, PlayerId) {
   match shout.rule() {
     :wander => older_deskmates(player, shout)
     :midway => on_a_thread(player, shout)
-    :hide | :chase => ahead_in_line(player, shout)
+    :hide => ahead_in_line(player, shout)
+    :chase => either_side_ahead(player)
     :triangle => ends_of_gap(player, shout)
   }
 }
@@ -88,6 +89,17 @@ fn ahead_in_line(player: PlayerId, shout: Shout) -> (PlayerId, PlayerId) {
   first = one_row_ahead(player, shout.code)
   if first == class { return (first, seating.next_in_house(class)) }
   (first, if shout.number() % 2 == 1 { one_row_ahead(first, shout.code) } else { class })
+}
+
+// Each chaser follows the two who are ahead and to either side, which weaves the line into a sheet.
+fn either_side_ahead(player: PlayerId) -> (PlayerId, PlayerId) {
+  (class, seat) = (roster.class_of(player), roster.seat_of(player))
+  if seat <= line_width { return (class, seating.next_in_house(class)) }
+
+  column = (seat - 1) % line_width
+  row_start = seat - column - line_width
+  (left, right) = (max(column, 1) - 1, min(column + 1, line_width - 1))
+  (roster.player_in(class, row_start + left), roster.player_in(class, row_start + right))
 }
 
 // Someone in the row ahead, either straight ahead or one place to the side.

@@ -9,24 +9,32 @@ import ./figures { Figure }
 import ./lens { Lens }
 import ./quads
 import ./roster { PlayerId, player_count }
+import ./streamers { Streamers }
 import ./strolling
 import ./teacher
 import ./world { World }
 import ./yard
 
 // The chalk trails go on from the last frame's, so this remembers that frame's lens and time.
-pub type Picture { players: gpu.Buffer<Figure>, last_lens: Lens? = none, last_time: F32 = 0 }
+pub type Picture {
+  players: gpu.Buffer<Figure>,
+  ribbons: Streamers,
+  last_lens: Lens? = none,
+  last_time: F32 = 0,
+}
 
 pub fn Picture.new() -> Picture {
   nobody = Figure { at: Vec2.zero(), velocity: Vec2.zero(), color: shading.black, quirk: 0 }
-  Picture { players: gpu.Buffer.filled(player_count, nobody) }
+  Picture { players: gpu.Buffer.filled(player_count, nobody), ribbons: Streamers() }
 }
 
 pub fn Picture.draw(edit self, world: World, lens: Lens, canvas: HTMLCanvasElement) {
   var frame = Frame.new(canvas)
   (time, call) = (world.time(), world.call)
   @dress_players(world, lens)
-  trails = chalk.update(edit frame, @players, lens, @last_lens else lens, max(time - @last_time, 0))
+  seconds = max(time - @last_time, 0)
+  @ribbons.follow(world.crowd, seconds)
+  trails = chalk.update(edit frame, @players, lens, @last_lens else lens, seconds)
   (@last_lens, @last_time) = (lens, time)
 
   frame.render_to_screen(shading.black, (edit pass) => {
@@ -45,6 +53,7 @@ pub fn Picture.draw(edit self, world: World, lens: Lens, canvas: HTMLCanvasEleme
       figure => figure.quad(lens),
       (spot, figure) => figure.color_at(spot, lens, time),
     )
+    @ribbons.draw(edit pass, lens, time)
   })
 }
 

@@ -1,7 +1,7 @@
 // Who holds the ribbons. Other modules can only move one by `hand_over`.
 import ./roster { PlayerId }
 
-pub const ribbon_count = 8
+pub const ribbon_count = 6
 
 pub type RibbonId = Int where 0 <= it < ribbon_count
 
@@ -11,8 +11,8 @@ pub type Ribbons { pub readonly holders: [PlayerId; ribbon_count] }
     every earlier in 0..later { @holders[earlier] != @holders[later] }
   }
 
-// They start with captains from all over the playground.
-pub fn Ribbons.new() -> Ribbons { Ribbons { holders: [0, 2, 5, 10, 13, 18, 21, 23] } }
+// They start with a captain from each house.
+pub fn Ribbons.new() -> Ribbons { Ribbons { holders: [7, 2, 10, 13, 21, 16] } }
 
 pub fn Ribbons.is_holding(self, player: PlayerId) -> Bool {
   claim result == @holders.has(player)

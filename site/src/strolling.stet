@@ -70,3 +70,10 @@ pub fn place_in_ring(captain: PlayerId, radius: F32, time: F32) -> Vec2 {
   turned = time * (if house % 2 == 0 { 0.04 } else { -0.04 })
   center + direction((F32(seating.corner_of(class)) + 2.5) * math.tau / 4 + turned) * radius
 }
+
+// Someone with a ribbon heads for a spot that sweeps round the edge of the playground, too fast for
+// them to reach it.
+pub fn place_in_flight(player: PlayerId, time: F32) -> Vec2 {
+  pace = if quirk(player, 6) < 0.5 { F32(0.4) } else { -0.4 }
+  direction(time * pace + quirk(player, 7) * math.tau) * vec2(150, 88)
+}

@@ -32,10 +32,13 @@ pub fn World.advance(edit self, seconds: F64) {
 }
 
 fn World.step(edit self, seconds: F64) {
-  ms = ((@seconds + seconds) * 1000).floor() - (@seconds * 1000).floor()
+  ms = u8(
+    (((@seconds + seconds) * 1000).floor() - (@seconds * 1000).floor()).to_int_clamped(0, 255)
+  )
   @seconds += seconds
   @steps = @steps +% 1
   @call.age += F32(seconds)
-  @crowd.listen(@call, @steps, u8(ms.to_int_clamped(0, 255)))
+  @crowd.listen(@call, @steps, ms)
+  @crowd.tag(@steps, ms)
   @crowd.run(@time(), F32(seconds))
 }

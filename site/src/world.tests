@@ -117,3 +117,31 @@ test "those who make a triangle are equally far from their partners, and not in 
 
   expect cornered > 90_000
 }
+
+test "in a chase, ribbons go only to chasers who can reach them, and there are always six" {
+  set_time_limit(5m)
+  var world = World(), moves = 0
+  world.shout(:chase, Vec2.zero())
+  for _ in 0..400 {
+    (before, bodies) = (world.crowd.chase.read()[0].ribbons.holders, world.crowd.bodies.read())
+    world.advance(0.033)
+    after = world.crowd.chase.read()[0].ribbons.holders
+    expect Set.of(after).size == 6
+    for ribbon, taker in after {
+      if taker == before[ribbon] { continue }
+      expect (bodies[taker].at - bodies[before[ribbon]].at).length() < 2.6
+      expect world.crowd.minds.items()[taker].shout.rule() == :chase
+      moves += 1
+    }
+  }
+
+  // Each ribbon has a head start of three seconds, so it can't move more than four times.
+  expect 10 <= moves <= 24
+}
+
+test "nobody takes a ribbon unless they've been told to chase" {
+  set_time_limit(5m)
+  var world = World()
+  play(edit world, 4)
+  expect world.crowd.chase.read()[0].handovers == 0
+}

@@ -1,0 +1,84 @@
+// The game of tag that the ribbons are passed along by.
+import gpu
+import ./bodies { Body }
+import ./minds { Mind }
+import ./ribbons { RibbonId, Ribbons, ribbon_count }
+import ./roster { PlayerId, player_count }
+
+pub const reach_meters: F32 = 2.6
+
+// A ribbon can't be snatched straight back.
+const head_start_ms = 3000
+const longest_hold_ms = 60_000
+
+type HoldTime = u32 where it <= longest_hold_ms
+
+// It's all whole numbers, so that the ribbons' rules are proved on any GPU.
+pub data Chase { ribbons: Ribbons, held_ms: [HoldTime; ribbon_count], handovers: u32 }
+
+pub fn Chase.new() -> Chase {
+  Chase { ribbons: Ribbons(), held_ms: [0; ribbon_count], handovers: 0 }
+}
+
+pub fn Chase.held_seconds(self, ribbon: RibbonId) -> F32 { F32(@held_ms[ribbon]) / 1000 }
+
+// Thousands of players may grab at a ribbon in the same step. Each bids with some luck in the high
+// bits and their own number in the low ones, and the highest bid wins.
+const no_bid: u32 = 0
+const bids_per_luck = 1 << 17
+
+fn bid_of(player: PlayerId, step: u32) -> u32 {
+  claim result != no_bid and bidder(result) == some(player)
+
+  (roster.dice(player, step) % 1000 + 1) * bids_per_luck + player
+}
+
+fn bidder(bid: u32) -> PlayerId? {
+  if bid == no_bid { none } else { PlayerId.of(bid % bids_per_luck) }
+}
+
+// `chase` has just one item, so a single thread moves all of the ribbons, one after another.
+pub fn play(
+  edit chase: gpu.Buffer<Chase>,
+  minds: gpu.Buffer<Mind>,
+  bodies: gpu.Buffer<Body>,
+  step: u32,
+  ms: u8,
+) {
+  require chase.size == 1 and minds.size == player_count and bodies.size == player_count
+
+  var bids = gpu.Buffer.filled(ribbon_count, no_bid)
+  bids.scatter(
+    player_count,
+    (a, b) => max(a, b),
+    k => {
+      if minds.items()[k].shout.rule() != :chase { return none }
+      ribbon = try chase.items()[0].within_reach(PlayerId(k), bodies.items())
+      (ribbon, bid_of(PlayerId(k), step))
+    },
+  )
+
+  chase.each((_, edit state) => {
+    for ribbon in 0..ribbon_count { state.settle(ribbon, bidder(bids.items()[ribbon]), ms) }
+  })
+}
+
+fn Chase.within_reach(self, player: PlayerId, bodies: [Body]) -> RibbonId? {
+  require bodies.size == player_count
+
+  if @ribbons.is_holding(player) { return none }
+  for ribbon in 0..ribbon_count {
+    distance = (bodies[@ribbons.holders[ribbon]].at - bodies[player].at).length()
+    if distance < reach_meters and @held_ms[ribbon] > head_start_ms { return ribbon }
+  }
+
+  none
+}
+
+fn Chase.settle(edit self, ribbon: RibbonId, winner: PlayerId?, ms: u8) {
+  @held_ms[ribbon] = min(@held_ms[ribbon] + ms, longest_hold_ms)
+  taker = winner else return
+  if not @ribbons.hand_over(ribbon, taker) { return }
+  @held_ms[ribbon] = 0
+  @handovers = @handovers +% 1
+}
