@@ -24,7 +24,8 @@ main > header {
   color: var(--chalk); text-shadow: 0 0 6px #10131a, 0 0 2px #10131a; pointer-events: none;
 }
 h1 { margin: 0; font-size: 1.25rem; }
-main > header p { margin: 0; color: #b9bfce; }
+main > header p { margin: 0; }
+.hint { color: #b9bfce; }
 
 main > footer {
   position: fixed; bottom: 0.7rem; left: 0.5rem; right: 0.5rem;
@@ -43,10 +44,23 @@ main > footer {
 .rule[aria-pressed="true"] { background: color-mix(in srgb, var(--rule) 16%, transparent); box-shadow: inset 0 0 0 1.5px var(--rule); }
 .rule > svg { grid-row: span 2; width: 2.7rem; height: 1.6rem; color: var(--rule); }
 .rule small { color: #a3aabb; font-weight: 400; font-variant-numeric: tabular-nums; }
-.rule path, .rule circle { fill: none; stroke: currentColor; stroke-width: 1.6; stroke-linecap: round; }
-.rule path:not(.ribbon) { stroke-dasharray: 0.1 3.2; }
-.rule .me { fill: currentColor; }
+.diagram path, .diagram circle { fill: none; stroke: currentColor; stroke-width: 1.6; stroke-linecap: round; }
+.diagram path:not(.ribbon) { stroke-dasharray: 0.1 3.2; }
+.diagram .me { fill: currentColor; }
 .share { position: absolute; left: 0; bottom: 0; height: 3px; background: var(--rule); transition: width 0.2s linear; }
+
+.pick { --rule: #ffd34d; width: 7.5rem; margin-left: 0.6rem; }
+.pick > svg { width: 1.6rem; }
+
+.player-card {
+  display: flex; flex-wrap: wrap; align-items: baseline; gap: 0 0.7rem; position: relative;
+  padding: 0.15rem 2.2rem 0.15rem 0.8rem; border-radius: 0.7rem; background: var(--slate); pointer-events: auto;
+}
+.player-card h2 { margin: 0; font-size: 1rem; }
+.player-card h2 small { color: #a3aabb; font: 400 0.8rem var(--font-sans); }
+.player-card button { position: absolute; top: 0; right: 0.1rem; }
+.secret { color: var(--rule); }
+.dependents { color: #ffd34d; }
 
 .bubble {
   position: fixed; left: clamp(8rem, var(--x), 100% - 8rem); top: max(6rem, var(--y));
@@ -61,6 +75,6 @@ main > footer {
   h1 { font-size: 1.05rem; }
   main > header p { font-size: 0.85rem; }
   .rules { gap: 0; }
-  .rule { grid-template-columns: 1fr; justify-items: center; width: 5rem; padding: 0.25rem 0 0.35rem; font-size: 0.75rem; }
+  .rule { grid-template-columns: 1fr; justify-items: center; width: 5rem; margin: 0; padding: 0.25rem 0 0.35rem; font-size: 0.75rem; }
   .rule > svg { width: 2.1rem; height: 1.25rem; }
 }

@@ -1,5 +1,7 @@
 import test_tabs { BrowserTab, TestColor, css, open_blank_tab, open_tab, wait }
+import ./picking
 import ./ribbons
+import ./roster
 import ./strolling
 
 with test_tabs
@@ -87,17 +89,62 @@ test "a tap shouts the chosen rule, and those nearby change color" {
 
 fn is_ribbon(color: TestColor) -> Bool { color.r > 180 and color.b < Int(color.r) - 50 }
 
+// Where a player starts, in the window.
+fn start_of(player: roster.PlayerId) -> (F64, F64) {
+  at = strolling.place_in_cloud(player, 0) * 1.6
+  (320 + F64(at.x), 190 + F64(at.y))
+}
+
 test "each ribbon is drawn at its holder" {
   set_time_limit(10m)
   tab = open_playground()
   draw_frames(tab, 2)
   for holder in ribbons.Ribbons().holders {
-    at = strolling.place_in_cloud(holder, 0)
-
     // A ribbon begins by trailing toward the middle.
-    along = (at - at.normalize_or_zero() * 2.5) * 1.6
-    expect colors_around(tab, 320 + F64(along.x), 190 + F64(along.y)).any(is_ribbon)
+    (x, y) = start_of(holder)
+    inward = vec2(F32(320 - x), F32(190 - y)).normalize_or_zero() * 5
+    expect colors_around(tab, x + F64(inward.x), y + F64(inward.y)).any(is_ribbon)
   }
+}
+
+fn is_lit(color: TestColor) -> Bool { color.r > 90 and color.r > Int(color.b) + 25 }
+
+fn is_white(color: TestColor) -> Bool { min(color.r, min(color.g, color.b)) > 215 }
+
+// Before any shout, a player who isn't a captain is only picked by those who are younger.
+fn count_dependents(chosen: roster.PlayerId) -> Int {
+  var lit = Set.of([chosen])
+  for player in Int(chosen) + 1..roster.player_count {
+    picked = picking.pick(u32(player), shouts.silence)
+    if lit.has(picked.first) or lit.has(picked.second) { _ = lit.add(u32(player)) }
+  }
+
+  lit.size - 1
+}
+
+test "picking a player rings them, tells their secret, and lights up those who depend on them" {
+  set_time_limit(10m)
+  tab = open_playground()
+  wait(100ms)
+  tab.click("Pick")
+  (x, y) = start_of(146)
+  tap(tab, x, y)
+  draw_frames(tab, 1)
+  expect [-9.0, -4.0, 4.0, 9.0].any(across => colors_around(tab, x + across, y).any(is_white))
+
+  draw_frames(tab, 7)
+  expect tab.texts(css(".player-card h2")) == ["Farah D no. 147"]
+  expect tab.texts(css(".secret")) == ["Wanders, with an eye on Bea B and Dev B."]
+  dependents = count_dependents(146).with_commas()
+  expect tab.texts(css(".dependents")) == ["{dependents} players depend on them, 6 directly."]
+
+  expect colors_around(tab, 230, 100).count(is_lit) > 12
+  expect colors_around(tab, 290, 280).count(color => is_lit(color) or is_wanderer(color)) < 5
+
+  tab.click("Let them go")
+  draw_frames(tab, 6)
+  expect tab.count(css(".player-card")) == 0
+  expect colors_around(tab, 290, 280).count(is_wanderer) > 5
 }
 
 test "a browser with no GPU is told so" {

@@ -59,7 +59,7 @@ fn mark(spot: Vec2, figure: Figure, lens: Lens, seconds: F32) -> Rgba {
   travel = speed * scale * seconds
   pressure = min(scale * 0.07, 0.9) / (1 + speed * 0.3)
   amount = pressure * (travel + scale * seconds * 0.5) / (travel + stroke_radius(lens))
-  figure.color.opaque() * (amount * (1 - abs(spot.y)))
+  figure.color.opaque() * (amount * figure.boldness * (1 - abs(spot.y)))
 }
 
 // Thin chalk only catches the high points of the asphalt, and thick chalk pales toward white.

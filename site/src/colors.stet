@@ -1,5 +1,5 @@
 // The chalk box. Each rule has its own range of colors, so a shout can be seen as it spreads.
-import shading { Rgb, sin, srgb }
+import shading { Rgb, sin, smoothstep, srgb }
 import ./minds { Mind }
 import ./picking
 import ./roster { PlayerId }
@@ -45,4 +45,11 @@ fn shade_of(player: PlayerId, rule: Rule) -> F32 {
           + F32(roster.seat_of(player) % picking.line_width) * 0.05
       )
   }
+}
+
+pub const lamplight = srgb(0xffd34d)
+
+// The color of someone who depends on the chosen player. Pulses run outward along the links.
+pub fn lit(links: u32, time: F32) -> Rgb {
+  lamplight.mix(shading.white, smoothstep(0.4, 1, sin(F32(links) * 0.7 - time * 5)) * 0.8)
 }

@@ -6,8 +6,8 @@ import ./lens { Lens }
 const radius: F32 = 0.15
 
 // `at` and `velocity` are in pixels. `quirk` is a number from 0.0 to 1.0 that makes one child look
-// different from the next.
-pub data Figure { at: Vec2, velocity: Vec2, color: Rgb, quirk: F32 }
+// different from the next, and `boldness` scales how strongly they and their chalk are drawn.
+pub data Figure { at: Vec2, velocity: Vec2, color: Rgb, quirk: F32, boldness: F32 = 1 }
 
 pub fn Figure.quad(self, lens: Lens) -> Quad {
   size = radius * lens.pixels_per_meter()
@@ -22,7 +22,7 @@ pub fn Figure.color_at(self, spot: Vec2, lens: Lens, time: F32) -> Rgba {
   if size < 1.5 {
     // A speck that's smaller than a pixel is drawn fainter, so the crowd is as bright at any size.
     nearness = saturate((max(size, 0.5) + 0.5) * (1 - spot.length()))
-    return @color.with_alpha(nearness * min(size * 0.45, 1))
+    return @color.with_alpha(nearness * min(size * 0.45 * @boldness, 1))
   }
 
   pace = saturate(@velocity.length() / lens.pixels_per_meter())

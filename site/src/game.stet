@@ -15,7 +15,7 @@ const census_every_ms = 200
 pub data Announcement { rule: Rule, at: Vec2 }
 
 // Handlers can't reach the world, so they leave requests for the next frame.
-type Request = shout(Rule, Vec2)
+type Request = shout(Rule, Vec2) | choose(Vec2) | choose_nobody
 
 pub var has_gpu: Bool? = none
 pub var latest_census: Census? = none
@@ -30,6 +30,14 @@ pub fn shout(rule: Rule, at: Vec2) {
   if @has_gpu != true { return }
   @requests.push(:shout(rule, at))
   announce(Announcement { rule, at })
+}
+
+pub fn choose(at: Vec2) {
+  if @has_gpu == true { @requests.push(:choose(at)) }
+}
+
+pub fn choose_nobody() {
+  if @has_gpu == true { @requests.push(:choose_nobody) }
 }
 
 action announce(said: Announcement) {
@@ -69,7 +77,7 @@ task play {
     scene.draw(playground, camera, canvas)
     if now >= census_due {
       census_due = now + census_every_ms
-      publish(census.of(playground.crowd))
+      publish(census.of(playground))
     }
   }
 }
@@ -77,6 +85,8 @@ task play {
 fn carry_out(request: Request, edit playground: World, camera: Lens) {
   match request {
     :shout(rule, at) => playground.shout(rule, camera.to_yard(at * camera.size))
+    :choose(at) => playground.choose(camera.to_yard(at * camera.size), camera.fingertip_meters())
+    :choose_nobody => playground.choose_nobody()
   }
 }
 

@@ -25,3 +25,8 @@ pub fn Lens.to_picture(self, at: Vec2) -> Vec2 { @origin + at.rotate(@east) }
 pub fn Lens.to_yard(self, pixel: Vec2) -> Vec2 {
   (pixel - @origin).rotate(vec2(@east.x, -@east.y)) / @east.length_squared()
 }
+
+// Marks that aren't part of the playground are sized in these, so they look the same at any zoom.
+pub fn Lens.mark_pixels(self) -> F32 { max(@size.length() / 1500, 0.7) }
+
+pub fn Lens.fingertip_meters(self) -> F32 { @mark_pixels() * 18 / @pixels_per_meter() }

@@ -9,9 +9,11 @@ import ./figures { Figure }
 import ./lens { Lens }
 import ./quads
 import ./roster { PlayerId, player_count }
+import ./spotlight { Links }
 import ./streamers { Streamers }
 import ./strolling
 import ./teacher
+import ./ties
 import ./world { World }
 import ./yard
 
@@ -54,11 +56,15 @@ pub fn Picture.draw(edit self, world: World, lens: Lens, canvas: HTMLCanvasEleme
       (spot, figure) => figure.color_at(spot, lens, time),
     )
     @ribbons.draw(edit pass, lens, time)
+    if world.spotlight.is_on {
+      ties.draw_dependents(edit pass, world.spotlight, world.crowd.minds, @players)
+      ties.draw_partners(edit pass, world.spotlight, world.crowd.minds, @players, lens)
+    }
   })
 }
 
 fn Picture.dress_players(edit self, world: World, lens: Lens) {
-  crowd = world.crowd
+  (crowd, light, time) = (world.crowd, world.spotlight, world.time())
   @players.each((k, edit figure) => {
     body = crowd.bodies.items()[k]
     figure = Figure {
@@ -67,5 +73,16 @@ fn Picture.dress_players(edit self, world: World, lens: Lens) {
       color: colors.of(crowd.minds.items()[k]),
       quirk: strolling.quirk(PlayerId(k), 4),
     }
+
+    if light.is_on { light_up(edit figure, light.links.items()[k], time) }
   })
+}
+
+// Those who depend on the chosen player glow, and everyone else is dimmed.
+fn light_up(edit figure: Figure, links: Links, time: F32) {
+  if links == spotlight.unlinked {
+    (figure.color, figure.boldness) = (figure.color * 0.3, 0.6)
+  } else {
+    (figure.color, figure.boldness) = (colors.lit(links, time), 2.5)
+  }
 }

@@ -1,4 +1,5 @@
-// The buttons that choose what to shout. Each also shows how many players obey its rule.
+// The buttons that choose what a tap does. Each rule's also shows how many players obey it.
+import icons { Icon }
 import widgets/tooltips
 import ./game
 import ./roster
@@ -7,16 +8,19 @@ import ./words
 
 pub const rules: [Rule; 5] = [:hide, :midway, :triangle, :chase, :wander]
 
-pub view RuleBar(chosen: Rule?, on.choose: Rule) {
-  <div class="rules" role="group" aria-label="What to shout">
+// What a tap on the playground does.
+pub type Tool = shout(Rule) | pick
+
+pub view RuleBar(tool: Tool, on.choose: Tool) {
+  <div class="rules" role="group" aria-label="What a tap does">
     for rule in rules key rule {
       followers = game.latest_census?.following(rule) else 0
       <button
         class="plain rule rule-{rule.name}"
         aria-label={words.name(rule)}
-        aria-pressed={chosen == some(rule)}
+        aria-pressed={tool == :shout(rule)}
         data-tip={words.cry(rule)}
-        on.click={on.choose(rule)}
+        on.click={on.choose(:shout(rule))}
       >
         <Diagram rule={rule}/>
         <span>{words.name(rule)}</span>
@@ -24,13 +28,24 @@ pub view RuleBar(chosen: Rule?, on.choose: Rule) {
         <i class="share" style.width="{followers * 100 / roster.player_count}%"></i>
       </button>
     }
+    <button
+      class="plain rule pick"
+      aria-label="Pick"
+      aria-pressed={tool == :pick}
+      data-tip="See who depends on one player"
+      on.click={on.choose(:pick)}
+    >
+      <Icon name={icons.scan_search}/>
+      <span>"Pick"</span>
+      <small>"a player"</small>
+    </button>
   </div>
   <tooltips.Tooltips/>
 }
 
 // The filled dot is the player, and the rings are their partners.
 view Diagram(rule: Rule) {
-  <svg viewBox="0 0 48 28" aria-hidden="true">
+  <svg class="diagram" viewBox="0 0 48 28" aria-hidden="true">
     match rule {
       :hide => {
         <path d="M10 14h7M26 14h11"/>

@@ -58,7 +58,7 @@ pub fn Streamers.draw(self, edit pass: RenderPass, lens: Lens, time: F32) {
     Strip {
       from: lens.to_picture(streamer.rippled(joint - 1, time)),
       to: lens.to_picture(streamer.rippled(joint, time)),
-      radius: (lens.size.length() * 0.0018 + lens.pixels_per_meter() * 0.05) * (0.15 + twist * 0.85)
+      radius: (lens.mark_pixels() * 2.7 + lens.pixels_per_meter() * 0.05) * (0.15 + twist * 0.85)
         * (0.55 + streamer.unfurled * 0.55),
       twist,
     }
@@ -81,7 +81,7 @@ fn Streamers.draw_halos(self, edit pass: RenderPass, lens: Lens) {
   pass.draw_quads(
     @all,
     :add,
-    streamer => Quad.square(lens.to_picture(streamer.joints[0]), lens.size.length() * 0.02),
+    streamer => Quad.square(lens.to_picture(streamer.joints[0]), lens.mark_pixels() * 30),
     (pixel, streamer) => {
       out = (pixel.uv * 2 - shading.vec2(1, 1)).length()
       burst = saturate(streamer.held_seconds * 1.6)

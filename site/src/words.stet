@@ -1,4 +1,6 @@
 // What the page calls things.
+import ./census { Chosen }
+import ./roster { PlayerId }
 import ./shouts { Rule }
 
 pub table name(rule: Rule) -> Str {
@@ -15,4 +17,39 @@ pub table cry(rule: Rule) -> Str {
   :triangle => "Make a triangle with your two!"
   :chase    => "Chase a ribbon!"
   :wander   => "Wander about!"
+}
+
+const first_names: List<Text> = """
+  Ada Ben Cleo Dev Eli Farah Gus Hana Ivo Jun Kit Lena Milo Nia Omar Pia Quinn Rosa Sami Tess Uma
+  Vik Wren Ximena Yuki Zed Amir Bea Cato Dara Esme Finn Gita Hugo Ines Jomo Kaia Luca Mei Noor Otto
+  Priya Rafi Suki Theo Vera Wale
+  """.words()
+  .list()
+  .map(word => Text(word))
+
+// Players who are near each other on the roster never share a name.
+pub fn name_of(player: PlayerId) -> Text {
+  initial = u8.wrap(player / first_names.size % 26) + 'A'
+  "{first_names[player % first_names.size]} {Char(initial)}"
+}
+
+pub fn secret_of(chosen: Chosen) -> Text {
+  (first, second) = (name_of(chosen.partners.first), name_of(chosen.partners.second))
+  match chosen.rule {
+    :hide => "Hides behind {first}, away from {second}."
+    :midway => "Stands midway between {first} and {second}."
+    :triangle => "Makes a triangle with {first} and {second}."
+    :chase => "Chases a ribbon with {first} and {second}."
+    :wander => "Wanders, with an eye on {first} and {second}."
+  }
+}
+
+pub fn dependents_of(chosen: Chosen) -> Text {
+  (all, direct) =
+    (Int(chosen.dependents).with_commas(), Int(chosen.direct_dependents).with_commas())
+  match chosen.dependents {
+    0 => "Nobody depends on them."
+    1 => "One player depends on them."
+    else => "{all} players depend on them, {direct} directly."
+  }
 }

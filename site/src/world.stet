@@ -3,6 +3,7 @@ import shading { Vec2 }
 import ./crowd { Crowd }
 import ./hearing { Call }
 import ./shouts { Rule }
+import ./spotlight { Spotlight }
 
 // A longer step than this would make the players overshoot.
 const longest_step = 0.034
@@ -11,11 +12,12 @@ const longest_step = 0.034
 pub type World {
   pub readonly crowd: Crowd,
   pub readonly call: Call = Call { shout: shouts.silence, at: Vec2.zero(), age: 100 },
+  pub readonly spotlight: Spotlight,
   seconds: F64 = 0.0,
   steps: u32 = 0,
 }
 
-pub fn World.new() -> World { World { crowd: Crowd() } }
+pub fn World.new() -> World { World { crowd: Crowd(), spotlight: Spotlight() } }
 
 // The time for things that go round and round. It starts again every two hours, before it's too
 // large for an F32 to count milliseconds.
@@ -24,6 +26,12 @@ pub fn World.time(self) -> F32 { F32(@seconds - (@seconds / 7200).floor() * 7200
 pub fn World.shout(edit self, rule: Rule, at: Vec2) {
   if @call.shout.next(rule) is some(shout) { @call = Call { shout, at } }
 }
+
+pub fn World.choose(edit self, at: Vec2, reach: F32) {
+  @spotlight = Spotlight.at(at, reach, @crowd.bodies)
+}
+
+pub fn World.choose_nobody(edit self) { @spotlight = Spotlight() }
 
 // A hidden tab gets no frames, so a long gap is cut short.
 pub fn World.advance(edit self, seconds: F64) {
@@ -39,6 +47,7 @@ fn World.step(edit self, seconds: F64) {
   @steps = @steps +% 1
   @call.age += F32(seconds)
   @crowd.listen(@call, @steps, ms)
+  @spotlight.spread(@crowd.minds)
   @crowd.tag(@steps, ms)
   @crowd.run(@time(), F32(seconds))
 }

@@ -145,3 +145,53 @@ test "nobody takes a ribbon unless they've been told to chase" {
   play(edit world, 4)
   expect world.crowd.chase.read()[0].handovers == 0
 }
+
+// A plain search outward from one player, for the spotlight to be compared with.
+fn links_to(chosen: Int, world: World) -> List<Int> {
+  var watchers = List.filled(100_000, List<Int>())
+  for k, mind in world.crowd.minds.items() {
+    watchers[mind.partners.first].push(k)
+    watchers[mind.partners.second].push(k)
+  }
+
+  var links = List.filled(100_000, spotlight.unlinked), queue = Deque<Int>()
+  links[chosen] = 0
+  queue.push_back(chosen)
+  while queue.pop_front() is some(player) {
+    for watcher in watchers[player] {
+      if links[watcher] != spotlight.unlinked { continue }
+      links[watcher] = links[player] + 1
+      queue.push_back(watcher)
+    }
+  }
+
+  links
+}
+
+test "the spotlight lights exactly those who depend on a player, even after everyone picks again" {
+  set_time_limit(5m)
+  var world = World()
+  world.choose(world.crowd.bodies.items()[300].at, 0.001)
+  play(edit world, 1)
+  at_first = links_to(300, world)
+  expect world.spotlight.links.read().map(links => Int(links)) == at_first
+
+  world.shout(each(Rule.hide, Rule.triangle), Vec2.zero())
+  play(edit world, 9)
+  expect links_to(300, world) != at_first
+  expect world.spotlight.links.read().map(links => Int(links)) == links_to(300, world)
+}
+
+test "a tap chooses the eldest player in reach, or failing that someone who's nearest" {
+  var world = World()
+  world.choose(world.crowd.bodies.items()[9].at + vec2(3, 0), 5)
+  expect world.spotlight.chosen() == some(9)
+
+  corner = vec2(165, 105)
+  world.choose(corner, 1)
+  distances = world.crowd.bodies.read().map(body => (body.at - corner).length())
+  expect distances[world.spotlight.chosen() else panic("nobody")] < (distances.min() else 0) + 1
+
+  world.choose_nobody()
+  expect world.spotlight.chosen() is none
+}

@@ -1,0 +1,72 @@
+// The player who's been picked out, and everyone who depends on them: those who have them as a
+// partner, those who have one of those as a partner, and so on.
+import gpu
+import shading { Vec2 }
+import ./bodies { Body }
+import ./minds { Mind }
+import ./roster { PlayerId, player_count }
+
+// How many links of partners lead from a player to the chosen one. No real chain is as long as
+// `unlinked`.
+pub const unlinked = 100
+
+pub type Links = u32 where it <= unlinked
+
+// Each player makes a bid to be chosen, with how far off they are in the high bits and their own
+// number in the low ones. The lowest bid wins.
+const no_bid: u32 = 0xffff_ffff
+const bids_per_ring = 1 << 17
+
+// `winning_bid` has just one item. It stays on the GPU, so the page needn't wait for it.
+pub type Spotlight {
+  pub readonly is_on: Bool = false,
+  pub readonly links: gpu.Buffer<Links>,
+  spare_links: gpu.Buffer<Links>,
+  winning_bid: gpu.Buffer<u32>,
+} where links.size == player_count and spare_links.size == player_count and winning_bid.size == 1
+
+pub fn Spotlight.new() -> Spotlight {
+  links = gpu.Buffer.filled(player_count, Links(unlinked))
+  Spotlight { links, spare_links: links, winning_bid: gpu.Buffer.filled(1, no_bid) }
+}
+
+// Chooses the eldest player within `reach` of a place, since the young have few who depend on them.
+// If nobody's that near, it looks twice as far, then three times, and so on.
+pub fn Spotlight.at(place: Vec2, reach: F32, bodies: gpu.Buffer<Body>) -> Spotlight {
+  require bodies.size == player_count
+
+  var light = Spotlight()
+  light.is_on = true
+  light.winning_bid.scatter(
+    player_count,
+    (a, b) => min(a, b),
+    k => {
+      ring = ((bodies.items()[k].at - place).length() / reach).to_int_clamped(0, 30_000)
+      (0, u32(ring) * bids_per_ring + u32(k))
+    },
+  )
+
+  light
+}
+
+// Only code on the GPU can ask this.
+pub fn Spotlight.chosen(self) -> PlayerId? { PlayerId.of(@winning_bid.items()[0] % bids_per_ring) }
+
+// The light passes along one more link. It's worked out afresh each time, so it also leaves those
+// who've changed partners.
+pub fn Spotlight.spread(edit self, minds: gpu.Buffer<Mind>) {
+  require minds.size == player_count
+
+  if not @is_on { return }
+  @spare_links.each((k, edit links) => {
+    picked = minds.items()[k].partners
+    nearest = min(@links.items()[picked.first], @links.items()[picked.second])
+    links = if k == @winning_bid.items()[0] % bids_per_ring {
+      0
+    } else {
+      min(nearest + 1, unlinked)
+    }
+  })
+
+  swap(edit @links, edit @spare_links)
+}

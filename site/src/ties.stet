@@ -1,0 +1,82 @@
+// The lines that show who the chosen player watches, and who watches them.
+import gpu
+import graphics { RenderPass }
+import shading { Quad, Vec2, abs, fract, saturate, smoothstep }
+import ./colors
+import ./figures { Figure }
+import ./lens { Lens }
+import ./minds { Mind }
+import ./roster { player_count }
+import ./shapes
+import ./spotlight { Spotlight, unlinked }
+
+// Each dependent is joined to whichever partner leads to the chosen player sooner. There are far
+// more of the distant ones, so their lines are fainter.
+pub fn draw_dependents(
+  edit pass: RenderPass,
+  light: Spotlight,
+  minds: gpu.Buffer<Mind>,
+  players: gpu.Buffer<Figure>,
+) {
+  require minds.size == player_count and players.size == player_count
+
+  camera = pass.camera
+  pass.draw(
+    :lines,
+    player_count * 2,
+    1,
+    :add,
+    (vertex, _) => {
+      (picked, links) = (minds.items()[vertex / 2].partners, light.links.items())
+      own = links[picked.player]
+      if own == 0 or own == unlinked { return none }
+      leader = if links[picked.first] <= links[picked.second] {
+        picked.first
+      } else {
+        picked.second
+      }
+
+      end = if vertex % 2 == 0 { picked.player } else { leader }
+      (camera.project(players.items()[end].at), 0.5 / F32(own).powi(2))
+    },
+    (_, strength, _) => colors.lamplight.with_alpha(strength),
+  )
+}
+
+// A line from the chosen player to a partner, in pixels.
+data Tie { from: Vec2, to: Vec2 }
+
+// The chosen player has a large ring, with a dashed line to a small ring round each partner.
+pub fn draw_partners(
+  edit pass: RenderPass,
+  light: Spotlight,
+  minds: gpu.Buffer<Mind>,
+  players: gpu.Buffer<Figure>,
+  lens: Lens,
+) {
+  require minds.size == player_count and players.size == player_count
+
+  ties = gpu.Buffer.filled_by(2, k => {
+    picked = minds.items()[light.chosen() else 0].partners
+    partner = if k == 0 { picked.first } else { picked.second }
+    Tie { from: players.items()[picked.player].at, to: players.items()[partner].at }
+  })
+
+  ring = max(lens.mark_pixels() * 9, lens.pixels_per_meter() * 0.35)
+  pass.draw_quads(
+    ties,
+    :alpha,
+    tie => Quad.stroke(tie.from, tie.to + shading.vec2(0.01, 0), ring * 1.5),
+    (pixel, tie) => {
+      outside = tie.distance_to(pixel.position_2d(), ring) - lens.mark_pixels()
+      shading.gray(saturate(0.5 - outside)).with_alpha(smoothstep(3, 0, outside))
+    },
+  )
+}
+
+fn Tie.distance_to(self, at: Vec2, ring: F32) -> F32 {
+  (from_player, from_partner) = ((at - @from).length(), (at - @to).length())
+  rings = min(abs(from_player - ring), abs(from_partner - ring * 0.65))
+  is_dash = fract(from_player / ring) < 0.55 and from_player > ring and from_partner > ring * 0.65
+  if is_dash { min(rings, shapes.distance_to_line(at, @from, @to) + 0.3) } else { rings }
+}
