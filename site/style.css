@@ -52,6 +52,8 @@ main > footer {
 .pick { --rule: #ffd34d; width: 7.5rem; margin-left: 0.6rem; }
 .pick > svg { width: 1.6rem; }
 
+.zoom { position: fixed; right: 0; bottom: 4.6rem; }
+
 .player-card {
   display: flex; flex-wrap: wrap; align-items: baseline; gap: 0 0.7rem; position: relative;
   padding: 0.15rem 2.2rem 0.15rem 0.8rem; border-radius: 0.7rem; background: var(--slate); pointer-events: auto;

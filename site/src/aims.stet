@@ -31,6 +31,8 @@ pub fn aim_of(mind: Mind, sight: Sight, time: F32) -> Aim {
   }
 }
 
+pub fn led_to(hand: Vec2) -> Aim { Aim { goal: hand, eagerness: 7, top_speed: 90, agility: 28 } }
+
 fn Sight.middle(self) -> Vec2 { @first.mix(@second, 0.5) }
 
 // On the far side of the first partner from the second.

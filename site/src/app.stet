@@ -1,28 +1,16 @@
 // The page: the playground, with the teacher's controls over it.
 import browser
-import shading { Vec2, vec2 }
+import extra/zoomable/buttons
 import ./game
 import ./player_card { PlayerCard }
-import ./rule_bar { RuleBar, Tool }
-import ./shouts { Rule }
+import ./rule_bar { RuleBar }
+import ./teaching
 import ./words
+import ./zoom
 
-var tool = Tool.shout(:hide)
-
-live hint = match @tool {
+live hint = match teaching.tool {
   :shout(rule) => "Tap the crowd to shout “{words.cry(rule)}”"
-  :pick => "Tap a player to light up everyone who depends on them."
-}
-
-fn use_tool(at: Vec2) {
-  match @tool {
-    :shout(rule) => game.shout(rule, at)
-    :pick => game.choose(at)
-  }
-}
-
-fn place_of(event: PointerEvent) -> Vec2 {
-  vec2(F32(event.x / max(event.width, 1)), F32(event.y / max(event.height, 1)))
+  :pick => "Tap a player to light up everyone who depends on them, or drag one about."
 }
 
 view Page() {
@@ -31,7 +19,11 @@ view Page() {
       role="img"
       aria-label="A playground with a hundred thousand players"
       on.mount={game.show_on(element)}
-      on.pointerdown={use_tool(place_of(event))}
+      on.pointerdown={teaching.press(event)}
+      on.pointermove={teaching.move(event)}
+      on.pointerup={teaching.lift(event)}
+      on.pointercancel={teaching.cancel(event)}
+      on.wheel.prevent={teaching.turn_wheel(event)}
     ></canvas>
     <header>
       <h1>"Keep Someone Between You"</h1>
@@ -44,7 +36,14 @@ view Page() {
       }
     </header>
     <Bubble/>
-    <footer><RuleBar tool={@tool} on.choose={@tool = value}/></footer>
+    <div class="zoom">
+      <buttons.Buttons
+        can_zoom_in={game.zoom.scale() < zoom.closest}
+        can_zoom_out={game.zoom.scale() > 1}
+        on.zoom={teaching.zoom_by(value)}
+      />
+    </div>
+    <footer><RuleBar tool={teaching.tool} on.choose={teaching.take_up(value)}/></footer>
   </main>
 }
 

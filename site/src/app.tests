@@ -1,8 +1,10 @@
+import shading { vec2 }
 import test_tabs { BrowserTab, TestColor, css, open_blank_tab, open_tab, wait }
 import ./picking
 import ./ribbons
 import ./roster
 import ./strolling
+import ./shouts
 
 with test_tabs
 
@@ -145,6 +147,47 @@ test "picking a player rings them, tells their secret, and lights up those who d
   draw_frames(tab, 6)
   expect tab.count(css(".player-card")) == 0
   expect colors_around(tab, 290, 280).count(is_wanderer) > 5
+}
+
+test "a player can be dragged into an empty corner, and leaves a chalk line on the way" {
+  set_time_limit(10m)
+  tab = open_playground()
+  wait(100ms)
+  tab.click("Pick")
+  (x, y) = start_of(146)
+  tab.point_at(css("canvas"), x, y)
+  tab.pointer_down()
+  tab.point_at(css("canvas"), 70, 40)
+  wait(3s)
+  draw_frames(tab, 1)
+  expect colors_around(tab, 64, 40).any(is_white)
+  expect colors_around(tab, 70, 65).all(is_asphalt)
+
+  // The player runs straight down, and their ring goes with them.
+  tab.point_at(css("canvas"), 70, 120)
+  draw_frames(tab, 8)
+  expect not colors_around(tab, 64, 40).any(is_white)
+  expect colors_around(tab, 70, 65).any(color => color.r > color.b)
+}
+
+fn is_shirt(color: TestColor) -> Bool { color.b > 150 }
+
+test "from close up, players are separate figures with ground between them" {
+  set_time_limit(10m)
+  tab = open_playground()
+  wait(100ms)
+  for _ in 0..5 { tab.click("Zoom in") }
+  expect tab.is_disabled("Zoom in")
+
+  draw_frames(tab, 1)
+  samples = List.filled_by(
+    150,
+    k => tab.color_at(css("canvas"), F64(20 + k % 15 * 41), F64(40 + k / 15 * 29)),
+  )
+  expect samples.count(is_shirt) >= 2 and samples.count(is_asphalt) > 100
+
+  tab.click("Show all")
+  expect tab.is_disabled("Zoom out")
 }
 
 test "a browser with no GPU is told so" {

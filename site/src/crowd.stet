@@ -1,5 +1,6 @@
 // All of the players, who live on the GPU.
 import gpu
+import shading { Vec2 }
 import ./aims { Sight }
 import ./bodies { Body }
 import ./chase { Chase }
@@ -9,6 +10,7 @@ import ./partners { Partners }
 import ./roster { PlayerId, player_count }
 import ./seating
 import ./shouts { Shout }
+import ./spotlight { Spotlight }
 import ./strolling
 
 // Each step works out the new bodies from the old, so two buffers take turns.
@@ -56,11 +58,18 @@ pub fn Crowd.tag(edit self, step: u32, ms: u8) {
   chase.play(edit @chase, @minds, @bodies, step, ms)
 }
 
-pub fn Crowd.run(edit self, time: F32, seconds: F32) {
+// If there's a `hand`, the chosen player goes to it and ignores their rule.
+pub fn Crowd.run(edit self, time: F32, seconds: F32, light: Spotlight, hand: Vec2?) {
   @spare_bodies.each((k, edit body) => {
     mind = @minds.items()[k]
     sight = sight_of(mind.partners, @bodies.items(), @chase.items()[0])
-    body = @bodies.items()[k].run(aims.aim_of(mind, sight, time), seconds)
+    aim = if hand is some(goal) and light.chosen() == some(PlayerId(k)) {
+      aims.led_to(goal)
+    } else {
+      aims.aim_of(mind, sight, time)
+    }
+
+    body = @bodies.items()[k].run(aim, seconds)
   })
 
   swap(edit @bodies, edit @spare_bodies)

@@ -3,11 +3,13 @@ import browser
 import gpu
 import graphics
 import shading { Vec2, vec2 }
+import extra/gestures { Motion }
 import ./census { Census }
 import ./lens { Lens }
 import ./picture { Picture }
 import ./shouts { Rule }
 import ./world { World }
+import ./zoom { Zoom }
 
 const census_every_ms = 200
 
@@ -20,6 +22,10 @@ type Request = shout(Rule, Vec2) | choose(Vec2) | choose_nobody
 pub var has_gpu: Bool? = none
 pub var latest_census: Census? = none
 pub var announcement: Announcement? = none
+pub var zoom = Zoom()
+
+// Where in the window the chosen player is being led to.
+pub var hand: Vec2? = none
 
 var screen: HTMLCanvasElement? = none
 var requests: List<Request> = []
@@ -39,6 +45,10 @@ pub fn choose(at: Vec2) {
 pub fn choose_nobody() {
   if @has_gpu == true { @requests.push(:choose_nobody) }
 }
+
+pub fn lead_to(at: Vec2?) { @hand = at }
+
+pub fn move_view(motion: Motion, width: F64, height: F64) { @zoom.follow(motion, width, height) }
 
 action announce(said: Announcement) {
   restart if running
@@ -69,10 +79,12 @@ task play {
   loop {
     now = await Window.next_frame()
     graphics.resize_to_display(canvas)
-    camera = Lens.fitting(vec2(F32(max(canvas.width, 1)), F32(max(canvas.height, 1))))
+    size = vec2(F32(max(canvas.width, 1)), F32(max(canvas.height, 1)))
+    camera = @zoom.applied_to(Lens.fitting(size))
     for request in replace(edit @requests, []) { carry_out(request, edit playground, camera) }
 
-    playground.advance((now - last_frame) / 1000)
+    playground.lead_to(@hand.map(at => camera.to_yard(at * size)))
+    playground.advance(min((now - last_frame) / 1000, 0.1) * @zoom.pace())
     last_frame = now
     scene.draw(playground, camera, canvas)
     if now >= census_due {

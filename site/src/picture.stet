@@ -78,11 +78,12 @@ fn Picture.dress_players(edit self, world: World, lens: Lens) {
   })
 }
 
-// Those who depend on the chosen player glow, and everyone else is dimmed.
+// Those who depend on the chosen player glow, and everyone else is dimmed. The chosen one presses
+// hard enough to leave a line even at a sprint.
 fn light_up(edit figure: Figure, links: Links, time: F32) {
   if links == spotlight.unlinked {
     (figure.color, figure.boldness) = (figure.color * 0.3, 0.6)
   } else {
-    (figure.color, figure.boldness) = (colors.lit(links, time), 2.5)
+    (figure.color, figure.boldness) = (colors.lit(links, time), if links == 0 { 200 } else { 2.5 })
   }
 }

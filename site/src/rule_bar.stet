@@ -4,12 +4,10 @@ import widgets/tooltips
 import ./game
 import ./roster
 import ./shouts { Rule }
+import ./teaching { Tool }
 import ./words
 
 pub const rules: [Rule; 5] = [:hide, :midway, :triangle, :chase, :wander]
-
-// What a tap on the playground does.
-pub type Tool = shout(Rule) | pick
 
 pub view RuleBar(tool: Tool, on.choose: Tool) {
   <div class="rules" role="group" aria-label="What a tap does">

@@ -8,11 +8,12 @@ import ./spotlight { Spotlight }
 // A longer step than this would make the players overshoot.
 const longest_step = 0.034
 
-// `call` is the teacher's latest.
+// `call` is the teacher's latest, and `hand` is where the chosen player is being led to.
 pub type World {
   pub readonly crowd: Crowd,
   pub readonly call: Call = Call { shout: shouts.silence, at: Vec2.zero(), age: 100 },
   pub readonly spotlight: Spotlight,
+  hand: Vec2? = none,
   seconds: F64 = 0.0,
   steps: u32 = 0,
 }
@@ -33,7 +34,9 @@ pub fn World.choose(edit self, at: Vec2, reach: F32) {
 
 pub fn World.choose_nobody(edit self) { @spotlight = Spotlight() }
 
-// A hidden tab gets no frames, so a long gap is cut short.
+pub fn World.lead_to(edit self, hand: Vec2?) { @hand = hand }
+
+// This takes at most three steps, so it covers no more than about a tenth of a second.
 pub fn World.advance(edit self, seconds: F64) {
   steps = (seconds / longest_step).ceil().to_int_clamped(0, 3)
   for _ in 0..steps { @step(min(seconds / F64(steps), longest_step)) }
@@ -49,5 +52,5 @@ fn World.step(edit self, seconds: F64) {
   @crowd.listen(@call, @steps, ms)
   @spotlight.spread(@crowd.minds)
   @crowd.tag(@steps, ms)
-  @crowd.run(@time(), F32(seconds))
+  @crowd.run(@time(), F32(seconds), @spotlight, @hand)
 }

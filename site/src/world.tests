@@ -195,3 +195,17 @@ test "a tap chooses the eldest player in reach, or failing that someone who's ne
   world.choose_nobody()
   expect world.spotlight.chosen() is none
 }
+
+test "a player who's led goes to the hand, and back to the game when they're let go" {
+  set_time_limit(5m)
+  var world = World()
+  world.choose(world.crowd.bodies.items()[300].at, 0.001)
+  world.lead_to(vec2(150, -95))
+  play(edit world, 4)
+  expect (world.crowd.bodies.items()[300].at - vec2(150, -95)).length() < 0.1
+  expect world.crowd.bodies.items().count(body => (body.at - vec2(150, -95)).length() < 5) == 1
+
+  world.lead_to(none)
+  play(edit world, 1)
+  expect (world.crowd.bodies.items()[300].at - vec2(150, -95)).length() > 10
+}
