@@ -19,7 +19,7 @@ canvas { position: fixed; inset: 0; width: 100%; height: 100%; max-width: none; 
 .rule-wander { --rule: #a5a3fa; }
 
 main > header {
-  position: fixed; top: 0.7rem; left: 1.1rem; right: 4rem;
+  position: fixed; top: 0.7rem; left: 1.1rem; right: 5.6rem;
   display: flex; flex-wrap: wrap; align-items: baseline; gap: 0 1.2rem;
   color: var(--chalk); text-shadow: 0 0 6px #10131a, 0 0 2px #10131a; pointer-events: none;
 }
@@ -52,6 +52,7 @@ main > footer {
 .pick { --rule: #ffd34d; width: 7.5rem; margin-left: 0.6rem; }
 .pick > svg { width: 1.6rem; }
 
+.corner { position: fixed; top: 0.5rem; right: 0.5rem; display: flex; gap: 0.25rem; }
 .zoom { position: fixed; right: 0; bottom: 4.6rem; }
 
 .player-card {
@@ -65,7 +66,7 @@ main > footer {
 .dependents { color: #ffd34d; }
 
 .bubble {
-  position: fixed; left: clamp(8rem, var(--x), 100% - 8rem); top: max(6rem, var(--y));
+  position: fixed; left: clamp(8rem, var(--x), 100% - 8rem); top: clamp(6rem, var(--y), 100% - 4rem);
   width: max-content; max-width: 15rem; margin: 0; padding: 0.4rem 0.9rem;
   border-radius: 1rem; background: var(--rule); color: #15121c;
   font: 700 1.05rem/1.25 var(--font-heading); text-align: center;

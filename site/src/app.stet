@@ -1,7 +1,9 @@
 // The page: the playground, with the teacher's controls over it.
 import browser
+import icons { Icon }
 import extra/zoomable/buttons
 import ./game
+import ./help { Help }
 import ./player_card { PlayerCard }
 import ./rule_bar { RuleBar }
 import ./teaching
@@ -14,7 +16,7 @@ live hint = match teaching.tool {
 }
 
 view Page() {
-  <main class="dark">
+  <main class="dark" on.keydown={help.press_key(event)}>
     <canvas
       role="img"
       aria-label="A playground with a hundred thousand players"
@@ -35,6 +37,26 @@ view Page() {
         <p class="hint">{@hint}</p>
       }
     </header>
+    <div class="corner">
+      <button
+        class="ghost icon"
+        aria-label="Shout automatically"
+        aria-pressed={teaching.is_automatic}
+        data-tip="Shout automatically"
+        on.click={teaching.toggle_automatic()}
+      >
+        <Icon name={icons.repeat}/>
+      </button>
+      <button
+        class="ghost icon"
+        aria-label="How to play"
+        data-tip="How to play"
+        on.click={help.open()}
+      >
+        <Icon name={icons.info}/>
+      </button>
+    </div>
+    <Help/>
     <Bubble/>
     <div class="zoom">
       <buttons.Buttons

@@ -78,8 +78,8 @@ test "a tap shouts the chosen rule, and those nearby change color" {
   tab.click("Midway")
   expect tab.is_visible("Tap the crowd to shout “Stand midway between your two!”")
   tap(tab, 220, 190)
-  expect tab.texts(css(".bubble")) == ["Stand midway between your two!"]
   wait(1.3s)
+  expect tab.texts(css(".bubble")) == ["Stand midway between your two!"]
   draw_frames(tab, 2)
   expect tab.color_at(css("canvas"), 220, 190).g > 250  // This is the teacher.
   expect colors_around(tab, 235, 200).count(is_midway) > 5
@@ -188,6 +188,46 @@ test "from close up, players are separate figures with ground between them" {
 
   tab.click("Show all")
   expect tab.is_disabled("Zoom out")
+}
+
+test "the page shouts by itself until the person does, and a key shouts too" {
+  set_time_limit(10m)
+  tab = open_playground()
+  wait(4.5s)
+  expect tab.count(css(".bubble")) == 0
+
+  wait(1.5s)
+  expect tab.texts(css(".bubble")) == ["Keep one between you and the other!"]
+  expect followers(tab)[0] > 100
+  expect tab.attribute("Shout automatically", "aria-pressed") == "true"
+
+  tab.press("4")
+  wait(1s)
+  expect tab.texts(css(".bubble")) == ["Chase a ribbon!"]
+  expect followers(tab)[3] > 100
+  expect tab.attribute("Shout automatically", "aria-pressed") == "false"
+}
+
+test "the game starts again after the GPU is lost" {
+  set_time_limit(10m)
+  tab = open_playground()
+  wait(300ms)
+  tab.press("3")
+  wait(700ms)
+  expect followers(tab)[2] > 100
+
+  tab.lose_gpu(missing_for: 1s)
+  wait(3s)
+  expect followers(tab) == [0, 0, 0, 0, 100_000]
+}
+
+test "the help explains the game, and closes again" {
+  tab = open_tab("/")
+  tab.click("How to play")
+  expect tab.has_text(css("dialog"), "You're the teacher.")
+  expect tab.has_text(css("dialog"), "Shout Triangle")
+  tab.click("Play")
+  expect tab.count(css("dialog")) == 0
 }
 
 test "a browser with no GPU is told so" {

@@ -1,5 +1,6 @@
 // Counts the crowd on the GPU, so that only a few numbers have to be read back.
 import gpu
+import shading { Vec2 }
 import ./partners { Partners }
 import ./roster { player_count }
 import ./shouts { Rule }
@@ -11,7 +12,8 @@ const rule_count = 5
 // `dependents` includes the `direct_dependents`, who have this player as a partner.
 pub data Chosen { partners: Partners, rule: Rule, dependents: u32, direct_dependents: u32 }
 
-pub data Census { followers: [u32; rule_count], handovers: u32, chosen: Chosen? }
+// `busy_spot` is where some player or other is, so a shout from there will be heard.
+pub data Census { followers: [u32; rule_count], handovers: u32, chosen: Chosen?, busy_spot: Vec2 }
 
 pub fn Census.following(self, rule: Rule) -> Int { @followers[Int(rule)] }
 
@@ -50,6 +52,11 @@ pub fn of(playground: World) -> gpu.Buffer<Census> {
       }
     })
 
-    Census { followers, handovers: players.chase.items()[0].handovers, chosen }
+    Census {
+      followers,
+      handovers: players.chase.items()[0].handovers,
+      chosen,
+      busy_spot: playground.somewhere_in_crowd(),
+    }
   })
 }

@@ -16,8 +16,11 @@ const census_every_ms = 200
 // `at` runs from (0, 0) to (1, 1) across the window.
 pub data Announcement { rule: Rule, at: Vec2 }
 
+// A place in the window, or anywhere that there are players.
+pub type Place = in_window(Vec2) | in_crowd
+
 // Handlers can't reach the world, so they leave requests for the next frame.
-type Request = shout(Rule, Vec2) | choose(Vec2) | choose_nobody
+pub type Request = shout(Rule, Place) | choose(Place) | choose_nobody
 
 pub var has_gpu: Bool? = none
 pub var latest_census: Census? = none
@@ -32,18 +35,8 @@ var requests: List<Request> = []
 
 pub fn show_on(canvas: HTMLCanvasElement) { @screen = canvas }
 
-pub fn shout(rule: Rule, at: Vec2) {
-  if @has_gpu != true { return }
-  @requests.push(:shout(rule, at))
-  announce(Announcement { rule, at })
-}
-
-pub fn choose(at: Vec2) {
-  if @has_gpu == true { @requests.push(:choose(at)) }
-}
-
-pub fn choose_nobody() {
-  if @has_gpu == true { @requests.push(:choose_nobody) }
+pub fn ask(request: Request) {
+  if @has_gpu == true { @requests.push(request) }
 }
 
 pub fn lead_to(at: Vec2?) { @hand = at }
@@ -64,7 +57,8 @@ task find_gpu {
     @has_gpu = await gpu.start()
     if @has_gpu == true {
       await gpu.lost()
-      @has_gpu = none
+      publish.stop()
+      (@has_gpu, @latest_census) = (none, none)
     }
 
     await sleep(2s)
@@ -96,9 +90,20 @@ task play {
 
 fn carry_out(request: Request, edit playground: World, camera: Lens) {
   match request {
-    :shout(rule, at) => playground.shout(rule, camera.to_yard(at * camera.size))
-    :choose(at) => playground.choose(camera.to_yard(at * camera.size), camera.fingertip_meters())
+    :shout(rule, place) => {
+      at = in_yard(place, camera)
+      playground.shout(rule, at)
+      announce(Announcement { rule, at: camera.to_picture(at) / camera.size })
+    }
+    :choose(place) => playground.choose(in_yard(place, camera), camera.fingertip_meters())
     :choose_nobody => playground.choose_nobody()
+  }
+}
+
+fn in_yard(place: Place, camera: Lens) -> Vec2 {
+  match place {
+    :in_window(at) => camera.to_yard(at * camera.size)
+    :in_crowd => @latest_census?.busy_spot else Vec2.zero()
   }
 }
 

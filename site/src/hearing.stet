@@ -64,8 +64,11 @@ pub data Call { shout: Shout, at: Vec2, age: F32 = 0 }
 pub const call_meters: F32 = 26
 const call_seconds: F32 = 0.7
 
+// Anyone who runs past in this time hears it too.
+pub const lingers_seconds: F32 = 2.5
+
 pub fn Call.radius(self) -> F32 { min(@age / call_seconds, 1) * call_meters }
 
 pub fn Call.reaches(self, at: Vec2) -> Bool {
-  @age < call_seconds + 0.3 and (at - @at).length() < @radius()
+  @age < lingers_seconds and (at - @at).length() < @radius()
 }

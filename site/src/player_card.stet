@@ -10,7 +10,7 @@ pub view PlayerCard(chosen: Chosen) {
       {words.name_of(chosen.partners.player)}
       <small>" no. {(Int(chosen.partners.player) + 1).with_commas()}"</small>
     </h2>
-    <button class="ghost icon small" aria-label="Let them go" on.click={game.choose_nobody()}>
+    <button class="ghost icon small" aria-label="Let them go" on.click={game.ask(:choose_nobody)}>
       <Icon name={icons.x}/>
     </button>
     <p class="secret">{words.secret_of(chosen)}</p>

@@ -1,14 +1,15 @@
 // The teacher, who's seen as a bright spot with their voice ringing out from it.
 import shading { Rgb, Vec2, abs, exp, smoothstep }
 import ./colors
-import ./hearing { Call }
+import ./hearing { Call, lingers_seconds }
 
 // The light that a call adds to the ground at `at`.
 pub fn voice(call: Call, at: Vec2, pixels_per_meter: F32) -> Rgb {
-  if call.age > 3 { return shading.black }
+  if call.age > lingers_seconds { return shading.black }
 
   distance = (at - call.at).length()
-  var light = smoothstep(7, 5, distance * pixels_per_meter) * smoothstep(3, 2.2, call.age) * 2
+  var light =
+    smoothstep(7, 5, distance * pixels_per_meter) * smoothstep(lingers_seconds, 2, call.age) * 2
   for echo in 0..3 {
     ring = Call { ..call, age: max(call.age - F32(echo) * 0.14, 0) }.radius()
     line = exp(-abs(distance - ring) * pixels_per_meter * 0.6)

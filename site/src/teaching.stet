@@ -1,7 +1,7 @@
-// What the pointer does on the playground.
+// The teacher's part: what a tap or a drag does, and the lessons that go on when nobody's playing.
 import shading { Vec2, vec2 }
 import extra/gestures { Motion }
-import ./game
+import ./game { Place }
 import ./shouts { Rule }
 
 // What a tap does.
@@ -9,19 +9,43 @@ pub type Tool = shout(Rule) | pick
 
 pub var tool = Tool.shout(:hide)
 
-var pointers = gestures.Pointers.new()
-
 pub fn take_up(chosen: Tool) { @tool = chosen }
 
-// `at` runs from (0, 0) to (1, 1) across the window.
-pub fn use_tool(at: Vec2) {
+pub fn use_tool(place: Place) {
+  @is_automatic = false
   match @tool {
-    :shout(rule) => game.shout(rule, at)
-    :pick => game.choose(at)
+    :shout(rule) => game.ask(:shout(rule, place))
+    :pick => game.ask(:choose(place))
   }
 }
 
-fn in_window(x: F64, y: F64, event: PointerEvent) -> Vec2 {
+// ## Left alone
+
+const lessons: [Rule; 5] = [:hide, :triangle, :chase, :midway, :wander]
+
+// Until the person joins in, the page does the teaching.
+pub var is_automatic = true
+
+var next_lesson = 0
+
+pub fn toggle_automatic() { @is_automatic = not @is_automatic }
+
+task give_lessons {
+  run while @is_automatic and game.has_gpu == true
+
+  await sleep(5s)
+  loop {
+    game.ask(:shout(lessons[@next_lesson], :in_crowd))
+    @next_lesson = (@next_lesson + 1) % lessons.size
+    await sleep(24s)
+  }
+}
+
+// ## The pointer
+
+var pointers = gestures.Pointers.new()
+
+fn fraction_of(x: F64, y: F64, event: PointerEvent) -> Vec2 {
   vec2(F32(x / max(event.width, 1)), F32(y / max(event.height, 1)))
 }
 
@@ -39,15 +63,15 @@ pub fn move(event: PointerEvent) {
   }
 
   if game.hand is none {
-    game.choose(in_window(motion.x - motion.dx, motion.y - motion.dy, event))
+    use_tool(:in_window(fraction_of(motion.x - motion.dx, motion.y - motion.dy, event)))
   }
 
-  game.lead_to(in_window(motion.x, motion.y, event))
+  game.lead_to(fraction_of(motion.x, motion.y, event))
 }
 
 pub fn lift(event: PointerEvent) {
   game.lead_to(none)
-  if @pointers.lift(event) { use_tool(in_window(event.x, event.y, event)) }
+  if @pointers.lift(event) { use_tool(:in_window(fraction_of(event.x, event.y, event))) }
 }
 
 pub fn cancel(event: PointerEvent) {

@@ -2,6 +2,7 @@
 import shading { Vec2 }
 import ./crowd { Crowd }
 import ./hearing { Call }
+import ./roster
 import ./shouts { Rule }
 import ./spotlight { Spotlight }
 
@@ -35,6 +36,11 @@ pub fn World.choose(edit self, at: Vec2, reach: F32) {
 pub fn World.choose_nobody(edit self) { @spotlight = Spotlight() }
 
 pub fn World.lead_to(edit self, hand: Vec2?) { @hand = hand }
+
+// Where some player or other is standing. Only code on the GPU can ask this.
+pub fn World.somewhere_in_crowd(self) -> Vec2 {
+  @crowd.bodies.items()[roster.dice(@steps, 0) % roster.player_count].at
+}
 
 // This takes at most three steps, so it covers no more than about a tenth of a second.
 pub fn World.advance(edit self, seconds: F64) {

@@ -1,0 +1,61 @@
+// The keys, and a dialog that explains the game.
+import extra/gestures
+import widgets/dialog
+import widgets/shortcuts { Command }
+import ./game
+import ./teaching { Tool }
+
+type Action = use(Tool) | let_go | automatic | explain
+
+const commands: List<Command<Action>> = [
+  Command { id: :use(:shout(:hide)), label: "Shout Hide", keys: "1" },
+  Command { id: :use(:shout(:midway)), label: "Shout Midway", keys: "2" },
+  Command { id: :use(:shout(:triangle)), label: "Shout Triangle", keys: "3" },
+  Command { id: :use(:shout(:chase)), label: "Shout Chase", keys: "4" },
+  Command { id: :use(:shout(:wander)), label: "Shout Wander", keys: "5" },
+  Command { id: :use(:pick), label: "Pick someone", keys: "p" },
+  Command { id: :let_go, label: "Let them go", keys: "escape" },
+  Command { id: :automatic, label: "Shout automatically", keys: "a" },
+  Command { id: :explain, label: "How to play", keys: "?" },
+]
+
+var listener = shortcuts.Listener()
+var is_open = false
+
+pub fn open() { @is_open = true }
+
+pub fn press_key(event: KeyEvent) {
+  if gestures.key(event, 1, 1) is some(motion) { game.move_view(motion, 1, 1) }
+  pressed = @listener.press(event, commands) else return
+  match pressed {
+    :use(tool) => {
+      teaching.take_up(tool)
+      teaching.use_tool(:in_crowd)
+    }
+    :let_go => game.ask(:choose_nobody)
+    :automatic => teaching.toggle_automatic()
+    :explain => open()
+  }
+}
+
+pub view Help() {
+  if @is_open {
+    <dialog.Dialog aria-label="How to play" on.close={@is_open = false}>
+      <h2>"How to play"</h2>
+      <p>
+        "A hundred thousand players have each picked two others in secret. Nobody knows what shape "
+        "the crowd is making, since they only watch their own two."
+      </p>
+      <p>
+        "You're the teacher. Choose a rule, and tap near some players to shout it. They tell their "
+        "neighbors, and everyone who hears picks two new partners. Shout a rule again for a new shape."
+      </p>
+      <p>
+        "Scroll or pinch to zoom, and drag to look around, or use + and − and the arrow keys. Time "
+        "slows down as you get close."
+      </p>
+      <shortcuts.Sheet commands={commands}/>
+      <button class="primary" on.click={@is_open = false}>"Play"</button>
+    </dialog.Dialog>
+  }
+}
