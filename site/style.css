@@ -37,7 +37,7 @@ main > footer {
 }
 .rule {
   position: relative; display: grid; grid-template-columns: auto 1fr; align-items: center; gap: 0 0.6rem;
-  width: 9rem; min-width: 0; padding: 0.4rem 0.7rem 0.5rem; overflow: hidden;
+  flex: 0 1 auto; width: 9rem; min-width: 0; padding: 0.4rem 0.7rem 0.5rem; overflow: hidden;
   border-radius: 0.65rem; color: var(--chalk); font-weight: 600; line-height: 1.2; text-align: start;
 }
 .rule:hover { background: rgb(255 255 255 / 0.07); }
@@ -62,7 +62,7 @@ main > footer {
 .player-card h2 { margin: 0; font-size: 1rem; }
 .player-card h2 small { color: #a3aabb; font: 400 0.8rem var(--font-sans); }
 .player-card button { position: absolute; top: 0; right: 0.1rem; }
-.secret { color: var(--rule); }
+.secret, .handovers { color: var(--rule); }
 .dependents { color: #ffd34d; }
 
 .bubble {
@@ -76,7 +76,8 @@ main > footer {
 
 @media (max-width: 60rem) {
   h1 { font-size: 1.05rem; }
-  main > header p { font-size: 0.85rem; }
+  main > header p { font-size: 0.8rem; }
+  .player-card { margin: 0.5rem -5rem 0 -0.5rem; }
   .rules { gap: 0; }
   .rule { grid-template-columns: 1fr; justify-items: center; width: 5rem; margin: 0; padding: 0.25rem 0 0.35rem; font-size: 0.75rem; }
   .rule > svg { width: 2.1rem; height: 1.25rem; }

@@ -1,6 +1,6 @@
 // Where each rule tells a player to be. Nobody knows what shape the crowd is making, since a player
 // looks only at their two partners, and in a chase at the ribbon.
-import shading { Vec2, smoothstep }
+import shading { Vec2, sin, smoothstep }
 import ./bodies { Aim }
 import ./lace
 import ./minds { Mind }
@@ -71,7 +71,9 @@ fn midway(mind: Mind, sight: Sight, time: F32) -> Aim {
 fn triangle(mind: Mind, sight: Sight, time: F32) -> Aim {
   player = mind.partners.player
   pattern = lace.of(player, mind.shout)
-  spot = sight.apex(F32(pattern.height) / 100)
+
+  // The triangles slowly flatten and sharpen, which makes the whole pattern curl and uncurl.
+  spot = sight.apex(F32(pattern.height) / 100 * (0.95 + 0.07 * sin(time * 0.3)))
   if roster.seat_of(player) > 0 { return Aim { goal: spot, eagerness: 7, agility: 28 } }
   Aim { goal: strolling.place_in_ring(player, F32(pattern.radius), time).mix(spot, heed) }
 }

@@ -35,6 +35,9 @@ view Page() {
         <PlayerCard chosen={chosen}/>
       } else {
         <p class="hint">{@hint}</p>
+        if game.latest_census is some(counted) and counted.following(:chase) > 0 {
+          <p class="handovers rule-chase">{words.handovers(counted.handovers)}</p>
+        }
       }
     </header>
     <div class="corner">

@@ -205,6 +205,7 @@ test "the page shouts by itself until the person does, and a key shouts too" {
   wait(1s)
   expect tab.texts(css(".bubble")) == ["Chase a ribbon!"]
   expect followers(tab)[3] > 100
+  expect tab.has_text(css(".handovers"), "Six ribbons, snatched ")
   expect tab.attribute("Shout automatically", "aria-pressed") == "false"
 }
 
@@ -228,6 +229,15 @@ test "the help explains the game, and closes again" {
   expect tab.has_text(css("dialog"), "Shout Triangle")
   tab.click("Play")
   expect tab.count(css("dialog")) == 0
+}
+
+test "every button fits on a phone" {
+  tab = open_tab("/")
+  tab.resize(360, 740)
+  for label in ["Hide", "Wander", "Pick", "Zoom in", "How to play"] {
+    box = tab.bounding_box(label)
+    expect box.x >= 0 and box.x + box.width <= 360 and box.y + box.height <= 740
+  }
 }
 
 test "a browser with no GPU is told so" {

@@ -1,7 +1,7 @@
 // The chalk trails that players leave. They build up in a layer that fades from frame to frame. Its
 // alpha is the amount of chalk, and its color is the sum of the colors that went into that.
 import gpu
-import graphics { Frame, Texture }
+import graphics { Frame, Sampler, Texture }
 import shading { Quad, Rgb, Rgba, Vec2, abs, exp, saturate, smoothstep, vec2 }
 import ./figures { Figure }
 import ./lens { Lens }
@@ -9,6 +9,9 @@ import ./quads
 
 // A trail fades to about a third in this long.
 const fade_seconds: F32 = 0.9
+
+// The layer's smaller copies are what `dust` is made from.
+const with_blurs = Sampler { repeats: false, srgb: false, most_mipmaps: 7 }
 
 // Adds what the players drew in the last `seconds`. The old layer was drawn through `last_lens`, so
 // it's moved to stay on the same ground.
@@ -21,21 +24,27 @@ pub fn update(
 ) -> Texture {
   // The layer has only three digits, so a smaller fade than this would be rounded away.
   kept = min(exp(-seconds / fade_seconds), 0.997)
-  frame.render_to_persistent_texture(0, frame.width, frame.height, (edit pass, before) => {
-    pass.fill_with_alpha(:replace, pixel => {
-      uv = last_lens.to_picture(lens.to_yard(vec2(pixel.x, pixel.y))) / last_lens.size
-      was_in_view = 0 <= uv.x <= 1 and 0 <= uv.y <= 1
-      before.sample(uv) * (if was_in_view { kept } else { 0 })
-    })
+  frame.render_to_persistent_texture(
+    0,
+    frame.width,
+    frame.height,
+    sampler: with_blurs,
+    (edit pass, before) => {
+      pass.fill_with_alpha(:replace, pixel => {
+        uv = last_lens.to_picture(lens.to_yard(vec2(pixel.x, pixel.y))) / last_lens.size
+        was_in_view = 0 <= uv.x <= 1 and 0 <= uv.y <= 1
+        before.sample(uv) * (if was_in_view { kept } else { 0 })
+      })
 
-    quads.draw(
-      edit pass,
-      players,
-      :sum,
-      figure => stroke(figure, lens, seconds),
-      (spot, figure) => mark(spot, figure, lens, seconds),
-    )
-  })
+      quads.draw(
+        edit pass,
+        players,
+        :sum,
+        figure => stroke(figure, lens, seconds),
+        (spot, figure) => mark(spot, figure, lens, seconds),
+      )
+    },
+  )
 }
 
 // Half the width of a stroke, in pixels.
@@ -67,4 +76,17 @@ pub fn over(ground: Rgb, layer: Rgba, roughness: F32) -> Rgb {
   color = layer.rgb() / max(layer.a, 0.0001)
   cover = 1 - exp(-layer.a * (0.3 + roughness * 0.9))
   ground.mix(color.mix(shading.white, saturate(layer.a / 30) * 0.6), cover * 0.92)
+}
+
+// A haze of dust hangs around thick chalk. Each sample is from a blurrier copy of the layer, and
+// they're scattered so that its squares don't show.
+pub fn dust(layer: Texture, uv: Vec2, lens: Lens) -> Rgb {
+  var sum = shading.transparent
+  for k in 0..6 {
+    pixels = lens.mark_pixels() * (5 + F32(k) * 3)
+    offset = shading.direction(F32(k) * 2.4) * (pixels * 0.4) / lens.size
+    sum += layer.sample(uv + offset, shading.log2(pixels)) / 6
+  }
+
+  sum.rgb() * (0.1 / (1 + sum.a * 0.7))
 }

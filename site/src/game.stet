@@ -72,7 +72,7 @@ task play {
   var last_frame = await Window.next_frame(), census_due = 0.0
   loop {
     now = await Window.next_frame()
-    graphics.resize_to_display(canvas)
+    graphics.resize_to_display(canvas, most_pixels: 2_600_000)
     size = vec2(F32(max(canvas.width, 1)), F32(max(canvas.height, 1)))
     camera = @zoom.applied_to(Lens.fitting(size))
     for request in replace(edit @requests, []) { carry_out(request, edit playground, camera) }

@@ -45,7 +45,9 @@ pub fn Picture.draw(edit self, world: World, lens: Lens, canvas: HTMLCanvasEleme
       roughness = yard.grain(at, lens.pixels_per_meter())
       ground = yard.ground(at, lens.pixels_per_meter(), roughness)
       chalked = chalk.over(ground, pixel.sample(trails, pixel.uv), roughness)
-      chalked + teacher.voice(call, at, lens.pixels_per_meter())
+      chalked
+        + chalk.dust(trails, pixel.uv, lens)
+        + teacher.voice(call, at, lens.pixels_per_meter())
     })
 
     quads.draw(

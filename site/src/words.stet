@@ -53,3 +53,7 @@ pub fn dependents_of(chosen: Chosen) -> Text {
     else => "{all} players depend on them, {direct} directly."
   }
 }
+
+pub fn handovers(count: u32) -> Text {
+  "Six ribbons, snatched {Int(count).with_noun("time", "times")}"
+}
