@@ -1,4 +1,6 @@
 // The page: the playground, with the teacher's controls over it.
+must only panic explicitly
+
 import browser
 import icons { Icon }
 import extra/zoomable/buttons

@@ -1,9 +1,8 @@
 // The chalk trails that players leave. They build up in a layer that fades from frame to frame. Its
 // alpha is the amount of chalk, and its color is the sum of the colors that went into that.
-import gpu
 import graphics { Frame, Sampler, Texture }
 import shading { Quad, Rgb, Rgba, Vec2, abs, exp, saturate, smoothstep, vec2 }
-import ./figures { Figure }
+import ./figures { Figure, Figures }
 import ./lens { Lens }
 import ./quads
 
@@ -17,7 +16,7 @@ const with_blurs = Sampler { repeats: false, srgb: false, most_mipmaps: 7 }
 // it's moved to stay on the same ground.
 pub fn update(
   edit frame: Frame,
-  players: gpu.Buffer<Figure>,
+  players: Figures,
   lens: Lens,
   last_lens: Lens,
   seconds: F32,

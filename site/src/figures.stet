@@ -1,6 +1,8 @@
 // How a player looks: a speck from far away, and a child seen from above when the view is close.
+import gpu
 import shading { Quad, Rgb, Rgba, Vec2, fract, saturate, sin, smoothstep, srgb, vec2 }
 import ./lens { Lens }
+import ./roster { player_count }
 import ./shapes
 
 // Half the width of a player's shoulders, in meters.
@@ -9,6 +11,9 @@ const radius: F32 = 0.17
 // `at` and `velocity` are in pixels. `quirk` is a number from 0.0 to 1.0 that makes one child look
 // different from the next, and `boldness` scales how strongly they and their chalk are drawn.
 pub data Figure { at: Vec2, velocity: Vec2, color: Rgb, quirk: F32, boldness: F32 = 1 }
+
+// There's one for each player.
+pub type Figures = gpu.Buffer<Figure> where it.size == player_count
 
 pub fn Figure.quad(self, lens: Lens) -> Quad {
   size = radius * lens.pixels_per_meter()

@@ -28,7 +28,9 @@ pub fn Voices.new() -> Voices {
   Voices { cells: gpu.Buffer.filled(2 * cells_per_layer, u32(0)) }
 }
 
-fn cell_at(at: Vec2, is_hollered: Bool) -> Int {
+type Cell = Int where 0 <= it < 2 * cells_per_layer
+
+fn cell_at(at: Vec2, is_hollered: Bool) -> Cell {
   place = (at + yard.half_size) / cell_meters
   cell = place.y.to_int_clamped(0, rows - 1) * columns + place.x.to_int_clamped(0, columns - 1)
   if is_hollered { cell + cells_per_layer } else { cell }

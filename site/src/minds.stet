@@ -35,6 +35,7 @@ pub fn Mind.hear(edit self, heard: Shout) {
 
 pub fn Mind.wait(edit self, ms: u8) {
   claim @partners == old @partners and @shout == old @shout
+  claim @news_age_ms == min(old @news_age_ms + ms, news_lasts_ms)
 
   @news_age_ms = min(@news_age_ms + ms, news_lasts_ms)
 }

@@ -5,7 +5,7 @@ import graphics { Frame }
 import shading { Vec2, vec2 }
 import ./chalk
 import ./colors
-import ./figures { Figure }
+import ./figures { Figure, Figures }
 import ./lens { Lens }
 import ./quads
 import ./roster { PlayerId, player_count }
@@ -19,7 +19,7 @@ import ./yard
 
 // The chalk trails go on from the last frame's, so this remembers that frame's lens and time.
 pub type Picture {
-  players: gpu.Buffer<Figure>,
+  players: Figures,
   ribbons: Streamers,
   last_lens: Lens? = none,
   last_time: F32 = 0,
@@ -59,8 +59,8 @@ pub fn Picture.draw(edit self, world: World, lens: Lens, canvas: HTMLCanvasEleme
     )
     @ribbons.draw(edit pass, lens, time)
     if world.spotlight.is_on {
-      ties.draw_dependents(edit pass, world.spotlight, world.crowd.minds, @players)
-      ties.draw_partners(edit pass, world.spotlight, world.crowd.minds, @players, lens)
+      ties.draw_dependents(edit pass, world, @players)
+      ties.draw_partners(edit pass, world, @players, lens)
     }
   })
 }

@@ -7,8 +7,8 @@ import ./words
 pub view PlayerCard(chosen: Chosen) {
   <aside class="player-card rule-{chosen.rule.name}" aria-label="The chosen player">
     <h2>
-      {words.name_of(chosen.partners.player)}
-      <small>" no. {(Int(chosen.partners.player) + 1).with_commas()}"</small>
+      {words.name_of(chosen.player)}
+      <small>" no. {(Int(chosen.player) + 1).with_commas()}"</small>
     </h2>
     <button class="ghost icon small" aria-label="Let them go" on.click={game.ask(:choose_nobody)}>
       <Icon name={icons.x}/>

@@ -26,7 +26,9 @@ const lessons: [Rule; 5] = [:hide, :triangle, :chase, :midway, :wander]
 // Until the person joins in, the page does the teaching.
 pub var is_automatic = true
 
-var next_lesson = 0
+type Lesson = Int where 0 <= it < lessons.size
+
+var next_lesson: Lesson = 0
 
 pub fn toggle_automatic() { @is_automatic = not @is_automatic }
 

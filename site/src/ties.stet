@@ -3,23 +3,20 @@ import gpu
 import graphics { RenderPass }
 import shading { Quad, Vec2, abs, fract, saturate, smoothstep }
 import ./colors
-import ./figures { Figure }
+import ./figures { Figures }
 import ./lens { Lens }
 import ./minds { Mind }
-import ./roster { player_count }
+import ./roster { PlayerId, player_count }
 import ./shapes
-import ./spotlight { Spotlight, unlinked }
+import ./spotlight { Links, unlinked }
+import ./world { World }
+
+// A line from a player to a partner, in pixels.
+data Tie { from: Vec2, to: Vec2 }
 
 // Each dependent is joined to whichever partner leads to the chosen player sooner. There are far
 // more of the distant ones, so their lines are fainter.
-pub fn draw_dependents(
-  edit pass: RenderPass,
-  light: Spotlight,
-  minds: gpu.Buffer<Mind>,
-  players: gpu.Buffer<Figure>,
-) {
-  require minds.size == player_count and players.size == player_count
-
+pub fn draw_dependents(edit pass: RenderPass, playground: World, players: Figures) {
   camera = pass.camera
   pass.draw(
     :lines,
@@ -27,37 +24,26 @@ pub fn draw_dependents(
     1,
     :add,
     (vertex, _) => {
-      (picked, links) = (minds.items()[vertex / 2].partners, light.links.items())
-      own = links[picked.player]
-      if own == 0 or own == unlinked { return none }
-      leader = if links[picked.first] <= links[picked.second] {
-        picked.first
-      } else {
-        picked.second
-      }
-
-      end = if vertex % 2 == 0 { picked.player } else { leader }
-      (camera.project(players.items()[end].at), 0.5 / F32(own).powi(2))
+      (tie, links) = try tie_of(try PlayerId.of(vertex / 2), playground, players)
+      (camera.project(if vertex % 2 == 0 { tie.from } else { tie.to }), 0.5 / F32(links).powi(2))
     },
     (_, strength, _) => colors.lamplight.with_alpha(strength),
   )
 }
 
-// A line from the chosen player to a partner, in pixels.
-data Tie { from: Vec2, to: Vec2 }
+fn tie_of(player: PlayerId, playground: World, players: Figures) -> (Tie, Links)? {
+  picked = playground.crowd.minds.items()[player].partners
+  links = playground.spotlight.links.items()
+  if links[player] == 0 or links[player] == unlinked { return none }
+
+  leader = if links[picked.first] <= links[picked.second] { picked.first } else { picked.second }
+  (Tie { from: players.items()[player].at, to: players.items()[leader].at }, links[player])
+}
 
 // The chosen player has a large ring, with a dashed line to a small ring round each partner.
-pub fn draw_partners(
-  edit pass: RenderPass,
-  light: Spotlight,
-  minds: gpu.Buffer<Mind>,
-  players: gpu.Buffer<Figure>,
-  lens: Lens,
-) {
-  require minds.size == player_count and players.size == player_count
-
+pub fn draw_partners(edit pass: RenderPass, playground: World, players: Figures, lens: Lens) {
   ties = gpu.Buffer.filled_by(2, k => {
-    picked = minds.items()[light.chosen() else 0].partners
+    picked = playground.crowd.minds.items()[playground.spotlight.chosen() else 0].partners
     partner = if k == 0 { picked.first } else { picked.second }
     Tie { from: players.items()[picked.player].at, to: players.items()[partner].at }
   })

@@ -34,7 +34,7 @@ pub fn name_of(player: PlayerId) -> Text {
 }
 
 pub fn secret_of(chosen: Chosen) -> Text {
-  (first, second) = (name_of(chosen.partners.first), name_of(chosen.partners.second))
+  (first, second) = (name_of(chosen.first), name_of(chosen.second))
   match chosen.rule {
     :hide => "Hides behind {first}, away from {second}."
     :midway => "Stands midway between {first} and {second}."
