@@ -190,6 +190,24 @@ test "from close up, players are separate figures with ground between them" {
   expect tab.is_disabled("Zoom out")
 }
 
+fn is_lace(color: TestColor) -> Bool { color.g > 90 and color.g > Int(color.b) + 10 }
+
+// After the first shout, the top left house makes dragons that meet in its middle, and the bottom
+// right one makes a hollow snowflake.
+test "triangles add up to laces, with bare ground between them" {
+  set_time_limit(10m)
+  tab = open_playground()
+  wait(100ms)
+  tab.click("Triangle")
+  tap(tab, 320, 190)
+  wait(10s)
+  draw_frames(tab, 3)
+  expect followers(tab) == [0, 0, 100_000, 0, 0]
+  expect colors_around(tab, 150, 108).count(is_lace) > 12
+  expect colors_around(tab, 480, 260).all(is_asphalt)
+  expect colors_around(tab, 235, 190).all(is_asphalt)
+}
+
 test "the page shouts by itself until the person does, and a key shouts too" {
   set_time_limit(10m)
   tab = open_playground()

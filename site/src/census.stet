@@ -43,7 +43,8 @@ data Counts { by_rule: gpu.Buffer<u32>, by_links: gpu.Buffer<u32> }
   where by_rule.size == rule_count and by_links.size == 2
 
 fn count(playground: World) -> Counts {
-  (minds, light) = (playground.crowd.minds, playground.spotlight)
+  minds = playground.crowd.minds
+  light = playground.spotlight
   var by_rule = gpu.Buffer.filled(rule_count, u32(0)), by_links = gpu.Buffer.filled(2, u32(0))
   by_rule.scatter(player_count, (a, b) => a +% b, k => (Int(minds.items()[k].shout.rule()), u32(1)))
   by_links.scatter(

@@ -1,11 +1,12 @@
 // Draws the playground and everyone on it.
 import browser
 import gpu
-import graphics { Frame }
-import shading { Vec2, vec2 }
+import graphics { Fragment, Frame, Texture }
+import shading { Rgb, Vec2 }
 import ./chalk
 import ./colors
 import ./figures { Figure, Figures }
+import ./hearing { Call }
 import ./lens { Lens }
 import ./quads
 import ./roster { PlayerId, player_count }
@@ -40,16 +41,7 @@ pub fn Picture.draw(edit self, world: World, lens: Lens, canvas: HTMLCanvasEleme
   (@last_lens, @last_time) = (lens, time)
 
   frame.render_to_screen(shading.black, (edit pass) => {
-    pass.fill(pixel => {
-      at = lens.to_yard(pixel.position_2d())
-      roughness = yard.grain(at, lens.pixels_per_meter())
-      ground = yard.ground(at, lens.pixels_per_meter(), roughness)
-      chalked = chalk.over(ground, pixel.sample(trails, pixel.uv), roughness)
-      chalked
-        + chalk.dust(trails, pixel.uv, lens)
-        + teacher.voice(call, at, lens.pixels_per_meter())
-    })
-
+    pass.fill(pixel => ground_at(pixel, lens, trails, call))
     quads.draw(
       edit pass,
       @players,
@@ -65,8 +57,18 @@ pub fn Picture.draw(edit self, world: World, lens: Lens, canvas: HTMLCanvasEleme
   })
 }
 
+// Everything that's under the players' feet.
+fn ground_at(pixel: Fragment, lens: Lens, trails: Texture, call: Call) -> Rgb {
+  (at, scale) = (lens.to_yard(pixel.position_2d()), lens.pixels_per_meter())
+  roughness = yard.grain(at, scale)
+  chalked = chalk.over(yard.ground(at, scale, roughness), trails.sample(pixel.uv), roughness)
+  chalked + chalk.dust(trails, pixel.uv, lens) + teacher.voice(call, at, scale)
+}
+
 fn Picture.dress_players(edit self, world: World, lens: Lens) {
-  (crowd, light, time) = (world.crowd, world.spotlight, world.time())
+  crowd = world.crowd
+  light = world.spotlight
+  time = world.time()
   @players.each((k, edit figure) => {
     body = crowd.bodies.items()[k]
     figure = Figure {
