@@ -18,8 +18,11 @@ canvas { position: fixed; inset: 0; width: 100%; height: 100%; max-width: none; 
 .rule-chase { --rule: #dd6bff; }
 .rule-wander { --rule: #a5a3fa; }
 
+/* This keeps the words readable when the crowd is under them. */
+main::after { content: ""; position: fixed; inset: 0 0 auto; height: 4rem; background: linear-gradient(#10131ae6, transparent); pointer-events: none; }
+
 main > header {
-  position: fixed; top: 0.7rem; left: 1.1rem; right: 5.6rem;
+  position: fixed; z-index: 1; top: 0.7rem; left: 1.1rem; right: 5.6rem;
   display: flex; flex-wrap: wrap; align-items: baseline; gap: 0 1.2rem;
   color: var(--chalk); text-shadow: 0 0 6px #10131a, 0 0 2px #10131a; pointer-events: none;
 }
@@ -52,7 +55,7 @@ main > footer {
 .pick { --rule: #ffd34d; width: 7.5rem; margin-left: 0.6rem; }
 .pick > svg { width: 1.6rem; }
 
-.corner { position: fixed; top: 0.5rem; right: 0.5rem; display: flex; gap: 0.25rem; }
+.corner { position: fixed; z-index: 1; top: 0.5rem; right: 0.5rem; display: flex; gap: 0.25rem; }
 .zoom { position: fixed; right: 0; bottom: 4.6rem; }
 
 .player-card {

@@ -73,7 +73,7 @@ fn triangle(mind: Mind, sight: Sight, time: F32) -> Aim {
   pattern = lace.of(player, mind.shout)
 
   // The triangles slowly flatten and sharpen, which makes the whole pattern curl and uncurl.
-  spot = sight.apex(F32(pattern.height) / 100 * (0.95 + 0.07 * sin(time * 0.3)))
+  spot = sight.apex(F32(pattern.height) / 100 * (0.97 + 0.05 * sin(time * 0.2)))
   if roster.seat_of(player) > 0 { return Aim { goal: spot, eagerness: 7, agility: 28 } }
   Aim { goal: strolling.place_in_ring(player, F32(pattern.radius), time).mix(spot, heed) }
 }

@@ -13,6 +13,8 @@ import ./words
 import ./zoom
 
 live hint = match teaching.tool {
+  :shout(_) if teaching.is_automatic =>
+    "Everyone has secretly picked two others. Choose a rule, and tap to shout it."
   :shout(rule) => "Tap the crowd to shout “{words.cry(rule)}”"
   :pick => "Tap a player to light up everyone who depends on them, or drag one about."
 }

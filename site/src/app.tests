@@ -76,8 +76,9 @@ test "a tap shouts the chosen rule, and those nearby change color" {
   expect followers(tab) == [0, 0, 0, 0, 100_000]
 
   tab.click("Midway")
-  expect tab.is_visible("Tap the crowd to shout “Stand midway between your two!”")
+  expect tab.has_text(css(".hint"), "Choose a rule, and tap to shout it.")
   tap(tab, 220, 190)
+  expect tab.is_visible("Tap the crowd to shout “Stand midway between your two!”")
   wait(1.3s)
   expect tab.texts(css(".bubble")) == ["Stand midway between your two!"]
   draw_frames(tab, 2)

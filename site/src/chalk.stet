@@ -22,7 +22,10 @@ pub fn update(
   seconds: F32,
 ) -> Texture {
   // The layer has only three digits, so a smaller fade than this would be rounded away.
-  kept = min(exp(-seconds / fade_seconds), 0.997)
+  fade = min(exp(-seconds / fade_seconds), 0.997)
+
+  // Zooming in blurs the old chalk, so that's partly rubbed out.
+  kept = fade * min(last_lens.pixels_per_meter() / lens.pixels_per_meter(), 1)
   frame.render_to_persistent_texture(
     0,
     frame.width,

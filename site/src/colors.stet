@@ -8,7 +8,7 @@ import ./shouts { Rule }
 import ./strolling
 
 table chalks(rule: Rule) -> (u32, u32, u32) {
-  :wander   => (0x4f8bf5, 0xa5a3fa, 0xffc9e0)
+  :wander   => (0x4f8bf5, 0xa5a3fa, 0xffb8f0)
   :hide     => (0xff4f81, 0xff9248, 0xffe08a)
   :midway   => (0x3d9bff, 0x35e0cf, 0xc8ffd9)
   :triangle => (0x45d68a, 0xc4ee5c, 0xfff0a0)
