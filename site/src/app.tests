@@ -90,7 +90,8 @@ test "a tap shouts the chosen rule, and those nearby change color" {
   expect 5000 < counted[1] < 50_000 and counted[1] + counted[4] == 100_000
 }
 
-fn is_ribbon(color: TestColor) -> Bool { color.r > 180 and color.b < Int(color.r) - 50 }
+// The halo round a holder is pale, so only the silk is this red.
+fn is_ribbon(color: TestColor) -> Bool { color.r > 180 and color.g < Int(color.r) - 70 }
 
 // Where a player starts, in the window.
 fn start_of(player: roster.PlayerId) -> (F64, F64) {
