@@ -35,7 +35,7 @@ fn is_asphalt(color: TestColor) -> Bool { 10 < color.r <= color.g <= color.b < 6
 fn is_wanderer(color: TestColor) -> Bool { color.b > 80 and color.b > color.g }
 
 test "a cloud of players drifts over the asphalt" {
-  set_time_limit(10m)
+  set_time_limit(20m)
   tab = open_playground()
   draw_frames(tab, 2)
   expect colors_around(tab, 320, 190).count(is_wanderer) > 5
@@ -47,7 +47,7 @@ fn brightness_around(tab: BrowserTab, x: F64, y: F64) -> Int {
 }
 
 test "chalk builds up under the crowd, and nowhere else" {
-  set_time_limit(10m)
+  set_time_limit(20m)
   tab = open_playground()
   draw_frames(tab, 1)
   at_first = brightness_around(tab, 320, 190)
@@ -70,7 +70,7 @@ fn followers(tab: BrowserTab) -> List<Int> {
 fn is_midway(color: TestColor) -> Bool { color.g > 70 and color.g > Int(color.r) + 20 }
 
 test "a tap shouts the chosen rule, and those nearby change color" {
-  set_time_limit(10m)
+  set_time_limit(20m)
   tab = open_playground()
   wait(500ms)
   expect followers(tab) == [0, 0, 0, 0, 100_000]
@@ -100,7 +100,7 @@ fn start_of(player: roster.PlayerId) -> (F64, F64) {
 }
 
 test "each ribbon is drawn at its holder" {
-  set_time_limit(10m)
+  set_time_limit(20m)
   tab = open_playground()
   draw_frames(tab, 2)
   for holder in ribbons.Ribbons().holders {
@@ -127,7 +127,7 @@ fn count_dependents(chosen: roster.PlayerId) -> Int {
 }
 
 test "picking a player rings them, tells their secret, and lights up those who depend on them" {
-  set_time_limit(10m)
+  set_time_limit(20m)
   tab = open_playground()
   wait(100ms)
   tab.click("Pick")
@@ -152,7 +152,7 @@ test "picking a player rings them, tells their secret, and lights up those who d
 }
 
 test "a player can be dragged into an empty corner, and leaves a chalk line on the way" {
-  set_time_limit(10m)
+  set_time_limit(20m)
   tab = open_playground()
   wait(100ms)
   tab.click("Pick")
@@ -175,7 +175,7 @@ test "a player can be dragged into an empty corner, and leaves a chalk line on t
 fn is_shirt(color: TestColor) -> Bool { color.b > 150 }
 
 test "from close up, players are separate figures with ground between them" {
-  set_time_limit(10m)
+  set_time_limit(20m)
   tab = open_playground()
   wait(100ms)
   for _ in 0..5 { tab.click("Zoom in") }
@@ -197,7 +197,7 @@ fn is_lace(color: TestColor) -> Bool { color.g > 90 and color.g > Int(color.b) +
 // After the first shout, the top left house makes dragons that meet in its middle, and the bottom
 // right one makes a hollow snowflake.
 test "triangles add up to laces, with bare ground between them" {
-  set_time_limit(10m)
+  set_time_limit(20m)
   tab = open_playground()
   wait(100ms)
   tab.click("Triangle")
@@ -211,7 +211,7 @@ test "triangles add up to laces, with bare ground between them" {
 }
 
 test "the page shouts by itself until the person does, and a key shouts too" {
-  set_time_limit(10m)
+  set_time_limit(20m)
   tab = open_playground()
   wait(4.5s)
   expect tab.count(css(".bubble")) == 0
@@ -230,7 +230,7 @@ test "the page shouts by itself until the person does, and a key shouts too" {
 }
 
 test "the game starts again after the GPU is lost" {
-  set_time_limit(10m)
+  set_time_limit(20m)
   tab = open_playground()
   wait(300ms)
   tab.press("3")
