@@ -139,6 +139,66 @@ test "in a chase, ribbons go only to chasers who can reach them, and there are a
   expect 10 <= moves <= 24
 }
 
+// Shouts from the middle at first, and later from where a player stands. It waits ten seconds, or
+// longer if someone still hasn't heard.
+fn shout_to_all(edit world: World, rule: Rule) {
+  holders = world.crowd.chase.read()[0].ribbons.holders
+  is_first = world.call.shout == shouts.silence
+  world.shout(rule, if is_first { Vec2.zero() } else { world.crowd.bodies.items()[50_000].at })
+  expect world.crowd.chase.read()[0].ribbons.holders == holders
+
+  play(edit world, 10)
+  for _ in 0..20 {
+    if world.crowd.minds.items().all(mind => mind.shout == world.call.shout) { return }
+    play(edit world, 1)
+  }
+
+  panic("someone never heard")
+}
+
+// Each player's two partners, in no matter which order they were picked.
+fn pairs(world: World) -> List<(u32, u32)> {
+  world.crowd.minds.items().map(mind => {
+    (first, second) = (mind.partners.first, mind.partners.second)
+    (min(first, second), max(first, second))
+  })
+}
+
+test "each of seven Chases in a row gives most players another pair, and ribbons are snatched" {
+  set_time_limit(20m)
+  var world = World()
+  shout_to_all(edit world, :chase)
+  for _ in 2..=7 {
+    (before, snatches) = (pairs(world), world.crowd.chase.read()[0].handovers)
+    shout_to_all(edit world, :chase)
+    var changed = 0
+    for k, pair in pairs(world) {
+      if pair != before[k] { changed += 1 }
+    }
+
+    expect changed > 50_000
+    expect world.crowd.chase.read()[0].handovers > snatches
+    expect Set.of(world.crowd.chase.read()[0].ribbons.holders).size == 6
+  }
+}
+
+test "a second Triangle leaves everyone the same pair, and changes the laces" {
+  set_time_limit(10m)
+  var world = World()
+  shout_to_all(edit world, :triangle)
+  var left_alone = copy world
+  play(edit left_alone, 10)
+  shout_to_all(edit world, :triangle)
+  expect pairs(world) == pairs(left_alone)
+
+  var moved = 0
+  for k, body in world.crowd.bodies.items() {
+    if (body.at - left_alone.crowd.bodies.items()[k].at).length() > 5 { moved += 1 }
+  }
+
+  expect moved > 80_000
+}
+
 test "nobody takes a ribbon unless they've been told to chase" {
   set_time_limit(5m)
   var world = World()
