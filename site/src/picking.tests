@@ -28,3 +28,33 @@ test "shouting a rule again changes whom most players pick" {
   players = List.filled_by(1000, k => u32(5000 + k))
   expect players.count(player => pick(player, once) != pick(player, again)) > 500
 }
+
+type ShoutNumber = u32 where 1 <= it <= 500_000_000
+
+fn chase_numbered(number: ShoutNumber) -> Shout {
+  Shout { code: (number - 1) * 8 }.next(:chase) else panic("the numbers ran out")
+}
+
+// The same two in the other order don't count.
+fn changing_pair(earlier: ShoutNumber, later: ShoutNumber) -> Int {
+  (one, other) = (chase_numbered(earlier), chase_numbered(later))
+  var changed = 0
+  for player in 0..roster.player_count {
+    (was, now) = (pick(u32(player), one), pick(u32(player), other))
+    kept = [was.first, was.second]
+    if not (kept.has(now.first) and kept.has(now.second)) { changed += 1 }
+  }
+
+  changed
+}
+
+// A tap can miss the crowd, or be overtaken by the next, so the two Chases that the players end up
+// obeying needn't be numbered one after the other.
+test "a Chase gives most players another pair than any of the dozen before it" {
+  expect changing_pair(u32(each(1..=12)), 13) > 50_000
+}
+
+test "any two Chases give most players different pairs" (earlier: ShoutNumber, later: ShoutNumber) {
+  set_time_limit(5m)
+  expect earlier == later or changing_pair(earlier, later) > 50_000
+}

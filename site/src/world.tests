@@ -1,5 +1,6 @@
 // These run the whole crowd on the CPU.
 import shading { vec2 }
+import ./picking
 
 fn play(edit world: World, seconds: F64) {
   for _ in 0..(seconds * 10).round().to_int_clamped(0, 1000) { world.advance(0.1) }
@@ -164,21 +165,73 @@ fn pairs(world: World) -> List<(u32, u32)> {
   })
 }
 
-test "each of seven Chases in a row gives most players another pair, and ribbons are snatched" {
+// What a cape looks like at a glance, with its sizes in meters. `hem` is the width at its end.
+data Outline { length: Int, hem: Int, tails: Int }
+
+// It's measured from where a class's players stand, down the middle and across the last full row.
+fn outline_of(world: World, class: roster.Class) -> Outline {
+  seats = List.filled_by(
+    roster.seat_count,
+    seat => world.crowd.bodies.items()[roster.player_in(class, u32(seat))].at,
+  )
+
+  rows = seats[1..].chunks(picking.line_width).filter(row => row.size == picking.line_width)
+  last = rows[rows.size - 1]
+  Outline {
+    length: gaps_along(rows.map(row => row[50])).sum().to_int_clamped(0, 9999),
+    hem: (last.map(at => (at - last[0]).length()).max() else 0).to_int_clamped(0, 9999),
+    tails: 1 + gaps_along(last).count(gap => gap > 6),
+  }
+}
+
+fn gaps_along(line: [Vec2]) -> List<F32> {
+  List.filled_by(line.size - 1, k => (line[k + 1] - line[k]).length())
+}
+
+// At any moment some capes are doubling back, so this watches them all for a few seconds.
+fn watch_capes(edit world: World) -> Outline {
+  var all = List<Outline>()
+  for _ in 0..12 {
+    for class in 0..roster.class_count { all.push(outline_of(world, u32(class))) }
+    play(edit world, 0.5)
+  }
+
+  Outline {
+    length: median(all.map(cape => cape.length)),
+    hem: median(all.map(cape => cape.hem)),
+    tails: median(all.map(cape => cape.tails)),
+  }
+}
+
+fn median(measures: [Int]) -> Int { measures.sorted()[measures.size / 2] }
+
+fn is_far_from(a: Int, b: Int) -> Bool { max(a, b) * 10 > min(a, b) * 17 and (a - b).abs() > 10 }
+
+fn Outline.is_plainly_unlike(self, other: Outline) -> Bool {
+  is_far_from(@length, other.length) or is_far_from(@hem, other.hem) or @tails != other.tails
+}
+
+test "each of seven Chases in a row makes other capes from other pairs, and ribbons are snatched" {
   set_time_limit(20m)
   var world = World()
   shout_to_all(edit world, :chase)
+  var last_outline = watch_capes(edit world)
   for _ in 2..=7 {
     (before, snatches) = (pairs(world), world.crowd.chase.read()[0].handovers)
     shout_to_all(edit world, :chase)
+    expect world.crowd.chase.read()[0].handovers > snatches
+    expect Set.of(world.crowd.chase.read()[0].ribbons.holders).size == 6
+
+    outline = watch_capes(edit world)
+    expect outline.is_plainly_unlike(last_outline) and outline.length > 30
+    last_outline = outline
+
     var changed = 0
     for k, pair in pairs(world) {
       if pair != before[k] { changed += 1 }
     }
 
     expect changed > 50_000
-    expect world.crowd.chase.read()[0].handovers > snatches
-    expect Set.of(world.crowd.chase.read()[0].ribbons.holders).size == 6
   }
 }
 
