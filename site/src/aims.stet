@@ -1,7 +1,9 @@
 // Where each rule tells a player to be. Nobody knows what shape the crowd is making, since a player
 // looks only at their two partners, and in a chase at the ribbon.
-import shading { Vec2, sin, smoothstep }
+import math
+import shading { Vec2, cos, sin, smoothstep }
 import ./bodies { Aim }
+import ./capes { Cape }
 import ./lace
 import ./minds { Mind }
 import ./picking { line_width }
@@ -83,16 +85,30 @@ fn chase(mind: Mind, sight: Sight, time: F32) -> Aim {
   player = mind.partners.player
   if sight.held_seconds is some(held) { return flee(player, held, time) }
 
-  seat = roster.seat_of(player)
+  (seat, cape) = (roster.seat_of(player), capes.of(mind.shout))
+  eagerness = F32(cape.eagerness)
   if seat <= line_width {
     // A house's classes start one behind another, so that their rows fall between each other's.
-    lag = F32(4 + seating.corner_of(roster.class_of(player))) / 24
+    lag = 1.0 / 6 + F32(seating.corner_of(roster.class_of(player))) / 4 / eagerness
     return Aim { goal: sight.ribbon, eagerness: 1 / lag, top_speed: 46 }
   }
 
-  lane = F32((seat - 1) % line_width) / (line_width - 1) * 2 - 1
   sideways = (sight.ribbon - sight.middle()).normalize_or_zero().perpendicular()
-  Aim { goal: sight.middle() + sideways * (lane * 0.62), eagerness: 6, top_speed: 46 }
+  goal = sight.middle() + sideways * step_aside(seat - 1, cape)
+  Aim { goal, eagerness, top_speed: 46, agility: eagerness * 2 }
+}
+
+// How many meters to the side of their partners a chaser runs, given their place in the line. The
+// tails spread apart, while each swells and narrows about its own middle.
+fn step_aside(place: u32, cape: Cape) -> F32 {
+  column = place % line_width
+  (first, last) = picking.tail_around(column, cape)
+  middle = (F32(first) + F32(last)) / 2
+
+  // This runs from 0.0 at the front of the cape to 1.0 at its end.
+  along = F32(place - column) * roster.class_count / roster.player_count
+  aside = middle + (F32(column) - middle) * cos(along * F32(cape.turns) * math.pi)
+  (aside / (line_width - 1) * 2 - 1) * F32(cape.flare) / 100
 }
 
 // Whoever has a ribbon sprints away with it, until they tire and are caught.

@@ -1,6 +1,7 @@
 // How a player picks two partners on hearing a rule. If everyone picked at random, every rule would
 // make the same blur. So players pick from those who are older, in a way that suits the rule, and
 // the shapes grow outward from the eldest.
+import ./capes { Cape }
 import ./lace
 import ./partners { Partners }
 import ./roster { PlayerId, dice }
@@ -20,7 +21,7 @@ fn wanted_by(player: PlayerId, shout: Shout) -> (PlayerId, PlayerId) {
     :wander => older_deskmates(player, shout)
     :midway => on_a_thread(player, shout)
     :hide => ahead_in_line(player, shout)
-    :chase => either_side_ahead(player)
+    :chase => either_side_ahead(player, shout)
     :triangle => ends_of_gap(player, shout)
   }
 }
@@ -82,6 +83,8 @@ fn on_a_thread(player: PlayerId, shout: Shout) -> (PlayerId, PlayerId) {
 // A class lines up behind its captain in rows of this many.
 pub const line_width = 110
 
+type Column = u32 where it < line_width
+
 // A player hides behind someone in the row ahead. Shouts take turns at whom they hide from: their
 // partner's own partner, which twists the line into a rope, or the captain, which fans it out.
 fn ahead_in_line(player: PlayerId, shout: Shout) -> (PlayerId, PlayerId) {
@@ -92,14 +95,24 @@ fn ahead_in_line(player: PlayerId, shout: Shout) -> (PlayerId, PlayerId) {
 }
 
 // Each chaser follows the two who are ahead and to either side, which weaves the line into a sheet.
-fn either_side_ahead(player: PlayerId) -> (PlayerId, PlayerId) {
+// How far to the side is a matter of luck at each shout, but they stay within their own tail.
+fn either_side_ahead(player: PlayerId, shout: Shout) -> (PlayerId, PlayerId) {
   (class, seat) = (roster.class_of(player), roster.seat_of(player))
   if seat <= line_width { return (class, seating.next_in_house(class)) }
 
   column = (seat - 1) % line_width
   row_start = seat - column - line_width
-  (left, right) = (max(column, 1) - 1, min(column + 1, line_width - 1))
+  (first, last) = tail_around(column, capes.of(shout))
+  reach = 1 + dice(player, shout.code) % 3
+  (left, right) = (max(column, first + reach) - reach, min(column + reach, last))
   (roster.player_in(class, row_start + left), roster.player_in(class, row_start + right))
+}
+
+// The first and last columns of the tail that a column is in.
+pub fn tail_around(column: Column, cape: Cape) -> (Column, Column) {
+  width = line_width / cape.tails
+  first = column - column % width
+  (first, min(first + width, line_width) - 1)
 }
 
 // Someone in the row ahead, either straight ahead or one place to the side.

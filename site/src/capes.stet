@@ -1,0 +1,32 @@
+// The forms that chasers add up to, as they stream after a ribbon.
+import ./shouts { Shout }
+
+// A cape forks into `tails`, and each of those turns between widening and narrowing `turns` times
+// along its length. `flare` is how many centimeters its edge moves out from one row to the next.
+// `eagerness` is how closely a row follows the one ahead, so an eager cape is a short one.
+pub table Cape | tails: u32 | turns: u32 | flare: u32 | eagerness: u32 {
+  train        | 1          | 0          | 62         | 6
+  fan          | 1          | 0          | 130        | 16
+  plait        | 1          | 3          | 260        | 6
+  swallowtail  | 2          | 1          | 130        | 8
+  leaf         | 1          | 1          | 170        | 12
+  fringe       | 5          | 1          | 100        | 7
+}
+
+// Each shout moves on to the next form, in an order that keeps the most alike of them apart.
+pub fn of(shout: Shout) -> Cape {
+  match shout.number() % 6 {
+    1 => :train
+    2 => :fan
+    3 => :plait
+    4 => :swallowtail
+    5 => :leaf
+    else => :fringe
+  }
+}
+
+// A Chase looks different from the last, even if the crowd missed up to four shouts in between.
+pub proof fn the_next_chase_has_another_cape(last: Shout, next: Shout) {
+  require 1 <= next.number() - last.number() <= 5
+  claim of(next) != of(last)
+}
