@@ -247,6 +247,11 @@ test "the help explains the game, and closes again" {
   tab.click("How to play")
   expect tab.has_text(css("dialog"), "You're the teacher.")
   expect tab.has_text(css("dialog"), "Shout Triangle")
+  expect tab.has_text(
+    css("dialog"),
+    "Shout Hide, Triangle or Chase twice in a row for a new shape.",
+  )
+  expect not tab.has_text(css("dialog"), "new partners")
   tab.click("Play")
   expect tab.count(css("dialog")) == 0
 }

@@ -48,7 +48,8 @@ pub view Help() {
       </p>
       <p>
         "You're the teacher. Choose a rule, and tap near some players to shout it. They tell their "
-        "neighbors, and everyone who hears picks two new partners. Shout a rule again for a new shape."
+        "neighbors, and everyone who hears takes it up. Shout Hide, Triangle or Chase twice in a row "
+        "for a new shape. A second Midway or Wander changes less."
       </p>
       <p>
         "Scroll or pinch to zoom, and drag to look around, or use + and − and the arrow keys. Time "

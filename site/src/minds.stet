@@ -24,7 +24,7 @@ pub fn Mind.new(player: PlayerId) -> Mind {
   Mind { partners, shout: shouts.silence, news_age_ms: news_lasts_ms }
 }
 
-// A newer shout is adopted, with new partners to go with it. Any other changes nothing.
+// A newer shout is adopted, with partners picked to suit it. Any other changes nothing.
 pub fn Mind.hear(edit self, heard: Shout) {
   claim @partners.player == old @partners.player
   claim if heard.number() > old @shout.number() { @shout == heard } else { self == old self }
