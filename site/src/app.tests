@@ -1,5 +1,5 @@
 import shading { vec2 }
-import test_tabs { BrowserTab, TestColor, css, open_blank_tab, open_tab, wait }
+import test_tabs { BoundingBox, BrowserTab, TestColor, css, open_blank_tab, open_tab, wait }
 import ./picking
 import ./ribbons
 import ./roster
@@ -254,6 +254,26 @@ test "the help explains the game, and closes again" {
   expect not tab.has_text(css("dialog"), "new partners")
   tab.click("Play")
   expect tab.count(css("dialog")) == 0
+}
+
+fn is_within(inner: BoundingBox, outer: BoundingBox) -> Bool {
+  outer.x <= inner.x <= outer.x + outer.width - inner.width
+    and outer.y <= inner.y <= outer.y + outer.height - inner.height
+}
+
+fn shows_top_of_help(tab: BrowserTab) -> Bool {
+  wait(500ms)
+  frame = tab.bounding_box(css("dialog"))
+  is_within(tab.bounding_box(css("dialog h2")), frame)
+    and is_within(tab.bounding_box(css("dialog h2 + p")), frame)
+}
+
+test "the help opens at its title in a window that's too short for it" {
+  tab = open_tab("/")
+  (width, height) = each((375, 667), (960, 600))
+  tab.resize(width, height)
+  tab.click("How to play")
+  expect shows_top_of_help(tab)
 }
 
 test "every button fits on a phone" {
