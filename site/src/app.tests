@@ -268,12 +268,23 @@ fn shows_top_of_help(tab: BrowserTab) -> Bool {
     and is_within(tab.bounding_box(css("dialog h2 + p")), frame)
 }
 
-test "the help opens at its title in a window that's too short for it" {
+test "the help opens at its top, in any window and however it was left, and Play and Esc close it" {
+  set_time_limit(5m)
   tab = open_tab("/")
-  (width, height) = each((375, 667), (960, 600))
+  (width, height) = each((375, 667), (960, 600), (640, 400), (320, 480), (667, 320), (1400, 1000))
   tab.resize(width, height)
   tab.click("How to play")
   expect shows_top_of_help(tab)
+
+  tab.focus("Play")  // This scrolls it to its end.
+  tab.click("Play")
+  expect tab.count(css("dialog")) == 0
+
+  tab.press("?")
+  expect shows_top_of_help(tab)
+
+  tab.press("escape")
+  expect tab.count(css("dialog")) == 0
 }
 
 test "every button fits on a phone" {
