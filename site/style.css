@@ -68,6 +68,8 @@ main > footer {
 .secret, .handovers { color: var(--rule); }
 .dependents { color: #ffd34d; }
 
+dialog h2:focus { outline: none; }
+
 .bubble {
   position: fixed; left: clamp(8rem, var(--x), 100% - 8rem); top: clamp(6rem, var(--y), 100% - 4rem);
   width: max-content; max-width: 15rem; margin: 0; padding: 0.4rem 0.9rem;

@@ -41,7 +41,8 @@ pub fn press_key(event: KeyEvent) {
 pub view Help() {
   if @is_open {
     <dialog.Dialog aria-label="How to play" on.close={@is_open = false}>
-      <h2>"How to play"</h2>
+      // A dialog scrolls to whatever has the focus, which would otherwise be Play, at its end.
+      <h2 tabindex="-1" autofocus>"How to play"</h2>
       <p>
         "A hundred thousand players have each picked two others in secret. Nobody knows what shape "
         "the crowd is making, since they only watch their own two."
