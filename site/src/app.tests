@@ -182,10 +182,7 @@ test "from close up, players are separate figures with ground between them" {
   expect tab.is_disabled("Zoom in")
 
   draw_frames(tab, 1)
-  samples = List.filled_by(
-    150,
-    k => tab.color_at(css("canvas"), F64(20 + k % 15 * 41), F64(40 + k / 15 * 29)),
-  )
+  samples = scattered_colors(tab)
   expect samples.count(is_shirt) >= 2 and samples.count(is_asphalt) > 100
 
   tab.click("Show all")
@@ -227,6 +224,110 @@ test "the page shouts by itself until the person does, and a key shouts too" {
   expect followers(tab)[3] > 100
   expect tab.has_text(css(".handovers"), "Six ribbons, snatched ")
   expect tab.attribute("Shout automatically", "aria-pressed") == "false"
+}
+
+fn is_glaring(color: TestColor) -> Bool { color.r > 250 and color.g > 200 }
+
+// The teacher is a spot about 12 pixels across. Reading pixels is slow, so this starts in the
+// middle.
+fn shows_teacher(tab: BrowserTab) -> Bool {
+  spots = List.filled_by(105 * 65, k => (6 + k % 105 * 6, 6 + k / 105 * 6))
+  for (x, y) in spots.sorted_by(((x, y)) => (x - 320).abs() + (y - 200).abs()) {
+    if not is_glaring(tab.color_at(css("canvas"), F64(x), F64(y))) { continue }
+    if colors_around(tab, F64(x), F64(y)).count(is_glaring) > 15 { return true }
+  }
+
+  false
+}
+
+// The chosen player's ring is 6.3 pixels in radius, which is larger than their partners' rings.
+fn is_ring_around(tab: BrowserTab, x: F64, y: F64) -> Bool {
+  for k in 0..12 {
+    out = shading.direction(F32(k) * 0.5236) * 6.3
+    color = tab.color_at(css("canvas"), x + F64(out.x), y + F64(out.y))
+    if min(color.r, min(color.g, color.b)) < 130 { return false }
+  }
+
+  true
+}
+
+fn shows_ring_near(tab: BrowserTab, x: F64, y: F64) -> Bool {
+  for k in 0..31 * 31 {
+    if is_ring_around(tab, x + F64(k % 31 - 15), y + F64(k / 31 - 15)) { return true }
+  }
+
+  false
+}
+
+fn player_on_card(tab: BrowserTab) -> roster.PlayerId {
+  number = tab.texts(css(".player-card h2 small"))[0].replace("no.", "").replace(",", "")
+  u32((number.trim().to_int() else panic("the card has no number")) - 1)
+}
+
+fn is_hider(color: TestColor) -> Bool { color.r > 150 and color.r > color.b + 40 }
+
+fn scattered_colors(tab: BrowserTab) -> List<TestColor> {
+  List.filled_by(
+    150,
+    k => tab.color_at(css("canvas"), F64(20 + k % 15 * 41), F64(40 + k / 15 * 29)),
+  )
+}
+
+// The key comes straight after the zoom, with no frame in between.
+test "zoomed in, a number key shouts from inside the window" {
+  set_time_limit(20m)
+  tab = open_playground()
+  wait(300ms)
+  for _ in 0..3 { tab.click("Zoom in") }
+  tab.press("1")
+  wait(3.8s)  // Time runs at a quarter of its speed.
+  draw_frames(tab, 2)
+  expect shows_teacher(tab)
+  expect scattered_colors(tab).count(is_hider) > 10
+}
+
+test "zoomed in, P picks a player in the window" {
+  set_time_limit(20m)
+  tab = open_playground()
+  wait(100ms)
+  for _ in 0..3 { tab.click("Zoom in") }
+  tab.press("p")
+  wait(300ms)
+  draw_frames(tab, 1)
+
+  // They've hardly moved from where they started.
+  (start_x, start_y) = start_of(player_on_card(tab))
+  (x, y) = (320 + (start_x - 320) * 8, 200 + (start_y - 200) * 8)
+  expect 0 < x < 640 and 0 < y < 400
+  expect shows_ring_near(tab, x, y)
+}
+
+// The asphalt's grain is fixed to the ground, so it shows any move of the view.
+test "with nobody in the window, the keys act elsewhere in the crowd, and the view stays put" {
+  set_time_limit(20m)
+  tab = open_playground()
+  wait(300ms)
+  for _ in 0..2 { tab.press("+") }
+  for _ in 0..15 {
+    tab.press("left")
+    tab.press("up")
+  }
+
+  for _ in 0..3 { tab.press("+") }
+  expect tab.is_disabled("Zoom in")
+
+  draw_frames(tab, 2)
+  before = scattered_colors(tab)
+  expect before.all(is_asphalt) and Set.of(before).size > 5
+
+  tab.set_gpu_drawing(false)
+  tab.press("2")
+  tab.press("p")
+  wait(2s)
+  draw_frames(tab, 1)
+  expect followers(tab)[1] > 0
+  expect tab.count(css(".player-card")) == 1
+  expect scattered_colors(tab) == before
 }
 
 test "the game starts again after the GPU is lost" {
