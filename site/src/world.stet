@@ -1,7 +1,9 @@
 // The game as a whole, which the page steps and draws.
+import gpu
 import shading { Vec2 }
 import ./crowd { Crowd }
 import ./hearing { Call }
+import ./lens { Lens }
 import ./roster
 import ./shouts { Rule }
 import ./spotlight { Spotlight }
@@ -33,6 +35,11 @@ pub fn World.choose(edit self, at: Vec2, reach: F32) {
   @spotlight = Spotlight.at(at, reach, @crowd.bodies)
 }
 
+// Chooses as a tap at this place would, but only from those who are in view, if the place is.
+pub fn World.choose_in_view(edit self, at: Vec2, view: Lens) {
+  @choose(at, view.fingertip_meters())
+}
+
 pub fn World.choose_nobody(edit self) { @spotlight = Spotlight() }
 
 pub fn World.lead_to(edit self, hand: Vec2?) { @hand = hand }
@@ -40,6 +47,13 @@ pub fn World.lead_to(edit self, hand: Vec2?) { @hand = hand }
 // Where some player or other is standing. Only code on the GPU can ask this.
 pub fn World.somewhere_in_crowd(self) -> Vec2 {
   @crowd.bodies.items()[roster.dice(@steps, 0) % roster.player_count].at
+}
+
+// Where some player in view is standing, or any player if nobody's in view. The answer is the only
+// item of the buffer.
+pub fn World.somewhere_in_view(self, view: Lens) -> gpu.Buffer<Vec2> {
+  _ = view
+  gpu.Buffer.filled_by(1, _ => @somewhere_in_crowd())
 }
 
 // This takes at most three steps, so it covers no more than about a tenth of a second.

@@ -1,6 +1,8 @@
 // These run the whole crowd on the CPU.
 import shading { vec2 }
+import extra/gestures { Motion }
 import ./picking
+import ./zoom { Zoom }
 
 fn play(edit world: World, seconds: F64) {
   for _ in 0..(seconds * 10).round().to_int_clamped(0, 1000) { world.advance(0.1) }
@@ -321,4 +323,53 @@ test "a player who's led goes to the hand, and back to the game when they're let
   world.lead_to(none)
   play(edit world, 1)
   expect (world.crowd.bodies.items()[300].at - vec2(150, -95)).length() > 10
+}
+
+fn is_in_view(at: Vec2, view: Lens) -> Bool {
+  pixel = view.to_picture(at)
+  0 <= pixel.x <= view.size.x and 0 <= pixel.y <= view.size.y
+}
+
+// A key acts where a player stands, and in view unless nobody is.
+fn expect_keys_to_act_in(view: Lens, edit world: World) {
+  bodies = world.crowd.bodies.read()
+  is_empty = not bodies.any(body => is_in_view(body.at, view))
+  spot = world.somewhere_in_view(view).read()[0]
+  expect bodies.any(body => body.at == spot)
+  expect if is_empty { spot == world.somewhere_in_crowd() } else { is_in_view(spot, view) }
+
+  world.choose_in_view(spot, view)
+  chosen = world.spotlight.chosen() else panic("nobody")
+  expect is_empty or is_in_view(bodies[chosen].at, view)
+}
+
+type Doublings = Int where 0 <= it <= 5
+
+test "the keys act in view, at any zoom and place" (
+  doublings: Doublings,
+  x: u8,
+  y: u8,
+  is_tall: Bool,
+) {
+  set_time_limit(10m)
+  var world = World(), zoomed = Zoom()
+  zoomed.follow(Motion { x: F64(x), y: F64(y), scale: F64(2.pow(doublings)) }, 255, 255)
+  window = if is_tall { vec2(375, 667) } else { vec2(640, 400) }
+  expect_keys_to_act_in(zoomed.applied_to(Lens.fitting(window)), edit world)
+}
+
+// Most of those within a fingertip of them are out of view, and some of those are older.
+test "the keys find a few players who are barely in view, at any edge of the crowd" {
+  set_time_limit(10m)
+  var world = World()
+  outward = each(vec2(1, 0), vec2(-1, 0), vec2(0, 1), vec2(0, -1))
+  reaches = world.crowd.bodies.read().map(body => (body.at.dot(outward) * 1000).to_int() else 0)
+  edge = F32(reaches.sorted()[100_000 - each(1, 3, 30)]) / 1000 - 0.01
+  view = Lens {
+    size: vec2(400, 400),
+    origin: vec2(200, 200) - outward * (200 + edge),
+    east: vec2(1, 0),
+  }
+
+  expect_keys_to_act_in(view, edit world)
 }
