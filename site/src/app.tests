@@ -283,7 +283,7 @@ test "zoomed in, a number key shouts from inside the window" {
   wait(3.8s)  // Time runs at a quarter of its speed.
   draw_frames(tab, 2)
   expect shows_teacher(tab)
-  expect scattered_colors(tab).count(is_hider) > 10
+  expect scattered_colors(tab).count(is_hider) > 5  // Most of these fall between the players.
 }
 
 test "zoomed in, P picks a player in the window" {

@@ -16,8 +16,8 @@ const census_every_ms = 200
 // `at` runs from (0, 0) to (1, 1) across the window.
 pub data Announcement { rule: Rule, at: Vec2 }
 
-// A place in the window, or anywhere that there are players.
-pub type Place = in_window(Vec2) | in_crowd
+// A place in the window, or where there are players: those in view if there are any, or anywhere.
+pub type Place = in_window(Vec2) | in_view | in_crowd
 
 // Handlers can't reach the world, so they leave requests for the next frame.
 pub type Request = shout(Rule, Place) | choose(Place) | choose_nobody
@@ -75,7 +75,7 @@ task play {
     graphics.resize_to_display(canvas, most_pixels: 2_600_000)
     size = vec2(F32(max(canvas.width, 1)), F32(max(canvas.height, 1)))
     camera = @zoom.applied_to(Lens.fitting(size))
-    for request in replace(edit @requests, []) { carry_out(request, edit playground, camera) }
+    for request in replace(edit @requests, []) { await carry_out(request, edit playground, camera) }
 
     playground.lead_to(@hand.map(at => camera.to_yard(at * size)))
     playground.advance(min((now - last_frame) / 1000, 0.1) * @zoom.pace())
@@ -91,18 +91,28 @@ task play {
 fn carry_out(request: Request, edit playground: World, camera: Lens) {
   match request {
     :shout(rule, place) => {
-      at = in_yard(place, camera)
+      at = await in_yard(place, playground, camera)
       playground.shout(rule, at)
       announce(Announcement { rule, at: camera.to_picture(at) / camera.size })
     }
-    :choose(place) => playground.choose(in_yard(place, camera), camera.fingertip_meters())
+    :choose(place) => {
+      at = await in_yard(place, playground, camera)
+      if place == :in_view {
+        playground.choose_in_view(at, camera)
+      } else {
+        playground.choose(at, camera.fingertip_meters())
+      }
+    }
     :choose_nobody => playground.choose_nobody()
   }
 }
 
-fn in_yard(place: Place, camera: Lens) -> Vec2 {
+// To find who's in view, this waits for the GPU, and the game stands still meanwhile. The latest
+// census won't do, since the players and the view may both have moved.
+fn in_yard(place: Place, playground: World, camera: Lens) -> Vec2 {
   match place {
     :in_window(at) => camera.to_yard(at * camera.size)
+    :in_view => (await playground.somewhere_in_view(camera).read()).first() else panic("no answer")
     :in_crowd => @latest_census?.busy_spot else Vec2.zero()
   }
 }

@@ -30,7 +30,7 @@ pub fn press_key(event: KeyEvent) {
   match pressed {
     :use(tool) => {
       teaching.take_up(tool)
-      teaching.use_tool(:in_crowd)
+      teaching.use_tool(:in_view)
     }
     :let_go => game.ask(:choose_nobody)
     :automatic => teaching.toggle_automatic()

@@ -26,6 +26,12 @@ pub fn Lens.to_yard(self, pixel: Vec2) -> Vec2 {
   (pixel - @origin).rotate(vec2(@east.x, -@east.y)) / @east.length_squared()
 }
 
+// How far a place is from the nearest edge of the picture. It's negative for one that's outside.
+pub fn Lens.meters_inside(self, at: Vec2) -> F32 {
+  pixel = @to_picture(at)
+  min(min(pixel.x, @size.x - pixel.x), min(pixel.y, @size.y - pixel.y)) / @pixels_per_meter()
+}
+
 // Marks that aren't part of the playground are sized in these, so they look the same at any zoom.
 pub fn Lens.mark_pixels(self) -> F32 { max(@size.length() / 1500, 0.7) }
 

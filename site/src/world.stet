@@ -4,7 +4,8 @@ import shading { Vec2 }
 import ./crowd { Crowd }
 import ./hearing { Call }
 import ./lens { Lens }
-import ./roster
+import ./lookout
+import ./roster { PlayerId }
 import ./shouts { Rule }
 import ./spotlight { Spotlight }
 
@@ -37,23 +38,23 @@ pub fn World.choose(edit self, at: Vec2, reach: F32) {
 
 // Chooses as a tap at this place would, but only from those who are in view, if the place is.
 pub fn World.choose_in_view(edit self, at: Vec2, view: Lens) {
-  @choose(at, view.fingertip_meters())
+  (fingertip, room) = (view.fingertip_meters(), view.meters_inside(at))
+  @choose(at, if room > 0 { min(fingertip, room) } else { fingertip })
 }
 
 pub fn World.choose_nobody(edit self) { @spotlight = Spotlight() }
 
 pub fn World.lead_to(edit self, hand: Vec2?) { @hand = hand }
 
+fn World.anyone(self) -> PlayerId { roster.dice(@steps, 0) % roster.player_count }
+
 // Where some player or other is standing. Only code on the GPU can ask this.
-pub fn World.somewhere_in_crowd(self) -> Vec2 {
-  @crowd.bodies.items()[roster.dice(@steps, 0) % roster.player_count].at
-}
+pub fn World.somewhere_in_crowd(self) -> Vec2 { @crowd.bodies.items()[@anyone()].at }
 
 // Where some player in view is standing, or any player if nobody's in view. The answer is the only
 // item of the buffer.
 pub fn World.somewhere_in_view(self, view: Lens) -> gpu.Buffer<Vec2> {
-  _ = view
-  gpu.Buffer.filled_by(1, _ => @somewhere_in_crowd())
+  lookout.find(view, @anyone(), @crowd.bodies)
 }
 
 // This takes at most three steps, so it covers no more than about a tenth of a second.
