@@ -388,6 +388,33 @@ test "the help opens at its top, in any window and however it was left, and Play
   expect tab.count(css("dialog")) == 0
 }
 
+fn open_with_card(width: Int, height: Int) -> BrowserTab {
+  tab = open_playground()
+  tab.resize(width, height)
+  wait(100ms)
+  tab.press("p")
+  wait(400ms)
+  tab.click("Hide")
+  tab
+}
+
+fn window_of(tab: BrowserTab) -> BoundingBox { tab.bounding_box(css("canvas")) }
+
+test "words that are shouted just under the corner buttons or the card are clear of both" {
+  set_time_limit(20m)
+  (width, height) = each((640, 400), (375, 667))
+  tab = open_with_card(width, height)
+  (card, corner) = (tab.bounding_box(css(".player-card")), tab.bounding_box(css(".corner")))
+  shade = BoundingBox { ..window_of(tab), height: 64 }
+  for x in [corner.x + corner.width / 2, card.x + card.width / 2] {
+    tap(tab, x, card.y + card.height + 3)
+    wait(400ms)
+    words = tab.bounding_box(css(".bubble"))
+    expect is_within(words, window_of(tab))
+    expect not [card, corner, shade].any(other => words.overlaps(other))
+  }
+}
+
 test "every button fits on a phone" {
   tab = open_tab("/")
   tab.resize(360, 740)
