@@ -415,6 +415,55 @@ test "words that are shouted just under the corner buttons or the card are clear
   }
 }
 
+// How far a point is from a box, across or down.
+fn gap_to(box: BoundingBox, x: F64, y: F64) -> F64 {
+  max(max(box.x - x, x - box.x - box.width), max(box.y - y, y - box.y - box.height))
+}
+
+// The words are whole, on top of anything that they overlap, and beside the shout without hiding
+// the teacher. If the shout is out of the window, they're at the edge that's nearest to it.
+fn expect_words_at(tab: BrowserTab, x: F64, y: F64) {
+  wait(300ms)
+  (words, window) = (tab.bounding_box(css(".bubble")), window_of(tab))
+  expect is_within(words, window)
+
+  others = tab.bounding_boxes(css("main > header, .corner, .zoom button, .rules"))
+    + [BoundingBox { ..window, height: 64 }]
+  is_above_page = tab.count(css(":popover-open .bubble")) == 1
+  expect is_above_page or not others.any(other => words.overlaps(other))
+
+  expect gap_to(words, x.clamp(0, window.width), y.clamp(0, window.height)) < 25
+  expect gap_to(words, x, y) > 6
+}
+
+test "wherever the shout is, its words are whole, uncovered and beside it" {
+  set_time_limit(20m)
+  (width, height) = each((640, 400), (375, 667))
+  tab = open_with_card(width, height)
+  for x in [2, width / 2, width - 2] {
+    for y in [2, 110, 250, height - 2] {
+      tap(tab, F64(x), F64(y))
+      expect_words_at(tab, F64(x), F64(y))
+    }
+  }
+}
+
+test "the words stay with the shout as the view moves, and wait at the edge once it's out of sight" {
+  set_time_limit(20m)
+  tab = open_playground()
+  wait(100ms)
+  for (x, y) in [(200.0, 130.0), (400.0, 270.0)] {
+    tap(tab, x, y)
+    expect_words_at(tab, x, y)
+    for scale in [2.0, 4.0, 8.0] {
+      tab.press("+")
+      expect_words_at(tab, 320 + (x - 320) * scale, 200 + (y - 200) * scale)
+    }
+
+    tab.press("0")
+  }
+}
+
 test "every button fits on a phone" {
   tab = open_tab("/")
   tab.resize(360, 740)
