@@ -70,12 +70,12 @@ main > footer {
 
 dialog h2:focus { outline: none; }
 
+#words { padding: 0; border: 0; overflow: visible; background: none; box-shadow: none; animation: none; pointer-events: none; }
 .bubble {
-  position: fixed; left: clamp(8rem, var(--x), 100% - 8rem); top: clamp(6rem, var(--y), 100% - 4rem);
   width: max-content; max-width: 15rem; margin: 0; padding: 0.4rem 0.9rem;
   border-radius: 1rem; background: var(--rule); color: #15121c;
   font: 700 1.05rem/1.25 var(--font-heading); text-align: center;
-  translate: -50% calc(-100% - 1.4rem); pointer-events: none; animation: pop 0.15s ease-out;
+  animation: pop 0.15s ease-out;
 }
 @keyframes pop { from { scale: 0.6; opacity: 0; } }
 

@@ -4,6 +4,7 @@ must only panic explicitly
 import browser
 import icons { Icon }
 import extra/zoomable/buttons
+import ./bubble { Bubble }
 import ./game
 import ./help { Help }
 import ./player_card { PlayerCard }
@@ -74,19 +75,4 @@ view Page() {
     </div>
     <footer><RuleBar tool={teaching.tool} on.choose={teaching.take_up(value)}/></footer>
   </main>
-}
-
-// The teacher's words, over the place where they were shouted.
-view Bubble() {
-  <div role="status">
-    if game.announcement is some(said) {
-      <p
-        class="bubble rule-{said.rule.name}"
-        style.--x="{F64(said.at.x * 100).round_to(1)}%"
-        style.--y="{F64(said.at.y * 100).round_to(1)}%"
-      >
-        {words.cry(said.rule)}
-      </p>
-    }
-  </div>
 }

@@ -413,6 +413,11 @@ test "words that are shouted just under the corner buttons or the card are clear
     expect is_within(words, window_of(tab))
     expect not [card, corner, shade].any(other => words.overlaps(other))
   }
+
+  // Further down, they go above the shout again.
+  tap(tab, 200, 250)
+  wait(400ms)
+  expect tab.bounding_box(css(".bubble")).y < 200
 }
 
 // How far a point is from a box, across or down.
@@ -462,6 +467,36 @@ test "the words stay with the shout as the view moves, and wait at the edge once
 
     tab.press("0")
   }
+}
+
+test "longer words from the same spot still fit, and a tap goes through them" {
+  set_time_limit(20m)
+  tab = open_playground()
+  wait(100ms)
+  for rule in ["Wander", "Hide"] {
+    tab.click(rule)
+    tap(tab, 600, 250)
+    expect_words_at(tab, 600, 250)
+  }
+
+  expect gap_to(tab.bounding_box(css(".bubble")), 450, 200) < 0
+  tap(tab, 450, 200)
+  expect_words_at(tab, 450, 200)
+}
+
+test "the words give way to the help" {
+  set_time_limit(20m)
+  tab = open_playground()
+  wait(100ms)
+  tab.press("1")
+  wait(200ms)
+  expect tab.count(css(".bubble")) == 1
+
+  tab.press("?")
+  expect tab.count(css(".bubble")) == 0
+
+  tab.press("escape")
+  expect tab.count(css(".bubble")) == 1
 }
 
 test "every button fits on a phone" {

@@ -13,10 +13,11 @@ import ./zoom { Zoom }
 
 const census_every_ms = 200
 
-// `at` runs from (0, 0) to (1, 1) across the window.
+// `at` is in the playground, so that the words stay with the shout as the view moves.
 pub data Announcement { rule: Rule, at: Vec2 }
 
-// A place in the window, or where there are players: those in view if there are any, or anywhere.
+// A place from (0, 0) to (1, 1) across the window, or where some player is. For `in_view` that's a
+// player in the window, unless there are none.
 pub type Place = in_window(Vec2) | in_view | in_crowd
 
 // Handlers can't reach the world, so they leave requests for the next frame.
@@ -93,7 +94,7 @@ fn carry_out(request: Request, edit playground: World, camera: Lens) {
     :shout(rule, place) => {
       at = await in_yard(place, playground, camera)
       playground.shout(rule, at)
-      announce(Announcement { rule, at: camera.to_picture(at) / camera.size })
+      announce(Announcement { rule, at })
     }
     :choose(place) => {
       at = await in_yard(place, playground, camera)

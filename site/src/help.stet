@@ -20,7 +20,7 @@ const commands: List<Command<Action>> = [
 ]
 
 var listener = shortcuts.Listener()
-var is_open = false
+pub var is_open = false
 
 pub fn open() { @is_open = true }
 
