@@ -7,10 +7,10 @@ import ./shouts { Shout }
 pub table Cape | tails: u32 | turns: u32 | flare: u32 | eagerness: u32 {
   train        | 1          | 0          | 62         | 6
   fan          | 1          | 0          | 130        | 16
-  plait        | 1          | 3          | 260        | 6
-  swallowtail  | 2          | 1          | 130        | 8
-  leaf         | 1          | 1          | 170        | 12
   fringe       | 5          | 1          | 100        | 7
+  leaf         | 1          | 1          | 170        | 12
+  plait        | 1          | 3          | 260        | 6
+  swallowtail  | 2          | 2          | 170        | 8
 }
 
 // Each shout moves on to the next form, in an order that keeps the most alike of them apart.
@@ -18,10 +18,10 @@ pub fn of(shout: Shout) -> Cape {
   match shout.number() % 6 {
     1 => :train
     2 => :fan
-    3 => :plait
-    4 => :swallowtail
-    5 => :leaf
-    else => :fringe
+    3 => :fringe
+    4 => :leaf
+    5 => :plait
+    else => :swallowtail
   }
 }
 
