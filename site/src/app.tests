@@ -1,5 +1,7 @@
 import shading { vec2 }
-import test_tabs { BoundingBox, BrowserTab, TestColor, css, open_blank_tab, open_tab, wait }
+import test_tabs {
+  BoundingBox, BrowserTab, TestColor, becomes_true, css, open_blank_tab, open_tab, wait,
+}
 import ./picking
 import ./ribbons
 import ./roster
@@ -497,6 +499,123 @@ test "the words give way to the help" {
 
   tab.press("escape")
   expect tab.count(css(".bubble")) == 1
+}
+
+// How close the view is, and which pixel of the whole playground is in the middle of the window.
+data View { scale: Int, x: F64 = 320, y: F64 = 200 }
+
+// This shouts in the middle of the window, zooms out step by step, and sees where the words have
+// gone. It presses no keys, and leaves the whole playground showing.
+fn measure_view(tab: BrowserTab) -> View {
+  tab.click("Wander")
+  tap(tab, 320, 200)
+  wait(300ms)
+  var scale = 1
+  while tab.is_enabled("Zoom out") {
+    tab.click("Zoom out")
+    scale *= 2
+  }
+
+  wait(300ms)
+  words = tab.bounding_box(css(".bubble"))
+  is_above = tab.attribute(css("#words"), "data-side") == "top"
+  y = if is_above { words.y + words.height + 22 } else { words.y - 22 }
+  View { scale, x: (words.x + words.width / 2).round(), y: y.round() }
+}
+
+fn is_pressed(tab: BrowserTab, label: Str) -> Bool {
+  tab.attribute(label, "aria-pressed") == "true"
+}
+
+test "the view's keys work after the help has been opened by its button" {
+  set_time_limit(20m)
+  tab = open_playground()
+  tab.click("How to play")
+  tab.click("Play")
+  tab.press("+")
+  expect tab.is_enabled("Zoom out")
+
+  tab.press("-")
+  expect tab.is_disabled("Zoom out")
+
+  tab.press("+")
+  expect measure_view(tab) == View { scale: 2 }
+}
+
+test "the view's keys work after a click on a rule, which stays chosen and keeps the focus" {
+  set_time_limit(20m)
+  tab = open_playground()
+  tab.click("Midway")
+  for key in ["+", "+", "left"] { tab.press(key) }
+  expect is_pressed(tab, "Midway") and tab.is_focused("Midway")
+  expect measure_view(tab) == View { scale: 4, x: 320 - 64 / 4 }
+}
+
+test "the view's keys work after a click on Zoom in" {
+  set_time_limit(20m)
+  tab = open_playground()
+  for _ in 0..2 { tab.click("Zoom in") }
+  tab.press("left")
+  if each(false, true) {
+    tab.press("0")
+    expect measure_view(tab) == View { scale: 1 }
+  } else {
+    expect measure_view(tab) == View { scale: 4, x: 320 - 64 / 4 }
+  }
+}
+
+test "the view's keys work after a click on a button that's now disabled" {
+  set_time_limit(20m)
+  tab = open_playground()
+  tab.click("Zoom in")
+  tab.click("Zoom out")
+  expect tab.is_disabled("Zoom out")
+
+  tab.press("+")
+  expect measure_view(tab) == View { scale: 2 }
+}
+
+test "the view's keys work after Tab, and Space still presses the button" {
+  set_time_limit(20m)
+  tab = open_playground()
+  for _ in 0..tab.count(css("button")) {
+    if not tab.is_focused("Triangle") { tab.press("tab") }
+  }
+
+  for key in ["+", "right", "space"] { tab.press(key) }
+  expect is_pressed(tab, "Triangle") and is_pressed(tab, "Shout automatically")
+  expect measure_view(tab) == View { scale: 2, x: 320 + 64 / 2 }
+}
+
+test "while the help is open, the view's keys only scroll it, and a number doesn't shout" {
+  set_time_limit(20m)
+  tab = open_playground()
+  tab.press("?")
+  expect shows_top_of_help(tab)
+
+  top = tab.bounding_box(css("dialog h2")).y
+  for key in ["+", "2", "down"] { tab.press(key) }
+  expect becomes_true(2s, () => tab.bounding_box(css("dialog h2")).y < top - 10)
+
+  tab.press("up")
+  expect becomes_true(2s, () => tab.bounding_box(css("dialog h2")).y == top)
+
+  tab.press("escape")
+  wait(500ms)
+  expect followers(tab) == [0, 0, 0, 0, 100_000]
+  expect measure_view(tab) == View { scale: 1 }
+}
+
+test "with Ctrl or Cmd, the view's keys are left to the browser" {
+  tab = open_tab("/")
+  held = each("ctrl", "meta")
+  tab.click("Midway")
+  tab.press("{held}++")
+  expect tab.is_disabled("Zoom out")
+
+  tab.click("Zoom in")
+  for key in ["-", "0"] { tab.press("{held}+{key}") }
+  expect tab.is_enabled("Zoom out")
 }
 
 test "every button fits on a phone" {
