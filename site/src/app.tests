@@ -618,6 +618,71 @@ test "with Ctrl or Cmd, the view's keys are left to the browser" {
   expect tab.is_enabled("Zoom out")
 }
 
+const button_labels: List<Text> = [
+  "Shout automatically", "How to play", "Zoom in", "Zoom out", "Show all", "Hide", "Midway",
+  "Triangle", "Chase", "Wander", "Pick", "Let them go",
+]
+
+type Touch = click | focus
+
+// This leaves the help closed. The view is zoomed in beforehand, so that a click on Zoom out or
+// Show all disables it, as a click on Let them go takes that away.
+fn touch_button(tab: BrowserTab, label: Str, touch: Touch) {
+  if tab.is_disabled("Zoom out") { tab.click("Zoom in") }
+  match touch {
+    :click => tab.click(label)
+    :focus => tab.focus(label)
+  }
+
+  if tab.count(css("dialog")) == 1 { tab.click("Play") }
+  wait(500ms)
+}
+
+fn has_card(tab: BrowserTab) -> Bool { tab.count(css(".player-card")) == 1 }
+
+fn pick_someone(tab: BrowserTab) {
+  tab.press("p")
+  expect becomes_true(1s, () => has_card(tab))
+}
+
+// What moving the view has to leave alone.
+data PageState { pressed: List<Bool>, focused: List<Bool>, card: List<Text>, followers: List<Int> }
+
+fn state_of(tab: BrowserTab) -> PageState {
+  selectors = button_labels.map(label => "button[aria-label='{label}']")
+  PageState {
+    pressed: selectors.map(button => tab.count(css("{button}[aria-pressed=true]")) == 1),
+    focused: selectors.map(button => tab.count(css("{button}:focus")) == 1),
+    card: tab.texts(css(".player-card h2")),
+    followers: followers(tab),
+  }
+}
+
+test "after any button, each of the view's keys makes one step and does nothing else" {
+  set_time_limit(20m)
+  tab = open_playground()
+  tab.set_frame_rate(4)
+  touch = each(Touch.click, Touch.focus)
+  for label in button_labels {
+    if label == "Let them go" {
+      pick_someone(tab)
+      expect tab.count(css("button")) == button_labels.size
+    }
+
+    tab.click("Hide")
+    if not is_pressed(tab, "Shout automatically") { tab.click("Shout automatically") }
+    touch_button(tab, label, touch)
+    before = state_of(tab)
+
+    // The view would end elsewhere if any of these keys made no step, or two.
+    for key in "+ 0 + + + - left left right up down down".words() { tab.press(key) }
+    wait(500ms)
+    expect (label, state_of(tab)) == (label, before)
+    expect (label, measure_view(tab))
+      == (label, View { scale: 4, x: 320 - 64 / 4, y: 200 + 40 / 4 })
+  }
+}
+
 test "every button fits on a phone" {
   tab = open_tab("/")
   tab.resize(360, 740)
