@@ -7,7 +7,8 @@ import ./teaching { Tool }
 
 type Action = use(Tool) | let_go | automatic | explain
 
-const commands: List<Command<Action>> = [
+// This never changes, but the claim in press_key can't be proved if it's a constant.
+live commands: List<Command<Action>> = [
   Command { id: :use(:shout(:hide)), label: "Shout Hide", keys: "1" },
   Command { id: :use(:shout(:midway)), label: "Shout Midway", keys: "2" },
   Command { id: :use(:shout(:triangle)), label: "Shout Triangle", keys: "3" },
@@ -25,8 +26,21 @@ pub var is_open = false
 pub fn open() { @is_open = true }
 
 pub fn press_key(event: KeyEvent) {
-  if gestures.key(event, 1, 1) is some(motion) { game.move_view(motion, 1, 1) }
-  pressed = @listener.press(event, commands) else return
+  // A key that moves the view never shouts, picks, changes the tool or stops the lessons.
+  claim if game.move_view called {
+    game.ask never called
+      and teaching.take_up never called
+      and teaching.use_tool never called
+      and teaching.toggle_automatic never called
+  }
+
+  // gestures.key would leave a key to the button that has the focus, but no button wants these.
+  if gestures.key(KeyEvent { ..event, target_is_self: true }, 1, 1) is some(motion) {
+    game.move_view(motion, 1, 1)
+    return
+  }
+
+  pressed = @listener.press(event, @commands) else return
   match pressed {
     :use(tool) => {
       teaching.take_up(tool)
@@ -56,7 +70,7 @@ pub view Help() {
         "Scroll or pinch to zoom, and drag to look around, or use + and − and the arrow keys. Time "
         "slows down as you get close."
       </p>
-      <shortcuts.Sheet commands={commands}/>
+      <shortcuts.Sheet commands={@commands}/>
       <button class="primary" on.click={@is_open = false}>"Play"</button>
     </dialog.Dialog>
   }
