@@ -1,6 +1,6 @@
 import shading { vec2 }
 import test_tabs {
-  BoundingBox, BrowserTab, TestColor, becomes_true, css, open_blank_tab, open_tab, wait,
+  BoundingBox, BrowserTab, TestColor, becomes_true, css, open_blank_tab, open_tab, role, wait,
 }
 import ./picking
 import ./ribbons
@@ -681,6 +681,31 @@ test "after any button, each of the view's keys makes one step and does nothing 
     expect (label, measure_view(tab))
       == (label, View { scale: 4, x: 320 - 64 / 4, y: 200 + 40 / 4 })
   }
+}
+
+test "Esc lets a player go at once, though a tooltip is showing" {
+  set_time_limit(20m)
+  tab = open_playground()
+  tab.click("Midway")
+  pick_someone(tab)
+  expect becomes_true(1s, () => tab.count(role(:tooltip)) == 1)
+
+  tab.press("escape")
+  expect becomes_true(1s, () => not has_card(tab))
+  expect tab.count(role(:tooltip)) == 0
+}
+
+test "the Esc that closes the help keeps the player, and the next lets them go" {
+  set_time_limit(20m)
+  tab = open_playground()
+  pick_someone(tab)
+  tab.click("How to play")
+  tab.press("escape")
+  wait(600ms)
+  expect tab.count(css("dialog")) == 0 and has_card(tab)
+
+  tab.press("escape")
+  expect becomes_true(1s, () => not has_card(tab))
 }
 
 test "every button fits on a phone" {
