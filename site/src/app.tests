@@ -524,7 +524,7 @@ fn measure_view(tab: BrowserTab) -> View {
 }
 
 fn is_pressed(tab: BrowserTab, label: Str) -> Bool {
-  tab.attribute(label, "aria-pressed") == "true"
+  tab.attribute(role(:button, label), "aria-pressed") == "true"
 }
 
 test "the view's keys work after the help has been opened by its button" {
@@ -623,15 +623,17 @@ const button_labels: List<Text> = [
   "Triangle", "Chase", "Wander", "Pick", "Let them go",
 ]
 
-type Touch = click | focus
+type Touch = click | focus | hover
 
 // This leaves the help closed. The view is zoomed in beforehand, so that a click on Zoom out or
 // Show all disables it, as a click on Let them go takes that away.
 fn touch_button(tab: BrowserTab, label: Str, touch: Touch) {
   if tab.is_disabled("Zoom out") { tab.click("Zoom in") }
+  button = role(:button, label)
   match touch {
-    :click => tab.click(label)
-    :focus => tab.focus(label)
+    :click => tab.click(button)
+    :focus => tab.focus(button)
+    :hover => tab.hover(button)
   }
 
   if tab.count(css("dialog")) == 1 { tab.click("Play") }
@@ -706,6 +708,53 @@ test "the Esc that closes the help keeps the player, and the next lets them go" 
 
   tab.press("escape")
   expect becomes_true(1s, () => not has_card(tab))
+}
+
+test "after any button, Esc lets the player go" {
+  set_time_limit(20m)
+  tab = open_playground()
+  tab.set_frame_rate(4)
+  touch = each(Touch.click, Touch.focus, Touch.hover)
+  for label in button_labels {
+    pick_someone(tab)
+    touch_button(tab, label, touch)
+
+    // A button that was clicked shows its tooltip at the next key.
+    if touch == :click { pick_someone(tab) }
+    tab.press("escape")
+    expect becomes_true(1s, () => not has_card(tab))
+  }
+}
+
+const tool_keys: List<(Text, Text)> = [
+  ("1", "Hide"), ("2", "Midway"), ("3", "Triangle"), ("4", "Chase"), ("5", "Wander"), ("p", "Pick"),
+]
+
+// There's no GPU here, and so no card. Esc needs one, and has the test above.
+test "after any button, the other keys in the help's list work" {
+  set_time_limit(5m)
+  tab = open_tab("/")
+  tab.press("?")
+  expect tab.texts(css("dialog kbd kbd")) == ["1", "2", "3", "4", "5", "P", "Esc", "A", "?"]
+
+  tab.click("Play")
+  touch = each(Touch.click, Touch.focus, Touch.hover)
+  for label in button_labels.filter(label => label != "Let them go") {
+    for (key, tool) in tool_keys {
+      touch_button(tab, label, touch)
+      tab.press(key)
+      expect is_pressed(tab, tool) and not is_pressed(tab, "Shout automatically")
+    }
+
+    touch_button(tab, label, touch)
+    was_automatic = is_pressed(tab, "Shout automatically")
+    tab.press("a")
+    expect is_pressed(tab, "Shout automatically") != was_automatic
+
+    touch_button(tab, label, touch)
+    tab.press("?")
+    tab.click("Play")
+  }
 }
 
 test "every button fits on a phone" {
