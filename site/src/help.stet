@@ -40,7 +40,20 @@ pub fn press_key(event: KeyEvent) {
     return
   }
 
-  pressed = @listener.press(event, @commands) else return
+  if @listener.press(event, @commands) is some(pressed) { carry_out(pressed) }
+}
+
+// A tooltip keeps Esc from the page's handlers, so this hears it first. The tooltip still hides.
+task hear_escape {
+  run while not @is_open
+
+  loop {
+    await Window.wait_for_key("Escape")
+    carry_out(:let_go)
+  }
+}
+
+fn carry_out(pressed: Action) {
   match pressed {
     :use(tool) => {
       teaching.take_up(tool)
