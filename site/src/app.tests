@@ -625,8 +625,7 @@ const button_labels: List<Text> = [
 
 type Touch = click | focus | hover
 
-// This leaves the help closed. The view is zoomed in beforehand, so that a click on Zoom out or
-// Show all disables it, as a click on Let them go takes that away.
+// This zooms in first, so that Zoom out and Show all can be clicked. It leaves the help closed.
 fn touch_button(tab: BrowserTab, label: Str, touch: Touch) {
   if tab.is_disabled("Zoom out") { tab.click("Zoom in") }
   button = role(:button, label)
@@ -679,9 +678,8 @@ test "after any button, each of the view's keys makes one step and does nothing 
     // The view would end elsewhere if any of these keys made no step, or two.
     for key in "+ 0 + + + - left left right up down down".words() { tab.press(key) }
     wait(500ms)
-    expect (label, state_of(tab)) == (label, before)
-    expect (label, measure_view(tab))
-      == (label, View { scale: 4, x: 320 - 64 / 4, y: 200 + 40 / 4 })
+    expect state_of(tab) == before
+    expect measure_view(tab) == View { scale: 4, x: 320 - 64 / 4, y: 200 + 40 / 4 }
   }
 }
 
