@@ -22,6 +22,14 @@ pub fn Chase.new() -> Chase {
 
 pub fn Chase.held_seconds(self, ribbon: RibbonId) -> F32 { F32(@held_ms[ribbon]) / 1000 }
 
+// How many ribbons have another holder than they had.
+pub spec fn Chase.moves_since(self, before: Chase) -> Int {
+  range_list(0, ribbon_count).count(k => @ribbons.holders[k] != before.ribbons.holders[k])
+}
+
+// The count wraps round.
+pub spec fn Chase.handovers_since(self, before: Chase) -> Int { @handovers -% before.handovers }
+
 // Thousands of players may grab at a ribbon in the same step. Each bids with some luck in the high
 // bits and their own number in the low ones, and the highest bid wins.
 const no_bid: u32 = 0
@@ -46,6 +54,8 @@ pub fn play(
   ms: u8,
 ) {
   require chase.size == 1 and minds.size == player_count and bodies.size == player_count
+  spec before = (old chase).items()[0]
+  claim chase.items()[0].handovers_since(before) == chase.items()[0].moves_since(before)
 
   var bids = gpu.Buffer.filled(ribbon_count, no_bid)
   bids.scatter(
@@ -58,9 +68,7 @@ pub fn play(
     },
   )
 
-  chase.each((_, edit state) => {
-    for ribbon in 0..ribbon_count { state.settle(ribbon, bidder(bids.items()[ribbon]), ms) }
-  })
+  chase.each((_, edit state) => state.settle_all(bids.items(), ms))
 }
 
 fn Chase.within_reach(self, player: PlayerId, bodies: [Body]) -> RibbonId? {
@@ -73,6 +81,18 @@ fn Chase.within_reach(self, player: PlayerId, bodies: [Body]) -> RibbonId? {
   }
 
   none
+}
+
+fn Chase.settle_all(edit self, bids: [u32], ms: u8) {
+  require bids.size == ribbon_count
+  claim @handovers_since(old self) == @moves_since(old self)
+
+  for ribbon in 0..ribbon_count {
+    invariant @handovers_since(old self) == @moves_since(old self)
+    invariant every k in ribbon..ribbon_count { @ribbons.holders[k] == (old @ribbons).holders[k] }
+
+    @settle(ribbon, bidder(bids[ribbon]), ms)
+  }
 }
 
 fn Chase.settle(edit self, ribbon: RibbonId, winner: PlayerId?, ms: u8) {

@@ -27,6 +27,8 @@ pub type Crowd {
     and spare_bodies.size == player_count
     and heard.size == player_count
     and chase.size == 1
+  // Only the game of tag moves a ribbon.
+  claim every method except [tag] { identical(@chase, old @chase) }
 
 pub fn Crowd.new() -> Crowd {
   minds = gpu.Buffer.filled_by(player_count, k => Mind(PlayerId(k)))

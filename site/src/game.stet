@@ -90,6 +90,8 @@ task play {
 }
 
 fn carry_out(request: Request, edit playground: World, camera: Lens) {
+  claim identical(playground.crowd, old playground.crowd)
+
   match request {
     :shout(rule, place) => {
       at = await in_yard(place, playground, camera)

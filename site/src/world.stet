@@ -5,12 +5,14 @@ import ./crowd { Crowd }
 import ./hearing { Call }
 import ./lens { Lens }
 import ./lookout
+import ./ribbons { ribbon_count }
 import ./roster { PlayerId }
 import ./shouts { Rule }
 import ./spotlight { Spotlight }
 
 // A longer step than this would make the players overshoot.
 const longest_step = 0.034
+const most_steps = 3
 
 // `call` is the teacher's latest, and `hand` is where the chosen player is being led to.
 pub type World {
@@ -21,6 +23,13 @@ pub type World {
   seconds: F64 = 0.0,
   steps: u32 = 0,
 }
+  // Only time changes the crowd. So a shout, by itself, moves no ribbon and changes nobody's mind.
+  claim every method except [advance, step] { identical(@crowd, old @crowd) }
+  // No ribbon moves without a handover, and none is handed over twice in a step.
+  claim every method {
+    (before, after) = ((old @crowd).chase.items()[0], @crowd.chase.items()[0])
+    after.moves_since(before) <= after.handovers_since(before) <= most_steps * ribbon_count
+  }
 
 pub fn World.new() -> World { World { crowd: Crowd(), spotlight: Spotlight() } }
 
@@ -59,11 +68,15 @@ pub fn World.somewhere_in_view(self, view: Lens) -> gpu.Buffer<Vec2> {
 
 // This takes at most three steps, so it covers no more than about a tenth of a second.
 pub fn World.advance(edit self, seconds: F64) {
-  steps = (seconds / longest_step).ceil().to_int_clamped(0, 3)
+  steps = (seconds / longest_step).ceil().to_int_clamped(0, most_steps)
   for _ in 0..steps { @step(min(seconds / F64(steps), longest_step)) }
 }
 
 fn World.step(edit self, seconds: F64) {
+  spec before = (old @crowd).chase.items()[0]
+  claim @crowd.chase.items()[0].handovers_since(before)
+    == @crowd.chase.items()[0].moves_since(before)
+
   ms = u8(
     (((@seconds + seconds) * 1000).floor() - (@seconds * 1000).floor()).to_int_clamped(0, 255)
   )

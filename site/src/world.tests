@@ -2,6 +2,7 @@
 import shading { vec2 }
 import extra/gestures { Motion }
 import ./picking
+import ./referee { Referee }
 import ./zoom { Zoom }
 
 fn play(edit world: World, seconds: F64) {
@@ -140,6 +141,25 @@ test "in a chase, ribbons go only to chasers who can reach them, and there are a
 
   // Each ribbon has a head start of three seconds, so it can't move more than four times.
   expect 10 <= moves <= 24
+}
+
+test "ribbons stay where they are when another rule ends a chase, and the next goes on from there" {
+  set_time_limit(10m)
+  var game = Referee()
+  first_holders = copy game.holders
+  game.shout_beside(50_000, :chase)
+  game.watch(5s)
+  expect game.holders.count(holder => not first_holders.has(holder)) >= 4
+
+  game.shout_beside(50_000, each(Rule.wander, Rule.hide, Rule.midway, Rule.triangle))
+  game.watch_until_all_have_heard()
+  (holders, handovers) = (copy game.holders, game.handovers)
+  game.watch(3.5s)  // Every head start runs out in this time.
+  expect game.holders == holders
+
+  game.shout_beside(holders[0], :chase)
+  game.watch(2s)
+  expect game.handovers > handovers
 }
 
 // Shouts from the middle at first, and later from where a player stands. It waits ten seconds, or
