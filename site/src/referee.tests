@@ -3,38 +3,52 @@
 import shading { Vec2 }
 import ./bodies { Body }
 import ./minds { Mind }
-import ./shouts { Rule }
+import ./shouts { Rule, Shout }
 import ./world { World }
 
 const step_ms = 32
 
 // The referee's notes are from the end of the last step, so whatever a test does to `world` between
-// steps is judged too.
+// steps is judged too. While a step is being judged, `now_ms` is when it began.
 pub type Referee {
   pub world: World,
   pub readonly holders: List<u32>,
   pub readonly handovers: Int = 0,
   now_ms: Int = 0,
   snatched_at_ms: List<Int>,
+  minds: List<Mind>,
+  heard_at_ms: List<Int> = List.filled(100_000, 0),
+  teacher: Teacher? = none,
 }
+
+data Teacher { shout: Shout, at: Vec2, shouted_at_ms: Int }
 
 pub fn Referee.new() -> Referee {
   playground = World()
   holders = playground.crowd.chase.read()[0].ribbons.holders.map(holder => u32(holder))
-  Referee { world: playground, holders, snatched_at_ms: List.filled(6, 0) }
+  minds = playground.crowd.minds.read()
+  Referee { world: playground, holders, snatched_at_ms: List.filled(6, 0), minds }
+}
+
+pub fn Referee.shout(edit self, rule: Rule, at: Vec2) {
+  @world.shout(rule, at)
+  @teacher = Teacher { shout: @world.call.shout, at, shouted_at_ms: @now_ms }
 }
 
 // The teacher shouts from where this player stands.
 pub fn Referee.shout_beside(edit self, player: Int, rule: Rule) {
-  @world.shout(rule, @world.crowd.bodies.items()[player].at)
+  @shout(rule, @world.crowd.bodies.items()[player].at)
 }
 
 pub fn Referee.watch(edit self, time: Duration) {
   for _ in 0..time.ms() / step_ms {
     bodies = @world.crowd.bodies.read()
     @world.advance(F64(step_ms) / 1000)
+    minds = @world.crowd.minds.read()
+    @judge_hearing(minds, bodies)
+    @judge_ribbons(minds, bodies)
+    @minds = minds
     @now_ms += step_ms
-    @judge_ribbons(@world.crowd.minds.read(), bodies)
   }
 }
 
@@ -47,6 +61,66 @@ pub fn Referee.watch_until_all_have_heard(edit self) {
   panic("after 20 seconds, someone still hasn't heard")
 }
 
+// ## Hearing
+
+// Someone who knew a shout before this step, and how far they can be heard.
+data Speaker { shout: Shout, at: Vec2, meters: F32 }
+
+// Speakers are listed by squares that are as wide as any voice carries, with a border all round.
+const squares_across = 12
+const squares_down = 9
+
+fn square_of(at: Vec2) -> Int {
+  (x, y) = ((at.x + 165) / 35, (at.y + 105) / 35)
+  (y.to_int_clamped(0, 6) + 1) * squares_across + x.to_int_clamped(0, 9) + 1
+}
+
+// A player tells a shout for 7.5 meters after a breath, and hollers it for 32 after 1.2 seconds. The
+// grid's cells can add almost 3 meters, and the game's clock may be a millisecond off.
+fn Referee.speakers(self, bodies: [Body]) -> List<List<Speaker>> {
+  var squares = List.filled(squares_across * squares_down, List<Speaker>())
+  for k, mind in @minds {
+    known_ms = @now_ms - @heard_at_ms[k]
+    if mind.shout.number() == 0 or known_ms < 119 { continue }
+    meters: F32 = if known_ms < 1199 { 10.4 } else { 34.9 }
+    squares[square_of(bodies[k].at)].push(Speaker { shout: mind.shout, at: bodies[k].at, meters })
+  }
+
+  squares
+}
+
+fn is_spoken(shout: Shout, at: Vec2, squares: [List<Speaker>]) -> Bool {
+  for down in [0, -1, 1] {
+    for across in [0, -1, 1] {
+      for one in squares[square_of(at) + down * squares_across + across] {
+        if one.shout == shout and (one.at - at).length() < one.meters { return true }
+      }
+    }
+  }
+
+  false
+}
+
+fn Referee.is_called(self, shout: Shout, at: Vec2) -> Bool {
+  teacher = @teacher else return false
+  teacher.shout == shout and @now_ms - teacher.shouted_at_ms < 2500 and (teacher.at - at).length() < 26
+}
+
+// Whoever adopts a shout was in earshot of the teacher, or of someone who was passing on that one.
+fn Referee.judge_hearing(edit self, minds: [Mind], bodies: [Body]) {
+  adopters = List.filled_by(100_000, k => k).filter(k => minds[k].shout != @minds[k].shout)
+  if adopters.is_empty() { return }
+
+  squares = @speakers(bodies)
+  for k in adopters {
+    (shout, at) = (minds[k].shout, bodies[k].at)
+    expect @is_called(shout, at) or is_spoken(shout, at, squares)
+    @heard_at_ms[k] = @now_ms + step_ms
+  }
+}
+
+// ## Ribbons
+
 // A ribbon goes only to a chaser who's beside it and has none, once it's had three seconds' start.
 fn Referee.judge_ribbons(edit self, minds: [Mind], bodies: [Body]) {
   state = @world.crowd.chase.read()[0]
@@ -57,7 +131,7 @@ fn Referee.judge_ribbons(edit self, minds: [Mind], bodies: [Body]) {
     expect minds[taker].shout.rule() == :chase and not @holders.has(taker)
     expect (bodies[taker].at - bodies[giver].at).length() < 2.6
     expect @now_ms - @snatched_at_ms[ribbon] > 3000
-    @snatched_at_ms[ribbon] = @now_ms
+    @snatched_at_ms[ribbon] = @now_ms + step_ms
     @handovers += 1
   }
 

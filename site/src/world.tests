@@ -58,6 +58,22 @@ test "a player adopts a shout only within earshot of the teacher, or of someone 
   expect passed_on > 1000
 }
 
+// The referee judges each adoption. The second shout has gaps to cross, and the third overtakes it.
+test "a player adopts only a shout that's in earshot, when it's hollered and when several spread" {
+  set_time_limit(10m)
+  var game = Referee()
+  game.shout(:triangle, vec2(100, 30))
+  game.watch_until_all_have_heard()
+  game.watch(3s)
+
+  game.shout_beside(0, :triangle)
+  game.watch(3s)
+  game.shout_beside(23, :midway)
+  game.watch(1s)
+  expect Set.of(game.world.crowd.minds.items().map(mind => mind.shout)).size == 3
+  game.watch_until_all_have_heard()
+}
+
 test "a newer shout overrides an older one that's still spreading" {
   set_time_limit(5m)
   var world = World()
@@ -77,6 +93,21 @@ test "a shout that nobody is near enough to hear changes nothing" {
   world.shout(:midway, vec2(-165, -105))
   play(edit world, 2)
   expect followers(world, :wander) == 100_000
+}
+
+test "a player who's led past the teacher hears the shout, but not once it has died away" {
+  set_time_limit(5m)
+  (delay, expected) = each((1.5, 1), (2.6, 0))
+  corner = vec2(-160, -100)
+  var world = World()
+  world.shout(:midway, corner)
+  play(edit world, delay)
+  world.choose(corner, 1)
+  world.lead_to(corner)
+  play(edit world, 0.6)
+  led = world.spotlight.chosen() else panic("nobody")
+  expect (world.crowd.bodies.items()[led].at - corner).length() < 20
+  expect followers(world, :midway) == expected
 }
 
 // Where a player and their partners stand.
