@@ -30,6 +30,15 @@ pub type Crowd {
   // Only the game of tag moves a ribbon.
   claim every method except [tag] { identical(@chase, old @chase) }
 
+// The mind in each place is that player's own, so the two that it names are other players. A type's
+// claim can't read a Buffer, so World claims this of its start and of each change.
+pub spec fn Crowd.has_own_minds(self) -> Bool {
+  every k, mind in @minds.items() {
+    picked = mind.partners
+    picked.player == k and picked.first != k and picked.second != k and picked.first != picked.second
+  }
+}
+
 pub fn Crowd.new() -> Crowd {
   minds = gpu.Buffer.filled_by(player_count, k => Mind(PlayerId(k)))
   bodies =

@@ -45,6 +45,7 @@ pub fn Referee.watch(edit self, time: Duration) {
     bodies = @world.crowd.bodies.read()
     @world.advance(F64(step_ms) / 1000)
     minds = @world.crowd.minds.read()
+    judge_partners(minds, @minds)
     @judge_hearing(minds, bodies)
     @judge_ribbons(minds, bodies)
     @minds = minds
@@ -59,6 +60,19 @@ pub fn Referee.watch_until_all_have_heard(edit self) {
   }
 
   panic("after 20 seconds, someone still hasn't heard")
+}
+
+// ## Partners
+
+// Each player has two others, and keeps them until they adopt another shout.
+fn judge_partners(minds: [Mind], before: [Mind]) {
+  expect minds.size == 100_000
+  for k, mind in minds {
+    picked = mind.partners
+    expect picked.player == k and picked.first != k and picked.second != k
+    expect picked.first != picked.second
+    expect mind.shout != before[k].shout or picked == before[k].partners
+  }
 }
 
 // ## Hearing

@@ -23,6 +23,10 @@ pub type World {
   seconds: F64 = 0.0,
   steps: u32 = 0,
 }
+  // Everyone always has two different partners, and nobody picks themselves.
+  claim every method {
+    if (old @crowd).has_own_minds() { @crowd.has_own_minds() }
+  }
   // Only time changes the crowd. So a shout, by itself, moves no ribbon and changes nobody's mind.
   claim every method except [advance, step] { identical(@crowd, old @crowd) }
   // No ribbon moves without a handover, and none is handed over twice in a step.
@@ -31,7 +35,11 @@ pub type World {
     after.moves_since(before) <= after.handovers_since(before) <= most_steps * ribbon_count
   }
 
-pub fn World.new() -> World { World { crowd: Crowd(), spotlight: Spotlight() } }
+pub fn World.new() -> World {
+  claim result.crowd.has_own_minds()
+
+  World { crowd: Crowd(), spotlight: Spotlight() }
+}
 
 // The time for things that go round and round. It starts again every two hours, before it's too
 // large for an F32 to count milliseconds.
