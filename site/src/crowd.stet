@@ -27,6 +27,8 @@ pub type Crowd {
     and spare_bodies.size == player_count
     and heard.size == player_count
     and chase.size == 1
+  // Only listening changes a mind.
+  claim every method except [listen] { identical(@minds, old @minds) }
   // Only the game of tag moves a ribbon.
   claim every method except [tag] { identical(@chase, old @chase) }
 
@@ -35,7 +37,10 @@ pub type Crowd {
 pub spec fn Crowd.has_own_minds(self) -> Bool {
   every k, mind in @minds.items() {
     picked = mind.partners
-    picked.player == k and picked.first != k and picked.second != k and picked.first != picked.second
+    picked.player == k
+      and picked.first != k
+      and picked.second != k
+      and picked.first != picked.second
   }
 }
 
@@ -56,6 +61,11 @@ pub fn Crowd.new() -> Crowd {
 // Everyone hears what their neighbors knew before this step, so nobody's turn comes first. Who's in
 // earshot is a matter of floats, so it's worked out apart from the proved change of mind.
 pub fn Crowd.listen(edit self, call: Call, step: u32, ms: u8) {
+  claim every k, mind in @minds.items() {
+    (known, heard) = ((old @minds).items()[k].shout, @heard.items()[k])
+    mind.shout == if heard.number() > known.number() { heard } else { known }
+  }
+
   @voices.gather(@minds, @bodies)
   @heard.each((k, edit shout) => {
     at = @bodies.items()[k].at

@@ -89,8 +89,8 @@ fn square_of(at: Vec2) -> Int {
   (y.to_int_clamped(0, 6) + 1) * squares_across + x.to_int_clamped(0, 9) + 1
 }
 
-// A player tells a shout for 7.5 meters after a breath, and hollers it for 32 after 1.2 seconds. The
-// grid's cells can add almost 3 meters, and the game's clock may be a millisecond off.
+// A player tells a shout for 7.5 meters after a breath, and hollers it for 32 after 1.2 seconds.
+// The grid's cells can add almost 3 meters, and the game's clock may be a millisecond off.
 fn Referee.speakers(self, bodies: [Body]) -> List<List<Speaker>> {
   var squares = List.filled(squares_across * squares_down, List<Speaker>())
   for k, mind in @minds {
@@ -117,10 +117,13 @@ fn is_spoken(shout: Shout, at: Vec2, squares: [List<Speaker>]) -> Bool {
 
 fn Referee.is_called(self, shout: Shout, at: Vec2) -> Bool {
   teacher = @teacher else return false
-  teacher.shout == shout and @now_ms - teacher.shouted_at_ms < 2500 and (teacher.at - at).length() < 26
+  teacher.shout == shout
+    and @now_ms - teacher.shouted_at_ms < 2500
+    and (teacher.at - at).length() < 26
 }
 
-// Whoever adopts a shout was in earshot of the teacher, or of someone who was passing on that one.
+// Whoever adopts a shout had an older one, and was in earshot of the teacher or of someone who was
+// passing on that very shout.
 fn Referee.judge_hearing(edit self, minds: [Mind], bodies: [Body]) {
   adopters = List.filled_by(100_000, k => k).filter(k => minds[k].shout != @minds[k].shout)
   if adopters.is_empty() { return }
@@ -128,6 +131,7 @@ fn Referee.judge_hearing(edit self, minds: [Mind], bodies: [Body]) {
   squares = @speakers(bodies)
   for k in adopters {
     (shout, at) = (minds[k].shout, bodies[k].at)
+    expect shout.number() > @minds[k].shout.number()
     expect @is_called(shout, at) or is_spoken(shout, at, squares)
     @heard_at_ms[k] = @now_ms + step_ms
   }

@@ -27,6 +27,16 @@ pub type World {
   claim every method {
     if (old @crowd).has_own_minds() { @crowd.has_own_minds() }
   }
+  // Nobody ever goes back to an older shout, and only a newer one changes their rule or partners.
+  claim every method {
+    every k, mind in @crowd.minds.items() {
+      before = (old @crowd).minds.items()[k]
+      mind.shout.number() > before.shout.number()
+        or (mind.shout == before.shout and mind.partners == before.partners)
+    }
+  }
+  // The teacher's shout stands until the next.
+  claim every method except [shout] { @call.shout == old @call.shout }
   // Only time changes the crowd. So a shout, by itself, moves no ribbon and changes nobody's mind.
   claim every method except [advance, step] { identical(@crowd, old @crowd) }
   // No ribbon moves without a handover, and none is handed over twice in a step.
@@ -46,6 +56,15 @@ pub fn World.new() -> World {
 pub fn World.time(self) -> F32 { F32(@seconds - (@seconds / 7200).floor() * 7200) }
 
 pub fn World.shout(edit self, rule: Rule, at: Vec2) {
+  claim if old @call.shout.number() < 500_000_000 {
+    @call.shout.number() == old @call.shout.number() + 1
+      and @call.shout.rule() == rule
+      and identical(@call.at, at)
+      and @call.age == 0
+  } else {
+    identical(@call, old @call)
+  }
+
   if @call.shout.next(rule) is some(shout) { @call = Call { shout, at } }
 }
 

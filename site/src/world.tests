@@ -87,6 +87,49 @@ test "a newer shout overrides an older one that's still spreading" {
   expect followers(world, :hide) == 100_000
 }
 
+// A rule that's shouted again leaves the gaps open, and another draws its followers away from those
+// who haven't heard. The youngest player stands at the end of a line.
+test "from each finished shape, a shout of any rule crosses the gaps to everyone" {
+  set_time_limit(20m)
+  var shaped = Referee()
+  shaped.shout(each(Rule.hide, Rule.midway, Rule.triangle, Rule.chase), Vec2.zero())
+  shaped.watch_until_all_have_heard()
+  shaped.watch(8s)
+  for rule in Rule.all {
+    var game = copy shaped
+    game.shout_beside(99_999, rule)
+    game.watch_until_all_have_heard()
+    expect followers(game.world, rule) == 100_000
+  }
+}
+
+// The first two are in the same step, and each of the others overtakes some that are spreading.
+test "the last of a flurry of shouts wins, and the players who it's shouted at take it up at once" {
+  set_time_limit(10m)
+  var game = Referee()
+  game.shout_beside(5000, :chase)
+  for (player, rule) in [(5001, Rule.hide), (5017, :chase), (5001, :midway), (5008, :wander)] {
+    game.shout_beside(player, rule)
+    game.watch(200ms)
+    expect game.world.crowd.minds.items()[player].shout == game.world.call.shout
+    game.watch(300ms)
+  }
+
+  expect followers(game.world, :hide) > 0 and followers(game.world, :chase) > 0
+  game.watch_until_all_have_heard()
+  expect followers(game.world, :wander) == 100_000
+}
+
+test "a shout goes on spreading after a newer one that nobody hears" {
+  set_time_limit(5m)
+  var world = World()
+  world.shout(:midway, Vec2.zero())
+  play(edit world, 0.1)
+  world.shout(:hide, vec2(-165, -105))
+  play(edit world, 8)
+  expect followers(world, :midway) == 100_000
+}
+
 test "a shout that nobody is near enough to hear changes nothing" {
   set_time_limit(5m)
   var world = World()
