@@ -7,11 +7,14 @@ import extra/zoomable/buttons
 import ./bubble { Bubble }
 import ./game
 import ./help { Help }
+import ./lag { Lag, NoLag }
 import ./player_card { PlayerCard }
 import ./rule_bar { RuleBar }
 import ./teaching
 import ./words
 import ./zoom
+
+with Lag = NoLag {}
 
 live hint = match teaching.tool {
   :shout(_) if teaching.is_automatic =>

@@ -2,6 +2,7 @@ import shading { vec2 }
 import test_tabs {
   BoundingBox, BrowserTab, TestColor, becomes_true, css, open_blank_tab, open_tab, role, wait,
 }
+import ./lag { Lag }
 import ./picking
 import ./ribbons
 import ./roster
@@ -332,6 +333,60 @@ test "with nobody in the window, the keys act elsewhere in the crowd, and the vi
   expect scattered_colors(tab) == before
 }
 
+type SlowGpu {}
+
+SlowGpu is Lag {
+  fn added_ms(self) -> u16 { 1000 }
+}
+
+fn words_shown(tab: BrowserTab) -> List<Text> { tab.texts(css(".bubble")) }
+
+test "keys that are pressed while one waits for the GPU act once each, in order"
+    with Lag = SlowGpu {} {
+  set_time_limit(20m)
+  tab = open_playground()
+  wait(300ms)
+  tab.press("2")
+  wait(500ms)
+  expect words_shown(tab).is_empty()
+
+  for key in ["4", "3"] { tab.press(key) }
+  wait(1s)
+  expect words_shown(tab) == ["Stand midway between your two!"]
+  wait(1s)
+  expect words_shown(tab) == ["Chase a ribbon!"]
+  wait(1s)
+  expect words_shown(tab) == ["Make a triangle with your two!"]
+
+  wait(3s)
+  expect words_shown(tab).is_empty()
+  expect becomes_true(20s, () => followers(tab) == [0, 0, 100_000, 0, 0])
+}
+
+// The tap and Esc need no answer from the GPU, so they could overtake the key.
+test "a tap or Esc that follows a key which waits for the GPU has the last word"
+    with Lag = SlowGpu {} {
+  set_time_limit(20m)
+  tab = open_playground()
+  wait(300ms)
+  tab.press("p")
+  wait(500ms)
+  tab.press("escape")
+  wait(1.5s)
+  expect not has_card(tab)
+
+  tab.press("2")
+  wait(500ms)
+  tab.click("Hide")
+  tap(tab, 320, 190)
+  wait(1.5s)
+  expect words_shown(tab) == ["Keep one between you and the other!"]
+  expect followers(tab)[0] > 1000
+
+  tab.press("p")
+  expect becomes_true(2s, () => has_card(tab))
+}
+
 test "the game starts again after the GPU is lost" {
   set_time_limit(20m)
   tab = open_playground()
@@ -343,6 +398,20 @@ test "the game starts again after the GPU is lost" {
   tab.lose_gpu(missing_for: 1s)
   wait(3s)
   expect followers(tab) == [0, 0, 0, 0, 100_000]
+}
+
+test "the game starts again after the GPU is lost while a key waits for it" with Lag = SlowGpu {} {
+  set_time_limit(20m)
+  tab = open_playground()
+  wait(300ms)
+  tab.press("3")
+  wait(500ms)
+  tab.lose_gpu(missing_for: 1s)
+  wait(3s)
+  expect followers(tab) == [0, 0, 0, 0, 100_000] and words_shown(tab).is_empty()
+
+  tab.press("2")
+  expect becomes_true(2s, () => followers(tab)[1] > 100)
 }
 
 test "the help explains the game, and closes again" {

@@ -5,6 +5,7 @@ import graphics
 import shading { Vec2, vec2 }
 import extra/gestures { Motion }
 import ./census { Census }
+import ./lag { Lag }
 import ./lens { Lens }
 import ./picture { Picture }
 import ./shouts { Rule }
@@ -122,7 +123,12 @@ fn carry_out(request: Request, edit playground: World, camera: Lens) {
 fn in_yard(place: Place, playground: World, camera: Lens) -> Vec2 {
   match place {
     :in_window(at) => camera.to_yard(at * camera.size)
-    :in_view => (await playground.somewhere_in_view(camera).read()).first() else panic("no answer")
+    :in_view => {
+      answer = await playground.somewhere_in_view(camera).read()
+      late_ms = Lag.added_ms()
+      if late_ms > 0 { await sleep(Duration.from_ms(late_ms)) }
+      answer.first() else panic("no answer")
+    }
     :in_crowd => @latest_census?.busy_spot else Vec2.zero()
   }
 }
