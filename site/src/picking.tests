@@ -22,22 +22,15 @@ test "a chain of triangles is made by filling each gap in turn" {
   expect ends == [(0, 1), (0, 24), (24, 1), (48, 24), (24, 72)]
 }
 
-test "shouting a rule again changes whom most players pick" {
-  rule = each(Rule.hide, Rule.midway)
-  (once, again) = (shout_of(rule, 1), shout_of(rule, 2))
-  players = List.filled_by(1000, k => u32(5000 + k))
-  expect players.count(player => pick(player, once) != pick(player, again)) > 500
-}
-
 type ShoutNumber = u32 where 1 <= it <= 500_000_000
 
-fn chase_numbered(number: ShoutNumber) -> Shout {
-  Shout { code: (number - 1) * 8 }.next(:chase) else panic("the numbers ran out")
+fn numbered(rule: Rule, number: ShoutNumber) -> Shout {
+  Shout { code: (number - 1) * 8 }.next(rule) else panic("the numbers ran out")
 }
 
 // The same two in the other order don't count.
-fn changing_pair(earlier: ShoutNumber, later: ShoutNumber) -> Int {
-  (one, other) = (chase_numbered(earlier), chase_numbered(later))
+fn changing_pair(rule: Rule, earlier: ShoutNumber, later: ShoutNumber) -> Int {
+  (one, other) = (numbered(rule, earlier), numbered(rule, later))
   var changed = 0
   for player in 0..roster.player_count {
     (was, now) = (pick(u32(player), one), pick(u32(player), other))
@@ -48,13 +41,24 @@ fn changing_pair(earlier: ShoutNumber, later: ShoutNumber) -> Int {
   changed
 }
 
+// The patterns of picking repeat every six shouts.
+test "a repeated rule changes most pairs, but one in seven for Midway, and none for Triangle" {
+  earlier = u32(each(1, 2, 3, 4, 5, 6, 499_999_999))
+  for rule in [Rule.hide, :chase, :wander] {
+    expect changing_pair(rule, earlier, earlier + 1) > 50_000
+  }
+
+  expect 13_000 < changing_pair(:midway, earlier, earlier + 1) < 16_000
+  expect changing_pair(:triangle, earlier, earlier + 1) == 0
+}
+
 // A tap can miss the crowd, or be overtaken by the next, so the two Chases that the players end up
 // obeying needn't be numbered one after the other.
 test "a Chase gives most players another pair than any of the dozen before it" {
-  expect changing_pair(u32(each(1..=12)), 13) > 50_000
+  expect changing_pair(:chase, u32(each(1..=12)), 13) > 50_000
 }
 
 test "any two Chases give most players different pairs" (earlier: ShoutNumber, later: ShoutNumber) {
   set_time_limit(5m)
-  expect earlier == later or changing_pair(earlier, later) > 50_000
+  expect earlier == later or changing_pair(:chase, earlier, later) > 50_000
 }
