@@ -573,6 +573,14 @@ test "the words give way to the help" {
 // How close the view is, and which pixel of the whole playground is in the middle of the window.
 data View { scale: Int, x: F64 = 320, y: F64 = 200 }
 
+// Where in the window the teacher stands, going by their words.
+fn shout_spot(tab: BrowserTab) -> (F64, F64) {
+  words = tab.bounding_box(css(".bubble"))
+  is_above = tab.attribute(css("#words"), "data-side") == "top"
+  y = if is_above { words.y + words.height + 22 } else { words.y - 22 }
+  ((words.x + words.width / 2).round(), y.round())
+}
+
 // This shouts in the middle of the window, zooms out step by step, and sees where the words have
 // gone. It presses no keys, and leaves the whole playground showing.
 fn measure_view(tab: BrowserTab) -> View {
@@ -586,10 +594,76 @@ fn measure_view(tab: BrowserTab) -> View {
   }
 
   wait(300ms)
-  words = tab.bounding_box(css(".bubble"))
-  is_above = tab.attribute(css("#words"), "data-side") == "top"
-  y = if is_above { words.y + words.height + 22 } else { words.y - 22 }
-  View { scale, x: (words.x + words.width / 2).round(), y: y.round() }
+  (x, y) = shout_spot(tab)
+  View { scale, x, y }
+}
+
+// The words of a shout at this place will show how the view moves.
+fn open_with_shout_at(x: F64, y: F64) -> BrowserTab {
+  tab = open_playground()
+  wait(100ms)
+  tap(tab, x, y)
+  wait(200ms)
+  expect shout_spot(tab) == (x, y)
+  tab
+}
+
+// A test's wheel turns in the middle of the window, and each turn zooms by 1.35.
+test "the wheel zooms in and out, and no further out than the whole playground" {
+  set_time_limit(20m)
+  tab = open_with_shout_at(360, 220)
+  for _ in 0..2 { tab.scroll_by(css("canvas"), 0, -100) }
+  wait(200ms)
+  expect shout_spot(tab) == (393, 236)
+
+  tab.scroll_by(css("canvas"), 0, 100)
+  wait(200ms)
+  expect shout_spot(tab) == (374, 227)
+
+  for _ in 0..3 { tab.scroll_by(css("canvas"), 0, 100) }
+  wait(200ms)
+  expect shout_spot(tab) == (360, 220) and tab.is_disabled("Zoom out")
+}
+
+test "a pinch zooms about the fingers, and neither shouts nor picks" {
+  set_time_limit(20m)
+  tab = open_with_shout_at(300, 220)
+  tab.click(each("Midway", "Pick"))
+  tab.finger_down(css("canvas"), 200, 170, finger: 1)
+  tab.finger_down(css("canvas"), 280, 170, finger: 2)
+  tab.finger_move(css("canvas"), 160, 170, finger: 1)
+  tab.finger_move(css("canvas"), 320, 170, finger: 2)
+  for finger in [1, 2] { tab.finger_up(finger: finger) }
+  wait(500ms)
+  expect shout_spot(tab) == (240 + 60 * 2, 170 + 50 * 2)
+  expect followers(tab)[1] == 0 and not has_card(tab)
+}
+
+test "a drag carries the ground along, and doesn't shout" {
+  set_time_limit(20m)
+  tab = open_with_shout_at(320, 200)
+  tab.click("Midway")
+  tab.press("+")
+  tab.point_at(css("canvas"), 200, 220)
+  tab.pointer_down()
+  tab.point_at(css("canvas"), 250, 250)
+  tab.pointer_up()
+  wait(500ms)
+  expect shout_spot(tab) == (370, 230) and followers(tab)[1] == 0
+}
+
+// Zoomed in eight times, four seconds are one of the game's. The count may be 200 ms old, so its
+// bounds are how many have heard after 0.8 and 1.1 seconds.
+test "time slows as the view closes in" {
+  set_time_limit(20m)
+  (zooms, time) = each((0, 1s), (3, 4s))
+  tab = open_playground()
+  wait(100ms)
+  for _ in 0..zooms { tab.press("+") }
+  tab.click("Midway")
+  tap(tab, 320, 200)
+  wait(time)
+  expect 6000 < followers(tab)[1] < 15_000
 }
 
 fn is_pressed(tab: BrowserTab, label: Str) -> Bool {
