@@ -154,7 +154,12 @@ test "picking a player rings them, tells their secret, and lights up those who d
   expect colors_around(tab, 290, 280).count(is_wanderer) > 5
 }
 
-test "a player can be dragged into an empty corner, and leaves a chalk line on the way" {
+// The red in ten pixels, one above another.
+fn redness_down(tab: BrowserTab, x: F64) -> Int {
+  List.filled_by(10, k => tab.color_at(css("canvas"), x, F64(65 + k)).r).sum()
+}
+
+test "a player can be dragged into an empty corner, and leaves a dusty chalk line on the way" {
   set_time_limit(20m)
   tab = open_playground()
   wait(100ms)
@@ -167,12 +172,17 @@ test "a player can be dragged into an empty corner, and leaves a chalk line on t
   draw_frames(tab, 1)
   expect colors_around(tab, 64, 40).any(is_white)
   expect colors_around(tab, 70, 65).all(is_asphalt)
+  (bare_beside, bare_away) = (redness_down(tab, 66), redness_down(tab, 48))
 
   // The player runs straight down, and their ring goes with them.
   tab.point_at(css("canvas"), 70, 120)
   draw_frames(tab, 8)
   expect not colors_around(tab, 64, 40).any(is_white)
   expect colors_around(tab, 70, 65).any(color => color.r > color.b)
+
+  // The line is two pixels wide, so what's four pixels from its middle is dust.
+  expect redness_down(tab, 66) >= bare_beside + 20
+  expect redness_down(tab, 48) == bare_away
 }
 
 fn is_shirt(color: TestColor) -> Bool { color.b > 150 }
@@ -227,6 +237,81 @@ test "the page shouts by itself until the person does, and a key shouts too" {
   expect followers(tab)[3] > 100
   expect tab.has_text(css(".handovers"), "Six ribbons, snatched ")
   expect tab.attribute("Shout automatically", "aria-pressed") == "false"
+}
+
+// These are in the order of the buttons.
+const cries: List<Text> = [
+  "Keep one between you and the other!", "Stand midway between your two!",
+  "Make a triangle with your two!", "Chase a ribbon!", "Wander about!",
+]
+
+fn words_shown(tab: BrowserTab) -> List<Text> { tab.texts(css(".bubble")) }
+
+// A frame is a tenth of a second of the game at most, so with one a second the crowd is slow. The
+// teacher's voice has then gone under 4 meters by the first count.
+test "the lessons take each rule in turn, each from a new place where a player stands" {
+  set_time_limit(20m)
+  tab = open_playground()
+  tab.set_frame_rate(1)
+  wait(4s)
+  var spots = Set<(Int, Int)>()
+  for button in [0, 2, 3, 1, 4] {
+    expect words_shown(tab).is_empty()
+    before = followers(tab)[button]
+    expect becomes_true(3s, () => words_shown(tab) == [cries[button]])
+    expect followers(tab)[button] > before
+    (x, y) = shout_spot(tab)
+    expect spots.add((x.to_int_clamped(0, 640), y.to_int_clamped(0, 400)))
+    if spots.size < 5 { wait(22s) }
+  }
+}
+
+fn zoom_to_empty_corner(tab: BrowserTab) {
+  for _ in 0..2 { tab.press("+") }
+  for _ in 0..15 {
+    tab.press("left")
+    tab.press("up")
+  }
+
+  for _ in 0..3 { tab.press("+") }
+  expect tab.is_disabled("Zoom in")
+}
+
+test "a lesson is shouted in the crowd, though the window shows nobody" {
+  set_time_limit(20m)
+  tab = open_playground()
+  zoom_to_empty_corner(tab)
+  wait(4.5s)
+  expect followers(tab)[0] == 0
+
+  wait(2s)
+  expect followers(tab)[0] > 0
+}
+
+// How many places are paler than any wanderer's own color, of 120 on each of these circles round
+// the playground's center. A few may be in a ribbon's halo.
+fn pale_around_center(tab: BrowserTab, radii: [Int]) -> Int {
+  places = radii.flat_map(
+    radius => List.filled_by(120, k => shading.direction(F32(k) * 0.05236) * F32(radius))
+  )
+  places.count(out => {
+    color = tab.color_at(css("canvas"), 320 + F64(out.x), 190 + F64(out.y))
+    color.g > 70 and color.g * 10 > color.b * 9
+  })
+}
+
+// The rule is the one that they already obey, and the teacher's own rings stop at 42 pixels.
+test "players flash as they hear a shout, and not before or for long" {
+  set_time_limit(20m)
+  tab = open_playground()
+  wait(100ms)
+  tab.click("Wander")
+  tap(tab, 320, 190)
+  wait(1.5s)
+  draw_frames(tab, 2)
+  expect pale_around_center(tab, [60, 70, 80]) > 20
+  expect pale_around_center(tab, [15, 20, 25]) < 8
+  expect pale_around_center(tab, [110, 115, 120]) < 8
 }
 
 fn is_glaring(color: TestColor) -> Bool { color.r > 250 and color.g > 200 }
@@ -310,15 +395,7 @@ test "with nobody in the window, the keys act elsewhere in the crowd, and the vi
   set_time_limit(20m)
   tab = open_playground()
   wait(300ms)
-  for _ in 0..2 { tab.press("+") }
-  for _ in 0..15 {
-    tab.press("left")
-    tab.press("up")
-  }
-
-  for _ in 0..3 { tab.press("+") }
-  expect tab.is_disabled("Zoom in")
-
+  zoom_to_empty_corner(tab)
   draw_frames(tab, 2)
   before = scattered_colors(tab)
   expect before.all(is_asphalt) and Set.of(before).size > 5
@@ -338,8 +415,6 @@ type SlowGpu {}
 SlowGpu is Lag {
   fn added_ms(self) -> u16 { 1000 }
 }
-
-fn words_shown(tab: BrowserTab) -> List<Text> { tab.texts(css(".bubble")) }
 
 test "keys that are pressed while one waits for the GPU act once each, in order"
     with Lag = SlowGpu {} {
