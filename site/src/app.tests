@@ -239,6 +239,29 @@ test "the page shouts by itself until the person does, and a key shouts too" {
   expect tab.attribute("Shout automatically", "aria-pressed") == "false"
 }
 
+fn snatches_shown(tab: BrowserTab) -> Int {
+  tab.texts(css(".handovers"))[0].words().list()[3].to_int() else panic("there's no count")
+}
+
+// The other tests of snatching run on the CPU. Each ribbon has a head start of three seconds.
+test "ribbons are snatched on the GPU too, and the count goes on after another rule is shouted" {
+  set_time_limit(20m)
+  tab = open_playground()
+  wait(100ms)
+  tab.click("Chase")
+  tap(tab, 320, 190)
+  wait(2.5s)
+  expect snatches_shown(tab) == 0
+
+  wait(3s)
+  snatches = snatches_shown(tab)
+  expect 4 <= snatches <= 6
+
+  tab.press("2")
+  wait(400ms)
+  expect followers(tab)[1] > 0 and snatches_shown(tab) >= snatches
+}
+
 // These are in the order of the buttons.
 const cries: List<Text> = [
   "Keep one between you and the other!", "Stand midway between your two!",
