@@ -39,7 +39,7 @@ pub type World {
   claim every method except [shout] { @call.shout == old @call.shout }
   // Only time changes the crowd. So a shout, by itself, moves no ribbon and changes nobody's mind.
   claim every method except [advance, step] { identical(@crowd, old @crowd) }
-  // No ribbon moves without a handover, and none is handed over twice in a step.
+  // No ribbon moves without a handover. The upper limit rules out winding the count back.
   claim every method {
     (before, after) = ((old @crowd).chase.items()[0], @crowd.chase.items()[0])
     after.moves_since(before) <= after.handovers_since(before) <= most_steps * ribbon_count
