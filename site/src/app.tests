@@ -185,6 +185,27 @@ test "a player can be dragged into an empty corner, and leaves a dusty chalk lin
   expect redness_down(tab, 48) == bare_away
 }
 
+// Player 75 is older, and stands within a fingertip of 531, but not of the tap that picks them.
+test "a drag from the picked player takes them, though someone older stands beside them" {
+  set_time_limit(20m)
+  tab = open_playground()
+  wait(100ms)
+  tab.click("Pick")
+  tap(tab, 299, 77)
+  wait(300ms)
+  picked = player_on_card(tab)
+  expect picked == 531
+
+  (x, y) = start_of(picked)
+  tab.point_at(css("canvas"), x, y)
+  tab.pointer_down()
+  tab.point_at(css("canvas"), 70, 40)
+  wait(3s)
+  expect player_on_card(tab) == picked
+  draw_frames(tab, 1)
+  expect is_ring_around(tab, 70, 40)
+}
+
 fn is_shirt(color: TestColor) -> Bool { color.b > 150 }
 
 test "from close up, players are separate figures with ground between them" {
