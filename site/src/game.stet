@@ -22,7 +22,7 @@ pub data Announcement { rule: Rule, at: Vec2 }
 pub type Place = in_window(Vec2) | in_view | in_crowd
 
 // Handlers can't reach the world, so they leave requests for the next frame.
-pub type Request = shout(Rule, Place) | choose(Place) | choose_nobody
+pub type Request = shout(Rule, Place) | choose(Place) | take_hold(Place) | choose_nobody
 
 pub var has_gpu: Bool? = none
 pub var latest_census: Census? = none
@@ -113,6 +113,10 @@ fn carry_out(request: Request, edit playground: World, camera: Lens) {
       } else {
         playground.choose(at, camera.fingertip_meters())
       }
+    }
+    :take_hold(place) => {
+      at = await in_yard(place, playground, camera)
+      playground.take_hold(at, camera)
     }
     :choose_nobody => playground.choose_nobody()
   }

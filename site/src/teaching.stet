@@ -65,7 +65,8 @@ pub fn move(event: PointerEvent) {
   }
 
   if game.hand is none {
-    use_tool(:in_window(fraction_of(motion.x - motion.dx, motion.y - motion.dy, event)))
+    @is_automatic = false
+    game.ask(:take_hold(:in_window(fraction_of(motion.x - motion.dx, motion.y - motion.dy, event))))
   }
 
   game.lead_to(fraction_of(motion.x, motion.y, event))

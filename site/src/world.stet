@@ -78,6 +78,9 @@ pub fn World.choose_in_view(edit self, at: Vec2, view: Lens) {
   @choose(at, if room > 0 { min(fingertip, room) } else { fingertip })
 }
 
+// Chooses whom a drag from this place will lead.
+pub fn World.take_hold(edit self, at: Vec2, view: Lens) { @choose(at, view.fingertip_meters()) }
+
 pub fn World.choose_nobody(edit self) { @spotlight = Spotlight() }
 
 pub fn World.lead_to(edit self, hand: Vec2?) { @hand = hand }

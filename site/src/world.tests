@@ -467,3 +467,35 @@ test "the keys find a few players who are barely in view, at any edge of the cro
 
   expect_keys_to_act_in(view, edit world)
 }
+
+type Percent = Int where 0 <= it <= 99
+
+// In this window a fingertip reaches 22 pixels. The ring is 35 cm in radius when that's larger.
+test "a drag from on or beside the picked player keeps them, and any other picks as a tap does" (
+  player: PlayerId,
+  doublings: Doublings,
+  angle: u8,
+  out: Percent,
+) {
+  set_time_limit(10m)
+  var world = World(), zoomed = Zoom()
+  zoomed.follow(Motion { x: 0, y: 0, scale: F64(2.pow(doublings)) }, 1, 1)
+  view = zoomed.applied_to(Lens.fitting(vec2(1600, 900)))
+  world.choose(world.crowd.bodies.items()[player].at, 0.0001)
+  world.advance(0.1)
+  (picked, lit) = (world.spotlight.chosen() else panic("nobody"), world.spotlight.links.read())
+  at = world.crowd.bodies.items()[picked].at
+  to_edge = shading.direction(F32(angle)) * max(22 / view.pixels_per_meter(), 0.35)
+
+  world.take_hold(at + to_edge * (F32(out) / 100), view)
+  expect world.spotlight.chosen() == some(picked)
+  expect world.spotlight.links.read() == lit
+
+  elsewhere = at + to_edge * (1.02 + F32(out) / 10)
+  var tapped = copy world
+  tapped.choose(elsewhere, view.fingertip_meters())
+  world.take_hold(elsewhere, view)
+  expect world.spotlight.chosen() == tapped.spotlight.chosen()
+  expect world.spotlight.chosen() == some(picked)
+    or world.spotlight.links.read() == tapped.spotlight.links.read()
+}
