@@ -49,8 +49,35 @@ pub fn Spotlight.at(place: Vec2, reach: F32, bodies: gpu.Buffer<Body>) -> Spotli
   light
 }
 
+// Chooses as `at` does, unless the player who's already chosen is within `grip` of the place. If
+// the choice stays the same, so does the light on their dependents.
+pub fn Spotlight.move_unless_within(
+  edit self,
+  grip: F32,
+  place: Vec2,
+  reach: F32,
+  bodies: gpu.Buffer<Body>,
+) {
+  require bodies.size == player_count
+
+  var moved = Spotlight.at(place, reach, bodies)
+  moved.winning_bid.each((_, edit bid) => {
+    if @chosen() is some(player) and (bodies.items()[player].at - place).length() < grip {
+      bid = @winning_bid.items()[0]
+    }
+  })
+
+  moved.links.each((k, edit links) => {
+    if @chosen() == bidder(moved.winning_bid.items()[0]) { links = @links.items()[k] }
+  })
+
+  self = moved
+}
+
+fn bidder(bid: u32) -> PlayerId? { PlayerId.of(bid % bids_per_ring) }
+
 // Only code on the GPU can ask this.
-pub fn Spotlight.chosen(self) -> PlayerId? { PlayerId.of(@winning_bid.items()[0] % bids_per_ring) }
+pub fn Spotlight.chosen(self) -> PlayerId? { bidder(@winning_bid.items()[0]) }
 
 // The light passes along one more link. It's worked out afresh each time, so it also leaves those
 // who've changed partners.

@@ -48,7 +48,7 @@ pub fn draw_partners(edit pass: RenderPass, playground: World, players: Figures,
     Tie { from: players.items()[picked.player].at, to: players.items()[partner].at }
   })
 
-  ring = max(lens.mark_pixels() * 9, lens.pixels_per_meter() * 0.35)
+  ring = lens.ring_pixels()
   pass.draw_quads(
     ties,
     :alpha,

@@ -78,8 +78,13 @@ pub fn World.choose_in_view(edit self, at: Vec2, view: Lens) {
   @choose(at, if room > 0 { min(fingertip, room) } else { fingertip })
 }
 
-// Chooses whom a drag from this place will lead.
-pub fn World.take_hold(edit self, at: Vec2, view: Lens) { @choose(at, view.fingertip_meters()) }
+// Chooses whom a drag from this place will lead. That's the chosen player if it's on their ring or
+// within a fingertip of them, and otherwise whoever a tap would choose.
+pub fn World.take_hold(edit self, at: Vec2, view: Lens) {
+  fingertip = view.fingertip_meters()
+  grip = max(fingertip, view.ring_pixels() / view.pixels_per_meter())
+  @spotlight.move_unless_within(grip, at, fingertip, @crowd.bodies)
+}
 
 pub fn World.choose_nobody(edit self) { @spotlight = Spotlight() }
 
