@@ -758,6 +758,25 @@ test "a pinch zooms about the fingers, and neither shouts nor picks" {
   expect followers(tab)[1] == 0 and not has_card(tab)
 }
 
+test "a pinch keeps the picked player, though one finger lifts first and the other slides on" {
+  set_time_limit(20m)
+  tab = open_with_shout_at(300, 220)
+  pick_someone(tab)
+  picked = player_on_card(tab)
+  tab.finger_down(css("canvas"), 200, 170, finger: 1)
+  tab.finger_down(css("canvas"), 280, 170, finger: 2)
+  tab.finger_move(css("canvas"), 160, 170, finger: 1)
+  tab.finger_move(css("canvas"), 320, 170, finger: 2)
+  tab.finger_up(finger: 1)
+  tab.finger_move(css("canvas"), 322, 170, finger: 2)
+  tab.finger_up(finger: 2)
+  wait(500ms)
+  expect player_on_card(tab) == picked
+
+  // The finger that's left carries the ground along, as it does when a rule is chosen.
+  expect shout_spot(tab) == (240 + 60 * 2 + 2, 170 + 50 * 2)
+}
+
 test "a drag carries the ground along, and doesn't shout" {
   set_time_limit(20m)
   tab = open_with_shout_at(320, 200)
