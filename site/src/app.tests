@@ -1,3 +1,4 @@
+import random
 import shading { vec2 }
 import test_tabs {
   BoundingBox, BrowserTab, TestColor, becomes_true, css, open_blank_tab, open_tab, role, wait,
@@ -775,6 +776,52 @@ test "a pinch keeps the picked player, though one finger lifts first and the oth
 
   // The finger that's left carries the ground along, as it does when a rule is chosen.
   expect shout_spot(tab) == (240 + 60 * 2 + 2, 170 + 50 * 2)
+}
+
+// Two fingers come down. Then up to three slide, lift and come down again, never all off at once.
+fn fumble_a_pinch(tab: BrowserTab, seed: u8) {
+  var luck = random.new(seed), down = Set.of([1, 2])
+  for finger in down {
+    tab.finger_down(css("canvas"), F64(finger * 100), 200, finger: finger)
+  }
+
+  for _ in 0..luck.below(9) {
+    (finger, x, y) = (1 + luck.below(3), F64(50 + luck.below(250)), F64(100 + luck.below(200)))
+    if down.add(finger) {
+      tab.finger_down(css("canvas"), x, y, finger: finger)
+    } else if down.size > 1 and luck.below(2) == 0 {
+      _ = down.swap_remove(finger)
+      tab.finger_up(finger: finger)
+    } else {
+      tab.finger_move(css("canvas"), x, y, finger: finger)
+    }
+  }
+
+  if luck.below(4) == 0 {
+    tab.cancel_touch()
+  } else {
+    for finger in down { tab.finger_up(finger: finger) }
+  }
+}
+
+// There's no GPU here, but a shout or a pick would still stop the lessons. A tab that takes touches
+// is slow to open, so the pinches share one.
+test "once two fingers are down, nothing shouts or picks until all have lifted" {
+  set_time_limit(10m)
+  tab = open_tab("/")
+  tool = each("Midway", "Pick")
+  tab.click(tool)
+  for seed in 0..16 {
+    fumble_a_pinch(tab, u8(seed))
+    expect is_pressed(tab, "Shout automatically")
+
+    // The next finger drags a player, or taps.
+    tab.finger_down(css("canvas"), 100, 200)
+    if tool == "Pick" { tab.finger_move(css("canvas"), 150, 200) }
+    tab.finger_up()
+    expect not is_pressed(tab, "Shout automatically")
+    tab.press("a")
+  }
 }
 
 test "a drag carries the ground along, and doesn't shout" {
