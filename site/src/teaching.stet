@@ -47,18 +47,23 @@ task give_lessons {
 
 var pointers = gestures.Pointers.new()
 
+// Fingers don't lift together, so a pinch lasts until the next press of a single one.
+var is_pinch = false
+
 fn fraction_of(x: F64, y: F64, event: PointerEvent) -> Vec2 {
   vec2(F32(x / max(event.width, 1)), F32(y / max(event.height, 1)))
 }
 
 pub fn press(event: PointerEvent) {
-  if event.button == 0 { @pointers.press(event) }
+  if event.button != 0 { return }
+  @pointers.press(event)
+  @is_pinch = @pointers.count() > 1
 }
 
 // With the picking tool, one finger takes a player by the hand. Any other drag moves the view.
 pub fn move(event: PointerEvent) {
   motion = @pointers.move(event) else return
-  if @tool != :pick or motion.pointer_count > 1 {
+  if @tool != :pick or @is_pinch {
     game.lead_to(none)
     game.move_view(motion, event.width, event.height)
     return
