@@ -1,17 +1,24 @@
 import ./picking
-import ./shouts
+import ./shouts { Shout }
 
-// What the card says of a player after a first shout of Triangle.
-fn triangle_secret(player: PlayerId) -> Text {
-  picked = picking.pick(player, shouts.silence.next(:triangle) else panic("the numbers ran out"))
-  secret_of(Chosen {
+fn card_of(player: PlayerId, shout: Shout) -> Chosen {
+  picked = picking.pick(player, shout)
+  Chosen {
     player,
     first: picked.first,
     second: picked.second,
-    rule: :triangle,
+    rule: shout.rule(),
     dependents: 0,
     direct_dependents: 0,
-  })
+  }
+}
+
+fn shout_after(last: Shout, rule: Rule) -> Shout {
+  last.next(rule) else panic("the numbers ran out")
+}
+
+fn triangle_secret(player: PlayerId) -> Text {
+  secret_of(card_of(player, shout_after(shouts.silence, :triangle)))
 }
 
 test "a partner who shares the player's name is told apart by their number" {
@@ -22,4 +29,19 @@ test "a partner who shares the player's name is told apart by their number" {
 test "two partners who share a name are told apart by their numbers" {
   expect triangle_secret(39_072)
     == "Makes a triangle with Finn Z (no. 4,873) and Finn Z (no. 19,537)."
+}
+
+// If the partners are told apart, the secret reads differently when they change places.
+test "no card in the crowd seems to name its own player, or the same partner twice" {
+  set_time_limit(5m)
+  rule = each(Rule.all)
+  first_shout = shout_after(shouts.silence, rule)
+  shout = each(first_shout, shout_after(first_shout, rule))
+  for player in 0..roster.player_count {
+    card = card_of(u32(player), shout)
+    (secret, own_name) = (secret_of(card), name_of(card.player))
+    expect secret.contains(name_of(card.first)) and secret.contains(name_of(card.second))
+    expect not [".", ",", " and"].any(ending => secret.contains(" {own_name}{ending}"))
+    expect secret != secret_of(Chosen { ..card, first: card.second, second: card.first })
+  }
 }
