@@ -8,7 +8,7 @@ pub view PlayerCard(chosen: Chosen) {
   <aside class="player-card rule-{chosen.rule.name}" aria-label="The chosen player">
     <h2>
       {words.name_of(chosen.player)}
-      <small>" no. {(Int(chosen.player) + 1).with_commas()}"</small>
+      <small>" {words.number_of(chosen.player)}"</small>
     </h2>
     <button class="ghost icon small" aria-label="Let them go" on.click={game.ask(:choose_nobody)}>
       <Icon name={icons.x}/>

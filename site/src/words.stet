@@ -33,8 +33,17 @@ pub fn name_of(player: PlayerId) -> Text {
   "{first_names[player % first_names.size]} {Char(initial)}"
 }
 
+pub fn number_of(player: PlayerId) -> Text { "no. {(Int(player) + 1).with_commas()}" }
+
+// There are fewer names than players, so a partner may have a namesake on the same card.
+fn name_among(player: PlayerId, others: [PlayerId]) -> Text {
+  has_namesake = others.any(other => name_of(other) == name_of(player))
+  if has_namesake { "{name_of(player)} ({number_of(player)})" } else { name_of(player) }
+}
+
 pub fn secret_of(chosen: Chosen) -> Text {
-  (first, second) = (name_of(chosen.first), name_of(chosen.second))
+  first = name_among(chosen.first, [chosen.player, chosen.second])
+  second = name_among(chosen.second, [chosen.player, chosen.first])
   match chosen.rule {
     :hide => "Hides behind {first}, away from {second}."
     :midway => "Stands midway between {first} and {second}."
