@@ -507,6 +507,19 @@ test "a tap or Esc that follows a key which waits for the GPU has the last word"
   expect becomes_true(2s, () => has_card(tab))
 }
 
+test "a tap that waits behind a key shouts where it was made, though + comes next"
+    with Lag = SlowGpu {} {
+  set_time_limit(20m)
+  tab = open_playground()
+  wait(300ms)
+  tab.press("2")
+  wait(300ms)
+  tap(tab, 400, 240)
+  tab.press("+")
+  wait(1.2s)
+  expect shout_spot(tab) == (320 + 80 * 2, 200 + 40 * 2)
+}
+
 test "the game starts again after the GPU is lost" {
   set_time_limit(20m)
   tab = open_playground()
