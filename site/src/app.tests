@@ -520,6 +520,54 @@ test "a tap that waits behind a key shouts where it was made, though + comes nex
   expect shout_spot(tab) == (320 + 80 * 2, 200 + 40 * 2)
 }
 
+type ViewMove = key(Text) | button(Text) | wheel | drag
+
+fn make_move(tab: BrowserTab, view_move: ViewMove) {
+  match view_move {
+    :key(name) => tab.press(name)
+    :button(label) => tab.click(label)
+    :wheel => tab.scroll_by(css("canvas"), 0, -100)
+    :drag => {
+      tab.pointer_down()
+      tab.point_at(css("canvas"), 300, 150)
+      tab.pointer_up()
+    }
+  }
+}
+
+test "a tap that waits behind a key shouts on the same ground, however the view moves meanwhile"
+    with Lag = SlowGpu {} {
+  set_time_limit(20m)
+  tab = open_playground()
+  wait(300ms)
+  keys = ["-", "0", "left", "down"].map(name => ViewMove.key(name))
+  for view_move in keys + [:button("Zoom in"), :wheel, :drag] {
+    for key in ["+", "5"] { tab.press(key) }
+    wait(300ms)
+    tap(tab, 400, 240)
+    make_move(tab, view_move)
+    wait(1.2s)
+    tab.press("0")
+    wait(200ms)
+    expect shout_spot(tab) == (360, 220)
+  }
+}
+
+test "a tap or a drag that waits behind a key picks who was under it, though the view moves"
+    with Lag = SlowGpu {} {
+  set_time_limit(20m)
+  tab = open_playground()
+  wait(100ms)
+  tab.press("p")
+  wait(300ms)
+  (x, y) = start_of(146)
+  tab.point_at(css("canvas"), x, y)
+  if each(false, true) { make_move(tab, :drag) } else { tap(tab, x, y) }
+  tab.press("+")
+  wait(1.5s)
+  expect player_on_card(tab) == 146
+}
+
 test "the game starts again after the GPU is lost" {
   set_time_limit(20m)
   tab = open_playground()
