@@ -33,12 +33,14 @@ pub var zoom = Zoom()
 pub var hand: Vec2? = none
 
 var screen: HTMLCanvasElement? = none
-var requests: List<Request> = []
+
+// The view may move before a request's turn comes, so each keeps the zoom that it was made at.
+var requests: List<(Request, Zoom)> = []
 
 pub fn show_on(canvas: HTMLCanvasElement) { @screen = canvas }
 
 pub fn ask(request: Request) {
-  if @has_gpu == true { @requests.push(request) }
+  if @has_gpu == true { @requests.push((request, @zoom)) }
 }
 
 pub fn lead_to(at: Vec2?) { @hand = at }
@@ -76,9 +78,12 @@ task play {
     now = await Window.next_frame()
     graphics.resize_to_display(canvas, most_pixels: 2_600_000)
     size = vec2(F32(max(canvas.width, 1)), F32(max(canvas.height, 1)))
-    camera = @zoom.applied_to(Lens.fitting(size))
-    for request in replace(edit @requests, []) { await carry_out(request, edit playground, camera) }
+    whole = Lens.fitting(size)
+    for (request, zoom_then) in replace(edit @requests, []) {
+      await carry_out(request, edit playground, zoom_then.applied_to(whole))
+    }
 
+    camera = @zoom.applied_to(whole)
     playground.lead_to(@hand.map(at => camera.to_yard(at * size)))
     playground.advance(min((now - last_frame) / 1000, 0.1) * @zoom.pace())
     last_frame = now
