@@ -1,6 +1,8 @@
 // These run the whole crowd on the CPU.
 import shading { vec2 }
 import extra/gestures { Motion }
+import ./capes
+import ./lace
 import ./picking
 import ./referee { Referee }
 import ./zoom { Zoom }
@@ -346,6 +348,71 @@ test "a second Triangle leaves everyone the same pair, and changes the laces" {
   }
 
   expect moved > 80_000
+}
+
+// In streams everyone hides from a captain, and in ropes only the first two rows do.
+fn is_in_streams(world: World) -> Bool {
+  from_captain = world.crowd.minds.items().count(mind => mind.partners.second < roster.class_count)
+  expect followers(world, :hide) == 100_000 and (from_captain == 100_000 or from_captain < 6000)
+  from_captain == 100_000
+}
+
+// The teacher shouts from the corner that's furthest from anyone, and nobody has heard in this
+// time.
+fn miss_the_crowd(edit world: World, rule: Rule, seconds: F64) {
+  (before, bodies) = (world.crowd.minds.read(), world.crowd.bodies.read())
+  corners = [vec2(165, 105), vec2(165, -105), vec2(-165, 105), vec2(-165, -105)]
+  emptiest = corners.min_by(corner => bodies.count(body => (body.at - corner).length() < 50))
+  world.shout(rule, emptiest else panic("no corner"))
+  play(edit world, seconds)
+  expect world.crowd.minds.items().all(mind => mind.shout == before[mind.partners.player].shout)
+}
+
+test "a second Hide makes the other form, after any number of taps that miss the crowd" {
+  set_time_limit(10m)
+  var world = World()
+  shout_to_all(edit world, :hide)
+  for misses in 1..=3 {
+    was_in_streams = is_in_streams(world)
+    for _ in 0..misses { miss_the_crowd(edit world, :hide, 3) }
+    shout_to_all(edit world, :hide)
+    expect is_in_streams(world) != was_in_streams
+  }
+}
+
+test "a double click of Hide leaves everyone on its second shout, in the other form" {
+  set_time_limit(10m)
+  var world = World()
+  shout_to_all(edit world, :hide)
+  (was_in_streams, spot) = (is_in_streams(world), world.crowd.bodies.items()[50_000].at)
+  world.shout(:hide, spot)
+  play(edit world, 0.2)
+  expect world.crowd.minds.items()[50_000].shout.number() == 2
+
+  world.shout(:hide, spot)
+  play(edit world, 15)
+  expect world.crowd.minds.items().all(mind => mind.shout.number() == 3)
+  expect is_in_streams(world) != was_in_streams
+}
+
+test "after five shouts that nobody hears, a Triangle makes other laces, and a Chase other capes" {
+  set_time_limit(10m)
+  rule = each(Rule.triangle, Rule.chase)
+  var world = World()
+  shout_to_all(edit world, rule)
+  (before, pairs_before) = (world.crowd.minds.read(), pairs(world))
+  for missed in each(Rule.all, [rule; 5]) { miss_the_crowd(edit world, missed, 0.1) }
+  shout_to_all(edit world, rule)
+
+  var changed = 0
+  for k, pair in pairs(world) {
+    (was, now) = (before[k].shout, world.crowd.minds.items()[k].shout)
+    if rule == :triangle { expect lace.of(u32(k), now) != lace.of(u32(k), was) }
+    if rule == :chase { expect capes.of(now) != capes.of(was) }
+    if pair != pairs_before[k] { changed += 1 }
+  }
+
+  expect rule != :chase or changed > 50_000
 }
 
 test "nobody takes a ribbon unless they've been told to chase" {
