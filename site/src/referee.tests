@@ -2,7 +2,10 @@
 // taken from the game, so that a slip in the game can't move them too.
 import shading { Vec2 }
 import ./bodies { Body }
+import ./capes { Cape }
+import ./lace { Lace }
 import ./minds { Mind }
+import ./picking
 import ./shouts { Rule, Shout }
 import ./world { World }
 
@@ -14,11 +17,14 @@ pub type Referee {
   pub world: World,
   pub readonly holders: List<u32>,
   pub readonly handovers: Int = 0,
+  pub readonly new_shapes: Int = 0,
   now_ms: Int = 0,
   snatched_at_ms: List<Int>,
   minds: List<Mind>,
   heard_at_ms: List<Int> = List.filled(100_000, 0),
   teacher: Teacher? = none,
+  shapes: Map<u32, Shape?> = Map(),
+  shapes_to_leave: Map<u32, Shape> = Map(),
 }
 
 data Teacher { shout: Shout, at: Vec2, shouted_at_ms: Int }
@@ -33,6 +39,7 @@ pub fn Referee.new() -> Referee {
 pub fn Referee.shout(edit self, rule: Rule, at: Vec2) {
   @world.shout(rule, at)
   @teacher = Teacher { shout: @world.call.shout, at, shouted_at_ms: @now_ms }
+  if shape_of_most(@minds) is some(shape) { @shapes_to_leave[@world.call.shout.number()] = shape }
 }
 
 // The teacher shouts from where this player stands.
@@ -135,6 +142,53 @@ fn Referee.judge_hearing(edit self, minds: [Mind], bodies: [Body]) {
     expect @is_called(shout, at) or is_spoken(shout, at, squares)
     @heard_at_ms[k] = @now_ms + step_ms
   }
+
+  for shout in Set.of(adopters.map(k => minds[k].shout)) { @judge_shape(shout) }
+}
+
+// ## Shapes
+
+// What's made by those who obey a Hide, a Triangle or a Chase. There's a lace for each class.
+pub type Shape = ropes | streams | laces(List<Lace>) | cape(Cape)
+
+pub fn shape_of(shout: Shout) -> Shape? {
+  match shout.rule() {
+    :hide => if picking.pick(99_999, shout).second < 24 { Shape.streams } else { Shape.ropes }
+    :triangle => Shape.laces(List.filled_by(24, captain => lace.of(u32(captain), shout)))
+    :chase => Shape.cape(capes.of(shout))
+    :midway | :wander => none
+  }
+}
+
+// The shape that over half of the crowd is making, whichever shouts they had it from.
+fn shape_of_most(minds: [Mind]) -> Shape? {
+  var followers = Map<Shout, Int>(), makers = Map<Shape, Int>()
+  for mind in minds { followers.get_or_insert(mind.shout, 0) += 1 }
+  for shout, count in followers {
+    if shape_of(shout) is some(shape) { makers.get_or_insert(shape, 0) += count }
+  }
+
+  makers.keys().first_where(shape => (makers.get(shape) else 0) > 50_000)
+}
+
+// All who adopt a shout make one shape. It isn't the one that most were making when it was shouted,
+// and no class keeps its lace.
+fn Referee.judge_shape(edit self, shout: Shout) {
+  shape = shape_of(shout)
+  if @shapes.get(shout.number()) is some(agreed) {
+    expect shape == agreed
+    return
+  }
+
+  @shapes[shout.number()] = shape
+  left = @shapes_to_leave.get(shout.number()) else return
+  match (left, shape) {
+    (:laces(was), some(:laces(now))) => for class in 0..24 { expect now[class] != was[class] }
+    (:cape(_), some(:cape(_))) | (:ropes | :streams, some(:ropes | :streams)) => expect shape != left
+    else => return
+  }
+
+  @new_shapes += 1
 }
 
 // ## Ribbons

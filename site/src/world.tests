@@ -1,10 +1,11 @@
 // These run the whole crowd on the CPU.
+import random
 import shading { vec2 }
 import extra/gestures { Motion }
 import ./capes
 import ./lace
 import ./picking
-import ./referee { Referee }
+import ./referee { Referee, Shape }
 import ./zoom { Zoom }
 
 fn play(edit world: World, seconds: F64) {
@@ -413,6 +414,61 @@ test "after five shouts that nobody hears, a Triangle makes other laces, and a C
   }
 
   expect rule != :chase or changed > 50_000
+}
+
+// The referee judges each shout's shape. Some shouts are drowned out by the next, some miss the
+// crowd, and some come while others are spreading.
+test "a shout never brings the shape that most are making, whatever was shouted in between" {
+  set_time_limit(20m)
+  rule = each(Rule.hide, Rule.triangle, Rule.chase)
+  var game = Referee(), luck = random.new(Int(rule))
+  for _ in 0..24 {
+    for _ in 0..luck.below(7) {
+      game.shout(Rule.all[luck.below(5)], vec2(-165, -105))
+      game.watch(one_of([0ms, 32ms, 96ms], edit luck))
+    }
+
+    game.shout_beside(luck.below(100_000), rule)
+    game.watch(one_of([200ms, 1s, 2s, 5s], edit luck))
+  }
+
+  expect game.new_shapes > 12
+}
+
+fn one_of(times: [Duration], edit luck: random.Rng) -> Duration { times[luck.below(times.size)] }
+
+// The shape that a player takes up when the teacher shouts beside them.
+fn shape_from(edit world: World, rule: Rule, seconds: F64) -> Shape? {
+  world.shout(rule, world.crowd.bodies.items()[50_000].at)
+  play(edit world, 0.1)
+  heard = world.crowd.minds.items()[50_000].shout
+  expect heard.number() == world.call.shout.number()
+  play(edit world, seconds)
+  referee.shape_of(heard)
+}
+
+const shape_counts: List<(Rule, Int)> = [(:hide, 2), (:triangle, 6), (:chase, 6)]
+
+// In the longer time most of the crowd takes each shout up, and in the shorter hardly anyone does.
+test "repeated shouts bring every form round" {
+  set_time_limit(10m)
+  ((rule, count), seconds) = (each(shape_counts), each(0.0, 6.0))
+  var world = World(), seen = Set<Shape?>()
+  for _ in 0..count { expect seen.add(shape_from(edit world, rule, seconds)) }
+}
+
+// Time is so slow in a close view that one lesson has hardly spread before the next.
+test "the lessons' round of rules brings every form round" {
+  set_time_limit(10m)
+  var world = World(), seen = Set<Shape>()
+  seconds = each(0.0, 4.0)
+  for _ in 0..6 {
+    for rule in [Rule.hide, :triangle, :chase, :midway, :wander] {
+      if shape_from(edit world, rule, seconds) is some(shape) { _ = seen.add(shape) }
+    }
+  }
+
+  expect seen.size == 2 + 6 + 6
 }
 
 test "nobody takes a ribbon unless they've been told to chase" {
