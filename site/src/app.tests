@@ -9,6 +9,7 @@ import ./ribbons
 import ./roster
 import ./strolling
 import ./shouts
+import ./words { name_of }
 
 with test_tabs
 
@@ -240,6 +241,31 @@ test "triangles add up to laces, with bare ground between them" {
   expect colors_around(tab, 150, 108).count(is_lace) > 12
   expect colors_around(tab, 480, 260).all(is_asphalt)
   expect colors_around(tab, 235, 190).all(is_asphalt)
+}
+
+// Behind the first two rows, a player hides from their captain in streams, and not in ropes.
+fn hides_from_captain(tab: BrowserTab) -> Bool {
+  captain = name_of(roster.class_of(player_on_card(tab)))
+  tab.has_text(css(".secret"), "away from {captain}.")
+}
+
+// The other tests of forms run on the CPU.
+test "on the GPU too, a Hide makes the other form after a tap that misses the crowd" {
+  set_time_limit(20m)
+  tab = open_playground()
+  wait(100ms)
+  for key in "+ + + + + p 0 1".words() { tab.press(key) }  // From afar, P picks one of the eldest.
+  expect becomes_true(
+    20s,
+    () => followers(tab)[0] > 60_000 and tab.has_text(css(".secret"), "Hides"),
+  )
+  expect not hides_from_captain(tab)
+
+  tab.click("Hide")
+  tap(tab, 5, 200)
+  wait(300ms)
+  tab.press("1")
+  expect becomes_true(20s, () => hides_from_captain(tab))
 }
 
 test "the page shouts by itself until the person does, and a key shouts too" {

@@ -13,9 +13,9 @@ pub table Cape | tails: u32 | turns: u32 | flare: u32 | eagerness: u32 {
   swallowtail  | 2          | 2          | 170        | 8
 }
 
-// Each shout moves on to the next form, in an order that keeps the most alike of them apart.
+// The forms come round in an order that keeps the most alike of them apart.
 pub fn of(shout: Shout) -> Cape {
-  match shout.number() % 6 {
+  match shout.form() {
     1 => :train
     2 => :fan
     3 => :fringe
@@ -25,8 +25,6 @@ pub fn of(shout: Shout) -> Cape {
   }
 }
 
-// A Chase looks different from the last, even if the crowd missed up to four shouts in between.
-pub proof fn the_next_chase_has_another_cape(last: Shout, next: Shout) {
-  require 1 <= next.number() - last.number() <= 5
-  claim of(next) != of(last)
+pub proof fn another_form_is_another_cape(one: Shout, other: Shout) {
+  claim (of(one) == of(other)) == (one.form() == other.form())
 }

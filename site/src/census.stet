@@ -2,11 +2,9 @@
 import gpu
 import shading { Vec2 }
 import ./roster { PlayerId, player_count }
-import ./shouts { Rule }
+import ./shouts { Rule, rule_count }
 import ./spotlight { unlinked }
 import ./world { World }
-
-const rule_count = 5
 
 // `dependents` includes the `direct_dependents`, who have this player as a partner.
 pub data Chosen {

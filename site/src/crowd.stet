@@ -4,6 +4,7 @@ import shading { Vec2 }
 import ./aims { Sight }
 import ./bodies { Body }
 import ./chase { Chase }
+import ./forms { Forms }
 import ./hearing { Call, Voices }
 import ./minds { Mind }
 import ./partners { Partners }
@@ -60,7 +61,7 @@ pub fn Crowd.new() -> Crowd {
 
 // Everyone hears what their neighbors knew before this step, so nobody's turn comes first. Who's in
 // earshot is a matter of floats, so it's worked out apart from the proved change of mind.
-pub fn Crowd.listen(edit self, call: Call, step: u32, ms: u8) {
+pub fn Crowd.listen(edit self, call: Call, forms: Forms, step: u32, ms: u8) {
   claim every k, mind in @minds.items() {
     (known, heard) = ((old @minds).items()[k].shout, @heard.items()[k])
     mind.shout == if heard.number() > known.number() { heard } else { known }
@@ -69,7 +70,11 @@ pub fn Crowd.listen(edit self, call: Call, step: u32, ms: u8) {
   @voices.gather(@minds, @bodies)
   @heard.each((k, edit shout) => {
     at = @bodies.items()[k].at
-    shout = if call.reaches(at) { call.shout } else { @voices.heard_by(PlayerId(k), at, step) }
+    shout = if call.reaches(at) {
+      forms.applied_to(call.shout)
+    } else {
+      @voices.heard_by(PlayerId(k), at, step)
+    }
   })
 
   @minds.edit_items((edit everyone) => minds.hear_all(edit everyone, @heard.items(), ms))

@@ -98,7 +98,7 @@ task play {
 fn carry_out(request: Request, edit playground: World, camera: Lens) {
   claim identical(playground.crowd, old playground.crowd)
   claim match request {
-    :shout(rule, _) => if old playground.call.shout.number() < 500_000_000 {
+    :shout(rule, _) => if old playground.call.shout.number() < 60_000_000 {
       playground.call.shout.is_newer_than(old playground.call.shout)
         and playground.call.shout.rule() == rule
     }

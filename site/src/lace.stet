@@ -14,9 +14,9 @@ pub table Lace | height: u32 | radius: u32 {
   brambles     | 40          | 52
 }
 
-// No two houses make the same lace, and each shout moves the patterns along.
+// No two houses make the same lace, and each form moves the patterns along.
 pub fn of(player: PlayerId, shout: Shout) -> Lace {
-  match (seating.house_of(roster.class_of(player)) + shout.number()) % seating.house_count {
+  match (seating.house_of(roster.class_of(player)) + shout.form()) % seating.house_count {
     0 => :snowflake
     1 => :dragons
     2 => :ferns
@@ -24,6 +24,10 @@ pub fn of(player: PlayerId, shout: Shout) -> Lace {
     4 => :brambles
     else => :clouds
   }
+}
+
+pub proof fn another_form_is_another_lace(player: PlayerId, one: Shout, other: Shout) {
+  claim (of(player, one) == of(player, other)) == (one.form() == other.form())
 }
 
 // Whether a player stands on the inner side of their gap.

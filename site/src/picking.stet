@@ -85,13 +85,13 @@ pub const line_width = 110
 
 type Column = u32 where it < line_width
 
-// A player hides behind someone in the row ahead. Shouts take turns at whom they hide from: their
+// A player hides behind someone in the row ahead. The form says whom they hide from: their
 // partner's own partner, which twists the line into a rope, or the captain, which fans it out.
 fn ahead_in_line(player: PlayerId, shout: Shout) -> (PlayerId, PlayerId) {
   class = roster.class_of(player)
   first = one_row_ahead(player, shout.code)
   if first == class { return (first, seating.next_in_house(class)) }
-  (first, if shout.number() % 2 == 1 { one_row_ahead(first, shout.code) } else { class })
+  (first, if shout.form() == 1 { one_row_ahead(first, shout.code) } else { class })
 }
 
 // Each chaser follows the two who are ahead and to either side, which weaves the line into a sheet.

@@ -1,13 +1,15 @@
 import ./shouts { Rule }
 
-fn shout_of(rule: Rule, number: Int) -> Shout {
-  var shout = shouts.silence
-  for _ in 0..number { shout = shout.next(rule) else panic("the numbers ran out") }
-  shout
+type ShoutNumber = u32 where 1 <= it <= 60_000_000
+
+// It has the form that it would if every shout had been of this rule, and had been heard.
+fn shout_of(rule: Rule, number: ShoutNumber) -> Shout {
+  shout = Shout { code: (number - 1) * 64 }.next(rule) else panic("the numbers ran out")
+  shout.in_form(number % shouts.form_count(rule))
 }
 
 test "everyone but a captain picks an older player first, so no chain goes round in a circle" {
-  shout = shout_of(each(Rule.all), each(1..=3))
+  shout = shout_of(each(Rule.all), u32(each(1..=3)))
   for player in roster.class_count..roster.player_count {
     expect pick(u32(player), shout).first < player
   }
@@ -22,15 +24,9 @@ test "a chain of triangles is made by filling each gap in turn" {
   expect ends == [(0, 1), (0, 24), (24, 1), (48, 24), (24, 72)]
 }
 
-type ShoutNumber = u32 where 1 <= it <= 500_000_000
-
-fn numbered(rule: Rule, number: ShoutNumber) -> Shout {
-  Shout { code: (number - 1) * 8 }.next(rule) else panic("the numbers ran out")
-}
-
 // The same two in the other order don't count.
 fn changing_pair(rule: Rule, earlier: ShoutNumber, later: ShoutNumber) -> Int {
-  (one, other) = (numbered(rule, earlier), numbered(rule, later))
+  (one, other) = (shout_of(rule, earlier), shout_of(rule, later))
   var changed = 0
   for player in 0..roster.player_count {
     (was, now) = (pick(u32(player), one), pick(u32(player), other))
@@ -43,7 +39,7 @@ fn changing_pair(rule: Rule, earlier: ShoutNumber, later: ShoutNumber) -> Int {
 
 // The patterns of picking repeat every six shouts.
 test "a repeated rule changes most pairs, but one in seven for Midway, and none for Triangle" {
-  earlier = u32(each(1, 2, 3, 4, 5, 6, 499_999_999))
+  earlier = u32(each(1, 2, 3, 4, 5, 6, 59_999_999))
   for rule in [Rule.hide, :chase, :wander] {
     expect changing_pair(rule, earlier, earlier + 1) > 50_000
   }

@@ -36,9 +36,13 @@ pub fn Referee.new() -> Referee {
   Referee { world: playground, holders, snatched_at_ms: List.filled(6, 0), minds }
 }
 
+pub fn latest_shout(playground: World) -> Shout {
+  playground.forms.applied_to(playground.call.shout)
+}
+
 pub fn Referee.shout(edit self, rule: Rule, at: Vec2) {
   @world.shout(rule, at)
-  @teacher = Teacher { shout: @world.call.shout, at, shouted_at_ms: @now_ms }
+  @teacher = Teacher { shout: latest_shout(@world), at, shouted_at_ms: @now_ms }
   if shape_of_most(@minds) is some(shape) { @shapes_to_leave[@world.call.shout.number()] = shape }
 }
 
@@ -62,7 +66,7 @@ pub fn Referee.watch(edit self, time: Duration) {
 
 pub fn Referee.watch_until_all_have_heard(edit self) {
   for _ in 0..40 {
-    if @world.crowd.minds.items().all(mind => mind.shout == @world.call.shout) { return }
+    if @world.crowd.minds.items().all(mind => mind.shout == latest_shout(@world)) { return }
     @watch(500ms)
   }
 
@@ -184,7 +188,8 @@ fn Referee.judge_shape(edit self, shout: Shout) {
   left = @shapes_to_leave.get(shout.number()) else return
   match (left, shape) {
     (:laces(was), some(:laces(now))) => for class in 0..24 { expect now[class] != was[class] }
-    (:cape(_), some(:cape(_))) | (:ropes | :streams, some(:ropes | :streams)) => expect shape != left
+    (:cape(_), some(:cape(_))) | (:ropes | :streams, some(:ropes | :streams)) =>
+      expect shape != left
     else => return
   }
 

@@ -14,7 +14,8 @@ fn card_of(player: PlayerId, shout: Shout) -> Chosen {
 }
 
 fn shout_after(last: Shout, rule: Rule) -> Shout {
-  last.next(rule) else panic("the numbers ran out")
+  shout = last.next(rule) else panic("the numbers ran out")
+  shout.in_form(last.form() + 1)
 }
 
 fn triangle_secret(player: PlayerId) -> Text {

@@ -2,6 +2,7 @@
 import gpu
 import shading { Vec2 }
 import ./crowd { Crowd }
+import ./forms { Forms }
 import ./hearing { Call }
 import ./lens { Lens }
 import ./lookout
@@ -14,10 +15,12 @@ import ./spotlight { Spotlight }
 const longest_step = 0.034
 const most_steps = 3
 
-// `call` is the teacher's latest, and `hand` is where the chosen player is being led to.
+// `call` is the teacher's latest, though its form is in `forms`. `hand` is where the chosen player
+// is being led to.
 pub type World {
   pub readonly crowd: Crowd,
   pub readonly call: Call = Call { shout: shouts.silence, at: Vec2.zero(), age: 100 },
+  pub readonly forms: Forms,
   pub readonly spotlight: Spotlight,
   hand: Vec2? = none,
   seconds: F64 = 0.0,
@@ -35,8 +38,10 @@ pub type World {
         or (mind.shout == before.shout and mind.partners == before.partners)
     }
   }
-  // The teacher's shout stands until the next.
-  claim every method except [shout] { @call.shout == old @call.shout }
+  // The teacher's shout stands until the next, and so does its form.
+  claim every method except [shout] {
+    @call.shout == old @call.shout and identical(@forms, old @forms)
+  }
   // Only time changes the crowd. So a shout, by itself, moves no ribbon and changes nobody's mind.
   claim every method except [advance, step] { identical(@crowd, old @crowd) }
   // No ribbon moves without a handover. The upper limit rules out winding the count back.
@@ -48,7 +53,7 @@ pub type World {
 pub fn World.new() -> World {
   claim result.crowd.has_own_minds()
 
-  World { crowd: Crowd(), spotlight: Spotlight() }
+  World { crowd: Crowd(), forms: Forms(), spotlight: Spotlight() }
 }
 
 // The time for things that go round and round. It starts again every two hours, before it's too
@@ -56,7 +61,7 @@ pub fn World.new() -> World {
 pub fn World.time(self) -> F32 { F32(@seconds - (@seconds / 7200).floor() * 7200) }
 
 pub fn World.shout(edit self, rule: Rule, at: Vec2) {
-  claim if old @call.shout.number() < 500_000_000 {
+  claim if old @call.shout.number() < 60_000_000 {
     @call.shout.number() == old @call.shout.number() + 1
       and @call.shout.rule() == rule
       and identical(@call.at, at)
@@ -65,7 +70,9 @@ pub fn World.shout(edit self, rule: Rule, at: Vec2) {
     identical(@call, old @call)
   }
 
-  if @call.shout.next(rule) is some(shout) { @call = Call { shout, at } }
+  shout = @call.shout.next(rule) else return
+  @call = Call { shout, at }
+  @forms.move_on(rule, @crowd.minds)
 }
 
 pub fn World.choose(edit self, at: Vec2, reach: F32) {
@@ -118,7 +125,7 @@ fn World.step(edit self, seconds: F64) {
   @seconds += seconds
   @steps = @steps +% 1
   @call.age += F32(seconds)
-  @crowd.listen(@call, @steps, ms)
+  @crowd.listen(@call, @forms, @steps, ms)
   @spotlight.spread(@crowd.minds)
   @crowd.tag(@steps, ms)
   @crowd.run(@time(), F32(seconds), @spotlight, @hand)

@@ -5,7 +5,7 @@ import extra/gestures { Motion }
 import ./capes
 import ./lace
 import ./picking
-import ./referee { Referee, Shape }
+import ./referee { Referee, Shape, latest_shout }
 import ./zoom { Zoom }
 
 fn play(edit world: World, seconds: F64) {
@@ -114,7 +114,7 @@ test "the last of a flurry of shouts wins, and the players who it's shouted at t
   for (player, rule) in [(5001, Rule.hide), (5017, :chase), (5001, :midway), (5008, :wander)] {
     game.shout_beside(player, rule)
     game.watch(200ms)
-    expect game.world.crowd.minds.items()[player].shout == game.world.call.shout
+    expect game.world.crowd.minds.items()[player].shout == latest_shout(game.world)
     game.watch(300ms)
   }
 
@@ -249,7 +249,7 @@ fn shout_to_all(edit world: World, rule: Rule) {
 
   play(edit world, 10)
   for _ in 0..20 {
-    if world.crowd.minds.items().all(mind => mind.shout == world.call.shout) { return }
+    if world.crowd.minds.items().all(mind => mind.shout == latest_shout(world)) { return }
     play(edit world, 1)
   }
 
@@ -437,34 +437,39 @@ test "a shout never brings the shape that most are making, whatever was shouted 
 
 fn one_of(times: [Duration], edit luck: random.Rng) -> Duration { times[luck.below(times.size)] }
 
-// The shape that a player takes up when the teacher shouts beside them.
-fn shape_from(edit world: World, rule: Rule, seconds: F64) -> Shape? {
+// The shape that a player takes up when the teacher shouts beside them. The game goes on until this
+// many have heard.
+fn shape_from(edit world: World, rule: Rule, hearers: Int) -> Shape? {
   world.shout(rule, world.crowd.bodies.items()[50_000].at)
-  play(edit world, 0.1)
-  heard = world.crowd.minds.items()[50_000].shout
-  expect heard.number() == world.call.shout.number()
-  play(edit world, seconds)
-  referee.shape_of(heard)
+  shout = latest_shout(world)
+  for _ in 0..200 {
+    play(edit world, 0.1)
+    expect world.crowd.minds.items()[50_000].shout == shout
+    if world.crowd.minds.items().count(mind => mind.shout == shout) >= hearers {
+      return referee.shape_of(shout)
+    }
+  }
+
+  panic("after 20 seconds, too few have heard")
 }
 
 const shape_counts: List<(Rule, Int)> = [(:hide, 2), (:triangle, 6), (:chase, 6)]
 
-// In the longer time most of the crowd takes each shout up, and in the shorter hardly anyone does.
-test "repeated shouts bring every form round" {
+test "repeated shouts bring every form round, whether most take each one up or hardly anyone does" {
   set_time_limit(10m)
-  ((rule, count), seconds) = (each(shape_counts), each(0.0, 6.0))
+  ((rule, count), hearers) = (each(shape_counts), each(1, 50_001))
   var world = World(), seen = Set<Shape?>()
-  for _ in 0..count { expect seen.add(shape_from(edit world, rule, seconds)) }
+  for _ in 0..count { expect seen.add(shape_from(edit world, rule, hearers)) }
 }
 
 // Time is so slow in a close view that one lesson has hardly spread before the next.
 test "the lessons' round of rules brings every form round" {
   set_time_limit(10m)
   var world = World(), seen = Set<Shape>()
-  seconds = each(0.0, 4.0)
+  hearers = each(1, 50_001)
   for _ in 0..6 {
     for rule in [Rule.hide, :triangle, :chase, :midway, :wander] {
-      if shape_from(edit world, rule, seconds) is some(shape) { _ = seen.add(shape) }
+      if shape_from(edit world, rule, hearers) is some(shape) { _ = seen.add(shape) }
     }
   }
 
