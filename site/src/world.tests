@@ -239,6 +239,82 @@ test "ribbons stay where they are when another rule ends a chase, and the next g
   expect game.handovers > handovers
 }
 
+fn holders_in(world: World) -> List<u32> {
+  world.crowd.chase.read()[0].ribbons.holders.map(holder => u32(holder))
+}
+
+// Shouts Chase where the first holder stands, and plays until each has followed it for three
+// seconds.
+fn expect_head_starts(edit world: World) {
+  holders = holders_in(world)
+  world.shout(:chase, world.crowd.bodies.items()[holders[0]].at)
+  var chased_ms = List.filled(6, 0)
+  for _ in 0..1000 {
+    world.advance(0.025)
+    for ribbon, holder in holders {
+      if chased_ms[ribbon] > 3000 { continue }
+      expect holders_in(world)[ribbon] == holder
+      if world.crowd.minds.items()[holder].shout.rule() == :chase { chased_ms[ribbon] += 25 }
+    }
+
+    if chased_ms.all(ms => ms > 3000) { return }
+  }
+
+  panic("a holder never heard")
+}
+
+test "after Midway, each holder has their ribbon for three seconds of a Chase, and then it goes" {
+  set_time_limit(10m)
+  var world = World()
+  shout_to_all(edit world, :midway)
+  expect_head_starts(edit world)
+  play(edit world, 5)
+  expect world.crowd.chase.read()[0].handovers > 0
+}
+
+test "those who held the ribbons through a Hide keep them for three seconds of the next Chase" {
+  set_time_limit(10m)
+  var world = World()
+  shout_to_all(edit world, :chase)
+  shout_to_all(edit world, :hide)
+  expect_head_starts(edit world)
+}
+
+// Someone who has just snatched a ribbon runs at up to 34 meters a second, and a tired holder at 9.
+test "each holder sprints off on hearing a Chase, however long they've had the ribbon" {
+  set_time_limit(10m)
+  var world = World(), fastest = List.filled(6, F32(0))
+  shout_to_all(edit world, :midway)
+  holders = holders_in(world)
+  world.shout(:chase, world.crowd.bodies.items()[holders[0]].at)
+  for _ in 0..150 {
+    play(edit world, 0.1)
+    for ribbon, holder in holders {
+      if holders_in(world)[ribbon] != holder { continue }
+      if world.crowd.minds.items()[holder].shout.rule() != :chase { continue }
+      fastest[ribbon] = max(fastest[ribbon], world.crowd.bodies.items()[holder].velocity.length())
+    }
+  }
+
+  for speed in fastest { expect 25 < speed <= 34 }
+}
+
+test "a Chase that's shouted every two seconds gives no new start, so ribbons are still snatched" {
+  set_time_limit(10m)
+  var world = World(), holders = List<u32>()
+  for second in 0..30 {
+    if second % 2 == 0 {
+      world.shout(:chase, world.crowd.bodies.items()[holders_in(world)[0]].at)
+    }
+
+    play(edit world, 1)
+    if second >= 15 { holders.push(holders_in(world)[0]) }
+  }
+
+  // Whoever had this ribbon heard every shout.
+  expect Set.of(holders).size > 1
+}
+
 // Shouts from the middle at first, and later from where a player stands. It waits ten seconds, or
 // longer if someone still hasn't heard.
 fn shout_to_all(edit world: World, rule: Rule) {
