@@ -56,6 +56,10 @@ pub fn play(
   require chase.size == 1 and minds.size == player_count and bodies.size == player_count
   spec before = (old chase).items()[0]
   claim chase.items()[0].handovers_since(before) == chase.items()[0].moves_since(before)
+  claim every ribbon, holder in before.ribbons.holders {
+    chase.items()[0].ribbons.holders[ribbon] == holder
+      or (minds.items()[holder].shout.rule() == :chase and before.held_ms[ribbon] > 3000)
+  }
 
   var bids = gpu.Buffer.filled(ribbon_count, no_bid)
   bids.scatter(

@@ -22,6 +22,7 @@ pub type Referee {
   snatched_at_ms: List<Int>,
   minds: List<Mind>,
   heard_at_ms: List<Int> = List.filled(100_000, 0),
+  changed_rule_at_ms: List<Int> = List.filled(100_000, 0),
   teacher: Teacher? = none,
   shapes: Map<u32, Shape?> = Map(),
   shapes_to_leave: Map<u32, Shape> = Map(),
@@ -145,6 +146,7 @@ fn Referee.judge_hearing(edit self, minds: [Mind], bodies: [Body]) {
     expect shout.number() > @minds[k].shout.number()
     expect @is_called(shout, at) or is_spoken(shout, at, squares)
     @heard_at_ms[k] = @now_ms + step_ms
+    if shout.rule() != @minds[k].shout.rule() { @changed_rule_at_ms[k] = @now_ms + step_ms }
   }
 
   for shout in Set.of(adopters.map(k => minds[k].shout)) { @judge_shape(shout) }
@@ -198,7 +200,8 @@ fn Referee.judge_shape(edit self, shout: Shout) {
 
 // ## Ribbons
 
-// A ribbon goes only to a chaser who's beside it and has none, once it's had three seconds' start.
+// A ribbon goes only to a chaser who's beside it and has none. Its holder is following Chase, and
+// has had three seconds since getting it and since changing to Chase.
 fn Referee.judge_ribbons(edit self, minds: [Mind], bodies: [Body]) {
   state = @world.crowd.chase.read()[0]
   expect Set.of(state.ribbons.holders).size == 6
@@ -207,7 +210,8 @@ fn Referee.judge_ribbons(edit self, minds: [Mind], bodies: [Body]) {
     if taker == giver { continue }
     expect minds[taker].shout.rule() == :chase and not @holders.has(taker)
     expect (bodies[taker].at - bodies[giver].at).length() < 2.6
-    expect @now_ms - @snatched_at_ms[ribbon] > 3000
+    expect minds[giver].shout.rule() == :chase
+    expect @now_ms - max(@snatched_at_ms[ribbon], @changed_rule_at_ms[giver]) > 3000
     @snatched_at_ms[ribbon] = @now_ms + step_ms
     @handovers += 1
   }

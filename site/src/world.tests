@@ -315,6 +315,20 @@ test "a Chase that's shouted every two seconds gives no new start, so ribbons ar
   expect Set.of(holders).size > 1
 }
 
+// The referee judges each handover. Holders hear another rule while chasers are upon them, come
+// back to Chase after a moment or a while, and hear Chase when they're already chasing.
+test "no ribbon is snatched in its holder's head start, however Chases and other rules alternate" {
+  set_time_limit(20m)
+  var game = Referee(), luck = random.new(each(1, 2))
+  for _ in 0..30 {
+    rule = if luck.below(3) > 0 { Rule.chase } else { Rule.all[luck.below(5)] }
+    game.shout_beside(game.holders[luck.below(6)], rule)
+    game.watch(one_of([32ms, 200ms, 1s, 3s, 4s], edit luck))
+  }
+
+  expect game.handovers > 12
+}
+
 // Shouts from the middle at first, and later from where a player stands. It waits ten seconds, or
 // longer if someone still hasn't heard.
 fn shout_to_all(edit world: World, rule: Rule) {
