@@ -83,7 +83,9 @@ fn triangle(mind: Mind, sight: Sight, time: F32) -> Aim {
 // The front row runs at the ribbon. The rest follow their partners, and fan out to cut it off.
 fn chase(mind: Mind, sight: Sight, time: F32) -> Aim {
   player = mind.partners.player
-  if sight.held_seconds is some(held) { return flee(player, held, time) }
+  if sight.held_seconds is some(held) {
+    return flee(player, min(held, F32(mind.rule_age_ms) / 1000), time)
+  }
 
   (seat, cape) = (roster.seat_of(player), capes.of(mind.shout))
   eagerness = F32(cape.eagerness)
@@ -112,7 +114,7 @@ fn step_aside(place: u32, cape: Cape) -> F32 {
 }
 
 // Whoever has a ribbon sprints away with it, until they tire and are caught.
-fn flee(player: PlayerId, held_seconds: F32, time: F32) -> Aim {
-  top_speed = shading.mix(34, 9, smoothstep(3, 8, held_seconds))
+fn flee(player: PlayerId, fled_seconds: F32, time: F32) -> Aim {
+  top_speed = shading.mix(34, 9, smoothstep(3, 8, fled_seconds))
   Aim { goal: strolling.place_in_flight(player, time), top_speed, agility: 1.6 }
 }

@@ -291,17 +291,18 @@ fn snatches_shown(tab: BrowserTab) -> Int {
   tab.texts(css(".handovers"))[0].words().list()[3].to_int() else panic("there's no count")
 }
 
-// The other tests of snatching run on the CPU. Each ribbon has a head start of three seconds.
+// The other tests of snatching run on the CPU. Each holder hears in 0.7 to 2 seconds, and then has
+// a head start of three.
 test "ribbons are snatched on the GPU too, and the count goes on after another rule is shouted" {
   set_time_limit(20m)
   tab = open_playground()
   wait(100ms)
   tab.click("Chase")
   tap(tab, 320, 190)
-  wait(2.5s)
+  wait(3.5s)
   expect snatches_shown(tab) == 0
 
-  wait(3s)
+  wait(3.3s)
   snatches = snatches_shown(tab)
   expect 4 <= snatches <= 6
 

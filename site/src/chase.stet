@@ -7,7 +7,7 @@ import ./roster { PlayerId, player_count }
 
 pub const reach_meters: F32 = 2.6
 
-// A ribbon can't be snatched straight back.
+// A holder has this long to get away, on getting a ribbon and on changing to Chase.
 const head_start_ms = 3000
 const longest_hold_ms = 60_000
 
@@ -29,6 +29,12 @@ pub spec fn Chase.moves_since(self, before: Chase) -> Int {
 
 // The count wraps round.
 pub spec fn Chase.handovers_since(self, before: Chase) -> Int { @handovers -% before.handovers }
+
+// Whether a holder is following Chase, and three seconds before this step of `ms` began was already
+// following it and had the ribbon.
+pub spec fn has_had_start(holder: Mind, held_ms: u32, ms: u8) -> Bool {
+  holder.shout.rule() == :chase and holder.rule_age_ms - ms > 3000 and held_ms > 3000
+}
 
 // Thousands of players may grab at a ribbon in the same step. Each bids with some luck in the high
 // bits and their own number in the low ones, and the highest bid wins.
@@ -58,7 +64,7 @@ pub fn play(
   claim chase.items()[0].handovers_since(before) == chase.items()[0].moves_since(before)
   claim every ribbon, holder in before.ribbons.holders {
     chase.items()[0].ribbons.holders[ribbon] == holder
-      or (minds.items()[holder].shout.rule() == :chase and before.held_ms[ribbon] > 3000)
+      or has_had_start(minds.items()[holder], before.held_ms[ribbon], ms)
   }
 
   var bids = gpu.Buffer.filled(ribbon_count, no_bid)
@@ -67,35 +73,54 @@ pub fn play(
     (a, b) => max(a, b),
     k => {
       if minds.items()[k].shout.rule() != :chase { return none }
-      ribbon = try chase.items()[0].within_reach(PlayerId(k), bodies.items())
+      ribbon = try chase.items()[0].within_reach(PlayerId(k), minds.items(), bodies.items(), ms)
       (ribbon, bid_of(PlayerId(k), step))
     },
   )
 
-  chase.each((_, edit state) => state.settle_all(bids.items(), ms))
+  chase.each((_, edit state) => state.settle_all(bids.items(), minds.items(), ms))
 }
 
-fn Chase.within_reach(self, player: PlayerId, bodies: [Body]) -> RibbonId? {
-  require bodies.size == player_count
+// The head start has to be over as the step begins, and the minds have aged by its `ms` since.
+fn Chase.is_fair_game(self, ribbon: RibbonId, minds: [Mind], ms: u8) -> Bool {
+  require minds.size == player_count
+
+  holder = minds[@ribbons.holders[ribbon]]
+  holder.shout.rule() == :chase
+    and holder.rule_age_ms > head_start_ms + u32(ms)
+    and @held_ms[ribbon] > head_start_ms
+}
+
+fn Chase.within_reach(self, player: PlayerId, minds: [Mind], bodies: [Body], ms: u8) -> RibbonId? {
+  require minds.size == player_count and bodies.size == player_count
 
   if @ribbons.is_holding(player) { return none }
   for ribbon in 0..ribbon_count {
     distance = (bodies[@ribbons.holders[ribbon]].at - bodies[player].at).length()
-    if distance < reach_meters and @held_ms[ribbon] > head_start_ms { return ribbon }
+    if distance < reach_meters and @is_fair_game(ribbon, minds, ms) { return ribbon }
   }
 
   none
 }
 
-fn Chase.settle_all(edit self, bids: [u32], ms: u8) {
-  require bids.size == ribbon_count
+fn Chase.settle_all(edit self, bids: [u32], minds: [Mind], ms: u8) {
+  require bids.size == ribbon_count and minds.size == player_count
   claim @handovers_since(old self) == @moves_since(old self)
+  claim every k, holder in old @ribbons.holders {
+    if @ribbons.holders[k] == holder {
+      @held_ms[k] == min((old @held_ms)[k] + ms, longest_hold_ms)
+    } else {
+      has_had_start(minds[holder], (old @held_ms)[k], ms) and @held_ms[k] == 0
+    }
+  }
 
   for ribbon in 0..ribbon_count {
     invariant @handovers_since(old self) == @moves_since(old self)
     invariant every k in ribbon..ribbon_count { @ribbons.holders[k] == (old @ribbons).holders[k] }
 
-    @settle(ribbon, bidder(bids[ribbon]), ms)
+    // A proof can't see the bids, so the head start is kept here too.
+    winner = if @is_fair_game(ribbon, minds, ms) { bidder(bids[ribbon]) } else { none }
+    @settle(ribbon, winner, ms)
   }
 }
 

@@ -119,6 +119,18 @@ fn World.step(edit self, seconds: F64) {
   claim @crowd.chase.items()[0].handovers_since(before)
     == @crowd.chase.items()[0].moves_since(before)
 
+  // No ribbon is snatched from a holder who isn't following Chase, or during their head start.
+  claim every ribbon, holder in before.ribbons.holders {
+    (was, now) = ((old @crowd).minds.items()[holder], @crowd.minds.items()[holder])
+    if @crowd.chase.items()[0].ribbons.holders[ribbon] != holder {
+      was.shout.rule() == :chase
+        and now.shout.rule() == :chase
+        and was.rule_age_ms > 3000
+        and before.held_ms[ribbon] > 3000
+        and @crowd.chase.items()[0].held_ms[ribbon] == 0
+    }
+  }
+
   ms = u8(
     (((@seconds + seconds) * 1000).floor() - (@seconds * 1000).floor()).to_int_clamped(0, 255)
   )

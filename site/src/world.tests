@@ -225,7 +225,7 @@ test "ribbons stay where they are when another rule ends a chase, and the next g
   var game = Referee()
   first_holders = copy game.holders
   game.shout_beside(50_000, :chase)
-  game.watch(5s)
+  game.watch(7s)  // The last holder hears after about two seconds.
   expect game.holders.count(holder => not first_holders.has(holder)) >= 4
 
   game.shout_beside(50_000, each(Rule.wander, Rule.hide, Rule.midway, Rule.triangle))
@@ -235,6 +235,9 @@ test "ribbons stay where they are when another rule ends a chase, and the next g
   expect game.holders == holders
 
   game.shout_beside(holders[0], :chase)
+  game.watch(3s)
+  expect game.handovers == handovers
+
   game.watch(2s)
   expect game.handovers > handovers
 }
