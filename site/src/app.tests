@@ -1171,6 +1171,69 @@ test "after any button, the other keys in the help's list work" {
   }
 }
 
+fn repeat_key(tab: BrowserTab, key: Str, times: Int) {
+  for _ in 0..times {
+    tab.key_repeat(key)
+    wait(200ms)
+  }
+}
+
+test "a held P picks one player, and the next press picks another" {
+  set_time_limit(20m)
+  tab = open_playground()
+  wait(100ms)
+  tab.key_down("p")
+  wait(400ms)
+  picked = player_on_card(tab)
+  for _ in 0..5 {
+    repeat_key(tab, "p", 1)
+    expect player_on_card(tab) == picked
+  }
+
+  tab.key_up("p")
+  tab.press("p")
+  expect becomes_true(1s, () => player_on_card(tab) != picked)
+}
+
+test "a held 1 shouts from one place, and the next press shouts from another" {
+  set_time_limit(20m)
+  tab = open_playground()
+  wait(100ms)
+  tab.key_down("1")
+  wait(200ms)
+  spot = shout_spot(tab)
+  for _ in 0..5 {
+    repeat_key(tab, "1", 1)
+    expect shout_spot(tab) == spot
+  }
+
+  tab.key_up("1")
+  tab.press("1")
+  wait(200ms)
+  expect shout_spot(tab) != spot
+}
+
+test "a held A switches the lessons once, and the next press switches them back" {
+  tab = open_tab("/")
+  tab.key_down("a")
+  repeat_key(tab, "a", each(1, 5))
+  expect not is_pressed(tab, "Shout automatically")
+
+  tab.key_up("a")
+  tab.press("a")
+  expect is_pressed(tab, "Shout automatically")
+}
+
+test "a held arrow moves the view by a step at each repeat" {
+  set_time_limit(20m)
+  tab = open_playground()
+  for _ in 0..2 { tab.press("+") }
+  tab.key_down("left")
+  repeat_key(tab, "left", 2)
+  tab.key_up("left")
+  expect measure_view(tab) == View { scale: 4, x: 320 - 3 * 64 / 4 }
+}
+
 test "every button fits on a phone" {
   tab = open_tab("/")
   tab.resize(360, 740)
