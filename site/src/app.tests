@@ -1224,6 +1224,22 @@ test "a held A switches the lessons once, and the next press switches them back"
   expect is_pressed(tab, "Shout automatically")
 }
 
+// The clicks undo what the press did, so any repeat that acted would show.
+test "each key for a tool acts when it goes down, and not again until it's pressed again" {
+  tab = open_tab("/")
+  (key, tool) = each(tool_keys)
+  other_tool = if tool == "Hide" { "Midway" } else { "Hide" }
+  for _ in 0..2 {
+    tab.key_down(key)
+    expect is_pressed(tab, tool) and not is_pressed(tab, "Shout automatically")
+
+    for label in [other_tool, "Shout automatically"] { tab.click(role(:button, label)) }
+    repeat_key(tab, key, 5)
+    expect is_pressed(tab, other_tool) and is_pressed(tab, "Shout automatically")
+    tab.key_up(key)
+  }
+}
+
 test "a held arrow moves the view by a step at each repeat" {
   set_time_limit(20m)
   tab = open_playground()

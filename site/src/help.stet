@@ -33,6 +33,12 @@ pub fn press_key(event: KeyEvent) {
       and teaching.use_tool never called
       and teaching.toggle_automatic never called
   }
+  // Nor does the repeat of a key that's held down.
+  claim if event.repeat {
+    teaching.take_up never called
+      and teaching.use_tool never called
+      and teaching.toggle_automatic never called
+  }
 
   // gestures.key would leave a key to the button that has the focus, but no button wants these.
   if gestures.key(KeyEvent { ..event, target_is_self: true }, 1, 1) is some(motion) {
