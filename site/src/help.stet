@@ -46,7 +46,9 @@ pub fn press_key(event: KeyEvent) {
     return
   }
 
-  if @listener.press(event, @commands) is some(pressed) { carry_out(pressed) }
+  pressed = @listener.press(event, @commands) else return
+  if event.repeat and pressed is :use(_) | :automatic { return }
+  carry_out(pressed)
 }
 
 // A tooltip keeps Esc from the page's handlers, so this hears it first. The tooltip still hides.
