@@ -631,6 +631,7 @@ test "the help explains the game, and closes again" {
     css("dialog"),
     "Shout Hide, Triangle or Chase twice in a row for a new shape.",
   )
+  expect tab.has_text(css("dialog"), "0 shows the whole playground.")
   expect not tab.has_text(css("dialog"), "new partners")
   tab.click("Play")
   expect tab.count(css("dialog")) == 0

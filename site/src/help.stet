@@ -88,8 +88,8 @@ pub view Help() {
         "for a new shape. A second Midway or Wander changes less."
       </p>
       <p>
-        "Scroll or pinch to zoom, and drag to look around, or use + and − and the arrow keys. Time "
-        "slows down as you get close."
+        "Scroll or pinch to zoom, and drag to look around, or use + and − and the arrow keys. "
+        "Pressing 0 shows the whole playground. Time slows down as you get close."
       </p>
       <shortcuts.Sheet commands={@commands}/>
       <button class="primary" on.click={@is_open = false}>"Play"</button>
