@@ -33,7 +33,9 @@ pub fn press_key(event: KeyEvent) {
       and teaching.use_tool never called
       and teaching.toggle_automatic never called
   }
+
   // Nor does the repeat of a key that's held down.
+  claim before game.ask(request) { not event.repeat or request == :choose_nobody }
   claim if event.repeat {
     teaching.take_up never called
       and teaching.use_tool never called
