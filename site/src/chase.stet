@@ -32,7 +32,7 @@ pub spec fn Chase.handovers_since(self, before: Chase) -> Int { @handovers -% be
 
 // Whether a holder is following Chase, and three seconds before this step of `ms` began was already
 // following it and had the ribbon.
-pub spec fn has_had_start(holder: Mind, held_ms: u32, ms: u8) -> Bool {
+spec fn has_had_start(holder: Mind, held_ms: u32, ms: u8) -> Bool {
   holder.shout.rule() == :chase and holder.rule_age_ms - ms > 3000 and held_ms > 3000
 }
 
@@ -67,18 +67,20 @@ pub fn play(
       or has_had_start(minds.items()[holder], before.held_ms[ribbon], ms)
   }
 
+  is_fair =
+    gpu.Buffer.filled_by(ribbon_count, k => chase.items()[0].is_fair_game(k, minds.items(), ms))
   var bids = gpu.Buffer.filled(ribbon_count, no_bid)
   bids.scatter(
     player_count,
     (a, b) => max(a, b),
     k => {
       if minds.items()[k].shout.rule() != :chase { return none }
-      ribbon = try chase.items()[0].within_reach(PlayerId(k), minds.items(), bodies.items(), ms)
+      ribbon = try chase.items()[0].within_reach(PlayerId(k), bodies.items(), is_fair.items())
       (ribbon, bid_of(PlayerId(k), step))
     },
   )
 
-  chase.each((_, edit state) => state.settle_all(bids.items(), minds.items(), ms))
+  chase.each((_, edit state) => state.settle_all(bids.items(), is_fair.items(), ms))
 }
 
 // The head start has to be over as the step begins, and the minds have aged by its `ms` since.
@@ -91,26 +93,26 @@ fn Chase.is_fair_game(self, ribbon: RibbonId, minds: [Mind], ms: u8) -> Bool {
     and @held_ms[ribbon] > head_start_ms
 }
 
-fn Chase.within_reach(self, player: PlayerId, minds: [Mind], bodies: [Body], ms: u8) -> RibbonId? {
-  require minds.size == player_count and bodies.size == player_count
+fn Chase.within_reach(self, player: PlayerId, bodies: [Body], is_fair: [Bool]) -> RibbonId? {
+  require bodies.size == player_count and is_fair.size == ribbon_count
 
   if @ribbons.is_holding(player) { return none }
   for ribbon in 0..ribbon_count {
     distance = (bodies[@ribbons.holders[ribbon]].at - bodies[player].at).length()
-    if distance < reach_meters and @is_fair_game(ribbon, minds, ms) { return ribbon }
+    if distance < reach_meters and is_fair[ribbon] { return ribbon }
   }
 
   none
 }
 
-fn Chase.settle_all(edit self, bids: [u32], minds: [Mind], ms: u8) {
-  require bids.size == ribbon_count and minds.size == player_count
+fn Chase.settle_all(edit self, bids: [u32], is_fair: [Bool], ms: u8) {
+  require bids.size == ribbon_count and is_fair.size == ribbon_count
   claim @handovers_since(old self) == @moves_since(old self)
   claim every k, holder in old @ribbons.holders {
     if @ribbons.holders[k] == holder {
       @held_ms[k] == min((old @held_ms)[k] + ms, longest_hold_ms)
     } else {
-      has_had_start(minds[holder], (old @held_ms)[k], ms) and @held_ms[k] == 0
+      is_fair[k] and @held_ms[k] == 0
     }
   }
 
@@ -119,8 +121,7 @@ fn Chase.settle_all(edit self, bids: [u32], minds: [Mind], ms: u8) {
     invariant every k in ribbon..ribbon_count { @ribbons.holders[k] == (old @ribbons).holders[k] }
 
     // A proof can't see the bids, so the head start is kept here too.
-    winner = if @is_fair_game(ribbon, minds, ms) { bidder(bids[ribbon]) } else { none }
-    @settle(ribbon, winner, ms)
+    @settle(ribbon, if is_fair[ribbon] { bidder(bids[ribbon]) } else { none }, ms)
   }
 }
 
