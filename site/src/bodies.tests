@@ -1,6 +1,6 @@
 fn after_ten_seconds(aim: Aim) -> Body {
   var body = Body { at: Vec2.zero() }
-  for _ in 0..600 { body = body.run(aim, 1.0 / 60.0) }
+  for _ in 0..600 { body = body.run(aim, 1.0 / 60.0, []) }
   body
 }
 

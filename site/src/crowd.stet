@@ -4,6 +4,7 @@ import shading { Vec2 }
 import ./aims { Sight }
 import ./bodies { Body }
 import ./chase { Chase }
+import ./courts { Courts }
 import ./forms { Forms }
 import ./hearing { Call, Voices }
 import ./minds { Mind }
@@ -85,7 +86,7 @@ pub fn Crowd.tag(edit self, step: u32, ms: u8) {
 }
 
 // If there's a `hand`, the chosen player goes to it and ignores their rule.
-pub fn Crowd.run(edit self, time: F32, seconds: F32, light: Spotlight, hand: Vec2?) {
+pub fn Crowd.run(edit self, time: F32, seconds: F32, courts: Courts, light: Spotlight, hand: Vec2?) {
   @spare_bodies.each((k, edit body) => {
     mind = @minds.items()[k]
     sight = sight_of(mind.partners, @bodies.items(), @chase.items()[0])
@@ -95,7 +96,7 @@ pub fn Crowd.run(edit self, time: F32, seconds: F32, light: Spotlight, hand: Vec
       aims.aim_of(mind, sight, time)
     }
 
-    body = @bodies.items()[k].run(aim, seconds)
+    body = @bodies.items()[k].run(aim, seconds, courts.walls_of(courts.of_players.items()[k]))
   })
 
   swap(edit @bodies, edit @spare_bodies)

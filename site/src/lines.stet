@@ -107,3 +107,11 @@ pub fn Lines.court_of(self, at: Vec2) -> Court {
 
   court
 }
+
+// The side of each line that a court is on.
+pub fn Lines.sides_of(self, court: Court) -> List<Side> {
+  List.filled_by(@all.size, k => {
+    side = @all[k].side
+    if (court >> k) % 2 == 1 { side } else { Side { inward: -side.inward, offset: -side.offset } }
+  })
+}

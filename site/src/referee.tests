@@ -4,6 +4,7 @@ import shading { Vec2 }
 import ./bodies { Body }
 import ./capes { Cape }
 import ./lace { Lace }
+import ./lines { Lines }
 import ./minds { Mind }
 import ./picking
 import ./shouts { Rule, Shout }
@@ -26,6 +27,7 @@ pub type Referee {
   teacher: Teacher? = none,
   shapes: Map<u32, Shape?> = Map(),
   shapes_to_leave: Map<u32, Shape> = Map(),
+  marks: List<Mark> = [],
 }
 
 data Teacher { shout: Shout, at: Vec2, shouted_at_ms: Int }
@@ -60,6 +62,7 @@ pub fn Referee.watch(edit self, time: Duration) {
     judge_partners(minds, @minds)
     @judge_hearing(minds, bodies)
     @judge_ribbons(minds, bodies)
+    @judge_running(bodies)
     @minds = minds
     @now_ms += step_ms
   }
@@ -72,6 +75,63 @@ pub fn Referee.watch_until_all_have_heard(edit self) {
   }
 
   panic("after 20 seconds, someone still hasn't heard")
+}
+
+// ## Lines
+
+// A line through two places, and which side of it each player was on as it was drawn.
+data Mark { one: Vec2, other: Vec2, sides: List<Bool> }
+
+// How many meters a place is to one side of the line, or if it's negative to the other.
+fn Mark.offset_of(self, at: Vec2) -> F64 {
+  (across, down) = (F64(@other.x) - F64(@one.x), F64(@other.y) - F64(@one.y))
+  ((F64(at.y) - F64(@one.y)) * across - (F64(at.x) - F64(@one.x)) * down)
+    / (across * across + down * down).sqrt()
+}
+
+// Whoever is within rounding of the line may be given either side, and is then held to it.
+pub fn Referee.draw(edit self, one: Vec2, other: Vec2) {
+  var lines = copy @world.courts.lines
+  lines.draw(one, other)
+  @chalk(lines)
+
+  var mark = Mark { one, other, sides: [] }
+  for body in @world.crowd.bodies.items() {
+    offset = mark.offset_of(body.at)
+    is_given_side = lines.all[@marks.size].side.depth_of(body.at) >= 0
+    mark.sides.push(if offset.abs() < 0.0001 { is_given_side } else { offset > 0 })
+  }
+
+  @marks.push(mark)
+}
+
+// The oldest line's place is 0.
+pub fn Referee.rub_out(edit self, place: Int) {
+  var lines = copy @world.courts.lines
+  chalk = lines.all[place].chalk
+  expect lines.rub_out_near(chalk.from.mix(chalk.to, 0.37), 0.01)
+  @chalk(lines)
+  _ = @marks.remove(place)
+}
+
+fn Referee.chalk(edit self, lines: Lines) {
+  crowd = copy @world.crowd
+  @world.chalk(lines)
+  expect @world.crowd.bodies.items() == crowd.bodies.items()
+  expect @world.crowd.minds.items() == crowd.minds.items()
+  expect @world.crowd.chase.items() == crowd.chase.items()
+}
+
+// Everyone is on the side of each line where they began, and inside the fence. Nobody has leapt,
+// for the fastest, who's being dragged, makes under 3 meters in a step.
+fn Referee.judge_running(self, before: [Body]) {
+  for mark in @marks {
+    for k, body in @world.crowd.bodies.items() {
+      expect (mark.offset_of(body.at) > 0) == mark.sides[k]
+      expect body.at.x.abs() < 165.001 and body.at.y.abs() < 105.001
+      expect (body.at - before[k].at).length() < 3
+    }
+  }
 }
 
 // ## Partners

@@ -1,10 +1,12 @@
 // The game as a whole, which the page steps and draws.
 import gpu
 import shading { Vec2 }
+import ./courts { Courts }
 import ./crowd { Crowd }
 import ./forms { Forms }
 import ./hearing { Call }
 import ./lens { Lens }
+import ./lines { Lines }
 import ./lookout
 import ./ribbons { ribbon_count }
 import ./roster { PlayerId }
@@ -19,6 +21,7 @@ const most_steps = 3
 // is being led to.
 pub type World {
   pub readonly crowd: Crowd,
+  pub readonly courts: Courts,
   pub readonly call: Call = Call { shout: shouts.silence, at: Vec2.zero(), age: 100 },
   pub readonly forms: Forms,
   pub readonly spotlight: Spotlight,
@@ -42,8 +45,11 @@ pub type World {
   claim every method except [shout] {
     @call.shout == old @call.shout and identical(@forms, old @forms)
   }
-  // Only time changes the crowd. So a shout, by itself, moves no ribbon and changes nobody's mind.
+  // Only time changes the crowd. So a shout or a line, by itself, moves no player or ribbon and
+  // changes nobody's mind.
   claim every method except [advance, step] { identical(@crowd, old @crowd) }
+  // Everyone stays in their court until a line is drawn or rubbed out.
+  claim every method except [chalk] { identical(@courts, old @courts) }
   // No ribbon moves without a handover. The upper limit rules out winding the count back.
   claim every method {
     (before, after) = ((old @crowd).chase.items()[0], @crowd.chase.items()[0])
@@ -53,7 +59,8 @@ pub type World {
 pub fn World.new() -> World {
   claim result.crowd.has_own_minds()
 
-  World { crowd: Crowd(), forms: Forms(), spotlight: Spotlight() }
+  players = Crowd()
+  World { courts: Courts(Lines(), players.bodies), crowd: players, forms: Forms(), spotlight: Spotlight() }
 }
 
 // The time for things that go round and round. It starts again every two hours, before it's too
@@ -74,6 +81,9 @@ pub fn World.shout(edit self, rule: Rule, at: Vec2) {
   @call = Call { shout, at }
   @forms.move_on(rule, @crowd.minds)
 }
+
+// These become the lines on the ground, and everyone is in the court where they stand.
+pub fn World.chalk(edit self, lines: Lines) { @courts = Courts(lines, @crowd.bodies) }
 
 pub fn World.choose(edit self, at: Vec2, reach: F32) {
   @spotlight = Spotlight.at(at, reach, @crowd.bodies)
@@ -140,5 +150,5 @@ fn World.step(edit self, seconds: F64) {
   @crowd.listen(@call, @forms, @steps, ms)
   @spotlight.spread(@crowd.minds)
   @crowd.tag(@steps, ms)
-  @crowd.run(@time(), F32(seconds), @spotlight, @hand)
+  @crowd.run(@time(), F32(seconds), @courts, @spotlight, @hand)
 }
