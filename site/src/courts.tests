@@ -1,12 +1,30 @@
 // These run the whole crowd on the CPU, between chalk lines. The referee judges every step.
 import shading { Vec2, vec2 }
+import ./minds { Mind }
 import ./referee { Referee }
 import ./shouts { Rule }
 import ./spotlight
 
+const left = vec2(-80, 0)
+const right = vec2(80, 0)
+
 fn draw_upright(edit game: Referee, x: F32) { game.draw(vec2(x, -105), vec2(x, 105)) }
 
 fn place_of(player: Int, game: Referee) -> Vec2 { game.world.crowd.bodies.items()[player].at }
+
+// The minds of everyone in the court that this place is in.
+fn minds_around(at: Vec2, game: Referee) -> List<Mind> {
+  court = game.court_at(at)
+  game.world.crowd.minds.items().filter(mind => game.court_of(mind.partners.player) == court)
+}
+
+// How many in a hundred of those follow a rule.
+fn percent_following(rule: Rule, at: Vec2, game: Referee) -> F64 {
+  minds = minds_around(at, game)
+  F64(minds.count(mind => mind.shout.rule() == rule)) * 100 / F64(minds.size)
+}
+
+// ## Running
 
 // Where the player ends up, after two seconds of being led to the hand.
 fn lead(player: Int, hand: Vec2, edit game: Referee) -> Vec2 {
@@ -70,5 +88,90 @@ test "once a line is rubbed out, players cross where it was, but not the lines t
   for end in [F32(10), 20, 30] {
     expect (lead(300, start + vec2(30, 0), edit game) - start - vec2(end, 0)).length() < 0.1
     game.rub_out(0)
+  }
+}
+
+// ## Hearing
+
+// The referee sees that nobody changes sides, or takes up a shout from the other, and that rubbing
+// out changes nobody.
+test "each half keeps its own rule until the line is rubbed out, and then the newer spreads" {
+  set_time_limit(20m)
+  var game = Referee()
+  draw_upright(edit game, 0)
+  shouts_made = [(Rule.triangle, left), (Rule.hide, right)]
+  in_order = if each(true, false) { shouts_made.map(one => one) } else { shouts_made.reversed() }
+  game.shout(in_order[0].0, in_order[0].1)
+  game.watch(2s)
+  game.shout(in_order[1].0, in_order[1].1)
+  game.watch(30s)
+  expect percent_following(:triangle, left, game) > 99 and percent_following(:hide, left, game) == 0
+  expect percent_following(:hide, right, game) > 99
+    and percent_following(:triangle, right, game) == 0
+
+  game.rub_out(0)
+  game.watch_until_all_have_heard()
+  expect percent_following(in_order[1].0, left, game) == 100
+}
+
+test "a shout from half a meter beside a slanting line spreads on that side alone" {
+  set_time_limit(10m)
+  var game = Referee()
+  game.draw(vec2(-30, -40), vec2(30, 40))
+  beside = vec2(0.4, -0.3)
+  game.shout(:midway, beside)
+  game.watch(20s)
+  expect percent_following(:midway, beside, game) > 99
+  expect percent_following(:midway, -beside, game) == 0
+}
+
+// From 5 meters, the teacher's own voice was about to cross. The line is drawn either way up, so
+// the teacher's court may get a new number.
+test "a line stops a shout that's already spreading, which goes on in its own court" {
+  set_time_limit(10m)
+  (x, delay, time) = each((F32(-100), 512ms, 12s), (F32(-5), 96ms, 3s))
+  var game = Referee()
+  game.shout(:hide, vec2(x, 0))
+  game.watch(delay)
+  game.draw(Vec2.zero(), vec2(0, each(F32(1), -1)))
+  game.watch(time)
+  expect percent_following(:hide, left, game) > 50 and percent_following(:hide, right, game) == 0
+}
+
+// Nobody has taken a breath in this time, so they've heard only the teacher.
+test "a newer shout next door doesn't cut off the teacher's call, or change its form" {
+  set_time_limit(5m)
+  var game = Referee()
+  draw_upright(edit game, 0)
+  game.shout(:hide, vec2(-1, 0))
+  first = referee.latest_shout(game.world)
+  var alone = copy game
+  game.shout(:hide, vec2(1, 0))
+  expect referee.latest_shout(game.world).form() != first.form()
+
+  // Another line comes and goes, which gives each court another number.
+  game.draw(vec2(0, -90), vec2(1, -90))
+  game.watch(64ms)
+  game.rub_out(1)
+  game.watch(64ms)
+  alone.watch(128ms)
+  expect minds_around(left, game).any(mind => mind.shout == first)
+  expect minds_around(left, game) == minds_around(left, alone)
+  expect minds_around(right, game).any(mind => mind.shout == referee.latest_shout(game.world))
+}
+
+test "a shout from outside the fence is heard only on its side of a line that runs on" {
+  set_time_limit(5m)
+  var game = Referee()
+  game.draw(vec2(0, -105), vec2(10, -95))
+  game.world.choose(vec2(-30, -105), 1)
+  led = Int(game.world.spotlight.chosen() else panic("nobody"))
+  expect (lead(led, vec2(-5, -103), edit game) - vec2(-5, -103)).length() < 0.1
+
+  // The line passes (-5, -110).
+  for (x, is_heard) in [(F32(-4), false), (F32(-6), true)] {
+    game.shout(:midway, vec2(x, -110))
+    game.watch(1s)
+    expect (game.world.crowd.minds.items()[led].shout.rule() == :midway) == is_heard
   }
 }

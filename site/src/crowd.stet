@@ -3,10 +3,10 @@ import gpu
 import shading { Vec2 }
 import ./aims { Sight }
 import ./bodies { Body }
+import ./calls { Calls }
 import ./chase { Chase }
 import ./courts { Courts }
-import ./forms { Forms }
-import ./hearing { Call, Voices }
+import ./hearing { Voices }
 import ./minds { Mind }
 import ./partners { Partners }
 import ./roster { PlayerId, player_count }
@@ -62,20 +62,17 @@ pub fn Crowd.new() -> Crowd {
 
 // Everyone hears what their neighbors knew before this step, so nobody's turn comes first. Who's in
 // earshot is a matter of floats, so it's worked out apart from the proved change of mind.
-pub fn Crowd.listen(edit self, call: Call, forms: Forms, step: u32, ms: u8) {
+pub fn Crowd.listen(edit self, calls: Calls, courts: Courts, step: u32, ms: u8) {
   claim every k, mind in @minds.items() {
     (known, heard) = ((old @minds).items()[k].shout, @heard.items()[k])
     mind.shout == if heard.number() > known.number() { heard } else { known }
   }
 
-  @voices.gather(@minds, @bodies)
+  @voices.gather(@minds, @bodies, courts)
   @heard.each((k, edit shout) => {
-    at = @bodies.items()[k].at
-    shout = if call.reaches(at) {
-      forms.applied_to(call.shout)
-    } else {
-      @voices.heard_by(PlayerId(k), at, step)
-    }
+    (at, court) = (@bodies.items()[k].at, courts.of_players.items()[k])
+    (called, told) = (calls.heard_at(at, court), @voices.heard_by(PlayerId(k), at, court, step))
+    shout = if told.is_newer_than(called) { told } else { called }
   })
 
   @minds.edit_items((edit everyone) => minds.hear_all(edit everyone, @heard.items(), ms))
@@ -86,7 +83,14 @@ pub fn Crowd.tag(edit self, step: u32, ms: u8) {
 }
 
 // If there's a `hand`, the chosen player goes to it and ignores their rule.
-pub fn Crowd.run(edit self, time: F32, seconds: F32, courts: Courts, light: Spotlight, hand: Vec2?) {
+pub fn Crowd.run(
+  edit self,
+  time: F32,
+  seconds: F32,
+  courts: Courts,
+  light: Spotlight,
+  hand: Vec2?,
+) {
   @spare_bodies.each((k, edit body) => {
     mind = @minds.items()[k]
     sight = sight_of(mind.partners, @bodies.items(), @chase.items()[0])

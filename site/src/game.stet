@@ -98,11 +98,11 @@ task play {
 fn carry_out(request: Request, edit playground: World, camera: Lens) {
   claim identical(playground.crowd, old playground.crowd)
   claim match request {
-    :shout(rule, _) => if old playground.call.shout.number() < 60_000_000 {
-      playground.call.shout.is_newer_than(old playground.call.shout)
-        and playground.call.shout.rule() == rule
+    :shout(rule, _) => if old playground.latest.number() < 60_000_000 {
+      playground.latest.is_newer_than(old playground.latest) and playground.latest.rule() == rule
     }
-    else => identical(playground.call, old playground.call)
+    else => playground.latest == old playground.latest
+      and identical(playground.calls, old playground.calls)
   }
 
   match request {

@@ -1,4 +1,5 @@
 import shading { vec2 }
+import ./lines { Lines }
 
 const shout = shouts.silence.next(:hide) else panic("the numbers ran out")
 
@@ -12,8 +13,12 @@ fn speaker(heard: Shout, known_ms: Int) -> Mind {
 
 fn voices_of(speakers: [Mind], at: Vec2) -> Voices {
   var voices = Voices()
-  voices.gather(gpu.Buffer.of(speakers), gpu.Buffer.filled(speakers.size, Body { at }))
+  voices.gather(gpu.Buffer.of(speakers), gpu.Buffer.filled(speakers.size, Body { at }), one_court())
   voices
+}
+
+fn one_court() -> Courts {
+  Courts(Lines(), gpu.Buffer.filled(100_000, Body { at: Vec2.zero() }))
 }
 
 // The furthest that anyone inside the fence hears one speaker from. Listeners stand every half
@@ -25,7 +30,7 @@ fn carry_of(mind: Mind, from: Vec2) -> F32 {
     at = yard.inside(from + vec2(F32(k % 201 - 100), F32(k / 201 - 100)) / 2, 0)
     if (at - from).length() <= furthest { continue }
     for step in 0..400 {
-      if voices.heard_by(u32(k), at, u32(step)) == shout { furthest = (at - from).length() }
+      if voices.heard_by(u32(k), at, 0, u32(step)) == shout { furthest = (at - from).length() }
     }
   }
 
@@ -41,8 +46,8 @@ test "a player tells those within 7.5 meters, and after 1.2 seconds hollers to t
   expect 31 < carry_of(speaker(shout, 1200), from) < 34.9
 }
 
-fn all_heard_at(at: Vec2, voices: Voices) -> List<Shout> {
-  List.filled_by(20_000, step => voices.heard_by(9, at, u32(step)))
+fn all_heard_at(at: Vec2, voices: Voices, court: Court = 0) -> List<Shout> {
+  List.filled_by(20_000, step => voices.heard_by(9, at, court, u32(step)))
 }
 
 test "a player says nothing until they've taken a breath" {
@@ -65,8 +70,37 @@ test "a voice doesn't linger where its speaker has been" {
   var voices = voices_of([mind], Vec2.zero())
   expect all_heard_at(Vec2.zero(), voices).has(shout)
 
-  voices.gather(gpu.Buffer.of([mind]), gpu.Buffer.of([Body { at: vec2(100, 0) }]))
+  voices.gather(gpu.Buffer.of([mind]), gpu.Buffer.of([Body { at: vec2(100, 0) }]), one_court())
   expect not all_heard_at(Vec2.zero(), voices).has(shout)
+}
+
+// The lines cut one cell of the grid into four courts, and the first is in the last layer there is.
+test "in each court, a voice carries as it would with no lines and no others, and then it's gone" {
+  var lines = Lines(), heard = shout, speakers = List<Mind>(), voices = Voices()
+  lines.draw(vec2(0, -50), vec2(1, -50))
+  lines.draw(vec2(0, 0), vec2(1, 0))
+  lines.draw(vec2(0, 0), vec2(0, -1))
+  places = [vec2(0.1, 0.1), vec2(-0.1, 0.1), vec2(0.1, -0.1), vec2(-0.1, -0.1)]
+  known_ms = each(600, 2000)
+  for _ in places {
+    speakers.push(speaker(heard, known_ms))
+    heard = heard.next(:midway) else panic("the numbers ran out")
+  }
+
+  bodies = gpu.Buffer.of(List.filled_by(100_000, k => Body { at: places[k % 4] }))
+  courts = Courts(lines, bodies)
+  voices.gather(gpu.Buffer.of(speakers), gpu.Buffer.of(places.map(at => Body { at })), courts)
+  expect lines.court_of(places[0]) == 7
+  for k, at in places {
+    alone = all_heard_at(at * 30, voices_of([speakers[k]], at))
+    expect alone.has(speakers[k].shout)
+    expect all_heard_at(at * 30, voices, court: lines.court_of(at)) == alone
+  }
+
+  voices.gather(gpu.Buffer.of([Mind(7)]), gpu.Buffer.of([Body { at: vec2(100, 0) }]), courts)
+  for at in places {
+    expect all_heard_at(at, voices, court: lines.court_of(at)).all(caught => caught.code == 0)
+  }
 }
 
 fn teacher_reaches(meters: F32, age: F32) -> Bool {

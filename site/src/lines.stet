@@ -98,6 +98,9 @@ pub fn Lines.rub_out_near(edit self, at: Vec2, reach: F32) -> Bool {
   true
 }
 
+// Every court's number is below this, though some of those may have no ground.
+pub fn Lines.court_count(self) -> Int { 1 << @all.size }
+
 // The lines run on beyond the fence, so every place is in a court.
 pub fn Lines.court_of(self, at: Vec2) -> Court {
   var court: Court = 0

@@ -8,6 +8,7 @@ import ./colors
 import ./figures { Figure, Figures }
 import ./hearing { Call }
 import ./lens { Lens }
+import ./lines { Lines, most_courts }
 import ./quads
 import ./roster { PlayerId, player_count }
 import ./spotlight { Links }
@@ -33,7 +34,7 @@ pub fn Picture.new() -> Picture {
 
 pub fn Picture.draw(edit self, world: World, lens: Lens, canvas: HTMLCanvasElement) {
   var frame = Frame.new(canvas)
-  (time, call) = (world.time(), world.call)
+  (time, calls, lines) = (world.time(), world.calls.by_court, world.courts.lines)
   @dress_players(world, lens)
   seconds = max(time - @last_time, 0)
   @ribbons.follow(world.crowd, seconds)
@@ -41,7 +42,7 @@ pub fn Picture.draw(edit self, world: World, lens: Lens, canvas: HTMLCanvasEleme
   (@last_lens, @last_time) = (lens, time)
 
   frame.render_to_screen(shading.black, (edit pass) => {
-    pass.fill(pixel => ground_at(pixel, lens, trails, call))
+    pass.fill(pixel => ground_at(pixel, lens, trails, calls, lines))
     quads.draw(
       edit pass,
       @players,
@@ -58,11 +59,17 @@ pub fn Picture.draw(edit self, world: World, lens: Lens, canvas: HTMLCanvasEleme
 }
 
 // Everything that's under the players' feet.
-fn ground_at(pixel: Fragment, lens: Lens, trails: Texture, call: Call) -> Rgb {
+fn ground_at(
+  pixel: Fragment,
+  lens: Lens,
+  trails: Texture,
+  calls: [Call; most_courts],
+  lines: Lines,
+) -> Rgb {
   (at, scale) = (lens.to_yard(pixel.position_2d()), lens.pixels_per_meter())
   roughness = yard.grain(at, scale)
   chalked = chalk.over(yard.ground(at, scale, roughness), trails.sample(pixel.uv), roughness)
-  chalked + chalk.dust(trails, pixel.uv, lens) + teacher.voice(call, at, scale)
+  chalked + chalk.dust(trails, pixel.uv, lens) + teacher.voice(calls[lines.court_of(at)], at, scale)
 }
 
 fn Picture.dress_players(edit self, world: World, lens: Lens) {

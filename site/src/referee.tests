@@ -24,7 +24,7 @@ pub type Referee {
   minds: List<Mind>,
   heard_at_ms: List<Int> = List.filled(100_000, 0),
   changed_rule_at_ms: List<Int> = List.filled(100_000, 0),
-  teacher: Teacher? = none,
+  teachers: List<Teacher> = [],
   shapes: Map<u32, Shape?> = Map(),
   shapes_to_leave: Map<u32, Shape> = Map(),
   marks: List<Mark> = [],
@@ -39,14 +39,23 @@ pub fn Referee.new() -> Referee {
   Referee { world: playground, holders, snatched_at_ms: List.filled(6, 0), minds }
 }
 
-pub fn latest_shout(playground: World) -> Shout {
-  playground.forms.applied_to(playground.call.shout)
-}
+pub fn latest_shout(playground: World) -> Shout { playground.forms.applied_to(playground.latest) }
 
 pub fn Referee.shout(edit self, rule: Rule, at: Vec2) {
   @world.shout(rule, at)
-  @teacher = Teacher { shout: latest_shout(@world), at, shouted_at_ms: @now_ms }
-  if shape_of_most(@minds) is some(shape) { @shapes_to_leave[@world.call.shout.number()] = shape }
+  @teachers.push(Teacher { shout: latest_shout(@world), at, shouted_at_ms: @now_ms })
+  @cut_off_old_calls()
+  if shape_of_most(@minds) is some(shape) { @shapes_to_leave[@world.latest.number()] = shape }
+}
+
+// Of the calls in one court, only the newest goes on.
+fn Referee.cut_off_old_calls(edit self) {
+  var courts = Set<Int>(), kept = List<Teacher>()
+  for teacher in reverse @teachers {
+    if courts.add(@court_at(teacher.at)) { kept.insert(0, teacher) }
+  }
+
+  @teachers = kept
 }
 
 // The teacher shouts from where this player stands.
@@ -112,6 +121,26 @@ pub fn Referee.rub_out(edit self, place: Int) {
   expect lines.rub_out_near(chalk.from.mix(chalk.to, 0.37), 0.01)
   @chalk(lines)
   _ = @marks.remove(place)
+  @cut_off_old_calls()
+}
+
+// The referee's own number for the court that a player is in.
+pub fn Referee.court_of(self, player: Int) -> Int {
+  var court = 0
+  for mark in @marks {
+    court = court * 2 + (if mark.sides[player] { 1 } else { 0 })
+  }
+
+  court
+}
+
+pub fn Referee.court_at(self, at: Vec2) -> Int {
+  var court = 0
+  for mark in @marks {
+    court = court * 2 + (if mark.offset_of(at) > 0 { 1 } else { 0 })
+  }
+
+  court
 }
 
 fn Referee.chalk(edit self, lines: Lines) {
@@ -125,12 +154,11 @@ fn Referee.chalk(edit self, lines: Lines) {
 // Everyone is on the side of each line where they began, and inside the fence. Nobody has leapt,
 // for the fastest, who's being dragged, makes under 3 meters in a step.
 fn Referee.judge_running(self, before: [Body]) {
-  for mark in @marks {
-    for k, body in @world.crowd.bodies.items() {
-      expect (mark.offset_of(body.at) > 0) == mark.sides[k]
-      expect body.at.x.abs() < 165.001 and body.at.y.abs() < 105.001
-      expect (body.at - before[k].at).length() < 3
-    }
+  if @marks.is_empty() { return }
+  for k, body in @world.crowd.bodies.items() {
+    expect @court_at(body.at) == @court_of(k)
+    expect body.at.x.abs() < 165.001 and body.at.y.abs() < 105.001
+    expect (body.at - before[k].at).length() < 3
   }
 }
 
@@ -153,32 +181,34 @@ fn judge_partners(minds: [Mind], before: [Mind]) {
 data Speaker { shout: Shout, at: Vec2, meters: F32 }
 
 // Speakers are listed by squares that are as wide as any voice carries, with a border all round.
+// Each court has its own.
 const squares_across = 12
 const squares_down = 9
 
-fn square_of(at: Vec2) -> Int {
+fn square_of(at: Vec2, court: Int) -> Int {
   (x, y) = ((at.x + 165) / 35, (at.y + 105) / 35)
-  (y.to_int_clamped(0, 6) + 1) * squares_across + x.to_int_clamped(0, 9) + 1
+  (court * squares_down + y.to_int_clamped(0, 6) + 1) * squares_across + x.to_int_clamped(0, 9) + 1
 }
 
 // A player tells a shout for 7.5 meters after a breath, and hollers it for 32 after 1.2 seconds.
 // The grid's cells can add almost 3 meters, and the game's clock may be a millisecond off.
 fn Referee.speakers(self, bodies: [Body]) -> List<List<Speaker>> {
-  var squares = List.filled(squares_across * squares_down, List<Speaker>())
+  var squares = List.filled(8 * squares_across * squares_down, List<Speaker>())
   for k, mind in @minds {
     known_ms = @now_ms - @heard_at_ms[k]
     if mind.shout.number() == 0 or known_ms < 119 { continue }
     meters: F32 = if known_ms < 1199 { 10.4 } else { 34.9 }
-    squares[square_of(bodies[k].at)].push(Speaker { shout: mind.shout, at: bodies[k].at, meters })
+    at = bodies[k].at
+    squares[square_of(at, @court_of(k))].push(Speaker { shout: mind.shout, at, meters })
   }
 
   squares
 }
 
-fn is_spoken(shout: Shout, at: Vec2, squares: [List<Speaker>]) -> Bool {
+fn is_spoken(shout: Shout, at: Vec2, court: Int, squares: [List<Speaker>]) -> Bool {
   for down in [0, -1, 1] {
     for across in [0, -1, 1] {
-      for one in squares[square_of(at) + down * squares_across + across] {
+      for one in squares[square_of(at, court) + down * squares_across + across] {
         if one.shout == shout and (one.at - at).length() < one.meters { return true }
       }
     }
@@ -187,15 +217,15 @@ fn is_spoken(shout: Shout, at: Vec2, squares: [List<Speaker>]) -> Bool {
   false
 }
 
-fn Referee.is_called(self, shout: Shout, at: Vec2) -> Bool {
-  teacher = @teacher else return false
-  teacher.shout == shout
+fn Referee.is_called(self, shout: Shout, at: Vec2, court: Int) -> Bool {
+  teacher = @teachers.first_where(one => one.shout == shout) else return false
+  @court_at(teacher.at) == court
     and @now_ms - teacher.shouted_at_ms < 2500
     and (teacher.at - at).length() < 26
 }
 
 // Whoever adopts a shout had an older one, and was in earshot of the teacher or of someone who was
-// passing on that very shout.
+// passing on that very shout, with no line between them.
 fn Referee.judge_hearing(edit self, minds: [Mind], bodies: [Body]) {
   adopters = List.filled_by(100_000, k => k).filter(k => minds[k].shout != @minds[k].shout)
   if adopters.is_empty() { return }
@@ -204,7 +234,7 @@ fn Referee.judge_hearing(edit self, minds: [Mind], bodies: [Body]) {
   for k in adopters {
     (shout, at) = (minds[k].shout, bodies[k].at)
     expect shout.number() > @minds[k].shout.number()
-    expect @is_called(shout, at) or is_spoken(shout, at, squares)
+    expect @is_called(shout, at, @court_of(k)) or is_spoken(shout, at, @court_of(k), squares)
     @heard_at_ms[k] = @now_ms + step_ms
     if shout.rule() != @minds[k].shout.rule() { @changed_rule_at_ms[k] = @now_ms + step_ms }
   }

@@ -1,6 +1,7 @@
 // The game as a whole, which the page steps and draws.
 import gpu
 import shading { Vec2 }
+import ./calls { Calls }
 import ./courts { Courts }
 import ./crowd { Crowd }
 import ./forms { Forms }
@@ -10,19 +11,20 @@ import ./lines { Lines }
 import ./lookout
 import ./ribbons { ribbon_count }
 import ./roster { PlayerId }
-import ./shouts { Rule }
+import ./shouts { Rule, Shout }
 import ./spotlight { Spotlight }
 
 // A longer step than this would make the players overshoot.
 const longest_step = 0.034
 const most_steps = 3
 
-// `call` is the teacher's latest, though its form is in `forms`. `hand` is where the chosen player
-// is being led to.
+// `latest` is the teacher's last shout, though its form is in `forms`. `hand` is where the chosen
+// player is being led to.
 pub type World {
   pub readonly crowd: Crowd,
   pub readonly courts: Courts,
-  pub readonly call: Call = Call { shout: shouts.silence, at: Vec2.zero(), age: 100 },
+  pub readonly latest: Shout = shouts.silence,
+  pub readonly calls: Calls,
   pub readonly forms: Forms,
   pub readonly spotlight: Spotlight,
   hand: Vec2? = none,
@@ -42,8 +44,10 @@ pub type World {
     }
   }
   // The teacher's shout stands until the next, and so does its form.
-  claim every method except [shout] {
-    @call.shout == old @call.shout and identical(@forms, old @forms)
+  claim every method except [shout] { @latest == old @latest and identical(@forms, old @forms) }
+  claim every method except [shout, chalk] {
+    identical(@calls.said, old @calls.said)
+      and every court, call in @calls.by_court { call.shout == (old @calls).by_court[court].shout }
   }
   // Only time changes the crowd. So a shout or a line, by itself, moves no player or ribbon and
   // changes nobody's mind.
@@ -60,7 +64,13 @@ pub fn World.new() -> World {
   claim result.crowd.has_own_minds()
 
   players = Crowd()
-  World { courts: Courts(Lines(), players.bodies), crowd: players, forms: Forms(), spotlight: Spotlight() }
+  World {
+    courts: Courts(Lines(), players.bodies),
+    crowd: players,
+    calls: Calls(),
+    forms: Forms(),
+    spotlight: Spotlight(),
+  }
 }
 
 // The time for things that go round and round. It starts again every two hours, before it's too
@@ -68,22 +78,33 @@ pub fn World.new() -> World {
 pub fn World.time(self) -> F32 { F32(@seconds - (@seconds / 7200).floor() * 7200) }
 
 pub fn World.shout(edit self, rule: Rule, at: Vec2) {
-  claim if old @call.shout.number() < 60_000_000 {
-    @call.shout.number() == old @call.shout.number() + 1
-      and @call.shout.rule() == rule
-      and identical(@call.at, at)
-      and @call.age == 0
+  spec here = (old @courts).lines.court_of(at)
+  claim if old @latest.number() < 60_000_000 {
+    @latest.number() == old @latest.number() + 1
+      and @latest.rule() == rule
+      and identical(@calls.by_court[here], Call { shout: @latest, at, age: 0 })
+      and @calls.said.items()[here] == @forms.applied_to(@latest)
   } else {
-    identical(@call, old @call)
+    @latest == old @latest and identical(@calls, old @calls)
   }
 
-  shout = @call.shout.next(rule) else return
-  @call = Call { shout, at }
+  // It doesn't cut off the teacher's call in another court, or change its form.
+  claim every court, call in @calls.by_court {
+    court == here
+      or (identical(call, (old @calls).by_court[court])
+        and @calls.said.items()[court] == (old @calls).said.items()[court])
+  }
+
+  @latest = @latest.next(rule) else return
   @forms.move_on(rule, @crowd.minds)
+  @calls.start(Call { shout: @latest, at }, @courts.lines.court_of(at), @forms)
 }
 
 // These become the lines on the ground, and everyone is in the court where they stand.
-pub fn World.chalk(edit self, lines: Lines) { @courts = Courts(lines, @crowd.bodies) }
+pub fn World.chalk(edit self, lines: Lines) {
+  @courts = Courts(lines, @crowd.bodies)
+  @calls.regroup(lines)
+}
 
 pub fn World.choose(edit self, at: Vec2, reach: F32) {
   @spotlight = Spotlight.at(at, reach, @crowd.bodies)
@@ -146,8 +167,8 @@ fn World.step(edit self, seconds: F64) {
   )
   @seconds += seconds
   @steps = @steps +% 1
-  @call.age += F32(seconds)
-  @crowd.listen(@call, @forms, @steps, ms)
+  @calls.wait(F32(seconds))
+  @crowd.listen(@calls, @courts, @steps, ms)
   @spotlight.spread(@crowd.minds)
   @crowd.tag(@steps, ms)
   @crowd.run(@time(), F32(seconds), @courts, @spotlight, @hand)

@@ -336,7 +336,7 @@ test "no ribbon is snatched in its holder's head start, however Chases and other
 // longer if someone still hasn't heard.
 fn shout_to_all(edit world: World, rule: Rule) {
   holders = world.crowd.chase.read()[0].ribbons.holders
-  is_first = world.call.shout == shouts.silence
+  is_first = world.latest == shouts.silence
   world.shout(rule, if is_first { Vec2.zero() } else { world.crowd.bodies.items()[50_000].at })
   expect world.crowd.chase.read()[0].ribbons.holders == holders
 
