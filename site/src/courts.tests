@@ -1,7 +1,6 @@
 // These run the whole crowd on the CPU, between chalk lines. The referee judges every step.
 import shading { Vec2, vec2 }
-import ./minds { Mind }
-import ./referee { Referee }
+import ./referee { Referee, Shape }
 import ./shouts { Rule }
 import ./spotlight
 
@@ -12,15 +11,9 @@ fn draw_upright(edit game: Referee, x: F32) { game.draw(vec2(x, -105), vec2(x, 1
 
 fn place_of(player: Int, game: Referee) -> Vec2 { game.world.crowd.bodies.items()[player].at }
 
-// The minds of everyone in the court that this place is in.
-fn minds_around(at: Vec2, game: Referee) -> List<Mind> {
-  court = game.court_at(at)
-  game.world.crowd.minds.items().filter(mind => game.court_of(mind.partners.player) == court)
-}
-
-// How many in a hundred of those follow a rule.
+// How many in a hundred follow a rule, in the court that this place is in.
 fn percent_following(rule: Rule, at: Vec2, game: Referee) -> F64 {
-  minds = minds_around(at, game)
+  minds = game.minds_around(at)
   F64(minds.count(mind => mind.shout.rule() == rule)) * 100 / F64(minds.size)
 }
 
@@ -155,9 +148,9 @@ test "a newer shout next door doesn't cut off the teacher's call, or change its 
   game.rub_out(1)
   game.watch(64ms)
   alone.watch(128ms)
-  expect minds_around(left, game).any(mind => mind.shout == first)
-  expect minds_around(left, game) == minds_around(left, alone)
-  expect minds_around(right, game).any(mind => mind.shout == referee.latest_shout(game.world))
+  expect game.minds_around(left).any(mind => mind.shout == first)
+  expect game.minds_around(left) == alone.minds_around(left)
+  expect game.minds_around(right).any(mind => mind.shout == referee.latest_shout(game.world))
 }
 
 test "a shout from outside the fence is heard only on its side of a line that runs on" {
@@ -174,4 +167,34 @@ test "a shout from outside the fence is heard only on its side of a line that ru
     game.watch(1s)
     expect (game.world.crowd.minds.items()[led].shout.rule() == :midway) == is_heard
   }
+}
+
+// ## Shapes
+
+// The shape that over nine in ten are making, in the court that this place is in.
+fn shape_around(at: Vec2, game: Referee) -> Shape {
+  shapes = game.minds_around(at).map(mind => referee.shape_of(mind.shout))
+  [Shape.ropes, :streams].first_where(
+    one => shapes.count(shape => shape == one) * 10 > shapes.size * 9
+  ) else panic("they don't agree")
+}
+
+fn shout_among(at: Vec2, rule: Rule, edit game: Referee) {
+  minds = game.minds_around(at)
+  game.shout_beside(minds[minds.size / 2].partners.player, rule)
+}
+
+// Over half of the whole crowd is making the large court's form, which was the last to be shouted.
+test "a second Hide in a small court brings the other form there, whatever the large one makes" {
+  set_time_limit(20m)
+  var game = Referee(), shapes = List<Shape>()
+  draw_upright(edit game, -55)
+  for at in [left, right, left] {
+    shout_among(at, :hide, edit game)
+    game.watch(15s)
+    shapes.push(shape_around(at, game))
+  }
+
+  expect shapes[2] != shapes[0] and shapes[1] != shapes[0]
+  expect shape_around(right, game) == shapes[1] and game.new_shapes == 1
 }

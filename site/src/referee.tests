@@ -45,7 +45,9 @@ pub fn Referee.shout(edit self, rule: Rule, at: Vec2) {
   @world.shout(rule, at)
   @teachers.push(Teacher { shout: latest_shout(@world), at, shouted_at_ms: @now_ms })
   @cut_off_old_calls()
-  if shape_of_most(@minds) is some(shape) { @shapes_to_leave[@world.latest.number()] = shape }
+  if shape_of_most(@minds_around(at)) is some(shape) {
+    @shapes_to_leave[@world.latest.number()] = shape
+  }
 }
 
 // Of the calls in one court, only the newest goes on.
@@ -132,6 +134,12 @@ pub fn Referee.court_of(self, player: Int) -> Int {
   }
 
   court
+}
+
+// The minds of everyone in the court that this place is in.
+pub fn Referee.minds_around(self, at: Vec2) -> List<Mind> {
+  court = @court_at(at)
+  @minds.filter(mind => @court_of(mind.partners.player) == court)
 }
 
 pub fn Referee.court_at(self, at: Vec2) -> Int {
@@ -256,7 +264,7 @@ pub fn shape_of(shout: Shout) -> Shape? {
   }
 }
 
-// The shape that over half of the crowd is making, whichever shouts they had it from.
+// The shape that over half of these players are making, whichever shouts they had it from.
 fn shape_of_most(minds: [Mind]) -> Shape? {
   var followers = Map<Shout, Int>(), makers = Map<Shape, Int>()
   for mind in minds { followers.get_or_insert(mind.shout, 0) += 1 }
@@ -264,11 +272,11 @@ fn shape_of_most(minds: [Mind]) -> Shape? {
     if shape_of(shout) is some(shape) { makers.get_or_insert(shape, 0) += count }
   }
 
-  makers.keys().first_where(shape => (makers.get(shape) else 0) > 50_000)
+  makers.keys().first_where(shape => (makers.get(shape) else 0) * 2 > minds.size)
 }
 
-// All who adopt a shout make one shape. It isn't the one that most were making when it was shouted,
-// and no class keeps its lace.
+// All who adopt a shout make one shape. It isn't the one that most of its court were making when it
+// was shouted, and no class keeps its lace.
 fn Referee.judge_shape(edit self, shout: Shout) {
   shape = shape_of(shout)
   if @shapes.get(shout.number()) is some(agreed) {

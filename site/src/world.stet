@@ -96,8 +96,9 @@ pub fn World.shout(edit self, rule: Rule, at: Vec2) {
   }
 
   @latest = @latest.next(rule) else return
-  @forms.move_on(rule, @crowd.minds)
-  @calls.start(Call { shout: @latest, at }, @courts.lines.court_of(at), @forms)
+  court = @courts.lines.court_of(at)
+  @forms.move_on(rule, court, @crowd.minds, @courts)
+  @calls.start(Call { shout: @latest, at }, court, @forms)
 }
 
 // These become the lines on the ground, and everyone is in the court where they stand.
