@@ -12,8 +12,8 @@ import ./seating
 import ./strolling { quirk }
 import ./yard
 
-// Where a player's partners are standing, and where their house's ribbon is. If the player has a
-// ribbon, `held_seconds` is how long they've had it.
+// Where a player's partners are standing, and where the ribbon that they're after is. If the player
+// has a ribbon, `held_seconds` is how long they've had it.
 pub data Sight { first: Vec2, second: Vec2, ribbon: Vec2, held_seconds: F32? }
 
 // Those who please themselves still lean this far toward what their rule asks.

@@ -1,6 +1,7 @@
 // The game of tag that the ribbons are passed along by.
 import gpu
 import ./bodies { Body }
+import ./lines { Court }
 import ./minds { Mind }
 import ./ribbons { RibbonId, Ribbons, ribbon_count }
 import ./roster { PlayerId, player_count }
@@ -21,6 +22,22 @@ pub fn Chase.new() -> Chase {
 }
 
 pub fn Chase.held_seconds(self, ribbon: RibbonId) -> F32 { F32(@held_ms[ribbon]) / 1000 }
+
+// The ribbon that a house's front rows run at, in this court. It's the next one along that's there,
+// so they all agree, and don't waver as the holders run.
+pub fn Chase.quarry(self, house: RibbonId, court: Court, courts: [Court]) -> RibbonId {
+  require courts.size == player_count
+  spec has_one = any holder in @ribbons.holders { courts[holder] == court }
+  claim if has_one { courts[@ribbons.holders[result]] == court } else { result == house }
+  claim if courts[@ribbons.holders[house]] == court { result == house }
+
+  for turn in 0..ribbon_count {
+    ribbon = (house + turn) % ribbon_count
+    if courts[@ribbons.holders[ribbon]] == court { return ribbon }
+  }
+
+  house
+}
 
 // How many ribbons have another holder than they had.
 pub spec fn Chase.moves_since(self, before: Chase) -> Int {
@@ -56,15 +73,21 @@ pub fn play(
   edit chase: gpu.Buffer<Chase>,
   minds: gpu.Buffer<Mind>,
   bodies: gpu.Buffer<Body>,
+  courts: gpu.Buffer<Court>,
   step: u32,
   ms: u8,
 ) {
   require chase.size == 1 and minds.size == player_count and bodies.size == player_count
+  require courts.size == player_count
   spec before = (old chase).items()[0]
   claim chase.items()[0].handovers_since(before) == chase.items()[0].moves_since(before)
   claim every ribbon, holder in before.ribbons.holders {
     chase.items()[0].ribbons.holders[ribbon] == holder
       or has_had_start(minds.items()[holder], before.held_ms[ribbon], ms)
+  }
+
+  claim every ribbon, holder in before.ribbons.holders {
+    courts.items()[chase.items()[0].ribbons.holders[ribbon]] == courts.items()[holder]
   }
 
   is_fair =
@@ -75,12 +98,13 @@ pub fn play(
     (a, b) => max(a, b),
     k => {
       if minds.items()[k].shout.rule() != :chase { return none }
-      ribbon = try chase.items()[0].within_reach(PlayerId(k), bodies.items(), is_fair.items())
+      ribbon = try chase.items()[0]
+        .within_reach(PlayerId(k), bodies.items(), courts.items(), is_fair.items())
       (ribbon, bid_of(PlayerId(k), step))
     },
   )
 
-  chase.each((_, edit state) => state.settle_all(bids.items(), is_fair.items(), ms))
+  chase.each((_, edit state) => state.settle_all(bids.items(), courts.items(), is_fair.items(), ms))
 }
 
 // The head start has to be over as the step begins, and the minds have aged by its `ms` since.
@@ -93,26 +117,37 @@ fn Chase.is_fair_game(self, ribbon: RibbonId, minds: [Mind], ms: u8) -> Bool {
     and @held_ms[ribbon] > head_start_ms
 }
 
-fn Chase.within_reach(self, player: PlayerId, bodies: [Body], is_fair: [Bool]) -> RibbonId? {
-  require bodies.size == player_count and is_fair.size == ribbon_count
+fn Chase.within_reach(
+  self,
+  player: PlayerId,
+  bodies: [Body],
+  courts: [Court],
+  is_fair: [Bool],
+) -> RibbonId? {
+  require bodies.size == player_count
+    and courts.size == player_count
+    and is_fair.size == ribbon_count
 
   if @ribbons.is_holding(player) { return none }
   for ribbon in 0..ribbon_count {
-    distance = (bodies[@ribbons.holders[ribbon]].at - bodies[player].at).length()
-    if distance < reach_meters and is_fair[ribbon] { return ribbon }
+    holder = @ribbons.holders[ribbon]
+    distance = (bodies[holder].at - bodies[player].at).length()
+    if distance < reach_meters and is_fair[ribbon] and courts[holder] == courts[player] {
+      return ribbon
+    }
   }
 
   none
 }
 
-fn Chase.settle_all(edit self, bids: [u32], is_fair: [Bool], ms: u8) {
-  require bids.size == ribbon_count and is_fair.size == ribbon_count
+fn Chase.settle_all(edit self, bids: [u32], courts: [Court], is_fair: [Bool], ms: u8) {
+  require bids.size == ribbon_count and courts.size == player_count and is_fair.size == ribbon_count
   claim @handovers_since(old self) == @moves_since(old self)
   claim every k, holder in old @ribbons.holders {
     if @ribbons.holders[k] == holder {
       @held_ms[k] == min((old @held_ms)[k] + ms, longest_hold_ms)
     } else {
-      is_fair[k] and @held_ms[k] == 0
+      is_fair[k] and @held_ms[k] == 0 and courts[@ribbons.holders[k]] == courts[holder]
     }
   }
 
@@ -120,8 +155,12 @@ fn Chase.settle_all(edit self, bids: [u32], is_fair: [Bool], ms: u8) {
     invariant @handovers_since(old self) == @moves_since(old self)
     invariant every k in ribbon..ribbon_count { @ribbons.holders[k] == (old @ribbons).holders[k] }
 
-    // A proof can't see the bids, so the head start is kept here too.
-    @settle(ribbon, if is_fair[ribbon] { bidder(bids[ribbon]) } else { none }, ms)
+    // A proof can't see the bids, so the head start and the lines are kept here too.
+    winner = bidder(bids[ribbon])
+    is_allowed = is_fair[ribbon]
+      and winner is some(taker)
+      and courts[taker] == courts[@ribbons.holders[ribbon]]
+    @settle(ribbon, if is_allowed { winner } else { none }, ms)
   }
 }
 

@@ -1,6 +1,8 @@
 // These run the whole crowd on the CPU, between chalk lines. The referee judges every step.
 import shading { Vec2, vec2 }
 import ./referee { Referee, Shape }
+import ./roster
+import ./seating
 import ./shouts { Rule }
 import ./spotlight
 
@@ -197,4 +199,77 @@ test "a second Hide in a small court brings the other form there, whatever the l
 
   expect shapes[2] != shapes[0] and shapes[1] != shapes[0]
   expect shape_around(right, game) == shapes[1] and game.new_shapes == 1
+}
+
+// ## Ribbons
+
+fn is_on_left(player: Int, game: Referee) -> Bool { place_of(player, game).x < 0 }
+
+// Whether a holder has a chaser within a step of them, on the other side of the middle line.
+fn is_tempting(game: Referee) -> Bool {
+  game.holders.any(holder => {
+    at = place_of(holder, game)
+    game.world.crowd.bodies.items()
+      .any(body => body.at.x * at.x < 0 and (body.at - at).length() < 1)
+  })
+}
+
+test "ribbons are snatched only where there's a Chase, and each side keeps its own" {
+  set_time_limit(20m)
+  var game = Referee(), temptations = 0
+  draw_upright(edit game, 0)
+  first_holders = copy game.holders
+  sides = first_holders.map(holder => is_on_left(holder, game))
+  expect sides.has(true) and sides.has(false)
+
+  game.shout(:midway, left)
+  game.shout(:chase, right)
+  game.watch(30s)
+  expect game.handovers > 0
+  for ribbon, holder in first_holders { expect not sides[ribbon] or game.holders[ribbon] == holder }
+
+  shout_among(left, :chase, edit game)
+  for _ in 0..94 {
+    game.watch(320ms)
+    expect game.holders.map(holder => is_on_left(holder, game)) == sides
+    if is_tempting(game) { temptations += 1 }
+  }
+
+  expect temptations > 0
+  for ribbon, holder in first_holders { expect game.holders[ribbon] != holder }
+}
+
+// Those of a house's first 110 seats who are in the court that this place is in.
+fn front_rows(house: Int, at: Vec2, game: Referee) -> List<Int> {
+  List.filled_by(111 * 24, k => k).filter(player => {
+    seating.house_of(roster.class_of(u32(player))) == house
+      and game.court_of(player) == game.court_at(at)
+      and not game.holders.has(u32(player))
+  })
+}
+
+// How far most of these players are from a place.
+fn median_distance(players: [Int], to: Vec2, game: Referee) -> F32 {
+  meters = players.map(player => ((place_of(player, game) - to).length() * 100).to_int() else 0)
+  F32(meters.sorted()[meters.size / 2]) / 100
+}
+
+// The first house stands in all three courts, and its ribbon is in the middle one. The left one has
+// no ribbon. A front row trails its goal by a fraction of a second.
+test "a front row goes for a ribbon in its own court, or with none gets as near to its own as it can" {
+  set_time_limit(10m)
+  var game = Referee()
+  for x in [F32(-110), -70] { draw_upright(edit game, x) }
+  (west, middle) = (vec2(-120, 0), vec2(-90, 0))
+  for at in [west, middle, vec2(-60, 0)] { game.shout(:chase, at) }
+  game.watch(10s)
+  for _ in 0..10 {
+    game.watch(320ms)
+    ribbons = game.holders.map(holder => place_of(holder, game))
+    expect -110 < ribbons[0].x < -70 and ribbons.all(at => at.x > -110)
+    expect median_distance(front_rows(0, middle, game), ribbons[0], game) < 12
+    expect median_distance(front_rows(0, west, game), vec2(-110, ribbons[0].y), game) < 12
+    expect ribbons[1].x > -70
+    expect median_distance(front_rows(0, right, game), ribbons[1], game) < 12
+  }
 }

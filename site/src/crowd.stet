@@ -7,8 +7,10 @@ import ./calls { Calls }
 import ./chase { Chase }
 import ./courts { Courts }
 import ./hearing { Voices }
+import ./lines { Court }
 import ./minds { Mind }
 import ./partners { Partners }
+import ./picking
 import ./roster { PlayerId, player_count }
 import ./seating
 import ./shouts { Shout }
@@ -78,8 +80,8 @@ pub fn Crowd.listen(edit self, calls: Calls, courts: Courts, step: u32, ms: u8) 
   @minds.edit_items((edit everyone) => minds.hear_all(edit everyone, @heard.items(), ms))
 }
 
-pub fn Crowd.tag(edit self, step: u32, ms: u8) {
-  chase.play(edit @chase, @minds, @bodies, step, ms)
+pub fn Crowd.tag(edit self, courts: Courts, step: u32, ms: u8) {
+  chase.play(edit @chase, @minds, @bodies, courts.of_players, step, ms)
 }
 
 // If there's a `hand`, the chosen player goes to it and ignores their rule.
@@ -93,7 +95,7 @@ pub fn Crowd.run(
 ) {
   @spare_bodies.each((k, edit body) => {
     mind = @minds.items()[k]
-    sight = sight_of(mind.partners, @bodies.items(), @chase.items()[0])
+    sight = sight_of(mind.partners, @bodies.items(), courts.of_players.items(), @chase.items()[0])
     aim = if hand is some(goal) and light.chosen() == some(PlayerId(k)) {
       aims.led_to(goal)
     } else {
@@ -106,14 +108,16 @@ pub fn Crowd.run(
   swap(edit @bodies, edit @spare_bodies)
 }
 
-fn sight_of(picked: Partners, bodies: [Body], state: Chase) -> Sight {
-  require bodies.size == player_count
+fn sight_of(picked: Partners, bodies: [Body], courts: [Court], state: Chase) -> Sight {
+  require bodies.size == player_count and courts.size == player_count
 
   house = seating.house_of(roster.class_of(picked.player))
+  is_in_front = roster.seat_of(picked.player) <= picking.line_width
+  watched = if is_in_front { state.quarry(house, courts[picked.player], courts) } else { house }
   Sight {
     first: bodies[picked.first].at,
     second: bodies[picked.second].at,
-    ribbon: bodies[state.ribbons.holders[house]].at,
+    ribbon: bodies[state.ribbons.holders[watched]].at,
     held_seconds: state.ribbons.held_by(picked.player).map(ribbon => state.held_seconds(ribbon)),
   }
 }

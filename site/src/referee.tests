@@ -298,8 +298,8 @@ fn Referee.judge_shape(edit self, shout: Shout) {
 
 // ## Ribbons
 
-// A ribbon goes only to a chaser who's beside it and has none. Its holder is following Chase, and
-// has had three seconds since getting it and since changing to Chase.
+// A ribbon goes only to a chaser who's beside it, in its court, and has none. Its holder is
+// following Chase, and has had three seconds since getting it and since changing to Chase.
 fn Referee.judge_ribbons(edit self, minds: [Mind], bodies: [Body]) {
   state = @world.crowd.chase.read()[0]
   expect Set.of(state.ribbons.holders).size == 6
@@ -308,6 +308,7 @@ fn Referee.judge_ribbons(edit self, minds: [Mind], bodies: [Body]) {
     if taker == giver { continue }
     expect minds[taker].shout.rule() == :chase and not @holders.has(taker)
     expect (bodies[taker].at - bodies[giver].at).length() < 2.6
+    expect @court_of(taker) == @court_of(giver)
     expect minds[giver].shout.rule() == :chase
     expect @now_ms - max(@snatched_at_ms[ribbon], @changed_rule_at_ms[giver]) > 3000
     @snatched_at_ms[ribbon] = @now_ms + step_ms

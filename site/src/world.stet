@@ -54,6 +54,13 @@ pub type World {
   claim every method except [advance, step] { identical(@crowd, old @crowd) }
   // Everyone stays in their court until a line is drawn or rubbed out.
   claim every method except [chalk] { identical(@courts, old @courts) }
+  // No ribbon is snatched across a line.
+  claim every method {
+    courts = (old @courts).of_players.items()
+    every ribbon, holder in (old @crowd).chase.items()[0].ribbons.holders {
+      courts[@crowd.chase.items()[0].ribbons.holders[ribbon]] == courts[holder]
+    }
+  }
   // No ribbon moves without a handover. The upper limit rules out winding the count back.
   claim every method {
     (before, after) = ((old @crowd).chase.items()[0], @crowd.chase.items()[0])
@@ -171,6 +178,6 @@ fn World.step(edit self, seconds: F64) {
   @calls.wait(F32(seconds))
   @crowd.listen(@calls, @courts, @steps, ms)
   @spotlight.spread(@crowd.minds)
-  @crowd.tag(@steps, ms)
+  @crowd.tag(@courts, @steps, ms)
   @crowd.run(@time(), F32(seconds), @courts, @spotlight, @hand)
 }
