@@ -1,4 +1,5 @@
 // These run the whole crowd on the CPU, between chalk lines. The referee judges every step.
+import random
 import shading { Vec2, vec2 }
 import ./referee { Referee, Shape }
 import ./roster
@@ -272,4 +273,31 @@ test "a front row goes for a ribbon in its own court, or with none gets as near 
     expect ribbons[1].x > -70
     expect median_distance(front_rows(0, right, game), ribbons[1], game) < 12
   }
+}
+
+// ## Everything at once
+
+// Lines come and go while calls ring out, shouts spread and ribbons are chased. Each passes a
+// player, and each shout is made beside the last line, where a slip would show.
+test "no player, voice or ribbon crosses a line, whatever is drawn, rubbed out and shouted" {
+  set_time_limit(20m)
+  var game = Referee(), luck = random.new(each(1, 2)), spot = Vec2.zero()
+  for _ in 0..45 {
+    count = game.world.courts.lines.all.size
+    if luck.below(4) < count {
+      game.rub_out(luck.below(count))
+    } else {
+      spot = place_of(luck.below(100_000), game)
+      _ = game.draw(spot, spot + shading.direction(F32(luck.float() * 7)) * 40) catch :too_close {}
+    }
+
+    for _ in 0..luck.below(3) {
+      rule = if luck.below(2) == 0 { Rule.chase } else { Rule.all[luck.below(5)] }
+      game.shout(rule, spot + shading.direction(F32(luck.float() * 7)) * 3)
+    }
+
+    game.watch([0ms, 32ms, 200ms, 1s, 3s][luck.below(5)])
+  }
+
+  expect game.handovers > 3
 }
