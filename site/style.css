@@ -53,7 +53,8 @@ main > footer {
 .share { position: absolute; left: 0; bottom: 0; height: 3px; background: var(--rule); transition: width 0.2s linear; }
 
 .pick { --rule: #ffd34d; width: 7.5rem; margin-left: 0.6rem; }
-.pick > svg { width: 1.6rem; }
+.line { --rule: var(--chalk); width: 7.5rem; }
+.pick > svg, .line > svg { width: 1.6rem; }
 
 .corner { position: fixed; z-index: 1; top: 0.5rem; right: 0.5rem; display: flex; gap: 0.25rem; }
 .zoom { position: fixed; right: 0; bottom: 4.6rem; }
@@ -67,6 +68,9 @@ main > footer {
 .player-card button { position: absolute; top: 0; right: 0.1rem; }
 .secret, .handovers { color: var(--rule); }
 .dependents { color: #ffd34d; }
+
+/* These keep clear of the tools and the zoom buttons. */
+.toasts { --toasts-inset: auto 4rem 5.5rem auto; }
 
 dialog h2:focus { outline: none; }
 

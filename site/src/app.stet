@@ -4,6 +4,7 @@ must only panic explicitly
 import browser
 import icons { Icon }
 import extra/zoomable/buttons
+import widgets/toasts
 import ./bubble { Bubble }
 import ./game
 import ./help { Help }
@@ -21,6 +22,7 @@ live hint = match teaching.tool {
     "Everyone has secretly picked two others. Choose a rule, and tap to shout it."
   :shout(rule) => "Tap the crowd to shout “{words.cry(rule)}”"
   :pick => "Tap a player to light up everyone who depends on them, or drag one about."
+  :line => "Drag to draw a line that nobody can cross, or tap one to rub it out."
 }
 
 view Page() {
@@ -69,6 +71,7 @@ view Page() {
     </div>
     <Help/>
     <Bubble/>
+    <toasts.ToastList/>
     <div class="zoom">
       <buttons.Buttons
         can_zoom_in={game.zoom.scale() < zoom.closest}

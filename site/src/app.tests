@@ -632,6 +632,8 @@ test "the help explains the game, and closes again" {
     "Shout Hide, Triangle or Chase twice in a row for a new shape.",
   )
   expect tab.has_text(css("dialog"), "0 shows the whole playground.")
+  expect tab.has_text(css("dialog"), "no player, voice or ribbon crosses")
+  expect tab.has_text(css("dialog"), "L draws a line down the middle, and Backspace rubs out")
   expect not tab.has_text(css("dialog"), "new partners")
   tab.click("Play")
   expect tab.count(css("dialog")) == 0
@@ -1037,7 +1039,7 @@ test "with Ctrl or Cmd, the view's keys are left to the browser" {
 
 const button_labels: List<Text> = [
   "Shout automatically", "How to play", "Zoom in", "Zoom out", "Show all", "Hide", "Midway",
-  "Triangle", "Chase", "Wander", "Pick", "Let them go",
+  "Triangle", "Chase", "Wander", "Pick", "Line", "Let them go",
 ]
 
 type Touch = click | focus | hover
@@ -1143,6 +1145,7 @@ test "after any button, Esc lets the player go" {
 
 const tool_keys: List<(Text, Text)> = [
   ("1", "Hide"), ("2", "Midway"), ("3", "Triangle"), ("4", "Chase"), ("5", "Wander"), ("p", "Pick"),
+  ("l", "Line"),
 ]
 
 // There's no GPU here, and so no card. Esc needs one, and has the test above.
@@ -1150,7 +1153,8 @@ test "after any button, the other keys in the help's list work" {
   set_time_limit(5m)
   tab = open_tab("/")
   tab.press("?")
-  expect tab.texts(css("dialog kbd kbd")) == ["1", "2", "3", "4", "5", "P", "Esc", "A", "?"]
+  expect tab.texts(css("dialog kbd kbd"))
+    == ["1", "2", "3", "4", "5", "P", "Esc", "L", "Backspace", "A", "?"]
 
   tab.click("Play")
   touch = each(Touch.click, Touch.focus, Touch.hover)
@@ -1254,7 +1258,7 @@ test "a held arrow moves the view by a step at each repeat" {
 test "every button fits on a phone" {
   tab = open_tab("/")
   tab.resize(360, 740)
-  for label in ["Hide", "Wander", "Pick", "Zoom in", "How to play"] {
+  for label in ["Hide", "Wander", "Pick", "Line", "Zoom in", "How to play"] {
     box = tab.bounding_box(label)
     expect box.x >= 0 and box.x + box.width <= 360 and box.y + box.height <= 740
   }
@@ -1263,4 +1267,130 @@ test "every button fits on a phone" {
 test "a browser with no GPU is told so" {
   tab = open_tab("/")
   expect tab.is_visible("This page needs a browser with WebGPU.")
+}
+
+// ## Chalk lines
+
+fn is_black(color: TestColor) -> Bool { max(color.r, max(color.g, color.b)) < 12 }
+
+// Nothing else is white with a black edge, apart from the picked player's marks.
+fn shows_line_at(tab: BrowserTab, x: F64, y: F64) -> Bool {
+  is_white(tab.color_at(css("canvas"), x, y)) and colors_around(tab, x, y).any(is_black)
+}
+
+fn notices(tab: BrowserTab) -> List<Text> { tab.texts(css(".toast")) }
+
+test "L draws one line from fence to fence, says why it won't draw another, and Backspace rubs it out" {
+  set_time_limit(20m)
+  tab = open_playground()
+  wait(100ms)
+  tab.press("backspace")
+  expect is_pressed(tab, "Shout automatically")
+
+  tab.key_down("l")
+  repeat_key(tab, "l", 2)
+  tab.key_up("l")
+  expect is_pressed(tab, "Line") and not is_pressed(tab, "Shout automatically")
+  expect notices(tab).is_empty() and words_shown(tab).is_empty()
+  draw_frames(tab, 1)
+  expect [24.0, 190.0, 320.0].all(y => shows_line_at(tab, 320, y))
+  expect not shows_line_at(tab, 320, 15) and not shows_line_at(tab, 330, 190)
+
+  tab.press("l")
+  expect tab.is_visible("That's too close to a line that's already there.")
+
+  for key in ["a", "backspace"] { tab.press(key) }
+  expect not is_pressed(tab, "Shout automatically")
+  draw_frames(tab, 1)
+  expect not shows_line_at(tab, 320, 190)
+}
+
+// The other tests of courts run on the CPU.
+test "on the GPU too, each half keeps its own rule and players, until the line is rubbed out" {
+  set_time_limit(20m)
+  tab = open_playground()
+  wait(100ms)
+  tab.press("l")
+  tab.click("Triangle")
+  tap(tab, 317, 190)
+  tab.click("Hide")
+  tap(tab, 323, 190)
+  on_left = List.filled_by(100_000, k => start_of(u32(k)).0).count(x => x < 320)
+  expect becomes_true(20s, () => followers(tab)[4] == 0)
+  counted = followers(tab)
+  expect (counted[2] - on_left).abs() < 50 and counted[0] + counted[2] == 100_000
+
+  wait(2s)
+  expect followers(tab) == counted
+
+  tab.press("backspace")
+  expect becomes_true(20s, () => followers(tab)[0] == 100_000)
+}
+
+// The shout is above the cloud, where the ground is bare.
+test "the teacher's rings stop at a line" {
+  set_time_limit(20m)
+  tab = open_playground()
+  wait(100ms)
+  tab.press("l")
+  tab.click("Hide")
+  tap(tab, 314, 16)
+  wait(300ms)
+  draw_frames(tab, 1)
+  along = List.filled_by(30, k => F64(k + 12))
+  expect along.any(out => is_hider(tab.color_at(css("canvas"), 314 - out, 16)))
+  expect along.all(out => tab.color_at(css("canvas"), 314 + out, 16).r < 60)
+}
+
+// The first lesson comes five seconds after they're switched on, and the third after 53.
+test "a line stays on its ground as the view moves, and is as plain after a minute of lessons" {
+  set_time_limit(20m)
+  tab = open_playground()
+  tab.set_frame_rate(2)
+  wait(500ms)
+  for key in "l + + left up a".words() { tab.press(key) }
+  draw_frames(tab, 5)
+  expect [20.0, 200.0, 300.0].all(y => shows_line_at(tab, 384, y))
+  expect not shows_line_at(tab, 320, 200)
+  at_first = tab.color_at(css("canvas"), 384, 200)
+
+  tab.set_gpu_drawing(false)
+  wait(1m)
+  draw_frames(tab, 5)
+  expect is_pressed(tab, "Shout automatically") and followers(tab)[4] < 100_000
+  expect shows_line_at(tab, 384, 200) and tab.color_at(css("canvas"), 384, 200) == at_first
+}
+
+test "on a phone, all seven tools are whole, and L draws its line from the top to the bottom" {
+  set_time_limit(20m)
+  tab = open_playground()
+  tab.resize(390, 760)
+  tab.press("l")
+  draw_frames(tab, 3)
+  expect [70.0, 380.0, 650.0].all(y => shows_line_at(tab, 195, y))
+
+  tools = tab.bounding_boxes(css(".rule"))
+  expect tools.size == 7 and tools.all(tool => is_within(tool, window_of(tab)))
+  expect followers(tab)[4] == 100_000
+  for part in tab.bounding_boxes(css(".rule > span, .rule > small, .rule > svg")) {
+    expect tools.any(tool => is_within(part, tool))
+  }
+}
+
+test "the game starts again with no lines after the GPU is lost, though one was waiting to be drawn"
+    with Lag = SlowGpu {} {
+  set_time_limit(20m)
+  tab = open_playground()
+  wait(300ms)
+  tab.press("3")
+  wait(500ms)
+  tab.press("l")
+  tab.lose_gpu(missing_for: 1s)
+  wait(3s)
+  draw_frames(tab, 1)
+  expect not shows_line_at(tab, 320, 190)
+
+  tab.press("l")
+  draw_frames(tab, 1)
+  expect shows_line_at(tab, 320, 190) and notices(tab).is_empty()
 }

@@ -7,6 +7,7 @@ import extra/gestures { Motion }
 import ./census { Census }
 import ./lag { Lag }
 import ./lens { Lens }
+import ./lines { Lines }
 import ./picture { Picture }
 import ./shouts { Rule }
 import ./world { World }
@@ -22,7 +23,12 @@ pub data Announcement { rule: Rule, at: Vec2 }
 pub type Place = in_window(Vec2) | in_view | in_crowd
 
 // Handlers can't reach the world, so they leave requests for the next frame.
-pub type Request = shout(Rule, Place) | choose(Place) | take_hold(Place) | choose_nobody
+pub type Request =
+  | shout(Rule, Place)
+  | choose(Place)
+  | take_hold(Place)
+  | choose_nobody
+  | chalk(Lines)
 
 pub var has_gpu: Bool? = none
 pub var latest_census: Census? = none
@@ -31,6 +37,9 @@ pub var zoom = Zoom()
 
 // Where in the window the chosen player is being led to.
 pub var hand: Vec2? = none
+
+// The lines as they'll stand once every request has been carried out.
+pub var lines = Lines()
 
 var screen: HTMLCanvasElement? = none
 
@@ -41,6 +50,19 @@ pub fn show_on(canvas: HTMLCanvasElement) { @screen = canvas }
 
 pub fn ask(request: Request) {
   if @has_gpu == true { @requests.push((request, @zoom)) }
+}
+
+pub fn chalk(lines: Lines) {
+  if @has_gpu == true { @lines = lines }
+  ask(:chalk(lines))
+}
+
+// What the next frame will show, unless the view moves again.
+pub fn lens_now() -> Lens? { @zoom.applied_to(fit_to(try @screen)) }
+
+fn fit_to(canvas: HTMLCanvasElement) -> Lens {
+  graphics.resize_to_display(canvas, most_pixels: 2_600_000)
+  Lens.fitting(vec2(F32(max(canvas.width, 1)), F32(max(canvas.height, 1))))
 }
 
 pub fn lead_to(at: Vec2?) { @hand = at }
@@ -62,7 +84,8 @@ task find_gpu {
     if @has_gpu == true {
       await gpu.lost()
       publish.stop()
-      (@has_gpu, @latest_census) = (none, none)
+      (@has_gpu, @latest_census, @lines) = (none, none, Lines())
+      @requests.retain(((request, _)) => request is not :chalk(_))
     }
 
     await sleep(2s)
@@ -76,15 +99,13 @@ task play {
   var last_frame = await Window.next_frame(), census_due = 0.0
   loop {
     now = await Window.next_frame()
-    graphics.resize_to_display(canvas, most_pixels: 2_600_000)
-    size = vec2(F32(max(canvas.width, 1)), F32(max(canvas.height, 1)))
-    whole = Lens.fitting(size)
+    whole = fit_to(canvas)
     for (request, zoom_then) in replace(edit @requests, []) {
       await carry_out(request, edit playground, zoom_then.applied_to(whole))
     }
 
     camera = @zoom.applied_to(whole)
-    playground.lead_to(@hand.map(at => camera.to_yard(at * size)))
+    playground.lead_to(@hand.map(at => camera.to_yard(at * whole.size)))
     playground.advance(min((now - last_frame) / 1000, 0.1) * @zoom.pace())
     last_frame = now
     scene.draw(playground, camera, canvas)
@@ -101,8 +122,16 @@ fn carry_out(request: Request, edit playground: World, camera: Lens) {
     :shout(rule, _) => if old playground.latest.number() < 60_000_000 {
       playground.latest.is_newer_than(old playground.latest) and playground.latest.rule() == rule
     }
+    :chalk(_) => playground.latest == old playground.latest
     else => playground.latest == old playground.latest
       and identical(playground.calls, old playground.calls)
+  }
+
+  // Only a request to draw or rub out touches a line, so the lessons' shouts never do.
+  claim if request is :chalk(lines) {
+    identical(playground.courts.lines, lines)
+  } else {
+    identical(playground.courts, old playground.courts)
   }
 
   match request {
@@ -124,6 +153,7 @@ fn carry_out(request: Request, edit playground: World, camera: Lens) {
       playground.take_hold(at, camera)
     }
     :choose_nobody => playground.choose_nobody()
+    :chalk(lines) => playground.chalk(lines)
   }
 }
 

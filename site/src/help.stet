@@ -5,7 +5,7 @@ import widgets/shortcuts { Command }
 import ./game
 import ./teaching { Tool }
 
-type Action = use(Tool) | let_go | automatic | explain
+type Action = use(Tool) | rub_out | let_go | automatic | explain
 
 // This never changes, but the claim in press_key can't be proved if it's a constant.
 live commands: List<Command<Action>> = [
@@ -16,6 +16,8 @@ live commands: List<Command<Action>> = [
   Command { id: :use(:shout(:wander)), label: "Shout Wander", keys: "5" },
   Command { id: :use(:pick), label: "Pick someone", keys: "p" },
   Command { id: :let_go, label: "Let them go", keys: "escape" },
+  Command { id: :use(:line), label: "Draw a line down the middle", keys: "l" },
+  Command { id: :rub_out, label: "Rub out the newest line", keys: "backspace" },
   Command { id: :automatic, label: "Shout automatically", keys: "a" },
   Command { id: :explain, label: "How to play", keys: "?" },
 ]
@@ -26,9 +28,11 @@ pub var is_open = false
 pub fn open() { @is_open = true }
 
 pub fn press_key(event: KeyEvent) {
-  // A key that moves the view never shouts, picks, changes the tool or stops the lessons.
+  // A key that moves the view never shouts, picks, touches a line, changes the tool or stops the
+  // lessons.
   claim if game.move_view called {
     game.ask never called
+      and teaching.rub_out_newest never called
       and teaching.take_up never called
       and teaching.use_tool never called
       and teaching.toggle_automatic never called
@@ -39,6 +43,7 @@ pub fn press_key(event: KeyEvent) {
   claim if event.repeat {
     teaching.take_up never called
       and teaching.use_tool never called
+      and teaching.rub_out_newest never called
       and teaching.toggle_automatic never called
   }
 
@@ -49,7 +54,7 @@ pub fn press_key(event: KeyEvent) {
   }
 
   pressed = @listener.press(event, @commands) else return
-  if event.repeat and pressed is :use(_) | :automatic { return }
+  if event.repeat and pressed is :use(_) | :rub_out | :automatic { return }
   carry_out(pressed)
 }
 
@@ -69,6 +74,7 @@ fn carry_out(pressed: Action) {
       teaching.take_up(tool)
       teaching.use_tool(:in_view)
     }
+    :rub_out => teaching.rub_out_newest()
     :let_go => game.ask(:choose_nobody)
     :automatic => teaching.toggle_automatic()
     :explain => open()
@@ -88,6 +94,11 @@ pub view Help() {
         "You're the teacher. Choose a rule, and tap near some players to shout it. They tell their "
         "neighbors, and everyone who hears takes it up. Shout Hide, Triangle or Chase twice in a row "
         "for a new shape. A second Midway or Wander changes less."
+      </p>
+      <p>
+        "Chalk lines keep different games side by side, since no player, voice or ribbon crosses "
+        "one. Choose Line, and drag to draw up to three. Tap one to rub it out, and the newer shout "
+        "spreads across. L draws a line down the middle, and Backspace rubs out the newest."
       </p>
       <p>
         "Scroll or pinch to zoom, and drag to look around, or use + and − and the arrow keys. "

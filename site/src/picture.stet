@@ -9,6 +9,7 @@ import ./figures { Figure, Figures }
 import ./hearing { Call }
 import ./lens { Lens }
 import ./lines { Lines, most_courts }
+import ./markings
 import ./quads
 import ./roster { PlayerId, player_count }
 import ./spotlight { Links }
@@ -50,6 +51,7 @@ pub fn Picture.draw(edit self, world: World, lens: Lens, canvas: HTMLCanvasEleme
       figure => figure.quad(lens),
       (spot, figure) => figure.color_at(spot, lens, time),
     )
+    markings.draw(edit pass, lines.all, lens)
     @ribbons.draw(edit pass, lens, time)
     if world.spotlight.is_on {
       ties.draw_dependents(edit pass, world, @players)

@@ -37,6 +37,17 @@ pub view RuleBar(tool: Tool, on.choose: Tool) {
       <span>"Pick"</span>
       <small>"a player"</small>
     </button>
+    <button
+      class="plain rule line"
+      aria-label="Line"
+      aria-pressed={tool == :line}
+      data-tip="Divide the playground"
+      on.click={on.choose(:line)}
+    >
+      <Icon name={icons.pencil_line}/>
+      <span>"Line"</span>
+      <small>"in chalk"</small>
+    </button>
   </div>
   <tooltips.Tooltips/>
 }

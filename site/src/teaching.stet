@@ -1,22 +1,59 @@
 // The teacher's part: what a tap or a drag does, and the lessons that go on when nobody's playing.
 import shading { Vec2, vec2 }
 import extra/gestures { Motion }
-import ./game { Place }
+import widgets/toasts
+import ./game { Place, Request }
+import ./lines { Lines }
 import ./shouts { Rule }
+import ./words
 
 // What a tap does.
-pub type Tool = shout(Rule) | pick
+pub type Tool = shout(Rule) | pick | line
 
 pub var tool = Tool.shout(:hide)
 
 pub fn take_up(chosen: Tool) { @tool = chosen }
 
 pub fn use_tool(place: Place) {
-  @is_automatic = false
   match @tool {
-    :shout(rule) => game.ask(:shout(rule, place))
-    :pick => game.ask(:choose(place))
+    :shout(rule) => join_in(:shout(rule, place))
+    :pick => join_in(:choose(place))
+    :line => if place == :in_view { draw_down_middle() }
   }
+}
+
+fn join_in(request: Request) {
+  @is_automatic = false
+  game.ask(request)
+}
+
+// ## Lines
+
+fn ground_under(at: Vec2) -> Vec2? { game.lens_now().map(lens => lens.to_yard(at * lens.size)) }
+
+fn draw_down_middle() {
+  (some(top), some(bottom)) = (ground_under(vec2(0.5, 0)), ground_under(vec2(0.5, 1))) else return
+  draw_line(top, bottom)
+}
+
+fn draw_line(one: Vec2, other: Vec2) {
+  var changed = copy game.lines
+  changed.draw(one, other) catch refusal {
+    toasts.show(words.reason_for(refusal))
+    return
+  }
+
+  chalk(changed)
+}
+
+pub fn rub_out_newest() {
+  var changed = copy game.lines
+  if changed.rub_out_newest() { chalk(changed) }
+}
+
+fn chalk(changed: Lines) {
+  @is_automatic = false
+  game.chalk(changed)
 }
 
 // ## Left alone

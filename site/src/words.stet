@@ -1,5 +1,6 @@
 // What the page calls things.
 import ./census { Chosen }
+import ./lines { Refusal }
 import ./roster { PlayerId }
 import ./shouts { Rule }
 
@@ -17,6 +18,12 @@ pub table cry(rule: Rule) -> Str {
   :triangle => "Make a triangle with your two!"
   :chase    => "Chase a ribbon!"
   :wander   => "Wander about!"
+}
+
+pub table reason_for(refusal: Refusal) -> Str {
+  :too_many  => "There are three lines already. Rub one out first."
+  :misses    => "That line would miss the playground."
+  :too_close => "That's too close to a line that's already there."
 }
 
 const first_names: List<Text> = """
