@@ -1394,3 +1394,143 @@ test "the game starts again with no lines after the GPU is lost, though one was 
   draw_frames(tab, 1)
   expect shows_line_at(tab, 320, 190) and notices(tab).is_empty()
 }
+
+fn open_with_chalk() -> BrowserTab {
+  tab = open_playground()
+  wait(100ms)
+  tab.click("Line")
+  tab
+}
+
+fn start_drag(tab: BrowserTab, x: F64, y: F64, to_x: F64, to_y: F64) {
+  tab.point_at(css("canvas"), x, y)
+  tab.pointer_down()
+  tab.point_at(css("canvas"), to_x, to_y)
+}
+
+fn drag_upright(tab: BrowserTab, x: F64) {
+  start_drag(tab, x, 100, x, 150)
+  tab.pointer_up()
+}
+
+// Which of these columns of pixels have a line, or the dashes of one.
+fn lines_among(tab: BrowserTab, columns: [Int]) -> List<Int> {
+  draw_frames(tab, 1)
+  tab.set_gpu_drawing(false)
+  columns.filter(x => [180.0, 190.0].any(y => shows_line_at(tab, F64(x), y)))
+}
+
+test "a fourth line is refused, a tap rubs out one alone, and so does a held Backspace" {
+  set_time_limit(20m)
+  tab = open_playground()
+  wait(100ms)
+  for _ in 0..2 { tab.press("l") }
+  expect notices(tab).size == 1
+  for x in [200.0, 250.0, 150.0] { drag_upright(tab, x) }
+  expect tab.is_visible("There are three lines already. Rub one out first.")
+  columns = [150, 200, 250, 320]
+  expect lines_among(tab, columns) == [200, 250, 320]
+
+  // A fingertip reaches 12.6 pixels.
+  tab.press("a")
+  tap(tab, 334, 100)
+  expect lines_among(tab, columns) == [200, 250, 320] and is_pressed(tab, "Shout automatically")
+  tap(tab, 331, 100)
+  expect lines_among(tab, columns) == [200, 250] and not is_pressed(tab, "Shout automatically")
+
+  tab.key_down("backspace")
+  repeat_key(tab, "backspace", 5)
+  tab.key_up("backspace")
+  expect lines_among(tab, columns) == [200]
+  expect followers(tab)[4] == 100_000 and words_shown(tab).is_empty()
+}
+
+test "a drag shows a dashed line through the ground where it began, and lifting draws it" {
+  set_time_limit(20m)
+  tab = open_with_chalk()
+  start_drag(tab, 300, 100, 300, 150)
+  draw_frames(tab, 1)
+  dashes = List.filled_by(20, k => F64(300 + k)).count(y => shows_line_at(tab, 300, y))
+  expect 8 < dashes < 16 and is_pressed(tab, "Shout automatically")
+
+  // That ground is now at (280, 0). The drag ends over a button.
+  tab.press("+")
+  tab.point_at(css("canvas"), 280, 360)
+  expect lines_among(tab, [280, 300]) == [280]
+  tab.pointer_up()
+  tab.press("0")
+  draw_frames(tab, 1)
+  expect List.filled_by(20, k => F64(300 + k)).all(y => shows_line_at(tab, 300, y))
+  expect is_pressed(tab, "Line") and not is_pressed(tab, "Shout automatically")
+}
+
+test "a drag that misses the playground is refused, and one that ends where it began draws nothing" {
+  tab = open_tab("/")
+  tab.resize(640, 400)
+  tab.click("Line")
+  start_drag(tab, 300, 100, 300, 150)
+  tab.point_at(css("canvas"), 300, 100)
+  tab.pointer_up()
+  expect notices(tab).is_empty()
+
+  drag_upright(tab, 50)
+  expect tab.is_visible("That line would miss the playground.")
+  expect is_pressed(tab, "Shout automatically")
+}
+
+test "a drag draws nothing if it's cancelled, becomes a pinch, or another tool is chosen" {
+  set_time_limit(20m)
+  tab = open_with_chalk()
+  for ending in ["cancel", "pinch", "tool"] {
+    tab.finger_down(css("canvas"), 200, 100, finger: 1)
+    tab.finger_move(css("canvas"), 200, 150, finger: 1)
+    expect lines_among(tab, [200]) == [200]
+    match ending {
+      "cancel" => tab.cancel_touch()
+      "pinch" => tab.finger_down(css("canvas"), 300, 150, finger: 2)
+      else => tab.press("p")
+    }
+
+    expect lines_among(tab, [200]).is_empty()
+    if ending == "pinch" { tab.finger_up(finger: 2) }
+    if ending != "cancel" { tab.finger_up(finger: 1) }
+    expect lines_among(tab, [200]).is_empty()
+    expect ending == "tool" or is_pressed(tab, "Shout automatically")
+  }
+}
+
+test "with the Line tool, no pinch draws a line or shouts, however it's fumbled" {
+  set_time_limit(10m)
+  tab = open_tab("/")
+  tab.click("Line")
+  for seed in 0..16 { fumble_a_pinch(tab, u8(seed)) }
+  expect is_pressed(tab, "Shout automatically") and notices(tab).is_empty()
+
+  tab.press("0")
+  tab.finger_down(css("canvas"), 200, 200)
+  tab.finger_move(css("canvas"), 250, 200)
+  tab.finger_up()
+  expect not is_pressed(tab, "Shout automatically")
+}
+
+// The triangle is round player 146, and its sharpest corner is level with them.
+test "on the GPU too, a player who's dragged past a sharp corner stops in it" {
+  set_time_limit(20m)
+  tab = open_with_chalk()
+  (x, y) = start_of(146)
+  for (one, other) in [
+    ((400.0, 0.0), (x - 30, -12.0)),
+    ((400.0, 0.0), (x - 30, 12.0)),
+    ((x - 30, -12.0), (x - 30, 12.0)),
+  ] {
+    start_drag(tab, one.0, y + one.1, other.0, y + other.1)
+    tab.pointer_up()
+  }
+
+  tab.click("Pick")
+  start_drag(tab, x, y, 630, y)
+  wait(3s)
+  expect player_on_card(tab) == 146
+  draw_frames(tab, 1)
+  expect is_ring_around(tab, 400, y)
+}

@@ -7,7 +7,7 @@ import extra/gestures { Motion }
 import ./census { Census }
 import ./lag { Lag }
 import ./lens { Lens }
-import ./lines { Lines }
+import ./lines { Line, Lines }
 import ./picture { Picture }
 import ./shouts { Rule }
 import ./world { World }
@@ -30,6 +30,9 @@ pub type Request =
   | choose_nobody
   | chalk(Lines)
 
+// A line that's being dragged out, from a place on the ground to one across the window.
+pub data Sketch { ground: Vec2, pointer: Vec2 }
+
 pub var has_gpu: Bool? = none
 pub var latest_census: Census? = none
 pub var announcement: Announcement? = none
@@ -40,6 +43,7 @@ pub var hand: Vec2? = none
 
 // The lines as they'll stand once every request has been carried out.
 pub var lines = Lines()
+var sketch: Sketch? = none
 
 var screen: HTMLCanvasElement? = none
 
@@ -56,6 +60,8 @@ pub fn chalk(lines: Lines) {
   if @has_gpu == true { @lines = lines }
   ask(:chalk(lines))
 }
+
+pub fn preview(sketch: Sketch?) { @sketch = sketch }
 
 // What the next frame will show, unless the view moves again.
 pub fn lens_now() -> Lens? { @zoom.applied_to(fit_to(try @screen)) }
@@ -108,7 +114,13 @@ task play {
     playground.lead_to(@hand.map(at => camera.to_yard(at * whole.size)))
     playground.advance(min((now - last_frame) / 1000, 0.1) * @zoom.pace())
     last_frame = now
-    scene.draw(playground, camera, canvas)
+    sketched = if @sketch is some(drag) {
+      Line.through(drag.ground, camera.to_yard(drag.pointer * whole.size))
+    } else {
+      none
+    }
+
+    scene.draw(playground, sketched, camera, canvas)
     if now >= census_due {
       census_due = now + census_every_ms
       publish(census.of(playground))

@@ -8,7 +8,7 @@ import ./colors
 import ./figures { Figure, Figures }
 import ./hearing { Call }
 import ./lens { Lens }
-import ./lines { Lines, most_courts }
+import ./lines { Line, Lines, most_courts }
 import ./markings
 import ./quads
 import ./roster { PlayerId, player_count }
@@ -33,7 +33,13 @@ pub fn Picture.new() -> Picture {
   Picture { players: gpu.Buffer.filled(player_count, nobody), ribbons: Streamers() }
 }
 
-pub fn Picture.draw(edit self, world: World, lens: Lens, canvas: HTMLCanvasElement) {
+pub fn Picture.draw(
+  edit self,
+  world: World,
+  preview: Line?,
+  lens: Lens,
+  canvas: HTMLCanvasElement,
+) {
   var frame = Frame.new(canvas)
   (time, calls, lines) = (world.time(), world.calls.by_court, world.courts.lines)
   @dress_players(world, lens)
@@ -51,7 +57,7 @@ pub fn Picture.draw(edit self, world: World, lens: Lens, canvas: HTMLCanvasEleme
       figure => figure.quad(lens),
       (spot, figure) => figure.color_at(spot, lens, time),
     )
-    markings.draw(edit pass, lines.all, lens)
+    markings.draw(edit pass, lines.all, preview, lens)
     @ribbons.draw(edit pass, lens, time)
     if world.spotlight.is_on {
       ties.draw_dependents(edit pass, world, @players)

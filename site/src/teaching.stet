@@ -2,7 +2,7 @@
 import shading { Vec2, vec2 }
 import extra/gestures { Motion }
 import widgets/toasts
-import ./game { Place, Request }
+import ./game { Place, Request, Sketch }
 import ./lines { Lines }
 import ./shouts { Rule }
 import ./words
@@ -12,13 +12,16 @@ pub type Tool = shout(Rule) | pick | line
 
 pub var tool = Tool.shout(:hide)
 
-pub fn take_up(chosen: Tool) { @tool = chosen }
+pub fn take_up(chosen: Tool) {
+  @tool = chosen
+  if chosen != :line { put_down_chalk() }
+}
 
 pub fn use_tool(place: Place) {
   match @tool {
     :shout(rule) => join_in(:shout(rule, place))
     :pick => join_in(:choose(place))
-    :line => if place == :in_view { draw_down_middle() }
+    :line => if place is :in_window(at) { rub_out_at(at) } else { draw_down_middle() }
   }
 }
 
@@ -28,6 +31,14 @@ fn join_in(request: Request) {
 }
 
 // ## Lines
+
+// The ground where a drag began, for as long as lifting would draw a line through it.
+var line_start: Vec2? = none
+
+fn put_down_chalk() {
+  @line_start = none
+  game.preview(none)
+}
 
 fn ground_under(at: Vec2) -> Vec2? { game.lens_now().map(lens => lens.to_yard(at * lens.size)) }
 
@@ -44,6 +55,12 @@ fn draw_line(one: Vec2, other: Vec2) {
   }
 
   chalk(changed)
+}
+
+fn rub_out_at(at: Vec2) {
+  lens = game.lens_now() else return
+  var changed = copy game.lines
+  if changed.rub_out_near(lens.to_yard(at * lens.size), lens.fingertip_meters()) { chalk(changed) }
 }
 
 pub fn rub_out_newest() {
@@ -95,11 +112,21 @@ pub fn press(event: PointerEvent) {
   if event.button != 0 { return }
   @pointers.press(event)
   @is_pinch = @pointers.count() > 1
+  put_down_chalk()
+  if @tool == :line and not @is_pinch {
+    @line_start = ground_under(fraction_of(event.x, event.y, event))
+  }
 }
 
-// With the picking tool, one finger takes a player by the hand. Any other drag moves the view.
+// With the line tool, one finger drags out a line, and with the picking tool it takes a player by
+// the hand. Any other drag moves the view.
 pub fn move(event: PointerEvent) {
   motion = @pointers.move(event) else return
+  if @line_start is some(ground) {
+    game.preview(Sketch { ground, pointer: fraction_of(motion.x, motion.y, event) })
+    return
+  }
+
   if @tool != :pick or @is_pinch {
     game.lead_to(none)
     game.move_view(motion, event.width, event.height)
@@ -116,11 +143,21 @@ pub fn move(event: PointerEvent) {
 
 pub fn lift(event: PointerEvent) {
   game.lead_to(none)
-  if @pointers.lift(event) { use_tool(:in_window(fraction_of(event.x, event.y, event))) }
+  (at, is_tap) = (fraction_of(event.x, event.y, event), @pointers.lift(event))
+  if is_tap {
+    use_tool(:in_window(at))
+  } else if @pointers.count() > 0 {
+    return
+  } else if @line_start is some(start) and ground_under(at) is some(end) and end != start {
+    draw_line(start, end)
+  }
+
+  put_down_chalk()
 }
 
 pub fn cancel(event: PointerEvent) {
   game.lead_to(none)
+  put_down_chalk()
   @pointers.cancel(event)
 }
 
