@@ -1534,3 +1534,17 @@ test "on the GPU too, a player who's dragged past a sharp corner stops in it" {
   draw_frames(tab, 1)
   expect is_ring_around(tab, 400, y)
 }
+
+// The first ribbon begins by trailing to the right of its holder.
+test "a ribbon doesn't trail over a line" {
+  set_time_limit(20m)
+  tab = open_with_chalk()
+  (x, y) = start_of(ribbons.Ribbons().holders[0])
+  draw_frames(tab, 1)
+  beyond = List.filled_by(21, k => y + F64(k - 10))
+  expect beyond.any(down => is_ribbon(tab.color_at(css("canvas"), x + 10, down)))
+
+  drag_upright(tab, x + 4)
+  draw_frames(tab, 1)
+  expect not beyond.any(down => is_ribbon(tab.color_at(css("canvas"), x + 10, down)))
+}

@@ -44,7 +44,7 @@ pub fn Picture.draw(
   (time, calls, lines) = (world.time(), world.calls.by_court, world.courts.lines)
   @dress_players(world, lens)
   seconds = max(time - @last_time, 0)
-  @ribbons.follow(world.crowd, seconds)
+  @ribbons.follow(world.crowd, world.courts, seconds)
   trails = chalk.update(edit frame, @players, lens, @last_lens else lens, seconds)
   (@last_lens, @last_time) = (lens, time)
 
@@ -58,7 +58,7 @@ pub fn Picture.draw(
       (spot, figure) => figure.color_at(spot, lens, time),
     )
     markings.draw(edit pass, lines.all, preview, lens)
-    @ribbons.draw(edit pass, lens, time)
+    @ribbons.draw(edit pass, world.courts, lens, time)
     if world.spotlight.is_on {
       ties.draw_dependents(edit pass, world, @players)
       ties.draw_partners(edit pass, world, @players, lens)

@@ -2,10 +2,13 @@
 import gpu
 import graphics { RenderPass }
 import shading { Quad, Rgb, Vec2, abs, saturate, sin, smoothstep, srgb }
+import ./courts { Courts }
 import ./crowd { Crowd }
 import ./lens { Lens }
+import ./lines { Court }
 import ./ribbons { ribbon_count }
 import ./shapes
+import ./walls
 
 const joint_count = 32
 const joint_meters: F32 = 0.7
@@ -14,7 +17,7 @@ const silk = srgb(0xff2d3d)
 const sheen = srgb(0xffd9a0)
 
 // The first joint is in the holder's hand. `unfurled` runs up to 1.0 as the holder gathers speed.
-data Streamer { joints: [Vec2; joint_count], held_seconds: F32, unfurled: F32 }
+data Streamer { joints: [Vec2; joint_count], held_seconds: F32, unfurled: F32, court: Court }
 
 // A piece of ribbon, in pixels. `twist` is 0.0 where it's seen edge on, and 1.0 where it's flat.
 data Strip { from: Vec2, to: Vec2, radius: F32, twist: F32 }
@@ -22,15 +25,16 @@ data Strip { from: Vec2, to: Vec2, radius: F32, twist: F32 }
 pub type Streamers { all: gpu.Buffer<Streamer> } where all.size == ribbon_count
 
 pub fn Streamers.new() -> Streamers {
-  furled = Streamer { joints: [Vec2.zero(); joint_count], held_seconds: 0, unfurled: 0 }
+  furled = Streamer { joints: [Vec2.zero(); joint_count], held_seconds: 0, unfurled: 0, court: 0 }
   Streamers { all: gpu.Buffer.filled(ribbon_count, furled) }
 }
 
 // Each joint is dragged along by the one before it.
-pub fn Streamers.follow(edit self, players: Crowd, seconds: F32) {
+pub fn Streamers.follow(edit self, players: Crowd, courts: Courts, seconds: F32) {
   @all.each((ribbon, edit streamer) => {
     state = players.chase.items()[0]
     streamer.held_seconds = state.held_seconds(ribbon)
+    streamer.court = courts.of_players.items()[state.ribbons.holders[ribbon]]
     holder = players.bodies.items()[state.ribbons.holders[ribbon]]
     streamer.unfurled =
       shading.mix(streamer.unfurled, saturate(holder.velocity.length() / 20), min(seconds * 2, 1))
@@ -43,21 +47,23 @@ pub fn Streamers.follow(edit self, players: Crowd, seconds: F32) {
   })
 }
 
-// The ribbon ripples from side to side, and more so toward its loose end.
-fn Streamer.rippled(self, joint: Int, time: F32) -> Vec2 {
+// The ribbon ripples from side to side, and more so toward its loose end. It never trails over a
+// line.
+fn Streamer.rippled(self, joint: Int, time: F32, courts: Courts) -> Vec2 {
   require 0 <= joint < joint_count
 
   sideways = (@joints[joint] - @joints[max(joint - 1, 0)]).perpendicular()
-  @joints[joint] + sideways * (sin(F32(joint) * 0.42 - time * 7) * F32(joint) * 0.12)
+  at = @joints[joint] + sideways * (sin(F32(joint) * 0.42 - time * 7) * F32(joint) * 0.12)
+  walls.nearest_within(courts.walls_of(@court), at) else @joints[0]
 }
 
-pub fn Streamers.draw(self, edit pass: RenderPass, lens: Lens, time: F32) {
+pub fn Streamers.draw(self, edit pass: RenderPass, courts: Courts, lens: Lens, time: F32) {
   strips = gpu.Buffer.filled_by(ribbon_count * (joint_count - 1), k => {
     (streamer, joint) = (@all.items()[k % ribbon_count], joint_count - 1 - k / ribbon_count)
     twist = abs(sin(F32(joint) * 0.26 - time * 3))
     Strip {
-      from: lens.to_picture(streamer.rippled(joint - 1, time)),
-      to: lens.to_picture(streamer.rippled(joint, time)),
+      from: lens.to_picture(streamer.rippled(joint - 1, time, courts)),
+      to: lens.to_picture(streamer.rippled(joint, time, courts)),
       radius: (lens.mark_pixels() * 2.7 + lens.pixels_per_meter() * 0.05) * (0.15 + twist * 0.85)
         * (0.55 + streamer.unfurled * 0.55),
       twist,
