@@ -70,7 +70,7 @@ main > footer {
 .dependents { color: #ffd34d; }
 
 /* These keep clear of the tools and the zoom buttons. */
-.toasts { --toasts-inset: auto 4rem 5.5rem auto; }
+.toasts { --toasts-inset: auto 1rem 8rem auto; }
 
 dialog h2:focus { outline: none; }
 
@@ -90,4 +90,7 @@ dialog h2:focus { outline: none; }
   .rules { gap: 0; }
   .rule { grid-template-columns: 1fr; justify-items: center; width: 5rem; margin: 0; padding: 0.25rem 0 0.35rem; font-size: 0.75rem; }
   .rule > svg { width: 2.1rem; height: 1.25rem; }
+}
+@media (max-width: 28rem) {
+  .rule small { font-size: 0.68rem; }
 }

@@ -1375,6 +1375,12 @@ test "on a phone, all seven tools are whole, and L draws its line from the top t
   for part in tab.bounding_boxes(css(".rule > span, .rule > small, .rule > svg")) {
     expect tools.any(tool => is_within(part, tool))
   }
+
+  tab.press("l")
+  wait(500ms)
+  notice = tab.bounding_box(css(".toast"))
+  expect is_within(notice, window_of(tab))
+  expect not tab.bounding_boxes(css(".zoom button, .rules")).any(other => notice.overlaps(other))
 }
 
 test "the game starts again with no lines after the GPU is lost, though one was waiting to be drawn"
