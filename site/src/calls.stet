@@ -32,11 +32,36 @@ pub fn Calls.wait(edit self, seconds: F32) {
 // Each call goes on in the court where the teacher now is. Where courts join, the newer cuts off
 // the older.
 pub fn Calls.regroup(edit self, lines: Lines) {
+  claim every call in old @by_court {
+    @by_court[lines.court_of(call.at)].shout.number() >= call.shout.number()
+  }
+
+  // No call is made up, put in another court or given another form.
+  claim every court, call in @by_court {
+    if call.shout == shouts.silence {
+      @said.items()[court] == shouts.silence
+    } else {
+      lines.court_of(call.at) == court and any source, before in old @by_court {
+        identical(call, before) and @said.items()[court] == (old @said).items()[source]
+      }
+    }
+  }
+
   var by_court = [no_call; most_courts], sources: [Court?; most_courts] = [none; most_courts]
   for source, call in @by_court {
-    court = lines.court_of(call.at)
-    if not call.shout.is_newer_than(by_court[court].shout) { continue }
-    (by_court[court], sources[court]) = (call, Court(source))
+    invariant every court in 0..most_courts {
+      if sources[court] is some(from) {
+        identical(by_court[court], @by_court[from])
+          and by_court[court].shout != shouts.silence
+          and lines.court_of(by_court[court].at) == court
+      } else {
+        by_court[court].shout == shouts.silence
+      }
+    }
+
+    home = lines.court_of(call.at)
+    if not call.shout.is_newer_than(by_court[home].shout) { continue }
+    (by_court[home], sources[home]) = (call, Court(source))
   }
 
   said = gpu.Buffer.filled_by(most_courts, k => if sources[k] is some(source) {
