@@ -1,10 +1,11 @@
-// The game of tag that the ribbons are passed along by.
+// The game of tag that the ribbons are passed along by, and the teacher's gifts of them.
 import gpu
 import ./bodies { Body }
 import ./lines { Court }
 import ./minds { Mind }
 import ./ribbons { RibbonId, Ribbons, ribbon_count }
 import ./roster { PlayerId, player_count }
+import ./spotlight { Spotlight }
 
 pub const reach_meters: F32 = 2.6
 
@@ -14,7 +15,8 @@ const longest_hold_ms = 60_000
 
 type HoldTime = u32 where it <= longest_hold_ms
 
-// It's all whole numbers, so that the ribbons' rules are proved on any GPU.
+// It's all whole numbers, so that the ribbons' rules are proved on any GPU. `handovers` counts the
+// snatches, and leaves out gifts.
 pub data Chase { ribbons: Ribbons, held_ms: [HoldTime; ribbon_count], handovers: u32 }
 
 pub fn Chase.new() -> Chase {
@@ -170,4 +172,45 @@ fn Chase.settle(edit self, ribbon: RibbonId, winner: PlayerId?, ms: u8) {
   if not @ribbons.hand_over(ribbon, taker) { return }
   @held_ms[ribbon] = 0
   @handovers = @handovers +% 1
+}
+
+// ## Gifts
+
+// Gives the chosen player a ribbon. Its distance is a matter of floats, so that's measured apart
+// from the proved change of hands.
+pub fn give(
+  edit chase: gpu.Buffer<Chase>,
+  light: Spotlight,
+  bodies: gpu.Buffer<Body>,
+  courts: gpu.Buffer<Court>,
+) {
+  require chase.size == 1 and bodies.size == player_count and courts.size == player_count
+
+  distances = gpu.Buffer.filled_by(ribbon_count, ribbon => {
+    taker = light.chosen() else return 0
+    microns_between(bodies.items()[taker], bodies.items()[chase.items()[0].ribbons.holders[ribbon]])
+  })
+
+  chase.each((_, edit state) => {
+    if light.chosen() is some(taker) { state.give(taker, distances.items(), courts.items()) }
+  })
+}
+
+// No two players are as much as 400 meters apart.
+fn microns_between(one: Body, other: Body) -> u32 {
+  u32(((one.at - other.at).length() * 1_000_000).to_int_clamped(0, 1_000_000_000))
+}
+
+// It's the nearest ribbon in the taker's court, since none may cross a line.
+fn Chase.give(edit self, taker: PlayerId, distances: [u32], courts: [Court]) {
+  require distances.size == ribbon_count and courts.size == player_count
+
+  var nearest: RibbonId? = none
+  for ribbon in 0..ribbon_count {
+    if courts[@ribbons.holders[ribbon]] != courts[taker] { continue }
+    if nearest is some(best) and distances[best] <= distances[ribbon] { continue }
+    nearest = ribbon
+  }
+
+  if nearest is some(gift) and @ribbons.hand_over(gift, taker) { @held_ms[gift] = 0 }
 }

@@ -33,8 +33,8 @@ pub type Crowd {
     and chase.size == 1
   // Only listening changes a mind.
   claim every method except [listen] { identical(@minds, old @minds) }
-  // Only the game of tag moves a ribbon.
-  claim every method except [tag] { identical(@chase, old @chase) }
+  // Only the game of tag or a gift moves a ribbon.
+  claim every method except [tag, give_ribbon] { identical(@chase, old @chase) }
 
 // The mind in each place is that player's own, so the two that it names are other players. A type's
 // claim can't read a Buffer, so World claims this of its start and of each change.
@@ -82,6 +82,10 @@ pub fn Crowd.listen(edit self, calls: Calls, courts: Courts, step: u32, ms: u8) 
 
 pub fn Crowd.tag(edit self, courts: Courts, step: u32, ms: u8) {
   chase.play(edit @chase, @minds, @bodies, courts.of_players, step, ms)
+}
+
+pub fn Crowd.give_ribbon(edit self, light: Spotlight, courts: Courts) {
+  chase.give(edit @chase, light, @bodies, courts.of_players)
 }
 
 // If there's a `hand`, the chosen player goes to it and ignores their rule.

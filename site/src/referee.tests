@@ -20,7 +20,7 @@ pub type Referee {
   pub readonly handovers: Int = 0,
   pub readonly new_shapes: Int = 0,
   now_ms: Int = 0,
-  snatched_at_ms: List<Int>,
+  taken_at_ms: List<Int>,
   minds: List<Mind>,
   heard_at_ms: List<Int> = List.filled(100_000, 0),
   changed_rule_at_ms: List<Int> = List.filled(100_000, 0),
@@ -36,7 +36,7 @@ pub fn Referee.new() -> Referee {
   playground = World()
   holders = playground.crowd.chase.read()[0].ribbons.holders.map(holder => u32(holder))
   minds = playground.crowd.minds.read()
-  Referee { world: playground, holders, snatched_at_ms: List.filled(6, 0), minds }
+  Referee { world: playground, holders, taken_at_ms: List.filled(6, 0), minds }
 }
 
 pub fn latest_shout(playground: World) -> Shout { playground.forms.applied_to(playground.latest) }
@@ -310,11 +310,50 @@ fn Referee.judge_ribbons(edit self, minds: [Mind], bodies: [Body]) {
     expect (bodies[taker].at - bodies[giver].at).length() < 2.6
     expect @court_of(taker) == @court_of(giver)
     expect minds[giver].shout.rule() == :chase
-    expect @now_ms - max(@snatched_at_ms[ribbon], @changed_rule_at_ms[giver]) > 3000
-    @snatched_at_ms[ribbon] = @now_ms + step_ms
+    expect @now_ms - max(@taken_at_ms[ribbon], @changed_rule_at_ms[giver]) > 3000
+    @taken_at_ms[ribbon] = @now_ms + step_ms
     @handovers += 1
   }
 
   expect state.handovers == @handovers
   @holders = state.ribbons.holders.map(holder => u32(holder))
+}
+
+pub fn Referee.meters_between(self, one: Int, other: Int) -> F32 {
+  (@world.crowd.bodies.items()[one].at - @world.crowd.bodies.items()[other].at).length()
+}
+
+// A picked player who has no ribbon gets the nearest in their court, give or take a millimeter's
+// rounding, and its head start begins again. Nothing else changes. Returns the ribbon that moved.
+pub fn Referee.give_ribbon(edit self) -> Int? {
+  before = copy @world
+  @world.give_ribbon()
+  expect @world.crowd.bodies.items() == before.crowd.bodies.items()
+  expect @world.crowd.minds.items() == before.crowd.minds.items()
+  expect @world.spotlight.chosen() == before.spotlight.chosen()
+  expect @world.spotlight.links.items() == before.spotlight.links.items()
+
+  var expected = before.crowd.chase.read()[0]
+  state = @world.crowd.chase.read()[0]
+  givers = before.spotlight.chosen().map(taker => @givers_to(taker)) else []
+  (some(taker), false) = (before.spotlight.chosen(), givers.is_empty()) else {
+    expect state == expected
+    return none
+  }
+
+  gift = state.ribbons.holders.find(taker) else panic("they weren't given one")
+  meters = @meters_between(taker, @holders[gift])
+  expect givers.has(@holders[gift])
+  expect givers.all(giver => @meters_between(taker, giver) > meters - 0.001)
+
+  (@holders[gift], @taken_at_ms[gift], expected.held_ms[gift]) = (taker, @now_ms, 0)
+  expect state.ribbons.holders.map(holder => u32(holder)) == @holders
+  expect state.held_ms == expected.held_ms and state.handovers == @handovers
+  gift
+}
+
+// The holders whose ribbons this player could be given.
+fn Referee.givers_to(self, taker: u32) -> List<u32> {
+  if @holders.has(taker) { return [] }
+  @holders.filter(holder => @court_of(holder) == @court_of(taker))
 }

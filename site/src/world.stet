@@ -49,20 +49,24 @@ pub type World {
     identical(@calls.said, old @calls.said)
       and every court, call in @calls.by_court { call.shout == (old @calls).by_court[court].shout }
   }
-  // Only time changes the crowd. So a shout or a line, by itself, moves no player or ribbon and
-  // changes nobody's mind.
-  claim every method except [advance, step] { identical(@crowd, old @crowd) }
+  // Only time or a gift changes the crowd. So a shout or a line, by itself, moves no player or
+  // ribbon and changes nobody's mind.
+  claim every method except [advance, step, give_ribbon] { identical(@crowd, old @crowd) }
+  // Nor does a gift move a player, or change a mind.
+  claim every method except [advance, step] {
+    identical(@crowd.bodies, old @crowd.bodies) and identical(@crowd.minds, old @crowd.minds)
+  }
   // Everyone stays in their court until a line is drawn or rubbed out.
   claim every method except [chalk] { identical(@courts, old @courts) }
-  // No ribbon is snatched across a line.
+  // No ribbon crosses a line, by a snatch or as a gift.
   claim every method {
     courts = (old @courts).of_players.items()
     every ribbon, holder in (old @crowd).chase.items()[0].ribbons.holders {
       courts[@crowd.chase.items()[0].ribbons.holders[ribbon]] == courts[holder]
     }
   }
-  // No ribbon moves without a handover. The upper limit rules out winding the count back.
-  claim every method {
+  // Only a gift moves a ribbon with no handover. The upper limit rules out winding the count back.
+  claim every method except [give_ribbon] {
     (before, after) = ((old @crowd).chase.items()[0], @crowd.chase.items()[0])
     after.moves_since(before) <= after.handovers_since(before) <= most_steps * ribbon_count
   }
@@ -133,6 +137,14 @@ pub fn World.take_hold(edit self, at: Vec2, view: Lens) {
 }
 
 pub fn World.choose_nobody(edit self) { @spotlight = Spotlight() }
+
+// The chosen player gets the nearest ribbon in their court, unless they have one.
+pub fn World.give_ribbon(edit self) {
+  spec before = (old @crowd).chase.items()[0]
+  claim @crowd.chase.items()[0].handovers == before.handovers
+
+  @crowd.give_ribbon(@spotlight, @courts)
+}
 
 pub fn World.lead_to(edit self, hand: Vec2?) { @hand = hand }
 
