@@ -65,9 +65,11 @@ main > footer {
 }
 .player-card h2 { margin: 0; font-size: 1rem; }
 .player-card h2 small { color: #a3aabb; font: 400 0.8rem var(--font-sans); }
-.player-card button { position: absolute; top: 0; right: 0.1rem; }
+.give { min-height: 1.5rem; padding: 0 0.55rem; font-size: 0.8rem; text-shadow: none; }
+.let-go { position: absolute; top: 0; right: 0.1rem; }
 .secret, .handovers { color: var(--rule); }
 .dependents { color: #ffd34d; }
+.ribbon-news { color: #ff8f98; }
 
 /* These keep clear of the tools and the zoom buttons. */
 .toasts { --toasts-inset: auto 1rem 8rem auto; }
@@ -83,6 +85,10 @@ dialog h2:focus { outline: none; }
 }
 @keyframes pop { from { scale: 0.6; opacity: 0; } }
 
+/* The card stays beside the heading as its words grow, so its button doesn't move. */
+@media (width > 60rem) {
+  .player-card { flex: 1 1 0; max-width: max-content; }
+}
 @media (max-width: 60rem) {
   h1 { font-size: 1.05rem; }
   main > header p { font-size: 0.8rem; }

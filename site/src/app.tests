@@ -1039,8 +1039,10 @@ test "with Ctrl or Cmd, the view's keys are left to the browser" {
 
 const button_labels: List<Text> = [
   "Shout automatically", "How to play", "Zoom in", "Zoom out", "Show all", "Hide", "Midway",
-  "Triangle", "Chase", "Wander", "Pick", "Line", "Let them go",
+  "Triangle", "Chase", "Wander", "Pick", "Line", "Give them a ribbon", "Let them go",
 ]
+
+const card_labels: List<Text> = ["Give them a ribbon", "Let them go"]
 
 type Touch = click | focus | hover
 
@@ -1069,7 +1071,7 @@ fn pick_someone(tab: BrowserTab) {
 data PageState { pressed: List<Bool>, focused: List<Bool>, card: List<Text>, followers: List<Int> }
 
 fn state_of(tab: BrowserTab) -> PageState {
-  selectors = button_labels.map(label => "button[aria-label='{label}']")
+  selectors = button_labels.map(label => "button[aria-label='{label}']") + ["button.give"]
   PageState {
     pressed: selectors.map(button => tab.count(css("{button}[aria-pressed=true]")) == 1),
     focused: selectors.map(button => tab.count(css("{button}:focus")) == 1),
@@ -1084,7 +1086,7 @@ test "after any button, each of the view's keys makes one step and does nothing 
   tab.set_frame_rate(4)
   touch = each(Touch.click, Touch.focus)
   for label in button_labels {
-    if label == "Let them go" {
+    if card_labels.has(label) {
       pick_someone(tab)
       expect tab.count(css("button")) == button_labels.size
     }
@@ -1158,7 +1160,7 @@ test "after any button, the other keys in the help's list work" {
 
   tab.click("Play")
   touch = each(Touch.click, Touch.focus, Touch.hover)
-  for label in button_labels.filter(label => label != "Let them go") {
+  for label in button_labels.filter(label => not card_labels.has(label)) {
     for (key, tool) in tool_keys {
       touch_button(tab, label, touch)
       tab.press(key)
@@ -1553,4 +1555,149 @@ test "a ribbon doesn't trail over a line" {
   drag_upright(tab, x + 4)
   draw_frames(tab, 1)
   expect not beyond.any(down => is_ribbon(tab.color_at(css("canvas"), x + 10, down)))
+}
+
+// ## Giving a ribbon
+
+fn says_has_ribbon(tab: BrowserTab) -> Bool {
+  tab.has_text(css(".player-card"), "They have a ribbon.")
+}
+
+// The player has to be the eldest within a fingertip of where they started, and still near there.
+fn pick_at_start(tab: BrowserTab, player: roster.PlayerId) {
+  tab.click("Pick")
+  (x, y) = start_of(player)
+  tap(tab, x, y)
+  wait(300ms)
+  expect player_on_card(tab) == player
+}
+
+// The player may have drifted a little from where they started, and a ribbon may trail any way.
+fn shows_ribbon_at(tab: BrowserTab, player: roster.PlayerId) -> Bool {
+  (x, y) = start_of(player)
+  List.filled_by(21 * 21, k => (k % 21 * 2 - 20, k / 21 * 2 - 20)).any(((across, down)) => {
+    color = tab.color_at(css("canvas"), x + F64(across), y + F64(down))
+    color.r > 200 and color.g < 130
+  })
+}
+
+// Player 10 starts with the ribbon that's nearest to 11.
+test "the card's button gives the nearest ribbon, which is drawn in their hand, and then no other" {
+  set_time_limit(20m)
+  tab = open_playground()
+  wait(100ms)
+  pick_at_start(tab, 10)
+  expect says_has_ribbon(tab)
+  pick_at_start(tab, 11)
+  draw_frames(tab, 1)
+  expect not says_has_ribbon(tab) and not shows_ribbon_at(tab, 11) and shows_ribbon_at(tab, 10)
+
+  tab.set_gpu_drawing(false)
+  for _ in 0..2 {
+    tab.click("Give them a ribbon")
+    wait(300ms)
+    expect says_has_ribbon(tab) and player_on_card(tab) == 11
+  }
+
+  draw_frames(tab, 1)
+  expect [u32(7), 2, 11, 13, 21, 16].all(holder => shows_ribbon_at(tab, holder))
+  expect not shows_ribbon_at(tab, 10)
+}
+
+// No ribbon can be snatched in a Chase's first three seconds, so the count is 0 unless a gift is in
+// it. The card hides the count.
+test "on the GPU too, a gift isn't counted, and the card stops telling of it once it's snatched" {
+  set_time_limit(20m)
+  tab = open_playground()
+  wait(100ms)
+  tab.click("Chase")
+  tap(tab, 320, 190)
+  wait(1s)
+  tab.click("Pick")
+  tap(tab, 320, 190)
+  wait(300ms)
+  expect tab.has_text(css(".secret"), "Chases") and not says_has_ribbon(tab)
+  tab.click("Give them a ribbon")
+  wait(300ms)
+  expect says_has_ribbon(tab)
+  tab.click("Let them go")
+  wait(300ms)
+  expect snatches_shown(tab) == 0
+
+  start_drag(tab, 320, 190, 60, 350)
+  wait(300ms)
+  expect tab.has_text(css(".secret"), "Chases") and not says_has_ribbon(tab)
+  tab.press_in("Give them a ribbon", "enter")
+  wait(3s)
+  expect says_has_ribbon(tab)
+  expect becomes_true(17s, () => not says_has_ribbon(tab))
+
+  tab.press("escape")
+  wait(300ms)
+  expect snatches_shown(tab) > 0
+}
+
+// All six holders are to the right of the line.
+test "the card says why a player whose court has no ribbon gets none, until the line is rubbed out" {
+  set_time_limit(20m)
+  tab = open_with_chalk()
+  drag_upright(tab, 130)
+  tab.click("Pick")
+  tap(tab, 70, 190)
+  wait(300ms)
+  tab.click("Give them a ribbon")
+  wait(300ms)
+  expect tab.texts(css(".ribbon-news"))
+    == ["There's no ribbon in their court, and none can cross a line."]
+
+  tab.press("backspace")
+  wait(300ms)
+  expect not tab.has_text(css(".player-card"), "in their court") and not says_has_ribbon(tab)
+  tab.click("Give them a ribbon")
+  expect becomes_true(1s, () => says_has_ribbon(tab))
+}
+
+fn expect_whole_card(tab: BrowserTab) {
+  card = tab.bounding_box(css(".player-card"))
+  expect is_within(card, window_of(tab))
+  expect not tab.overflows_horizontally(css(".give"))
+
+  parts = tab.bounding_boxes(css(".player-card > :not(.let-go)"))
+  others = tab.bounding_boxes(css(".let-go, h1, .corner button"))
+  for k, part in parts {
+    expect is_within(part, card)
+    expect not parts[..k].any(other => part.overlaps(other))
+    expect not others.any(other => part.overlaps(other))
+  }
+}
+
+// From close up, P picks a young player, whose number is long.
+test "on a phone the card is whole, with a ribbon and without, and its button keeps the focus" {
+  set_time_limit(20m)
+  tab = open_playground()
+  tab.resize(390, 760)
+  wait(100ms)
+  for key in "+ + + + + p 0".words() { tab.press(key) }
+  wait(400ms)
+  expect player_on_card(tab) > 10_000 and not says_has_ribbon(tab)
+  expect_whole_card(tab)
+
+  for _ in 0..tab.count(css("button")) {
+    if not tab.is_focused("Give them a ribbon") { tab.press("tab") }
+  }
+
+  button = tab.bounding_box("Give them a ribbon")
+  tab.press("enter")
+  wait(400ms)
+  expect says_has_ribbon(tab) and tab.is_focused("Give them a ribbon")
+  expect tab.bounding_box("Give them a ribbon") == button
+  expect_whole_card(tab)
+
+  // The card is taller now, and the teacher's words still keep clear of it.
+  tab.click("Hide")
+  for y in [190.0, 206.0] {
+    tap(tab, 100, y)
+    wait(400ms)
+    expect not tab.bounding_box(css(".bubble")).overlaps(tab.bounding_box(css(".player-card")))
+  }
 }

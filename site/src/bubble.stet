@@ -10,7 +10,7 @@ import ./words
 
 // The words go below a shout that's within this many pixels of the top. Above it, they might hide
 // the heading or the player's card.
-const headroom = 190
+const headroom = 205
 
 // The pixels that the words leave round the teacher, and along the window's edges.
 const gap = 22

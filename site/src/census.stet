@@ -1,6 +1,7 @@
 // Counts the crowd on the GPU, so that only a few numbers have to be read back.
 import gpu
 import shading { Vec2 }
+import ./chase { Prospect }
 import ./roster { PlayerId, player_count }
 import ./shouts { Rule, rule_count }
 import ./spotlight { unlinked }
@@ -14,6 +15,7 @@ pub data Chosen {
   rule: Rule,
   dependents: u32,
   direct_dependents: u32,
+  prospect: Prospect,
 }
 
 // `busy_spot` is where some player or other is, so a shout from there will be heard.
@@ -68,5 +70,7 @@ fn describe_chosen(playground: World, counts: Counts) -> Chosen? {
     rule: mind.shout.rule(),
     dependents: direct +% counts.by_links.items()[1],
     direct_dependents: direct,
+    prospect: playground.crowd.chase.items()[0]
+      .prospect_of(player, playground.courts.of_players.items()),
   }
 }

@@ -176,6 +176,20 @@ fn Chase.settle(edit self, ribbon: RibbonId, winner: PlayerId?, ms: u8) {
 
 // ## Gifts
 
+// Whether a player has a ribbon, or could be given one, or is cut off from them all by lines.
+pub type Prospect = holding | eligible | cut_off
+
+pub fn Chase.prospect_of(self, player: PlayerId, courts: [Court]) -> Prospect {
+  require courts.size == player_count
+
+  if @ribbons.is_holding(player) { return :holding }
+  for holder in @ribbons.holders {
+    if courts[holder] == courts[player] { return :eligible }
+  }
+
+  :cut_off
+}
+
 // Gives the chosen player a ribbon. Its distance is a matter of floats, so that's measured apart
 // from the proved change of hands.
 pub fn give(

@@ -28,6 +28,7 @@ pub type Request =
   | choose(Place)
   | take_hold(Place)
   | choose_nobody
+  | give_ribbon
   | chalk(Lines)
 
 // A line that's being dragged out, from a place on the ground to one across the window.
@@ -129,7 +130,13 @@ task play {
 }
 
 fn carry_out(request: Request, edit playground: World, camera: Lens) {
-  claim identical(playground.crowd, old playground.crowd)
+  claim if request == :give_ribbon {
+    identical(playground.crowd.bodies, old playground.crowd.bodies)
+      and identical(playground.crowd.minds, old playground.crowd.minds)
+  } else {
+    identical(playground.crowd, old playground.crowd)
+  }
+
   claim match request {
     :shout(rule, _) => if old playground.latest.number() < 60_000_000 {
       playground.latest.is_newer_than(old playground.latest) and playground.latest.rule() == rule
@@ -165,6 +172,7 @@ fn carry_out(request: Request, edit playground: World, camera: Lens) {
       playground.take_hold(at, camera)
     }
     :choose_nobody => playground.choose_nobody()
+    :give_ribbon => playground.give_ribbon()
     :chalk(lines) => playground.chalk(lines)
   }
 }

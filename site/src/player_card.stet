@@ -1,4 +1,4 @@
-// Gives away the chosen player's secret.
+// Gives away the chosen player's secret, and has a button to give them a ribbon.
 import icons { Icon }
 import ./census { Chosen }
 import ./game
@@ -10,10 +10,17 @@ pub view PlayerCard(chosen: Chosen) {
       {words.name_of(chosen.player)}
       <small>" {words.number_of(chosen.player)}"</small>
     </h2>
-    <button class="ghost icon small" aria-label="Let them go" on.click={game.ask(:choose_nobody)}>
+    // This is never disabled, or it would lose the focus as it's pressed.
+    <button class="give small" on.click={game.ask(:give_ribbon)}>"Give them a ribbon"</button>
+    <button
+      class="let-go ghost icon small"
+      aria-label="Let them go"
+      on.click={game.ask(:choose_nobody)}
+    >
       <Icon name={icons.x}/>
     </button>
     <p class="secret">{words.secret_of(chosen)}</p>
     <p class="dependents">{words.dependents_of(chosen)}</p>
+    <p class="ribbon-news" role="status">{words.ribbon_news(chosen.prospect)}</p>
   </aside>
 }

@@ -1,5 +1,6 @@
 // What the page calls things.
 import ./census { Chosen }
+import ./chase { Prospect }
 import ./lines { Refusal }
 import ./roster { PlayerId }
 import ./shouts { Rule }
@@ -68,6 +69,12 @@ pub fn dependents_of(chosen: Chosen) -> Text {
     1 => "One player depends on them."
     else => "{all} players depend on them, {direct} directly."
   }
+}
+
+pub table ribbon_news(prospect: Prospect) -> Str {
+  :holding  => "They have a ribbon."
+  :eligible => ""
+  :cut_off  => "There's no ribbon in their court, and none can cross a line."
 }
 
 pub fn handovers(count: u32) -> Text {

@@ -10,6 +10,7 @@ fn card_of(player: PlayerId, shout: Shout) -> Chosen {
     rule: shout.rule(),
     dependents: 0,
     direct_dependents: 0,
+    prospect: :eligible,
   }
 }
 
