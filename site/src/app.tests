@@ -634,6 +634,7 @@ test "the help explains the game, and closes again" {
   expect tab.has_text(css("dialog"), "0 shows the whole playground.")
   expect tab.has_text(css("dialog"), "no player, voice or ribbon crosses")
   expect tab.has_text(css("dialog"), "L draws a line down the middle, and Backspace rubs out")
+  expect tab.has_text(css("dialog"), "press R to give them the nearest ribbon")
   expect not tab.has_text(css("dialog"), "new partners")
   tab.click("Play")
   expect tab.count(css("dialog")) == 0
@@ -1150,13 +1151,13 @@ const tool_keys: List<(Text, Text)> = [
   ("l", "Line"),
 ]
 
-// There's no GPU here, and so no card. Esc needs one, and has the test above.
+// There's no GPU here, and so no card. Esc and R need one, and have tests of their own.
 test "after any button, the other keys in the help's list work" {
   set_time_limit(5m)
   tab = open_tab("/")
   tab.press("?")
   expect tab.texts(css("dialog kbd kbd"))
-    == ["1", "2", "3", "4", "5", "P", "Esc", "L", "Backspace", "A", "?"]
+    == ["1", "2", "3", "4", "5", "P", "R", "Esc", "L", "Backspace", "A", "?"]
 
   tab.click("Play")
   touch = each(Touch.click, Touch.focus, Touch.hover)
@@ -1700,4 +1701,98 @@ test "on a phone the card is whole, with a ribbon and without, and its button ke
     wait(400ms)
     expect not tab.bounding_box(css(".bubble")).overlaps(tab.bounding_box(css(".player-card")))
   }
+}
+
+// The second R is pressed with the lessons on, and the first with them off.
+test "R gives a ribbon for good, and leaves the player, the view, the tool and the lessons alone" {
+  set_time_limit(20m)
+  tab = open_playground()
+  wait(100ms)
+  pick_at_start(tab, 146)
+  wait(1s)
+  for key in ["+", "left"] { tab.press(key) }
+  tab.click("Midway")
+  for _ in 0..2 {
+    (before, dependents) = (state_of(tab), tab.texts(css(".dependents")))
+    tab.press("r")
+    wait(300ms)
+    expect says_has_ribbon(tab)
+    expect state_of(tab) == before and tab.texts(css(".dependents")) == dependents
+    tab.press("a")
+  }
+
+  wait(10s)
+  expect says_has_ribbon(tab) and player_on_card(tab) == 146
+  expect measure_view(tab) == View { scale: 2, x: 320 - 64 / 2 }
+}
+
+test "a held R gives one ribbon, and no other once that's snatched, until it's pressed again" {
+  set_time_limit(20m)
+  tab = open_playground()
+  wait(100ms)
+  tab.click("Chase")
+  tap(tab, 320, 190)
+  wait(1s)
+  tab.click("Pick")
+  tap(tab, 320, 190)
+  tab.key_down("r")
+  wait(300ms)
+  expect says_has_ribbon(tab) and tab.has_text(css(".secret"), "Chases")
+  for _ in 0..100 {
+    if says_has_ribbon(tab) { repeat_key(tab, "r", 1) }
+  }
+
+  for _ in 0..5 {
+    repeat_key(tab, "r", 1)
+    expect not says_has_ribbon(tab)
+  }
+
+  tab.key_up("r")
+  tab.press("r")
+  wait(300ms)
+  expect says_has_ribbon(tab)
+}
+
+test "with nobody picked, R moves no ribbon, and the lessons go on" {
+  set_time_limit(20m)
+  tab = open_playground()
+  wait(100ms)
+  tab.press("r")
+  wait(300ms)
+  draw_frames(tab, 1)
+  expect ribbons.Ribbons().holders.all(holder => shows_ribbon_at(tab, holder))
+
+  tab.set_gpu_drawing(false)
+  expect becomes_true(6s, () => followers(tab)[0] > 0)
+  expect is_pressed(tab, "Shout automatically")
+}
+
+test "R gives nothing with Ctrl or Cmd, or while the help is open" {
+  set_time_limit(20m)
+  tab = open_playground()
+  wait(100ms)
+  pick_at_start(tab, 146)
+  for key in ["ctrl+r", "meta+r", "?", "r", "escape"] { tab.press(key) }
+  wait(500ms)
+  expect player_on_card(tab) == 146 and not says_has_ribbon(tab)
+
+  tab.press("r")
+  expect becomes_true(1s, () => says_has_ribbon(tab))
+}
+
+// The last R comes before its P, so it finds a player who has a ribbon already.
+test "R takes its turn after a P that waits for the GPU, whether or not someone was picked"
+    with Lag = SlowGpu {} {
+  set_time_limit(20m)
+  tab = open_playground()
+  wait(100ms)
+  if each(true, false) { pick_at_start(tab, 146) }
+  for key in "+ + + + + p r".words() { tab.press(key) }
+  wait(1.5s)
+  picked = player_on_card(tab)
+  expect picked != 146 and not ribbons.Ribbons().holders.has(picked) and says_has_ribbon(tab)
+
+  for key in "left left left left r p".words() { tab.press(key) }
+  wait(1.5s)
+  expect player_on_card(tab) != picked and not says_has_ribbon(tab)
 }

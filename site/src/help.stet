@@ -5,7 +5,7 @@ import widgets/shortcuts { Command }
 import ./game
 import ./teaching { Tool }
 
-type Action = use(Tool) | rub_out | let_go | automatic | explain
+type Action = use(Tool) | give_ribbon | rub_out | let_go | automatic | explain
 
 // This never changes, but the claim in press_key can't be proved if it's a constant.
 live commands: List<Command<Action>> = [
@@ -15,6 +15,7 @@ live commands: List<Command<Action>> = [
   Command { id: :use(:shout(:chase)), label: "Shout Chase", keys: "4" },
   Command { id: :use(:shout(:wander)), label: "Shout Wander", keys: "5" },
   Command { id: :use(:pick), label: "Pick someone", keys: "p" },
+  Command { id: :give_ribbon, label: "Give them a ribbon", keys: "r" },
   Command { id: :let_go, label: "Let them go", keys: "escape" },
   Command { id: :use(:line), label: "Draw a line down the middle", keys: "l" },
   Command { id: :rub_out, label: "Rub out the newest line", keys: "backspace" },
@@ -54,7 +55,7 @@ pub fn press_key(event: KeyEvent) {
   }
 
   pressed = @listener.press(event, @commands) else return
-  if event.repeat and pressed is :use(_) | :rub_out | :automatic { return }
+  if event.repeat and pressed is :use(_) | :give_ribbon | :rub_out | :automatic { return }
   carry_out(pressed)
 }
 
@@ -74,6 +75,7 @@ fn carry_out(pressed: Action) {
       teaching.take_up(tool)
       teaching.use_tool(:in_view)
     }
+    :give_ribbon => game.ask(:give_ribbon)
     :rub_out => teaching.rub_out_newest()
     :let_go => game.ask(:choose_nobody)
     :automatic => teaching.toggle_automatic()
@@ -94,6 +96,10 @@ pub view Help() {
         "You're the teacher. Choose a rule, and tap near some players to shout it. They tell their "
         "neighbors, and everyone who hears takes it up. Shout Hide, Triangle or Chase twice in a row "
         "for a new shape. A second Midway or Wander changes less."
+      </p>
+      <p>
+        "Pick a player and press R to give them the nearest ribbon on their side of any lines. Then "
+        "drag them to lead a Chase about."
       </p>
       <p>
         "Chalk lines keep different games side by side, since no player, voice or ribbon crosses "
