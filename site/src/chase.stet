@@ -181,6 +181,9 @@ pub type Prospect = holding | eligible | cut_off
 
 pub fn Chase.prospect_of(self, player: PlayerId, courts: [Court]) -> Prospect {
   require courts.size == player_count
+  claim (result == :holding) == @ribbons.holders.has(player)
+  claim (result == :cut_off)
+    == every holder in @ribbons.holders { courts[holder] != courts[player] }
 
   if @ribbons.is_holding(player) { return :holding }
   for holder in @ribbons.holders {
@@ -218,6 +221,22 @@ fn microns_between(one: Body, other: Body) -> u32 {
 // It's the nearest ribbon in the taker's court, since none may cross a line.
 fn Chase.give(edit self, taker: PlayerId, distances: [u32], courts: [Court]) {
   require distances.size == ribbon_count and courts.size == player_count
+  spec before = old @ribbons.holders
+  claim @handovers == old @handovers
+  claim @ribbons.holders.has(taker) == any holder in before { courts[holder] == courts[taker] }
+  claim every ribbon, giver in before {
+    if @ribbons.holders[ribbon] == giver {
+      @held_ms[ribbon] == (old @held_ms)[ribbon]
+    } else {
+      @ribbons.holders[ribbon] == taker
+        and not before.has(taker)
+        and @held_ms[ribbon] == 0
+        and courts[giver] == courts[taker]
+        and every other, holder in before {
+          courts[holder] != courts[taker] or distances[ribbon] <= distances[other]
+        }
+    }
+  }
 
   var nearest: RibbonId? = none
   for ribbon in 0..ribbon_count {

@@ -70,6 +70,15 @@ task hear_escape {
 }
 
 fn carry_out(pressed: Action) {
+  // The key that gives a ribbon leaves the view, the tool and the lessons as they were.
+  claim if pressed == :give_ribbon {
+    game.move_view never called
+      and teaching.take_up never called
+      and teaching.use_tool never called
+      and teaching.rub_out_newest never called
+      and teaching.toggle_automatic never called
+  }
+
   match pressed {
     :use(tool) => {
       teaching.take_up(tool)

@@ -141,7 +141,28 @@ pub fn World.choose_nobody(edit self) { @spotlight = Spotlight() }
 // The chosen player gets the nearest ribbon in their court, unless they have one.
 pub fn World.give_ribbon(edit self) {
   spec before = (old @crowd).chase.items()[0]
+  spec courts = (old @courts).of_players.items()
+  claim if (old @spotlight).chosen() is some(taker) {
+    @crowd.chase.items()[0].ribbons.holders.has(taker)
+      == any holder in before.ribbons.holders { courts[holder] == courts[taker] }
+  }
+
+  // A ribbon moves only to the chosen player, who had none, and then its head start begins again.
+  claim every ribbon, giver in before.ribbons.holders {
+    after = @crowd.chase.items()[0]
+    holder = after.ribbons.holders[ribbon]
+    if holder == giver {
+      after.held_ms[ribbon] == before.held_ms[ribbon]
+    } else {
+      (old @spotlight).chosen() == some(holder)
+        and not before.ribbons.holders.has(holder)
+        and after.held_ms[ribbon] == 0
+    }
+  }
+
+  // It isn't counted as a snatch, and the same players stay chosen and lit.
   claim @crowd.chase.items()[0].handovers == before.handovers
+  claim identical(@spotlight, old @spotlight)
 
   @crowd.give_ribbon(@spotlight, @courts)
 }
