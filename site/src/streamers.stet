@@ -82,7 +82,7 @@ pub fn Streamers.draw(self, edit pass: RenderPass, courts: Courts, lens: Lens, t
   @draw_halos(edit pass, lens)
 }
 
-// A glow marks each holder, and a ring bursts from them as they snatch the ribbon.
+// A glow marks each holder, and a ring bursts from them as they get the ribbon.
 fn Streamers.draw_halos(self, edit pass: RenderPass, lens: Lens) {
   pass.draw_quads(
     @all,
