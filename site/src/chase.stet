@@ -155,6 +155,8 @@ fn Chase.settle_all(edit self, bids: [u32], courts: [Court], is_fair: [Bool], ms
 
   for ribbon in 0..ribbon_count {
     invariant @handovers_since(old self) == @moves_since(old self)
+
+    // A ribbon whose turn hasn't come is where it was, so each moves at most once.
     invariant every k in ribbon..ribbon_count { @ribbons.holders[k] == (old @ribbons).holders[k] }
 
     // A proof can't see the bids, so the head start and the lines are kept here too.
