@@ -65,7 +65,9 @@ main > footer {
 }
 .player-card h2 { margin: 0; font-size: 1rem; }
 .player-card h2 small { color: #a3aabb; font: 400 0.8rem var(--font-sans); }
-.give { min-height: 1.5rem; padding: 0 0.55rem; font-size: 0.8rem; text-shadow: none; }
+/* It's about as low as the name, so that the card hides little ground, but takes a tap just outside. */
+.give { position: relative; min-height: 1.25rem; padding: 0 0.55rem; font-size: 0.8rem; line-height: 1; text-shadow: none; }
+.give::after { content: ""; position: absolute; inset: -0.35rem 0; }
 .let-go { position: absolute; top: 0; right: 0.1rem; }
 .secret, .handovers { color: var(--rule); }
 .dependents { color: #ffd34d; }

@@ -1648,12 +1648,11 @@ test "the card says why a player whose court has no ribbon gets none, until the 
   wait(300ms)
   tab.click("Give them a ribbon")
   wait(300ms)
-  expect tab.texts(css(".ribbon-news"))
-    == ["There's no ribbon in their court, and none can cross a line."]
+  expect tab.texts(css(".ribbon-news")) == ["There's no ribbon on their side of the chalk."]
 
   tab.press("backspace")
   wait(300ms)
-  expect not tab.has_text(css(".player-card"), "in their court") and not says_has_ribbon(tab)
+  expect not tab.has_text(css(".player-card"), "no ribbon") and not says_has_ribbon(tab)
   tab.click("Give them a ribbon")
   expect becomes_true(1s, () => says_has_ribbon(tab))
 }

@@ -74,7 +74,7 @@ pub fn dependents_of(chosen: Chosen) -> Text {
 pub table ribbon_news(prospect: Prospect) -> Str {
   :holding  => "They have a ribbon."
   :eligible => ""
-  :cut_off  => "There's no ribbon in their court, and none can cross a line."
+  :cut_off  => "There's no ribbon on their side of the chalk."
 }
 
 pub fn handovers(count: u32) -> Text {
