@@ -12,7 +12,7 @@ I read the code and the claims, and tried the page in Chromium with a software G
 **2. In a window 960 pixels wide, the card's × can be under another button.** That's half of a screen of 1920. The widths at which it happens will depend on the fonts.
 - **Input:** in a window of 960 by 600, press 1 and wait until everyone hides. Press `+ + + + + p 0`, and again, until the card is short enough to sit beside the heading. One such card is "Milo E no. 201. Hides behind Ivo A, away from Cleo A. Nobody depends on them." Click the middle of its ×.
 - **Right answer:** the player is let go, since that's the button's job.
-- **What it did:** the × was drawn under "Shout automatically", so the click turned the lessons on, and the player stayed picked. Of 16 more picks, the × was covered for 4, and for 3 of those by "How to play". The one card that I tried at other widths was clear at 950 and at 961.
+- **What it did:** the × was drawn under "Shout automatically", so the click turned the lessons on, and the player stayed picked. Of 16 more picks, the × was covered for 4, and for 3 of those by "How to play". The one card that I tried at other widths was clear at 950 and at 961. In windows from 568 to 844 wide, the corner buttons can overlap the top edge of the × too.
 
 ### For the owner to decide
 README.md names each of these, and I saw each happen.
