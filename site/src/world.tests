@@ -159,11 +159,8 @@ test "a player who's led past the teacher hears the shout, but not once it has d
 // Where a player and their partners stand.
 data Trio { player: Vec2, first: Vec2, second: Vec2 }
 
-// How many players stand as `is_right` asks, some time after a shout from the middle.
-fn obeying(rule: Rule, is_right: fn(Trio) -> Bool) -> Int {
-  var world = World()
-  world.shout(rule, Vec2.zero())
-  play(edit world, 12)
+// How many players stand as `is_right` asks.
+fn in_place(world: World, is_right: fn(Trio) -> Bool) -> Int {
   bodies = world.crowd.bodies.items()
   world.crowd.minds.items().count(mind => {
     picked = mind.partners
@@ -175,10 +172,49 @@ fn obeying(rule: Rule, is_right: fn(Trio) -> Bool) -> Int {
   })
 }
 
+// How many stand that way some time after a shout from the middle.
+fn obeying(rule: Rule, is_right: fn(Trio) -> Bool) -> Int {
+  var world = World()
+  world.shout(rule, Vec2.zero())
+  play(edit world, 12)
+  in_place(world, is_right)
+}
+
+fn is_hidden(trio: Trio) -> Bool { (trio.player - trio.first).dot(trio.second - trio.first) < 0 }
+
 test "those who hide have their first partner between them and their second" {
   set_time_limit(5m)
-  hidden = obeying(:hide, trio => (trio.player - trio.first).dot(trio.second - trio.first) < 0)
-  expect hidden > 90_000
+  expect obeying(:hide, is_hidden) > 90_000
+}
+
+test "a second Hide gives most players another pair, and they stay hidden, at any frame rate" {
+  set_time_limit(20m)
+  frame_rate = each(10, 60)
+  var world = World()
+  world.shout(:hide, Vec2.zero())
+  for _ in 0..12 * frame_rate { world.advance(1 / F64(frame_rate)) }
+  in_ropes = pairs(world)
+
+  world.shout(:hide, Vec2.zero())
+  for seconds in [12, 8, 20, 20] {
+    for _ in 0..seconds * frame_rate { world.advance(1 / F64(frame_rate)) }
+    expect in_place(world, is_hidden) > 90_000
+  }
+
+  in_streams = pairs(world)
+  expect List.filled_by(100_000, k => k).count(k => in_streams[k] != in_ropes[k]) > 50_000
+}
+
+test "after Triangle, each of two Hides leaves over nine in ten hidden" {
+  set_time_limit(10m)
+  var world = World()
+  world.shout(:triangle, Vec2.zero())
+  play(edit world, 15)
+  for _ in 0..2 {
+    world.shout(:hide, world.crowd.bodies.items()[50_000].at)
+    play(edit world, 30)
+    expect in_place(world, is_hidden) > 90_000
+  }
 }
 
 test "those who stand midway are halfway between their partners" {
