@@ -217,22 +217,45 @@ test "after Triangle, each of two Hides leaves over nine in ten hidden" {
   }
 }
 
+fn is_midway(trio: Trio) -> Bool {
+  (trio.player - trio.first.mix(trio.second, 0.5)).length() < 1
+}
+
 test "those who stand midway are halfway between their partners" {
   set_time_limit(5m)
-  expect obeying(:midway, trio => (trio.player - trio.first.mix(trio.second, 0.5)).length() < 1)
-    > 95_000
+  expect obeying(:midway, is_midway) > 95_000
+}
+
+fn is_cornered(trio: Trio) -> Bool {
+  (to_first, to_second) =
+    ((trio.first - trio.player).length(), (trio.second - trio.player).length())
+  (to_first - to_second).abs() < 0.6
+    and to_first + to_second > (trio.first - trio.second).length() * 1.1
 }
 
 test "those who make a triangle are equally far from their partners, and not in line with them" {
   set_time_limit(5m)
-  cornered = obeying(:triangle, trio => {
-    (to_first, to_second) =
-      ((trio.first - trio.player).length(), (trio.second - trio.player).length())
-    (to_first - to_second).abs() < 0.6
-      and to_first + to_second > (trio.first - trio.second).length() * 1.1
-  })
+  expect obeying(:triangle, is_cornered) > 90_000
+}
 
-  expect cornered > 90_000
+// This has README.md's figures, and tries any form that's added later too.
+test "in every form of each rule that says where to stand, most of a settled crowd stays in place" {
+  set_time_limit(20m)
+  rule = each(Rule.hide, Rule.midway, Rule.triangle)
+  var world = World(), seen = Set<u32>()
+  for _ in 0..shouts.form_count(rule) {
+    shout_to_all(edit world, rule)
+    expect seen.add(latest_shout(world).form())
+    play(edit world, 3)
+    for _ in 0..8 {
+      play(edit world, 1)
+      match rule {
+        :hide => expect in_place(world, is_hidden) > 90_000
+        :midway => expect in_place(world, is_midway) > 95_000
+        else => expect in_place(world, is_cornered) > 85_000
+      }
+    }
+  }
 }
 
 test "in a chase, ribbons go only to chasers who can reach them, and there are always six" {
