@@ -243,10 +243,13 @@ test "triangles add up to laces, with bare ground between them" {
   expect colors_around(tab, 235, 190).all(is_asphalt)
 }
 
-// Behind the first two rows, a player hides from their captain in streams, and not in ropes.
-fn hides_from_captain(tab: BrowserTab) -> Bool {
-  captain = name_of(roster.class_of(player_on_card(tab)))
-  tab.has_text(css(".secret"), "away from {captain}.")
+// In streams a player hides from someone four rows ahead, and in ropes from someone two ahead.
+fn hides_from_upstream(tab: BrowserTab) -> Bool {
+  player = player_on_card(tab)
+  row = (roster.seat_of(player) - 1) / 110 - 4
+  List
+    .filled_by(110, k => roster.player_in(roster.class_of(player), 1 + row * 110 + u32(k)))
+    .any(other => tab.has_text(css(".secret"), "away from {name_of(other)}."))
 }
 
 // The other tests of forms run on the CPU.
@@ -259,13 +262,13 @@ test "on the GPU too, a Hide makes the other form after a tap that misses the cr
     20s,
     () => followers(tab)[0] > 60_000 and tab.has_text(css(".secret"), "Hides"),
   )
-  expect not hides_from_captain(tab)
+  expect not hides_from_upstream(tab)
 
   tab.click("Hide")
   tap(tab, 5, 200)
   wait(300ms)
   tab.press("1")
-  expect becomes_true(20s, () => hides_from_captain(tab))
+  expect becomes_true(20s, () => hides_from_upstream(tab))
 }
 
 test "the page shouts by itself until the person does, and a key shouts too" {

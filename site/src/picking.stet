@@ -86,12 +86,27 @@ pub const line_width = 110
 type Column = u32 where it < line_width
 
 // A player hides behind someone in the row ahead. The form says whom they hide from: their
-// partner's own partner, which twists the line into a rope, or the captain, which fans it out.
+// partner's own partner, which twists the line into a rope, or anyone a few rows ahead, which fans
+// it out into a stream.
 fn ahead_in_line(player: PlayerId, shout: Shout) -> (PlayerId, PlayerId) {
   class = roster.class_of(player)
   first = one_row_ahead(player, shout.code)
   if first == class { return (first, seating.next_in_house(class)) }
-  (first, if shout.form() == 1 { one_row_ahead(first, shout.code) } else { class })
+  if shout.form() == 1 { return (first, one_row_ahead(first, shout.code)) }
+  (first, upstream_of(player, shout.code))
+}
+
+// A line trails along its captain's loops. From much further ahead than this it would have doubled
+// back, and left the player on the wrong side of their first partner.
+const rows_upstream = 4
+
+// Anyone in the row that's `rows_upstream` ahead, or the captain if there's no such row.
+fn upstream_of(player: PlayerId, salt: u32) -> PlayerId {
+  (class, seat) = (roster.class_of(player), roster.seat_of(player))
+  if seat <= rows_upstream * line_width { return class }
+
+  (row, column) = ((seat - 1) / line_width, dice(dice(player, salt), 1) % line_width)
+  roster.player_in(class, 1 + (row - rows_upstream) * line_width + column)
 }
 
 // Each chaser follows the two who are ahead and to either side, which weaves the line into a sheet.

@@ -257,7 +257,14 @@ pub type Shape = ropes | streams | laces(List<Lace>) | cape(Cape)
 
 pub fn shape_of(shout: Shout) -> Shape? {
   match shout.rule() {
-    :hide => if picking.pick(99_999, shout).second < 24 { Shape.streams } else { Shape.ropes }
+    :hide => {
+      picked = picking.pick(99_999, shout)
+      if picked.second == picking.pick(picked.first, shout).first {
+        Shape.ropes
+      } else {
+        Shape.streams
+      }
+    }
     :triangle => Shape.laces(List.filled_by(24, captain => lace.of(u32(captain), shout)))
     :chase => Shape.cape(capes.of(shout))
     :midway | :wander => none

@@ -503,11 +503,41 @@ test "a second Triangle leaves everyone the same pair, and changes the laces" {
   expect moved > 80_000
 }
 
-// In streams everyone hides from a captain, and in ropes only the first two rows do.
+// In ropes everyone hides from their partner's own partner, and in streams only the first two rows
+// do.
 fn is_in_streams(world: World) -> Bool {
-  from_captain = world.crowd.minds.items().count(mind => mind.partners.second < roster.class_count)
-  expect followers(world, :hide) == 100_000 and (from_captain == 100_000 or from_captain < 6000)
-  from_captain == 100_000
+  minds = world.crowd.minds.items()
+  roped = minds.count(mind => mind.partners.second == minds[mind.partners.first].partners.first)
+  expect followers(world, :hide) == 100_000 and (roped == 100_000 or roped < 6000)
+  roped < 6000
+}
+
+// How many players stand in each square of this size, of those that have any.
+fn crowding(world: World, meters: F32) -> List<Int> {
+  var squares = Map<(Int, Int), Int>()
+  for body in world.crowd.bodies.items() {
+    at = (body.at + vec2(165, 105)) / meters
+    squares.get_or_insert((at.x.to_int_clamped(0, 330), at.y.to_int_clamped(0, 210)), 0) += 1
+  }
+
+  squares.values()
+}
+
+// The playground is 6 squares of 55 meters by almost 4.
+test "streams spread over the playground, and cover far more ground than ropes" {
+  set_time_limit(10m)
+  var world = World()
+  shout_to_all(edit world, :hide)
+  play(edit world, 4)
+  expect not is_in_streams(world)
+  under_ropes = crowding(world, 1).size
+
+  shout_to_all(edit world, :hide)
+  for _ in 0..3 {
+    play(edit world, 4)
+    expect crowding(world, 1).size > under_ropes * 2
+    expect crowding(world, 55).count(players => players > 500) >= 20
+  }
 }
 
 // The teacher shouts from the corner that's furthest from anyone, and nobody has heard in this
