@@ -1798,3 +1798,76 @@ test "R takes its turn after a P that waits for the GPU, whether or not someone 
   wait(1.5s)
   expect player_on_card(tab) != picked and not says_has_ribbon(tab)
 }
+
+// ## Leading a player
+
+// Yuki T is picked, and is sprinting off with a ribbon. Their ring is at (279, 191).
+const yuki = 44_909
+
+fn open_with_runner() -> BrowserTab {
+  tab = open_playground()
+  wait(100ms)
+  tab.click("Chase")
+  tap(tab, 320, 190)
+  wait(10s)
+  tab.click("Pick")
+  tap(tab, 320, 190)
+  wait(300ms)
+  tab.click("Give them a ribbon")
+  wait(1.2s)
+  expect player_on_card(tab) == yuki
+  tab
+}
+
+// This leaves the drawing off again.
+fn has_ring_at(tab: BrowserTab, x: F64, y: F64) -> Bool {
+  draw_frames(tab, 1)
+  tab.set_gpu_drawing(false)
+  is_ring_around(tab, x, y)
+}
+
+fn press_at(tab: BrowserTab, x: F64, y: F64) {
+  tab.point_at(css("canvas"), x, y)
+  tab.pointer_down()
+}
+
+// The game is slow to set up, so each later press is where the last drag has just let them go.
+test "a drag that's pressed on a running player takes them after a pause, by mouse or by finger" {
+  set_time_limit(20m)
+  tab = open_with_runner()
+  var (x, y) = (279.0, 191.0)
+  for (pause, to_x, to_y) in [(300ms, 100.0, 280.0), (500ms, 150.0, 240.0), (2s, 200.0, 200.0)] {
+    press_at(tab, x, y)
+    wait(pause)
+    (x, y) = (to_x, to_y)
+    tab.point_at(css("canvas"), x, y)
+    wait(2.2s)
+    expect player_on_card(tab) == yuki and has_ring_at(tab, x, y)
+    tab.pointer_up()
+  }
+
+  tab.finger_down(css("canvas"), x, y)
+  wait(500ms)
+  tab.finger_move(css("canvas"), 240, 160)
+  wait(1.5s)
+  expect player_on_card(tab) == yuki and has_ring_at(tab, 240, 160)
+}
+
+test "a press on the picked player that becomes a pinch leads nobody, and a drag elsewhere takes another" {
+  set_time_limit(20m)
+  tab = open_with_runner()
+  tab.finger_down(css("canvas"), 279, 191, finger: 1)
+  wait(300ms)
+  tab.finger_down(css("canvas"), 339, 191, finger: 2)
+  tab.finger_move(css("canvas"), 249, 191, finger: 1)
+  tab.finger_move(css("canvas"), 369, 191, finger: 2)
+  wait(1s)
+  expect tab.is_enabled("Zoom out") and player_on_card(tab) == yuki
+  expect not [249.0, 309.0, 369.0].any(x => has_ring_at(tab, x, 191))
+
+  for finger in [1, 2] { tab.finger_up(finger: finger) }
+  tab.press("0")
+  start_drag(tab, 500, 120, 480, 140)
+  wait(2s)
+  expect player_on_card(tab) != yuki and has_ring_at(tab, 480, 140)
+}
