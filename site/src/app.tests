@@ -1871,3 +1871,33 @@ test "a press on the picked player that becomes a pinch leads nobody, and a drag
   wait(2s)
   expect player_on_card(tab) != yuki and has_ring_at(tab, 480, 140)
 }
+
+// Player 531 is held at (130, 150), far from their place in the cloud. They'll run off as soon as
+// they're let go.
+fn open_holding_player() -> BrowserTab {
+  tab = open_playground()
+  wait(100ms)
+  tab.click("Pick")
+  start_drag(tab, 299, 77, 130, 150)
+  wait(2s)
+  expect player_on_card(tab) == 531
+  tab
+}
+
+// A fingertip reaches 12.6 pixels.
+test "a drag that's pressed within a fingertip of the picked player leads them, however it dawdles" {
+  set_time_limit(20m)
+  tab = open_holding_player()
+  var luck = random.new(1), at = vec2(130, 150)
+  for _ in 0..5 {
+    tab.pointer_up()
+    pressed = at + shading.direction(F32(luck.below(360))) * F32(luck.below(13))
+    press_at(tab, F64(pressed.x), F64(pressed.y))
+    wait(100ms * luck.below(12))
+
+    at = vec2(F32(160 + luck.below(40)), if at.y > 170 { 130 } else { 210 })
+    tab.point_at(css("canvas"), F64(at.x), F64(at.y))
+    wait(1.5s)
+    expect player_on_card(tab) == 531 and has_ring_at(tab, F64(at.x), F64(at.y))
+  }
+}
