@@ -1901,3 +1901,19 @@ test "a drag that's pressed within a fingertip of the picked player leads them, 
     expect player_on_card(tab) == 531 and has_ring_at(tab, F64(at.x), F64(at.y))
   }
 }
+
+// Led at 90 meters a second, they're 43 pixels on when the key stops the game.
+test "a press that waits behind a key goes by where the picked player was drawn"
+    with Lag = SlowGpu {} {
+  set_time_limit(20m)
+  tab = open_holding_player()
+  tab.point_at(css("canvas"), 400, 150)
+  wait(300ms)
+  tab.pointer_up()
+  tab.press("5")
+  tab.click("Pick")
+  wait(300ms)
+  start_drag(tab, 173 - 10, 150, 130, 150)
+  wait(2.5s)
+  expect player_on_card(tab) == 531 and has_ring_at(tab, 130, 150)
+}

@@ -26,6 +26,7 @@ pub type Place = in_window(Vec2) | in_view | in_crowd
 pub type Request =
   | shout(Rule, Place)
   | choose(Place)
+  | press(Place)
   | take_hold(Place)
   | choose_nobody
   | give_ribbon
@@ -107,7 +108,10 @@ task play {
   loop {
     now = await Window.next_frame()
     whole = fit_to(canvas)
-    for (request, zoom_then) in replace(edit @requests, []) {
+
+    // More may come while one waits for the GPU, and they too mean the players as last drawn.
+    while not @requests.is_empty() {
+      (request, zoom_then) = @requests.remove(0)
       await carry_out(request, edit playground, zoom_then.applied_to(whole))
     }
 
@@ -166,6 +170,10 @@ fn carry_out(request: Request, edit playground: World, camera: Lens) {
       } else {
         playground.choose(at, camera.fingertip_meters())
       }
+    }
+    :press(place) => {
+      at = await in_yard(place, playground, camera)
+      playground.press(at, camera)
     }
     :take_hold(place) => {
       at = await in_yard(place, playground, camera)

@@ -49,11 +49,23 @@ pub fn Spotlight.at(place: Vec2, reach: F32, bodies: gpu.Buffer<Body>) -> Spotli
   light
 }
 
-// Chooses as `at` does, unless the player who's already chosen is within `grip` of the place. If
-// the choice stays the same, so does the light on their dependents.
-pub fn Spotlight.move_unless_within(
+// The player whom a press was on, if it was on the chosen one. It's the only item of the buffer.
+pub type Grip = gpu.Buffer<PlayerId?> where it.size == 1
+
+pub fn Spotlight.grip_within(self, meters: F32, place: Vec2, bodies: gpu.Buffer<Body>) -> Grip {
+  require bodies.size == player_count
+
+  gpu.Buffer.filled_by(1, _ => {
+    player = try @chosen()
+    if (bodies.items()[player].at - place).length() < meters { some(player) } else { none }
+  })
+}
+
+// Chooses the player in `grip`, or if there's none, as `at` does. If the choice stays the same, so
+// does the light on their dependents.
+pub fn Spotlight.take_hold(
   edit self,
-  grip: F32,
+  grip: Grip,
   place: Vec2,
   reach: F32,
   bodies: gpu.Buffer<Body>,
@@ -62,9 +74,7 @@ pub fn Spotlight.move_unless_within(
 
   var moved = Spotlight.at(place, reach, bodies)
   moved.winning_bid.each((_, edit bid) => {
-    if @chosen() is some(player) and (bodies.items()[player].at - place).length() < grip {
-      bid = @winning_bid.items()[0]
-    }
+    if grip.items()[0] is some(player) { bid = player }
   })
 
   moved.links.each((k, edit links) => {

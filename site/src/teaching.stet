@@ -113,9 +113,11 @@ pub fn press(event: PointerEvent) {
   @pointers.press(event)
   @is_pinch = @pointers.count() > 1
   put_down_chalk()
-  if @tool == :line and not @is_pinch {
-    @line_start = ground_under(fraction_of(event.x, event.y, event))
-  }
+  if @is_pinch { return }
+
+  at = fraction_of(event.x, event.y, event)
+  game.ask(:press(:in_window(at)))
+  if @tool == :line { @line_start = ground_under(at) }
 }
 
 // With the line tool, one finger drags out a line, and with the picking tool it takes a player by

@@ -12,7 +12,7 @@ import ./lookout
 import ./ribbons { ribbon_count }
 import ./roster { PlayerId }
 import ./shouts { Rule, Shout }
-import ./spotlight { Spotlight }
+import ./spotlight { Grip, Spotlight }
 
 // A longer step than this would make the players overshoot.
 const longest_step = 0.034
@@ -27,6 +27,7 @@ pub type World {
   pub readonly calls: Calls,
   pub readonly forms: Forms,
   pub readonly spotlight: Spotlight,
+  grip: Grip,
   hand: Vec2? = none,
   seconds: F64 = 0.0,
   steps: u32 = 0,
@@ -56,6 +57,8 @@ pub type World {
   claim every method except [advance, step] {
     identical(@crowd.bodies, old @crowd.bodies) and identical(@crowd.minds, old @crowd.minds)
   }
+  // Whom a press was on stands until the next, whatever is shouted and however much time passes.
+  claim every method except [press] { identical(@grip, old @grip) }
   // Everyone stays in their court until a line is drawn or rubbed out.
   claim every method except [chalk] { identical(@courts, old @courts) }
   // No ribbon crosses a line, by a snatch or as a gift.
@@ -81,6 +84,7 @@ pub fn World.new() -> World {
     calls: Calls(),
     forms: Forms(),
     spotlight: Spotlight(),
+    grip: gpu.Buffer.filled(1, none),
   }
 }
 
@@ -128,12 +132,21 @@ pub fn World.choose_in_view(edit self, at: Vec2, view: Lens) {
   @choose(at, if room > 0 { min(fingertip, room) } else { fingertip })
 }
 
-// Chooses whom a drag from this place will lead. That's the chosen player if it's on their ring or
-// within a fingertip of them, and otherwise whoever a tap would choose.
+// Notes whether this place is on the chosen player's ring or within a fingertip of them, since they
+// may have run off by the time that the press becomes a drag.
+pub fn World.press(edit self, at: Vec2, view: Lens) {
+  claim identical(@spotlight, old @spotlight) and identical(@hand, old @hand)
+
+  meters = max(view.fingertip_meters(), view.ring_pixels() / view.pixels_per_meter())
+  @grip = @spotlight.grip_within(meters, at, @crowd.bodies)
+}
+
+// Chooses whom a drag from this place will lead. That's the player whom its press was on, and
+// otherwise whoever a tap would choose.
 pub fn World.take_hold(edit self, at: Vec2, view: Lens) {
-  fingertip = view.fingertip_meters()
-  grip = max(fingertip, view.ring_pixels() / view.pixels_per_meter())
-  @spotlight.move_unless_within(grip, at, fingertip, @crowd.bodies)
+  claim if @grip.items()[0] is some(pressed) { @spotlight.chosen() == some(pressed) }
+
+  @spotlight.take_hold(@grip, at, view.fingertip_meters(), @crowd.bodies)
 }
 
 pub fn World.choose_nobody(edit self) { @spotlight = Spotlight() }

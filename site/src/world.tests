@@ -797,15 +797,38 @@ test "a drag from on or beside the picked player keeps them, and any other picks
   at = world.crowd.bodies.items()[picked].at
   to_edge = shading.direction(F32(angle)) * max(22 / view.pixels_per_meter(), 0.35)
 
-  world.take_hold(at + to_edge * (F32(out) / 100), view)
+  beside = at + to_edge * (F32(out) / 100)
+  world.press(beside, view)
+  world.take_hold(beside, view)
   expect world.spotlight.chosen() == some(picked)
   expect world.spotlight.links.read() == lit
 
   elsewhere = at + to_edge * (1.02 + F32(out) / 10)
   var tapped = copy world
   tapped.choose(elsewhere, view.fingertip_meters())
+  world.press(elsewhere, view)
   world.take_hold(elsewhere, view)
   expect world.spotlight.chosen() == tapped.spotlight.chosen()
   expect world.spotlight.chosen() == some(picked)
     or world.spotlight.links.read() == tapped.spotlight.links.read()
+}
+
+test "a drag that's pressed away from the picked player doesn't keep them, though they run there" {
+  set_time_limit(5m)
+  var world = World()
+  (view, spot) = (Lens.fitting(vec2(640, 400)), world.crowd.bodies.items()[531].at)
+  world.choose(spot, 0.0001)
+  world.lead_to(spot + vec2(20, 0))
+  play(edit world, 0.5)
+
+  world.press(spot, view)
+  world.lead_to(spot)
+  play(edit world, 0.5)
+  expect (world.crowd.bodies.items()[531].at - spot).length() < 2
+
+  var tapped = copy world
+  tapped.choose(spot, view.fingertip_meters())
+  world.take_hold(spot, view)
+  expect world.spotlight.chosen() == tapped.spotlight.chosen()
+  expect world.spotlight.chosen() != some(531)
 }
