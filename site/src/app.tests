@@ -1917,3 +1917,76 @@ test "a press that waits behind a key goes by where the picked player was drawn"
   wait(2.5s)
   expect player_on_card(tab) == 531 and has_ring_at(tab, 130, 150)
 }
+
+// ## A change in the window's size
+
+fn resize_to(tab: BrowserTab, width: Int, height: Int) {
+  tab.resize(width, height)
+  wait(200ms)
+}
+
+fn is_shout_near(tab: BrowserTab, x: F64, y: F64) -> Bool {
+  (shout_x, shout_y) = shout_spot(tab)
+  (shout_x - x).abs() <= 2 and (shout_y - y).abs() <= 2
+}
+
+// The words of a shout mark the ground that's in the middle.
+test "turning a phone keeps the picked player in sight, and turning it back brings the view back" {
+  set_time_limit(20m)
+  tab = open_playground()
+  tab.resize(390, 760)
+  wait(100ms)
+  tab.click("Triangle")
+  tap(tab, 195, 360)
+  wait(12s)
+  for (key, times) in [("+", 3), ("up", 16), ("left", 12)] {
+    for _ in 0..times { tab.press(key) }
+  }
+
+  tab.click("Pick")
+  tap(tab, 195, 380)
+  wait(1.2s)
+  expect tab.texts(css(".player-card h2")) == ["Suki G no. 326"]
+
+  resize_to(tab, 760, 390)
+  draw_frames(tab, 1)
+  expect shows_ring_near(tab, 380, 195)
+
+  tab.set_gpu_drawing(false)
+  resize_to(tab, 390, 760)
+  draw_frames(tab, 1)
+  expect shows_ring_near(tab, 195, 380)
+
+  tab.set_gpu_drawing(false)
+  tab.click("Wander")
+  tap(tab, 195, 380)
+  for (width, height) in [(760, 390), (390, 760)] {
+    resize_to(tab, width, height)
+    expect is_shout_near(tab, F64(width) / 2, F64(height) / 2)
+  }
+
+  for _ in 0..3 { tab.click("Zoom out") }
+  expect tab.is_disabled("Zoom out")
+}
+
+test "at the closest zoom a wider window keeps the same ground in the middle, and 0 stays whole" {
+  set_time_limit(20m)
+  tab = open_playground()
+  wait(100ms)
+  tab.finger_down(css("canvas"), 196, 120, finger: 1)
+  tab.finger_down(css("canvas"), 204, 120, finger: 2)
+  tab.finger_move(css("canvas"), 72, 120, finger: 1)
+  tab.finger_move(css("canvas"), 328, 120, finger: 2)
+  for finger in [1, 2] { tab.finger_up(finger: finger) }
+  tap(tab, 320, 200)
+  wait(200ms)
+
+  resize_to(tab, 720, 400)
+  expect is_shout_near(tab, 360, 200) and tab.is_disabled("Zoom in")
+
+  // That ground is 72.7 meters west of the center and 42.2 north. On its side, the whole playground
+  // has 1.82 pixels to a meter, and its center at (195, 361).
+  tab.press("0")
+  resize_to(tab, 390, 760)
+  expect is_shout_near(tab, 272, 229) and tab.is_disabled("Zoom out")
+}
