@@ -1948,14 +1948,16 @@ test "turning a phone keeps the picked player in sight, and turning it back brin
   wait(1.2s)
   expect tab.texts(css(".player-card h2")) == ["Suki G no. 326"]
 
+  // They stand 43 pixels left of the middle and 100 above it. That turns with the playground, and
+  // shrinks to six sevenths.
   resize_to(tab, 760, 390)
   draw_frames(tab, 1)
-  expect shows_ring_near(tab, 380, 195)
+  expect shows_ring_near(tab, 380 - 86, 195 + 37)
 
   tab.set_gpu_drawing(false)
   resize_to(tab, 390, 760)
   draw_frames(tab, 1)
-  expect shows_ring_near(tab, 195, 380)
+  expect shows_ring_near(tab, 195 - 43, 380 - 100)
 
   tab.set_gpu_drawing(false)
   tab.click("Wander")
@@ -1975,9 +1977,10 @@ test "at the closest zoom a wider window keeps the same ground in the middle, an
   wait(100ms)
   tab.finger_down(css("canvas"), 196, 120, finger: 1)
   tab.finger_down(css("canvas"), 204, 120, finger: 2)
-  tab.finger_move(css("canvas"), 72, 120, finger: 1)
-  tab.finger_move(css("canvas"), 328, 120, finger: 2)
+  tab.finger_move(css("canvas"), 60, 120, finger: 1)
+  tab.finger_move(css("canvas"), 340, 120, finger: 2)
   for finger in [1, 2] { tab.finger_up(finger: finger) }
+  tab.click("Wander")
   tap(tab, 320, 200)
   wait(200ms)
 
@@ -1989,4 +1992,18 @@ test "at the closest zoom a wider window keeps the same ground in the middle, an
   tab.press("0")
   resize_to(tab, 390, 760)
   expect is_shout_near(tab, 272, 229) and tab.is_disabled("Zoom out")
+}
+
+test "a tap that waits behind a key shouts on the same ground, though the phone is turned meanwhile"
+    with Lag = SlowGpu {} {
+  set_time_limit(20m)
+  tab = open_playground()
+  wait(300ms)
+  for key in ["+", "5"] { tab.press(key) }
+  wait(300ms)
+  tap(tab, 400, 240)
+  resize_to(tab, 390, 760)
+  wait(1s)
+  resize_to(tab, 640, 400)
+  expect shout_spot(tab) == (400, 240)
 }

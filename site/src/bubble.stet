@@ -5,7 +5,6 @@ import viewport
 import widgets/floating
 import ./game { Announcement }
 import ./help
-import ./lens { Lens }
 import ./words
 
 // The words go below a shout that's within this many pixels of the top. Above it, they might hide
@@ -36,7 +35,7 @@ view Words(said: Announcement) {
   }
 
   window = vec2(F32(max(viewport.width, 1)), F32(max(viewport.height, 1)))
-  at = game.zoom.applied_to(Lens.fitting(window)).to_picture(said.at)
+  at = game.zoom.lens().to_picture(said.at) / game.zoom.window * window
   side: floating.Side = if at.y < headroom { :bottom } else { :top }
 
   // A panel would follow its anchor out of the window, so the anchor stops at the margin.

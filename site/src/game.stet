@@ -38,7 +38,7 @@ pub data Sketch { ground: Vec2, pointer: Vec2 }
 pub var has_gpu: Bool? = none
 pub var latest_census: Census? = none
 pub var announcement: Announcement? = none
-pub var zoom = Zoom()
+pub var zoom = Zoom(vec2(1, 1))
 
 // Where in the window the chosen player is being led to.
 pub var hand: Vec2? = none
@@ -49,13 +49,13 @@ var sketch: Sketch? = none
 
 var screen: HTMLCanvasElement? = none
 
-// The view may move before a request's turn comes, so each keeps the zoom that it was made at.
-var requests: List<(Request, Zoom)> = []
+// The view may move before a request's turn comes, so each keeps the one that it was made in.
+var requests: List<(Request, Lens)> = []
 
 pub fn show_on(canvas: HTMLCanvasElement) { @screen = canvas }
 
 pub fn ask(request: Request) {
-  if @has_gpu == true { @requests.push((request, @zoom)) }
+  if @has_gpu == true { @requests.push((request, lens_now())) }
 }
 
 pub fn chalk(lines: Lines) {
@@ -66,16 +66,25 @@ pub fn chalk(lines: Lines) {
 pub fn preview(sketch: Sketch?) { @sketch = sketch }
 
 // What the next frame will show, unless the view moves again.
-pub fn lens_now() -> Lens? { @zoom.applied_to(fit_to(try @screen)) }
+pub fn lens_now() -> Lens {
+  fit_to_window()
+  @zoom.lens()
+}
 
-fn fit_to(canvas: HTMLCanvasElement) -> Lens {
+// The window may have changed size since the last frame.
+fn fit_to_window() {
+  canvas = @screen else return
   graphics.resize_to_display(canvas, most_pixels: 2_600_000)
-  Lens.fitting(vec2(F32(max(canvas.width, 1)), F32(max(canvas.height, 1))))
+  window = vec2(F32(max(canvas.width, 1)), F32(max(canvas.height, 1)))
+  if window != @zoom.window { @zoom.resize(window) }
 }
 
 pub fn lead_to(at: Vec2?) { @hand = at }
 
-pub fn move_view(motion: Motion, width: F64, height: F64) { @zoom.follow(motion, width, height) }
+pub fn move_view(motion: Motion, width: F64, height: F64) {
+  fit_to_window()
+  @zoom.follow(motion, width, height)
+}
 
 action announce(said: Announcement) {
   restart if running
@@ -107,20 +116,19 @@ task play {
   var last_frame = await Window.next_frame(), census_due = 0.0
   loop {
     now = await Window.next_frame()
-    whole = fit_to(canvas)
 
     // More may come while one waits for the GPU, and they too mean the players as last drawn.
     while not @requests.is_empty() {
-      (request, zoom_then) = @requests.remove(0)
-      await carry_out(request, edit playground, zoom_then.applied_to(whole))
+      (request, lens_then) = @requests.remove(0)
+      await carry_out(request, edit playground, lens_then)
     }
 
-    camera = @zoom.applied_to(whole)
-    playground.lead_to(@hand.map(at => camera.to_yard(at * whole.size)))
+    camera = lens_now()
+    playground.lead_to(@hand.map(at => camera.to_yard(at * camera.size)))
     playground.advance(min((now - last_frame) / 1000, 0.1) * @zoom.pace())
     last_frame = now
     sketched = if @sketch is some(drag) {
-      Line.through(drag.ground, camera.to_yard(drag.pointer * whole.size))
+      Line.through(drag.ground, camera.to_yard(drag.pointer * camera.size))
     } else {
       none
     }

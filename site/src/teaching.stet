@@ -40,11 +40,13 @@ fn put_down_chalk() {
   game.preview(none)
 }
 
-fn ground_under(at: Vec2) -> Vec2? { game.lens_now().map(lens => lens.to_yard(at * lens.size)) }
+fn ground_under(at: Vec2) -> Vec2 {
+  lens = game.lens_now()
+  lens.to_yard(at * lens.size)
+}
 
 fn draw_down_middle() {
-  (some(top), some(bottom)) = (ground_under(vec2(0.5, 0)), ground_under(vec2(0.5, 1))) else return
-  draw_line(top, bottom)
+  draw_line(ground_under(vec2(0.5, 0)), ground_under(vec2(0.5, 1)))
 }
 
 fn draw_line(one: Vec2, other: Vec2) {
@@ -58,7 +60,7 @@ fn draw_line(one: Vec2, other: Vec2) {
 }
 
 fn rub_out_at(at: Vec2) {
-  lens = game.lens_now() else return
+  lens = game.lens_now()
   var changed = copy game.lines
   if changed.rub_out_near(lens.to_yard(at * lens.size), lens.fingertip_meters()) { chalk(changed) }
 }
@@ -150,8 +152,8 @@ pub fn lift(event: PointerEvent) {
     use_tool(:in_window(at))
   } else if @pointers.count() > 0 {
     return
-  } else if @line_start is some(start) and ground_under(at) is some(end) and end != start {
-    draw_line(start, end)
+  } else if @line_start is some(start) and ground_under(at) != start {
+    draw_line(start, ground_under(at))
   }
 
   put_down_chalk()

@@ -756,10 +756,9 @@ test "the keys act in view, at any zoom and place" (
   is_tall: Bool,
 ) {
   set_time_limit(10m)
-  var world = World(), zoomed = Zoom()
+  var world = World(), zoomed = Zoom(if is_tall { vec2(375, 667) } else { vec2(640, 400) })
   zoomed.follow(Motion { x: F64(x), y: F64(y), scale: F64(2.pow(doublings)) }, 255, 255)
-  window = if is_tall { vec2(375, 667) } else { vec2(640, 400) }
-  expect_keys_to_act_in(zoomed.applied_to(Lens.fitting(window)), edit world)
+  expect_keys_to_act_in(zoomed.lens(), edit world)
 }
 
 // Most of those within a fingertip of them are out of view, and some of those are older.
@@ -788,9 +787,9 @@ test "a drag from on or beside the picked player keeps them, and any other picks
   out: Percent,
 ) {
   set_time_limit(10m)
-  var world = World(), zoomed = Zoom()
+  var world = World(), zoomed = Zoom(vec2(1600, 900))
   zoomed.follow(Motion { x: 0, y: 0, scale: F64(2.pow(doublings)) }, 1, 1)
-  view = zoomed.applied_to(Lens.fitting(vec2(1600, 900)))
+  view = zoomed.lens()
   world.choose(world.crowd.bodies.items()[player].at, 0.0001)
   world.advance(0.1)
   (picked, lit) = (world.spotlight.chosen() else panic("nobody"), world.spotlight.links.read())

@@ -1,18 +1,19 @@
 // How far the person has zoomed in, and on what.
-import shading { vec2 }
+import shading { Vec2, vec2 }
 import extra/gestures { Motion, Placement }
 import ./lens { Lens }
 
 pub const closest = 32.0
 
-// The placement is measured in windows and not in pixels, so it survives a change of size.
-pub type Zoom { placement: Placement }
+// The placement moves the whole playground's picture, and is measured in windows. It would show
+// other ground in a window of another shape, so it's kept with the size that it's for.
+pub type Zoom { pub readonly window: Vec2, placement: Placement }
 
-pub fn Zoom.new() -> Zoom { Zoom { placement: Placement {} } }
+pub fn Zoom.new(window: Vec2) -> Zoom { Zoom { window, placement: Placement {} } }
 
 pub fn Zoom.scale(self) -> F64 { @placement.scale }
 
-// `motion` is in the pixels of a window of this size. The view never leaves the playground.
+// `motion` is measured in a window that's `width` across and `height` down.
 pub fn Zoom.follow(edit self, motion: Motion, width: F64, height: F64) {
   (across, down) = (max(width, 1), max(height, 1))
   in_windows = Motion {
@@ -24,11 +25,26 @@ pub fn Zoom.follow(edit self, motion: Motion, width: F64, height: F64) {
   }
 
   @placement.follow(in_windows, min_scale: 1, max_scale: closest)
+  @stay_in_playground()
+}
+
+// The ground that's in the middle stays there, as nearly as it can.
+pub fn Zoom.resize(edit self, window: Vec2) {
+  middle = @lens().to_yard(@window / 2)
+  in_whole = Lens.fitting(window).to_picture(middle) / window
+  @window = window
+  @placement.x = 0.5 - F64(in_whole.x) * @placement.scale
+  @placement.y = 0.5 - F64(in_whole.y) * @placement.scale
+  @stay_in_playground()
+}
+
+fn Zoom.stay_in_playground(edit self) {
   @placement.x = max(min(@placement.x, 0), 1 - @placement.scale)
   @placement.y = max(min(@placement.y, 0), 1 - @placement.scale)
 }
 
-pub fn Zoom.applied_to(self, whole: Lens) -> Lens {
+pub fn Zoom.lens(self) -> Lens {
+  whole = Lens.fitting(@window)
   (shift, scale) = (vec2(F32(@placement.x), F32(@placement.y)), F32(@placement.scale))
   Lens { ..whole, origin: shift * whole.size + whole.origin * scale, east: whole.east * scale }
 }

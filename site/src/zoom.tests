@@ -1,11 +1,9 @@
-import shading { Vec2 }
-
 const window = vec2(800, 500)
 
-fn under(zoom: Zoom, pixel: Vec2) -> Vec2 { zoom.applied_to(Lens.fitting(window)).to_yard(pixel) }
+fn under(zoom: Zoom, pixel: Vec2) -> Vec2 { zoom.lens().to_yard(pixel) }
 
 test "what's under the pointer stays there as the view zooms in" {
-  var zoom = Zoom()
+  var zoom = Zoom(window)
   before = under(zoom, vec2(600, 100))
   zoom.follow(Motion { x: 600, y: 100, scale: 8 }, 800, 500)
   expect zoom.scale() == 8 and zoom.pace() == 0.25
@@ -13,14 +11,14 @@ test "what's under the pointer stays there as the view zooms in" {
 }
 
 test "a drag carries the ground with it, but can't lose the playground" {
-  var zoom = Zoom()
+  var zoom = Zoom(window)
   zoom.follow(Motion { x: 400, y: 250, scale: 4 }, 800, 500)
   before = under(zoom, vec2(400, 250))
   zoom.follow(Motion { x: 450, y: 230, dx: 50, dy: -20 }, 800, 500)
   expect (under(zoom, vec2(450, 230)) - before).length() < 0.01
 
   zoom.follow(Motion { x: 0, y: 0, dx: 9000, dy: 9000 }, 800, 500)
-  expect (under(zoom, vec2(0, 0)) - under(Zoom(), vec2(0, 0))).length() < 0.01
+  expect (under(zoom, vec2(0, 0)) - under(Zoom(window), vec2(0, 0))).length() < 0.01
 }
 
 type Side = Int where 200 <= it <= 4000
@@ -43,7 +41,7 @@ fn nearest_middle_to(ground: Vec2, whole: Lens, scale: F32) -> Vec2 {
 test "a new size keeps the zoom, and moves the middle no further than the view's limits require" (
   changes: List<Change>,
 ) {
-  var zoom = Zoom(), size = window
+  var zoom = Zoom(window)
   for change in changes {
     motion = Motion {
       x: F64(change.x),
@@ -54,10 +52,11 @@ test "a new size keeps the zoom, and moves the middle no further than the view's
     }
 
     zoom.follow(motion, 255, 255)
-    (scale, middle) = (F32(zoom.scale()), middle_of(zoom.applied_to(Lens.fitting(size))))
+    (scale, middle) = (F32(zoom.scale()), middle_of(zoom.lens()))
 
     size = vec2(F32(change.width), F32(change.height))
-    (view, whole) = (zoom.applied_to(Lens.fitting(size)), Lens.fitting(size))
+    zoom.resize(size)
+    (view, whole) = (zoom.lens(), Lens.fitting(size))
     expect view.size == size and view.east == whole.east * scale
     expect (middle_of(view) - nearest_middle_to(middle, whole, scale)).length() < 0.002
     expect scale > 1 or view == whole
