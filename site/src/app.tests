@@ -2007,3 +2007,35 @@ test "a tap that waits behind a key shouts on the same ground, though the phone 
   resize_to(tab, 640, 400)
   expect shout_spot(tab) == (400, 240)
 }
+
+// ## The card's buttons
+
+// From close up, P picks a young player, whom few depend on. The window has to be 960 pixels wide,
+// where a card this short has room beside the heading.
+fn pick_short_card(tab: BrowserTab) {
+  for _ in 0..100 {
+    for key in "+ + + + + p 0".words() { tab.press(key) }
+    wait(300ms)
+    if tab.bounding_box(css(".player-card")).width < 695 { return }
+  }
+
+  panic("no card was short")
+}
+
+test "in a window 960 pixels wide, a click on a short card's × lets the player go" {
+  set_time_limit(20m)
+  tab = open_playground()
+  tab.resize(960, 600)
+  wait(100ms)
+  tab.press("1")
+  wait(12s)
+  pick_short_card(tab)
+
+  button = tab.bounding_box("Let them go")
+  tab.point_at("Let them go", button.width / 2, button.height / 2)
+  tab.pointer_down()
+  tab.pointer_up()
+  wait(400ms)
+  expect not has_card(tab)
+  expect tab.count(css("dialog")) == 0 and not is_pressed(tab, "Shout automatically")
+}
