@@ -15,8 +15,9 @@ with test_tabs
 
 // The GPU is run in software, so the window is small and nothing is drawn until a test looks. At
 // this size a meter is 1.6 pixels, and the playground's center is at (320, 190).
-fn open_playground() -> BrowserTab {
+fn open_playground(has_touch_screen: Bool = false) -> BrowserTab {
   set_up = open_blank_tab()
+  if has_touch_screen { set_up.add_touch_screen() }
   set_up.add_gpu()
   set_up.resize(640, 400)
   set_up.set_frame_rate(10)
@@ -2030,7 +2031,9 @@ test "in a window 960 pixels wide, a click on a short card's × lets the player 
   tab.press("1")
   wait(12s)
   pick_short_card(tab)
+  expect_clear_card_buttons_at_every_width(tab)
 
+  tab.resize(960, 600)
   button = tab.bounding_box("Let them go")
   tab.point_at("Let them go", button.width / 2, button.height / 2)
   tab.pointer_down()
@@ -2038,4 +2041,50 @@ test "in a window 960 pixels wide, a click on a short card's × lets the player 
   wait(400ms)
   expect not has_card(tab)
   expect tab.count(css("dialog")) == 0 and not is_pressed(tab, "Shout automatically")
+}
+
+// Each is inside the window, as wide as its words, and clear of every other button.
+fn expect_clear_card_buttons(tab: BrowserTab) {
+  (own, all) = (tab.bounding_boxes(css(".player-card button")), tab.bounding_boxes(css("button")))
+  window = window_of(tab)
+  expect own.size == 2 and not tab.overflows_horizontally(css(".player-card button"))
+  for button in own {
+    expect is_within(button, window)
+    expect all.filter(other => other.overlaps(button)) == [button]
+  }
+}
+
+fn expect_clear_card_buttons_at_every_width(tab: BrowserTab) {
+  for width in [320, 390, 568, 844, 950, 960, 961, 1280] + List.filled_by(50, k => 331 + k * 17) {
+    tab.resize(width, 320)
+    expect_clear_card_buttons(tab)
+  }
+}
+
+// Buttons are larger on a touch screen. The long card has a fourth piece of news, and then refusals
+// pile up toward it.
+test "the card's buttons are whole and clear of all others, at any width and whatever it says" {
+  set_time_limit(20m)
+  tab = open_playground(has_touch_screen: each(false, true))
+  wait(100ms)
+  for key in "+ + + + + p 0".words() { tab.press(key) }
+  wait(300ms)
+  expect_clear_card_buttons_at_every_width(tab)
+
+  tab.resize(640, 400)
+  tab.click("Line")
+  drag_upright(tab, 130)
+  tab.click("Pick")
+  tap(tab, 70, 190)
+  wait(1s)
+  expect tab.texts(css(".ribbon-news")) == ["There's no ribbon on their side of the chalk."]
+  expect_clear_card_buttons_at_every_width(tab)
+
+  for _ in 0..4 { tab.press("l") }
+  wait(500ms)
+  expect not notices(tab).is_empty()
+  for (width, height) in [(320, 480), (568, 320), (667, 375), (844, 390), (1280, 450)] {
+    tab.resize(width, height)
+    expect_clear_card_buttons(tab)
+  }
 }
