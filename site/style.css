@@ -6,6 +6,12 @@
   --font-heading: "Chalkboard SE", "Segoe Print", "Comic Neue", ui-rounded, var(--font-sans);
   --chalk: #eef0f6;
   --slate: rgb(16 19 26 / 0.82);
+
+  /* The size of each corner button, which the heading and the card make room for. */
+  --button: 2rem;
+}
+@media (pointer: coarse) {
+  :root { --button: 2.75rem; }
 }
 
 html, body { margin: 0; height: 100%; overflow: hidden; background: #10131a; }
@@ -22,7 +28,7 @@ canvas { position: fixed; inset: 0; width: 100%; height: 100%; max-width: none; 
 main::after { content: ""; position: fixed; inset: 0 0 auto; height: 4rem; background: linear-gradient(#10131ae6, transparent); pointer-events: none; }
 
 main > header {
-  position: fixed; z-index: 1; top: 0.7rem; left: 1.1rem; right: 5.6rem;
+  position: fixed; z-index: 1; top: 0.7rem; left: 1.1rem; right: calc(2 * var(--button) + 1.6rem);
   display: flex; flex-wrap: wrap; align-items: baseline; gap: 0 1.2rem;
   color: var(--chalk); text-shadow: 0 0 6px #10131a, 0 0 2px #10131a; pointer-events: none;
 }
@@ -57,11 +63,12 @@ main > footer {
 .pick > svg, .line > svg { width: 1.6rem; }
 
 .corner { position: fixed; z-index: 1; top: 0.5rem; right: 0.5rem; display: flex; gap: 0.25rem; }
+.corner button { width: var(--button); height: var(--button); min-width: 0; min-height: 0; }
 .zoom { position: fixed; right: 0; bottom: 4.6rem; }
 
 .player-card {
   display: flex; flex-wrap: wrap; align-items: baseline; gap: 0 0.7rem; position: relative;
-  padding: 0.15rem 2.2rem 0.15rem 0.8rem; border-radius: 0.7rem; background: var(--slate); pointer-events: auto;
+  padding: 0.15rem max(2.2rem, var(--button) - 0.25rem) 0.15rem 0.8rem; border-radius: 0.7rem; background: var(--slate); pointer-events: auto;
 }
 .player-card h2 { margin: 0; font-size: 1rem; }
 .player-card h2 small { color: #a3aabb; font: 400 0.8rem var(--font-sans); }
@@ -75,6 +82,10 @@ main > footer {
 
 /* These keep clear of the tools and the zoom buttons. */
 .toasts { --toasts-inset: auto 1rem 8rem auto; }
+/* In a low window a pile of them would reach the card's buttons, so only the newest shows. */
+@media (max-height: 28rem) {
+  main:has(.player-card) .toast:not(:first-child) { display: none; }
+}
 
 dialog h2:focus { outline: none; }
 
@@ -94,7 +105,11 @@ dialog h2:focus { outline: none; }
 @media (max-width: 60rem) {
   h1 { font-size: 1.05rem; }
   main > header p { font-size: 0.8rem; }
-  .player-card { margin: 0.5rem -5rem 0 -0.5rem; }
+  /* The card can be as wide as the window, so it stays below the row of the heading and the corner. */
+  main { --top-row: max(2.375rem, var(--button) + 0.125rem); }
+  .corner { top: calc((var(--top-row) - var(--button)) / 2); }
+  h1:has(+ .player-card) { width: 100%; min-height: calc(var(--top-row) - 0.7rem); }
+  .player-card { margin: 0 calc(-2 * var(--button) - 1rem) 0 -0.5rem; }
   .rules { gap: 0; }
   .rule { grid-template-columns: 1fr; justify-items: center; width: 5rem; margin: 0; padding: 0.25rem 0 0.35rem; font-size: 0.75rem; }
   .rule > svg { width: 2.1rem; height: 1.25rem; }

@@ -2080,9 +2080,10 @@ test "the card's buttons are whole and clear of all others, at any width and wha
   expect tab.texts(css(".ribbon-news")) == ["There's no ribbon on their side of the chalk."]
   expect_clear_card_buttons_at_every_width(tab)
 
-  for _ in 0..4 { tab.press("l") }
+  for _ in 0..3 { tab.press("l") }
+  drag_upright(tab, 50)
   wait(500ms)
-  expect not notices(tab).is_empty()
+  expect tab.is_visible("That line would miss the playground.")
   for (width, height) in [(320, 480), (568, 320), (667, 375), (844, 390), (1280, 450)] {
     tab.resize(width, height)
     expect_clear_card_buttons(tab)
