@@ -1919,6 +1919,40 @@ test "a press that waits behind a key goes by where the picked player was drawn"
   expect player_on_card(tab) == 531 and has_ring_at(tab, 130, 150)
 }
 
+test "a drag goes on leading through R and 4, and Chase is the tool from the next press" {
+  set_time_limit(20m)
+  tab = open_playground()
+  wait(100ms)
+  tab.click("Pick")
+  tap(tab, 320, 190)
+  wait(300ms)
+  picked = player_on_card(tab)
+  (x, y) = start_of(picked)
+  start_drag(tab, x, y, 250, 200)
+  wait(300ms)
+  for key in ["r", "4"] { tab.press(key) }
+  wait(200ms)
+  expect words_shown(tab) == ["Chase a ribbon!"] and is_pressed(tab, "Chase")
+
+  spot = shout_spot(tab)
+  tab.point_at(css("canvas"), 120, 290)
+  wait(1.8s)
+  expect player_on_card(tab) == picked and has_ring_at(tab, 120, 290) and shout_spot(tab) == spot
+
+  wait(500ms)
+  tab.pointer_up()
+  wait(200ms)
+  expect words_shown(tab).is_empty()
+
+  tap(tab, 320, 250)
+  wait(200ms)
+  expect words_shown(tab) == ["Chase a ribbon!"]
+
+  start_drag(tab, 120, 290, 90, 260)
+  wait(1.5s)
+  expect player_on_card(tab) == picked and not has_ring_at(tab, 90, 260)
+}
+
 // ## A change in the window's size
 
 fn resize_to(tab: BrowserTab, width: Int, height: Int) {
