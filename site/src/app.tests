@@ -1885,21 +1885,29 @@ fn open_holding_player() -> BrowserTab {
   tab
 }
 
-// A fingertip reaches 12.6 pixels.
-test "a drag that's pressed within a fingertip of the picked player leads them, however it dawdles" {
+// A fingertip reaches 12.6 pixels. Each key comes once before the first move, and once after it.
+test "a drag that's pressed by the picked player leads them, through any pause and any tool's key" {
   set_time_limit(20m)
   tab = open_holding_player()
   var luck = random.new(1), at = vec2(130, 150)
-  for _ in 0..5 {
+  keys = tool_keys.filter(((_, tool)) => tool != "Pick")
+  for k, (early_key, _) in keys {
     tab.pointer_up()
+    tab.click("Pick")
     pressed = at + shading.direction(F32(luck.below(360))) * F32(luck.below(13))
     press_at(tab, F64(pressed.x), F64(pressed.y))
     wait(100ms * luck.below(12))
+    tab.press(early_key)
+    tab.point_at(css("canvas"), 200, 170)
+    wait(100ms)
 
+    (late_key, tool) = keys[(k + 1) % keys.size]
+    tab.press(late_key)
     at = vec2(F32(160 + luck.below(40)), if at.y > 170 { 130 } else { 210 })
     tab.point_at(css("canvas"), F64(at.x), F64(at.y))
     wait(1.5s)
     expect player_on_card(tab) == 531 and has_ring_at(tab, F64(at.x), F64(at.y))
+    expect is_pressed(tab, tool)
   }
 }
 
