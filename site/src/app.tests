@@ -639,6 +639,7 @@ test "the help explains the game, and closes again" {
   expect tab.has_text(css("dialog"), "no player, voice or ribbon crosses")
   expect tab.has_text(css("dialog"), "L draws a line down the middle, and Backspace rubs out")
   expect tab.has_text(css("dialog"), "press R to give them the nearest ribbon")
+  expect tab.has_text(css("dialog"), "Dragging a player needs Pick")
   expect not tab.has_text(css("dialog"), "new partners")
   tab.click("Play")
   expect tab.count(css("dialog")) == 0
@@ -1959,6 +1960,48 @@ test "a drag goes on leading through R and 4, and Chase is the tool from the nex
   start_drag(tab, 120, 290, 90, 260)
   wait(1.5s)
   expect player_on_card(tab) == picked and not has_ring_at(tab, 90, 260)
+}
+
+test "a press with Pick that's lifted after a key has chosen another tool picks, and doesn't shout" {
+  set_time_limit(20m)
+  tab = open_playground()
+  wait(100ms)
+  tab.click("Pick")
+  (x, y) = start_of(146)
+  press_at(tab, x, y)
+  tab.press("5")
+  wait(100ms)
+  spot = shout_spot(tab)
+  tab.pointer_up()
+  wait(300ms)
+  expect player_on_card(tab) == 146 and shout_spot(tab) == spot
+}
+
+// After each ending, they run back toward the cloud.
+test "cancelling, pinching and Esc each end a lead, after a key has chosen another tool too" {
+  set_time_limit(20m)
+  tab = open_holding_player()
+  tab.pointer_up()
+  tab.finger_down(css("canvas"), 130, 150, finger: 1)
+  tab.finger_move(css("canvas"), 110, 150, finger: 1)
+  tab.press("5")
+  wait(700ms)
+  expect has_ring_at(tab, 110, 150)
+
+  match each("cancel", "pinch", "escape") {
+    "cancel" => tab.cancel_touch()
+    "pinch" => {
+      tab.finger_down(css("canvas"), 200, 150, finger: 2)
+      tab.finger_move(css("canvas"), 190, 150, finger: 2)
+    }
+    else => {
+      tab.press("escape")
+      tab.finger_move(css("canvas"), 110, 151, finger: 1)
+    }
+  }
+
+  wait(600ms)
+  expect not has_ring_at(tab, 110, 150)
 }
 
 // ## A change in the window's size

@@ -108,7 +108,8 @@ pub view Help() {
       </p>
       <p>
         "Pick a player and press R to give them the nearest ribbon on their side of any lines. Then "
-        "drag them to lead a Chase about."
+        "drag them to lead a Chase about. Dragging a player needs Pick, but once you have hold of "
+        "them you can shout by pressing 1 to 5."
       </p>
       <p>
         "Chalk lines keep different games side by side, since no player, voice or ribbon crosses "

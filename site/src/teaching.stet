@@ -106,6 +106,9 @@ var pointers = gestures.Pointers.new()
 // Fingers don't lift together, so a pinch lasts until the next press of a single one.
 var is_pinch = false
 
+// A press with the picking tool goes on picking or leading, whichever tool is chosen meanwhile.
+var is_picking = false
+
 fn fraction_of(x: F64, y: F64, event: PointerEvent) -> Vec2 {
   vec2(F32(x / max(event.width, 1)), F32(y / max(event.height, 1)))
 }
@@ -114,6 +117,7 @@ pub fn press(event: PointerEvent) {
   if event.button != 0 { return }
   @pointers.press(event)
   @is_pinch = @pointers.count() > 1
+  @is_picking = @tool == :pick and not @is_pinch
   put_down_chalk()
   if @is_pinch { return }
 
@@ -131,7 +135,9 @@ pub fn move(event: PointerEvent) {
     return
   }
 
-  if @tool != :pick or @is_pinch {
+  // P turns a drag that began with another tool into a lead.
+  if @tool == :pick and not @is_pinch { @is_picking = true }
+  if not @is_picking {
     game.lead_to(none)
     game.move_view(motion, event.width, event.height)
     return
@@ -148,7 +154,9 @@ pub fn move(event: PointerEvent) {
 pub fn lift(event: PointerEvent) {
   game.lead_to(none)
   (at, is_tap) = (fraction_of(event.x, event.y, event), @pointers.lift(event))
-  if is_tap {
+  if is_tap and @is_picking {
+    join_in(:choose(:in_window(at)))
+  } else if is_tap {
     use_tool(:in_window(at))
   } else if @pointers.count() > 0 {
     return
