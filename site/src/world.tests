@@ -133,6 +133,18 @@ test "a shout goes on spreading after a newer one that nobody hears" {
   expect followers(world, :midway) == 100_000
 }
 
+// The first shout is just outside the cloud, so the teacher's voice takes a moment to reach anyone.
+test "a shout that nobody hears cuts off the teacher's last, if that hasn't reached anyone" {
+  set_time_limit(5m)
+  is_cut_off = each(false, true)
+  var world = World()
+  world.shout(:midway, vec2(-150, -60))
+  play(edit world, 0.3)
+  if is_cut_off { world.shout(:midway, vec2(-187, 69)) }
+  play(edit world, 3)
+  expect (followers(world, :midway) == 0) == is_cut_off
+}
+
 test "a shout that nobody is near enough to hear changes nothing" {
   set_time_limit(5m)
   var world = World()
