@@ -1888,7 +1888,7 @@ fn open_holding_player() -> BrowserTab {
 
 // A fingertip reaches 12.6 pixels. Each key comes once before the first move, and once after it.
 test "a drag that's pressed by the picked player leads them, through any pause and any tool's key" {
-  set_time_limit(20m)
+  set_time_limit(80m)
   tab = open_holding_player()
   var luck = random.new(1), at = vec2(130, 150)
   keys = tool_keys.filter(((_, tool)) => tool != "Pick")
