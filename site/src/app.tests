@@ -1,44 +1,27 @@
 import random
 import shading { vec2 }
-import test_tabs {
-  BoundingBox, BrowserTab, TestColor, becomes_true, css, open_blank_tab, open_tab, role, wait,
-}
+import test_tabs { BoundingBox, BrowserTab, TestColor, becomes_true, css, open_tab, role, wait }
 import ./lag { Lag }
+import ./page_tests/controls {
+  View, drag_upright, fumble_a_pinch, measure_view, pick_at_start, pick_someone, press_at,
+  repeat_key, start_drag, tap, tool_keys, zoom_to_empty_corner,
+}
+import ./page_tests/pixels {
+  colors_around, draw_frames, has_ring_at, is_asphalt, is_hider, is_ribbon, is_ring_around,
+  is_wanderer, is_white, scattered_colors, shows_line_at, shows_ring_near,
+}
+import ./page_tests/tabs {
+  SlowGpu, button_labels, followers, has_card, is_pressed, is_within, notices, open_playground,
+  open_with_chalk, player_on_card, says_has_ribbon, shout_spot, shows_top_of_help, snatches_shown,
+  start_of, state_of, window_of, words_shown,
+}
 import ./picking
 import ./ribbons
 import ./roster
-import ./strolling
 import ./shouts
 import ./words { name_of }
 
 with test_tabs
-
-// The GPU is run in software, so the window is small and nothing is drawn until a test looks. At
-// this size a meter is 1.6 pixels, and the playground's center is at (320, 190).
-fn open_playground(has_touch_screen: Bool = false) -> BrowserTab {
-  set_up = open_blank_tab()
-  if has_touch_screen { set_up.add_touch_screen() }
-  set_up.add_gpu()
-  set_up.resize(640, 400)
-  set_up.set_frame_rate(10)
-  set_up.set_gpu_drawing(false)
-  set_up.visit("/")
-  set_up
-}
-
-fn draw_frames(tab: BrowserTab, count: Int) {
-  tab.set_gpu_drawing(true)
-  wait(100ms * count)
-}
-
-// The colors of a small square of pixels, since any one of them may fall between the players.
-fn colors_around(tab: BrowserTab, x: F64, y: F64) -> List<TestColor> {
-  List.filled_by(25, k => tab.color_at(css("canvas"), x + F64(k % 5 - 2), y + F64(k / 5 - 2)))
-}
-
-fn is_asphalt(color: TestColor) -> Bool { 10 < color.r <= color.g <= color.b < 60 }
-
-fn is_wanderer(color: TestColor) -> Bool { color.b > 80 and color.b > color.g }
 
 test "a cloud of players drifts over the asphalt" {
   set_time_limit(20m)
@@ -60,17 +43,6 @@ test "chalk builds up under the crowd, and nowhere else" {
   draw_frames(tab, 8)
   expect brightness_around(tab, 320, 190) > at_first + 5
   expect colors_around(tab, 70, 35).all(is_asphalt)
-}
-
-fn tap(tab: BrowserTab, x: F64, y: F64) {
-  tab.point_at(css("canvas"), x, y)
-  tab.pointer_down()
-  tab.pointer_up()
-}
-
-// The numbers on the rules' buttons.
-fn followers(tab: BrowserTab) -> List<Int> {
-  tab.texts(css(".followers")).map(text => text.replace(",", "").to_int() else -1)
 }
 
 fn is_midway(color: TestColor) -> Bool { color.g > 70 and color.g > Int(color.r) + 20 }
@@ -96,15 +68,6 @@ test "a tap shouts the chosen rule, and those nearby change color" {
   expect 5000 < counted[1] < 50_000 and counted[1] + counted[4] == 100_000
 }
 
-// The halo round a holder is pale, so only the silk is this red.
-fn is_ribbon(color: TestColor) -> Bool { color.r > 180 and color.g < Int(color.r) - 70 }
-
-// Where a player starts, in the window.
-fn start_of(player: roster.PlayerId) -> (F64, F64) {
-  at = strolling.place_in_cloud(player, 0) * 1.6
-  (320 + F64(at.x), 190 + F64(at.y))
-}
-
 test "each ribbon is drawn at its holder" {
   set_time_limit(20m)
   tab = open_playground()
@@ -118,8 +81,6 @@ test "each ribbon is drawn at its holder" {
 }
 
 fn is_lit(color: TestColor) -> Bool { color.r > 90 and color.r > Int(color.b) + 25 }
-
-fn is_white(color: TestColor) -> Bool { min(color.r, min(color.g, color.b)) > 215 }
 
 // Before any shout, a player who isn't a captain is only picked by those who are younger.
 fn count_dependents(chosen: roster.PlayerId) -> Int {
@@ -291,10 +252,6 @@ test "the page shouts by itself until the person does, and a key shouts too" {
   expect tab.attribute("Shout automatically", "aria-pressed") == "false"
 }
 
-fn snatches_shown(tab: BrowserTab) -> Int {
-  tab.texts(css(".handovers"))[0].words().list()[3].to_int() else panic("there's no count")
-}
-
 // The other tests of snatching run on the CPU. Each holder hears in 0.7 to 2 seconds, and then has
 // a head start of three.
 test "ribbons are snatched on the GPU too, and the count goes on after another rule is shouted" {
@@ -321,8 +278,6 @@ const cries: List<Text> = [
   "Make a triangle with your two!", "Chase a ribbon!", "Wander about!",
 ]
 
-fn words_shown(tab: BrowserTab) -> List<Text> { tab.texts(css(".bubble")) }
-
 // A frame is a tenth of a second of the game at most, so with one a second the crowd is slow. The
 // teacher's voice has then gone under 4 meters by the first count.
 test "the lessons take each rule in turn, each from a new place where a player stands" {
@@ -340,17 +295,6 @@ test "the lessons take each rule in turn, each from a new place where a player s
     expect spots.add((x.to_int_clamped(0, 640), y.to_int_clamped(0, 400)))
     if spots.size < 5 { wait(22s) }
   }
-}
-
-fn zoom_to_empty_corner(tab: BrowserTab) {
-  for _ in 0..2 { tab.press("+") }
-  for _ in 0..15 {
-    tab.press("left")
-    tab.press("up")
-  }
-
-  for _ in 0..3 { tab.press("+") }
-  expect tab.is_disabled("Zoom in")
 }
 
 test "a lesson is shouted in the crowd, though the window shows nobody" {
@@ -404,39 +348,6 @@ fn shows_teacher(tab: BrowserTab) -> Bool {
   false
 }
 
-// The chosen player's ring is 6.3 pixels in radius, which is larger than their partners' rings.
-fn is_ring_around(tab: BrowserTab, x: F64, y: F64) -> Bool {
-  for k in 0..12 {
-    out = shading.direction(F32(k) * 0.5236) * 6.3
-    color = tab.color_at(css("canvas"), x + F64(out.x), y + F64(out.y))
-    if min(color.r, min(color.g, color.b)) < 130 { return false }
-  }
-
-  true
-}
-
-fn shows_ring_near(tab: BrowserTab, x: F64, y: F64) -> Bool {
-  for k in 0..31 * 31 {
-    if is_ring_around(tab, x + F64(k % 31 - 15), y + F64(k / 31 - 15)) { return true }
-  }
-
-  false
-}
-
-fn player_on_card(tab: BrowserTab) -> roster.PlayerId {
-  number = tab.texts(css(".player-card h2 small"))[0].replace("no.", "").replace(",", "")
-  u32((number.trim().to_int() else panic("the card has no number")) - 1)
-}
-
-fn is_hider(color: TestColor) -> Bool { color.r > 150 and color.r > color.b + 40 }
-
-fn scattered_colors(tab: BrowserTab) -> List<TestColor> {
-  List.filled_by(
-    150,
-    k => tab.color_at(css("canvas"), F64(20 + k % 15 * 41), F64(40 + k / 15 * 29)),
-  )
-}
-
 // The key comes straight after the zoom, with no frame in between.
 test "zoomed in, a number key shouts from inside the window" {
   set_time_limit(20m)
@@ -484,12 +395,6 @@ test "with nobody in the window, the keys act elsewhere in the crowd, and the vi
   expect followers(tab)[1] > 0
   expect tab.count(css(".player-card")) == 1
   expect scattered_colors(tab) == before
-}
-
-type SlowGpu {}
-
-SlowGpu is Lag {
-  fn added_ms(self) -> u16 { 1000 }
 }
 
 test "keys that are pressed while one waits for the GPU act once each, in order"
@@ -645,18 +550,6 @@ test "the help explains the game, and closes again" {
   expect tab.count(css("dialog")) == 0
 }
 
-fn is_within(inner: BoundingBox, outer: BoundingBox) -> Bool {
-  outer.x <= inner.x <= outer.x + outer.width - inner.width
-    and outer.y <= inner.y <= outer.y + outer.height - inner.height
-}
-
-fn shows_top_of_help(tab: BrowserTab) -> Bool {
-  wait(500ms)
-  frame = tab.bounding_box(css("dialog"))
-  is_within(tab.bounding_box(css("dialog h2")), frame)
-    and is_within(tab.bounding_box(css("dialog h2 + p")), frame)
-}
-
 test "the help opens at its top, in any window and however it was left, and Play and Esc close it" {
   set_time_limit(5m)
   tab = open_tab("/")
@@ -685,8 +578,6 @@ fn open_with_card(width: Int, height: Int) -> BrowserTab {
   tab.click("Hide")
   tab
 }
-
-fn window_of(tab: BrowserTab) -> BoundingBox { tab.bounding_box(css("canvas")) }
 
 test "words that are shouted just under the corner buttons or the card are clear of both" {
   set_time_limit(20m)
@@ -787,34 +678,6 @@ test "the words give way to the help" {
   expect tab.count(css(".bubble")) == 1
 }
 
-// How close the view is, and which pixel of the whole playground is in the middle of the window.
-data View { scale: Int, x: F64 = 320, y: F64 = 200 }
-
-// Where in the window the teacher stands, going by their words.
-fn shout_spot(tab: BrowserTab) -> (F64, F64) {
-  words = tab.bounding_box(css(".bubble"))
-  is_above = tab.attribute(css("#words"), "data-side") == "top"
-  y = if is_above { words.y + words.height + 22 } else { words.y - 22 }
-  ((words.x + words.width / 2).round(), y.round())
-}
-
-// This shouts in the middle of the window, zooms out step by step, and sees where the words have
-// gone. It presses no keys, and leaves the whole playground showing.
-fn measure_view(tab: BrowserTab) -> View {
-  tab.click("Wander")
-  tap(tab, 320, 200)
-  wait(300ms)
-  var scale = 1
-  while tab.is_enabled("Zoom out") {
-    tab.click("Zoom out")
-    scale *= 2
-  }
-
-  wait(300ms)
-  (x, y) = shout_spot(tab)
-  View { scale, x, y }
-}
-
 // The words of a shout at this place will show how the view moves.
 fn open_with_shout_at(x: F64, y: F64) -> BrowserTab {
   tab = open_playground()
@@ -875,32 +738,6 @@ test "a pinch keeps the picked player, though one finger lifts first and the oth
   expect shout_spot(tab) == (240 + 60 * 2 + 2, 170 + 50 * 2)
 }
 
-// Two fingers come down. Then up to three slide, lift and come down again, never all off at once.
-fn fumble_a_pinch(tab: BrowserTab, seed: u8) {
-  var luck = random.new(seed), down = Set.of([1, 2])
-  for finger in down {
-    tab.finger_down(css("canvas"), F64(finger * 100), 200, finger: finger)
-  }
-
-  for _ in 0..luck.below(9) {
-    (finger, x, y) = (1 + luck.below(3), F64(50 + luck.below(250)), F64(100 + luck.below(200)))
-    if down.add(finger) {
-      tab.finger_down(css("canvas"), x, y, finger: finger)
-    } else if down.size > 1 and luck.below(2) == 0 {
-      _ = down.swap_remove(finger)
-      tab.finger_up(finger: finger)
-    } else {
-      tab.finger_move(css("canvas"), x, y, finger: finger)
-    }
-  }
-
-  if luck.below(4) == 0 {
-    tab.cancel_touch()
-  } else {
-    for finger in down { tab.finger_up(finger: finger) }
-  }
-}
-
 // There's no GPU here, but a shout or a pick would still stop the lessons. A tab that takes touches
 // is slow to open, so the pinches share one.
 test "once two fingers are down, nothing shouts or picks until all have lifted" {
@@ -946,10 +783,6 @@ test "time slows as the view closes in" {
   tap(tab, 320, 200)
   wait(time)
   expect 6000 < followers(tab)[1] < 15_000
-}
-
-fn is_pressed(tab: BrowserTab, label: Str) -> Bool {
-  tab.attribute(role(:button, label), "aria-pressed") == "true"
 }
 
 test "the view's keys work after the help has been opened by its button" {
@@ -1043,11 +876,6 @@ test "with Ctrl or Cmd, the view's keys are left to the browser" {
   expect tab.is_enabled("Zoom out")
 }
 
-const button_labels: List<Text> = [
-  "Shout automatically", "How to play", "Zoom in", "Zoom out", "Show all", "Hide", "Midway",
-  "Triangle", "Chase", "Wander", "Pick", "Line", "Give them a ribbon", "Let them go",
-]
-
 const card_labels: List<Text> = ["Give them a ribbon", "Let them go"]
 
 type Touch = click | focus | hover
@@ -1064,26 +892,6 @@ fn touch_button(tab: BrowserTab, label: Str, touch: Touch) {
 
   if tab.count(css("dialog")) == 1 { tab.click("Play") }
   wait(500ms)
-}
-
-fn has_card(tab: BrowserTab) -> Bool { tab.count(css(".player-card")) == 1 }
-
-fn pick_someone(tab: BrowserTab) {
-  tab.press("p")
-  expect becomes_true(1s, () => has_card(tab))
-}
-
-// What moving the view has to leave alone.
-data PageState { pressed: List<Bool>, focused: List<Bool>, card: List<Text>, followers: List<Int> }
-
-fn state_of(tab: BrowserTab) -> PageState {
-  selectors = button_labels.map(label => "button[aria-label='{label}']") + ["button.give"]
-  PageState {
-    pressed: selectors.map(button => tab.count(css("{button}[aria-pressed=true]")) == 1),
-    focused: selectors.map(button => tab.count(css("{button}:focus")) == 1),
-    card: tab.texts(css(".player-card h2")),
-    followers: followers(tab),
-  }
 }
 
 test "after any button, each of the view's keys makes one step and does nothing else" {
@@ -1151,11 +959,6 @@ test "after any button, Esc lets the player go" {
   }
 }
 
-const tool_keys: List<(Text, Text)> = [
-  ("1", "Hide"), ("2", "Midway"), ("3", "Triangle"), ("4", "Chase"), ("5", "Wander"), ("p", "Pick"),
-  ("l", "Line"),
-]
-
 // There's no GPU here, and so no card. Esc and R need one, and have tests of their own.
 test "after any button, the other keys in the help's list work" {
   set_time_limit(5m)
@@ -1181,13 +984,6 @@ test "after any button, the other keys in the help's list work" {
     touch_button(tab, label, touch)
     tab.press("?")
     tab.click("Play")
-  }
-}
-
-fn repeat_key(tab: BrowserTab, key: Str, times: Int) {
-  for _ in 0..times {
-    tab.key_repeat(key)
-    wait(200ms)
   }
 }
 
@@ -1278,15 +1074,6 @@ test "a browser with no GPU is told so" {
 }
 
 // ## Chalk lines
-
-fn is_black(color: TestColor) -> Bool { max(color.r, max(color.g, color.b)) < 12 }
-
-// Nothing else is white with a black edge, apart from the picked player's marks.
-fn shows_line_at(tab: BrowserTab, x: F64, y: F64) -> Bool {
-  is_white(tab.color_at(css("canvas"), x, y)) and colors_around(tab, x, y).any(is_black)
-}
-
-fn notices(tab: BrowserTab) -> List<Text> { tab.texts(css(".toast")) }
 
 test "L draws one line from fence to fence, says why it won't draw another, and Backspace rubs it out" {
   set_time_limit(20m)
@@ -1407,24 +1194,6 @@ test "the game starts again with no lines after the GPU is lost, though one was 
   tab.press("l")
   draw_frames(tab, 1)
   expect shows_line_at(tab, 320, 190) and notices(tab).is_empty()
-}
-
-fn open_with_chalk() -> BrowserTab {
-  tab = open_playground()
-  wait(100ms)
-  tab.click("Line")
-  tab
-}
-
-fn start_drag(tab: BrowserTab, x: F64, y: F64, to_x: F64, to_y: F64) {
-  tab.point_at(css("canvas"), x, y)
-  tab.pointer_down()
-  tab.point_at(css("canvas"), to_x, to_y)
-}
-
-fn drag_upright(tab: BrowserTab, x: F64) {
-  start_drag(tab, x, 100, x, 150)
-  tab.pointer_up()
 }
 
 // Which of these columns of pixels have a line, or the dashes of one.
@@ -1564,19 +1333,6 @@ test "a ribbon doesn't trail over a line" {
 }
 
 // ## Giving a ribbon
-
-fn says_has_ribbon(tab: BrowserTab) -> Bool {
-  tab.has_text(css(".player-card"), "They have a ribbon.")
-}
-
-// The player has to be the eldest within a fingertip of where they started, and still near there.
-fn pick_at_start(tab: BrowserTab, player: roster.PlayerId) {
-  tab.click("Pick")
-  (x, y) = start_of(player)
-  tap(tab, x, y)
-  wait(300ms)
-  expect player_on_card(tab) == player
-}
 
 // The player may have drifted a little from where they started, and a ribbon may trail any way.
 fn shows_ribbon_at(tab: BrowserTab, player: roster.PlayerId) -> Bool {
@@ -1819,18 +1575,6 @@ fn open_with_runner() -> BrowserTab {
   wait(1.2s)
   expect player_on_card(tab) == yuki
   tab
-}
-
-// This leaves the drawing off again.
-fn has_ring_at(tab: BrowserTab, x: F64, y: F64) -> Bool {
-  draw_frames(tab, 1)
-  tab.set_gpu_drawing(false)
-  is_ring_around(tab, x, y)
-}
-
-fn press_at(tab: BrowserTab, x: F64, y: F64) {
-  tab.point_at(css("canvas"), x, y)
-  tab.pointer_down()
 }
 
 // The game is slow to set up, so each later press is where the last drag has just let them go.
