@@ -3,8 +3,9 @@ import shading { vec2 }
 import test_tabs { BoundingBox, BrowserTab, TestColor, becomes_true, css, open_tab, role, wait }
 import ./lag { Lag }
 import ./page_tests/controls {
-  View, drag_upright, fumble_a_pinch, measure_view, pick_at_start, pick_someone, press_at,
-  repeat_key, start_drag, tap, tool_keys, zoom_to_empty_corner,
+  View, drag, drag_upright, fumble_a_pinch, lift_both_fingers, measure_view, move_to, pick_at_start,
+  pick_from_close_up, pick_someone, press_at, press_keys, put_finger, repeat_key, slide_finger,
+  spread_fingers, tap, tool_keys, zoom_to_empty_corner,
 }
 import ./page_tests/pixels {
   colors_around, draw_frames, has_ring_at, is_asphalt, is_hider, is_ribbon, is_ring_around,
@@ -129,9 +130,8 @@ test "a player can be dragged into an empty corner, and leaves a dusty chalk lin
   wait(100ms)
   tab.click("Pick")
   (x, y) = start_of(146)
-  tab.point_at(css("canvas"), x, y)
-  tab.pointer_down()
-  tab.point_at(css("canvas"), 70, 40)
+  press_at(tab, x, y)
+  move_to(tab, 70, 40)
   wait(3s)
   draw_frames(tab, 1)
   expect colors_around(tab, 64, 40).any(is_white)
@@ -139,7 +139,7 @@ test "a player can be dragged into an empty corner, and leaves a dusty chalk lin
   (bare_beside, bare_away) = (redness_down(tab, 66), redness_down(tab, 48))
 
   // The player runs straight down, and their ring goes with them.
-  tab.point_at(css("canvas"), 70, 120)
+  move_to(tab, 70, 120)
   draw_frames(tab, 8)
   expect not colors_around(tab, 64, 40).any(is_white)
   expect colors_around(tab, 70, 65).any(color => color.r > color.b)
@@ -161,9 +161,8 @@ test "a drag from the picked player takes them, though someone older stands besi
   expect picked == 531
 
   (x, y) = start_of(picked)
-  tab.point_at(css("canvas"), x, y)
-  tab.pointer_down()
-  tab.point_at(css("canvas"), 70, 40)
+  press_at(tab, x, y)
+  move_to(tab, 70, 40)
   wait(3s)
   expect player_on_card(tab) == picked
   draw_frames(tab, 1)
@@ -219,7 +218,8 @@ test "on the GPU too, a Hide makes the other form after a tap that misses the cr
   set_time_limit(20m)
   tab = open_playground()
   wait(100ms)
-  for key in "+ + + + + p 0 1".words() { tab.press(key) }  // From afar, P picks one of the eldest.
+  pick_from_close_up(tab)
+  press_keys(tab, "0 1")
   expect becomes_true(
     20s,
     () => followers(tab)[0] > 60_000 and tab.has_text(css(".secret"), "Hides"),
@@ -406,7 +406,7 @@ test "keys that are pressed while one waits for the GPU act once each, in order"
   wait(500ms)
   expect words_shown(tab).is_empty()
 
-  for key in ["4", "3"] { tab.press(key) }
+  press_keys(tab, "4 3")
   wait(1s)
   expect words_shown(tab) == ["Stand midway between your two!"]
   wait(1s)
@@ -463,11 +463,7 @@ fn make_move(tab: BrowserTab, view_move: ViewMove) {
     :key(name) => tab.press(name)
     :button(label) => tab.click(label)
     :wheel => tab.scroll_by(css("canvas"), 0, -100)
-    :drag => {
-      tab.pointer_down()
-      tab.point_at(css("canvas"), 300, 150)
-      tab.pointer_up()
-    }
+    :drag => drag(tab, 400, 240, 300, 150)
   }
 }
 
@@ -478,7 +474,7 @@ test "a tap that waits behind a key shouts on the same ground, however the view 
   wait(300ms)
   keys = ["-", "0", "left", "down"].map(name => ViewMove.key(name))
   for view_move in keys + [:button("Zoom in"), :wheel, :drag] {
-    for key in ["+", "5"] { tab.press(key) }
+    press_keys(tab, "+ 5")
     wait(300ms)
     tap(tab, 400, 240)
     make_move(tab, view_move)
@@ -497,8 +493,7 @@ test "a tap or a drag that waits behind a key picks who was under it, though the
   tab.press("p")
   wait(300ms)
   (x, y) = start_of(146)
-  tab.point_at(css("canvas"), x, y)
-  if each(false, true) { make_move(tab, :drag) } else { tap(tab, x, y) }
+  if each(false, true) { drag(tab, x, y, 300, 150) } else { tap(tab, x, y) }
   tab.press("+")
   wait(1.5s)
   expect player_on_card(tab) == 146
@@ -709,11 +704,8 @@ test "a pinch zooms about the fingers, and neither shouts nor picks" {
   set_time_limit(20m)
   tab = open_with_shout_at(300, 220)
   tab.click(each("Midway", "Pick"))
-  tab.finger_down(css("canvas"), 200, 170, finger: 1)
-  tab.finger_down(css("canvas"), 280, 170, finger: 2)
-  tab.finger_move(css("canvas"), 160, 170, finger: 1)
-  tab.finger_move(css("canvas"), 320, 170, finger: 2)
-  for finger in [1, 2] { tab.finger_up(finger: finger) }
+  spread_fingers(tab, from: (200, 280), to: (160, 320), y: 170)
+  lift_both_fingers(tab)
   wait(500ms)
   expect shout_spot(tab) == (240 + 60 * 2, 170 + 50 * 2)
   expect followers(tab)[1] == 0 and not has_card(tab)
@@ -724,12 +716,9 @@ test "a pinch keeps the picked player, though one finger lifts first and the oth
   tab = open_with_shout_at(300, 220)
   pick_someone(tab)
   picked = player_on_card(tab)
-  tab.finger_down(css("canvas"), 200, 170, finger: 1)
-  tab.finger_down(css("canvas"), 280, 170, finger: 2)
-  tab.finger_move(css("canvas"), 160, 170, finger: 1)
-  tab.finger_move(css("canvas"), 320, 170, finger: 2)
+  spread_fingers(tab, from: (200, 280), to: (160, 320), y: 170)
   tab.finger_up(finger: 1)
-  tab.finger_move(css("canvas"), 322, 170, finger: 2)
+  slide_finger(tab, 322, 170, finger: 2)
   tab.finger_up(finger: 2)
   wait(500ms)
   expect player_on_card(tab) == picked
@@ -750,8 +739,8 @@ test "once two fingers are down, nothing shouts or picks until all have lifted" 
     expect is_pressed(tab, "Shout automatically")
 
     // The next finger drags a player, or taps.
-    tab.finger_down(css("canvas"), 100, 200)
-    if tool == "Pick" { tab.finger_move(css("canvas"), 150, 200) }
+    put_finger(tab, 100, 200)
+    if tool == "Pick" { slide_finger(tab, 150, 200) }
     tab.finger_up()
     expect not is_pressed(tab, "Shout automatically")
     tab.press("a")
@@ -763,10 +752,7 @@ test "a drag carries the ground along, and doesn't shout" {
   tab = open_with_shout_at(320, 200)
   tab.click("Midway")
   tab.press("+")
-  tab.point_at(css("canvas"), 200, 220)
-  tab.pointer_down()
-  tab.point_at(css("canvas"), 250, 250)
-  tab.pointer_up()
+  drag(tab, 200, 220, 250, 250)
   wait(500ms)
   expect shout_spot(tab) == (370, 230) and followers(tab)[1] == 0
 }
@@ -804,7 +790,7 @@ test "the view's keys work after a click on a rule, which stays chosen and keeps
   set_time_limit(20m)
   tab = open_playground()
   tab.click("Midway")
-  for key in ["+", "+", "left"] { tab.press(key) }
+  press_keys(tab, "+ + left")
   expect is_pressed(tab, "Midway") and tab.is_focused("Midway")
   expect measure_view(tab) == View { scale: 4, x: 320 - 64 / 4 }
 }
@@ -840,7 +826,7 @@ test "the view's keys work after Tab, and Space still presses the button" {
     if not tab.is_focused("Triangle") { tab.press("tab") }
   }
 
-  for key in ["+", "right", "space"] { tab.press(key) }
+  press_keys(tab, "+ right space")
   expect is_pressed(tab, "Triangle") and is_pressed(tab, "Shout automatically")
   expect measure_view(tab) == View { scale: 2, x: 320 + 64 / 2 }
 }
@@ -852,7 +838,7 @@ test "while the help is open, the view's keys only scroll it, and a number doesn
   expect shows_top_of_help(tab)
 
   top = tab.bounding_box(css("dialog h2")).y
-  for key in ["+", "2", "down"] { tab.press(key) }
+  press_keys(tab, "+ 2 down")
   expect becomes_true(2s, () => tab.bounding_box(css("dialog h2")).y < top - 10)
 
   tab.press("up")
@@ -911,7 +897,7 @@ test "after any button, each of the view's keys makes one step and does nothing 
     before = state_of(tab)
 
     // The view would end elsewhere if any of these keys made no step, or two.
-    for key in "+ 0 + + + - left left right up down down".words() { tab.press(key) }
+    press_keys(tab, "+ 0 + + + - left left right up down down")
     wait(500ms)
     expect state_of(tab) == before
     expect measure_view(tab) == View { scale: 4, x: 320 - 64 / 4, y: 200 + 40 / 4 }
@@ -1094,7 +1080,7 @@ test "L draws one line from fence to fence, says why it won't draw another, and 
   tab.press("l")
   expect tab.is_visible("That's too close to a line that's already there.")
 
-  for key in ["a", "backspace"] { tab.press(key) }
+  press_keys(tab, "a backspace")
   expect not is_pressed(tab, "Shout automatically")
   draw_frames(tab, 1)
   expect not shows_line_at(tab, 320, 190)
@@ -1143,7 +1129,7 @@ test "a line stays on its ground as the view moves, and is as plain after a minu
   tab = open_playground()
   tab.set_frame_rate(2)
   wait(500ms)
-  for key in "l + + left up a".words() { tab.press(key) }
+  press_keys(tab, "l + + left up a")
   draw_frames(tab, 5)
   expect [20.0, 200.0, 300.0].all(y => shows_line_at(tab, 384, y))
   expect not shows_line_at(tab, 320, 200)
@@ -1231,14 +1217,15 @@ test "a fourth line is refused, a tap rubs out one alone, and so does a held Bac
 test "a drag shows a dashed line through the ground where it began, and lifting draws it" {
   set_time_limit(20m)
   tab = open_with_chalk()
-  start_drag(tab, 300, 100, 300, 150)
+  press_at(tab, 300, 100)
+  move_to(tab, 300, 150)
   draw_frames(tab, 1)
   dashes = List.filled_by(20, k => F64(300 + k)).count(y => shows_line_at(tab, 300, y))
   expect 8 < dashes < 16 and is_pressed(tab, "Shout automatically")
 
   // That ground is now at (280, 0). The drag ends over a button.
   tab.press("+")
-  tab.point_at(css("canvas"), 280, 360)
+  move_to(tab, 280, 360)
   expect lines_among(tab, [280, 300]) == [280]
   tab.pointer_up()
   tab.press("0")
@@ -1251,8 +1238,9 @@ test "a drag that misses the playground is refused, and one that ends where it b
   tab = open_tab("/")
   tab.resize(640, 400)
   tab.click("Line")
-  start_drag(tab, 300, 100, 300, 150)
-  tab.point_at(css("canvas"), 300, 100)
+  press_at(tab, 300, 100)
+  move_to(tab, 300, 150)
+  move_to(tab, 300, 100)
   tab.pointer_up()
   expect notices(tab).is_empty()
 
@@ -1265,12 +1253,12 @@ test "a drag draws nothing if it's cancelled, becomes a pinch, or another tool i
   set_time_limit(20m)
   tab = open_with_chalk()
   for ending in ["cancel", "pinch", "tool"] {
-    tab.finger_down(css("canvas"), 200, 100, finger: 1)
-    tab.finger_move(css("canvas"), 200, 150, finger: 1)
+    put_finger(tab, 200, 100, finger: 1)
+    slide_finger(tab, 200, 150, finger: 1)
     expect lines_among(tab, [200]) == [200]
     match ending {
       "cancel" => tab.cancel_touch()
-      "pinch" => tab.finger_down(css("canvas"), 300, 150, finger: 2)
+      "pinch" => put_finger(tab, 300, 150, finger: 2)
       else => tab.press("p")
     }
 
@@ -1290,8 +1278,8 @@ test "with the Line tool, no pinch draws a line or shouts, however it's fumbled"
   expect is_pressed(tab, "Shout automatically") and notices(tab).is_empty()
 
   tab.press("0")
-  tab.finger_down(css("canvas"), 200, 200)
-  tab.finger_move(css("canvas"), 250, 200)
+  put_finger(tab, 200, 200)
+  slide_finger(tab, 250, 200)
   tab.finger_up()
   expect not is_pressed(tab, "Shout automatically")
 }
@@ -1306,12 +1294,12 @@ test "on the GPU too, a player who's dragged past a sharp corner stops in it" {
     ((400.0, 0.0), (x - 30, 12.0)),
     ((x - 30, -12.0), (x - 30, 12.0)),
   ] {
-    start_drag(tab, one.0, y + one.1, other.0, y + other.1)
-    tab.pointer_up()
+    drag(tab, one.0, y + one.1, other.0, y + other.1)
   }
 
   tab.click("Pick")
-  start_drag(tab, x, y, 630, y)
+  press_at(tab, x, y)
+  move_to(tab, 630, y)
   wait(3s)
   expect player_on_card(tab) == 146
   draw_frames(tab, 1)
@@ -1386,7 +1374,8 @@ test "on the GPU too, a gift isn't counted, and the card stops telling of it onc
   wait(300ms)
   expect snatches_shown(tab) == 0
 
-  start_drag(tab, 320, 190, 60, 350)
+  press_at(tab, 320, 190)
+  move_to(tab, 60, 350)
   wait(300ms)
   expect tab.has_text(css(".secret"), "Chases") and not says_has_ribbon(tab)
   tab.press_in("Give them a ribbon", "enter")
@@ -1432,13 +1421,14 @@ fn expect_whole_card(tab: BrowserTab) {
   }
 }
 
-// From close up, P picks a young player, whose number is long.
+// A young player has a long number.
 test "on a phone the card is whole, with a ribbon and without, and its button keeps the focus" {
   set_time_limit(20m)
   tab = open_playground()
   tab.resize(390, 760)
   wait(100ms)
-  for key in "+ + + + + p 0".words() { tab.press(key) }
+  pick_from_close_up(tab)
+  tab.press("0")
   wait(400ms)
   expect player_on_card(tab) > 10_000 and not says_has_ribbon(tab)
   expect_whole_card(tab)
@@ -1470,7 +1460,7 @@ test "R gives a ribbon for good, and leaves the player, the view, the tool and t
   wait(100ms)
   pick_at_start(tab, 146)
   wait(1s)
-  for key in ["+", "left"] { tab.press(key) }
+  press_keys(tab, "+ left")
   tab.click("Midway")
   for _ in 0..2 {
     (before, dependents) = (state_of(tab), tab.texts(css(".dependents")))
@@ -1532,7 +1522,7 @@ test "R gives nothing with Ctrl or Cmd, or while the help is open" {
   tab = open_playground()
   wait(100ms)
   pick_at_start(tab, 146)
-  for key in ["ctrl+r", "meta+r", "?", "r", "escape"] { tab.press(key) }
+  press_keys(tab, "ctrl+r meta+r ? r escape")
   wait(500ms)
   expect player_on_card(tab) == 146 and not says_has_ribbon(tab)
 
@@ -1547,12 +1537,13 @@ test "R takes its turn after a P that waits for the GPU, whether or not someone 
   tab = open_playground()
   wait(100ms)
   if each(true, false) { pick_at_start(tab, 146) }
-  for key in "+ + + + + p r".words() { tab.press(key) }
+  pick_from_close_up(tab)
+  tab.press("r")
   wait(1.5s)
   picked = player_on_card(tab)
   expect picked != 146 and not ribbons.Ribbons().holders.has(picked) and says_has_ribbon(tab)
 
-  for key in "left left left left r p".words() { tab.press(key) }
+  press_keys(tab, "left left left left r p")
   wait(1.5s)
   expect player_on_card(tab) != picked and not says_has_ribbon(tab)
 }
@@ -1586,15 +1577,15 @@ test "a drag that's pressed on a running player takes them after a pause, by mou
     press_at(tab, x, y)
     wait(pause)
     (x, y) = (to_x, to_y)
-    tab.point_at(css("canvas"), x, y)
+    move_to(tab, x, y)
     wait(2.2s)
     expect player_on_card(tab) == yuki and has_ring_at(tab, x, y)
     tab.pointer_up()
   }
 
-  tab.finger_down(css("canvas"), x, y)
+  put_finger(tab, x, y)
   wait(500ms)
-  tab.finger_move(css("canvas"), 240, 160)
+  slide_finger(tab, 240, 160)
   wait(1.5s)
   expect player_on_card(tab) == yuki and has_ring_at(tab, 240, 160)
 }
@@ -1602,18 +1593,15 @@ test "a drag that's pressed on a running player takes them after a pause, by mou
 test "a press on the picked player that becomes a pinch leads nobody, and a drag elsewhere takes another" {
   set_time_limit(20m)
   tab = open_with_runner()
-  tab.finger_down(css("canvas"), 279, 191, finger: 1)
-  wait(300ms)
-  tab.finger_down(css("canvas"), 339, 191, finger: 2)
-  tab.finger_move(css("canvas"), 249, 191, finger: 1)
-  tab.finger_move(css("canvas"), 369, 191, finger: 2)
+  spread_fingers(tab, from: (279, 339), to: (249, 369), y: 191, pause: 300ms)
   wait(1s)
   expect tab.is_enabled("Zoom out") and player_on_card(tab) == yuki
   expect not [249.0, 309.0, 369.0].any(x => has_ring_at(tab, x, 191))
 
-  for finger in [1, 2] { tab.finger_up(finger: finger) }
+  lift_both_fingers(tab)
   tab.press("0")
-  start_drag(tab, 500, 120, 480, 140)
+  press_at(tab, 500, 120)
+  move_to(tab, 480, 140)
   wait(2s)
   expect player_on_card(tab) != yuki and has_ring_at(tab, 480, 140)
 }
@@ -1624,7 +1612,8 @@ fn open_holding_player() -> BrowserTab {
   tab = open_playground()
   wait(100ms)
   tab.click("Pick")
-  start_drag(tab, 299, 77, 130, 150)
+  press_at(tab, 299, 77)
+  move_to(tab, 130, 150)
   wait(2s)
   expect player_on_card(tab) == 531
   tab
@@ -1643,13 +1632,13 @@ test "a drag that's pressed by the picked player leads them, through any pause a
     press_at(tab, F64(pressed.x), F64(pressed.y))
     wait(100ms * luck.below(12))
     tab.press(early_key)
-    tab.point_at(css("canvas"), 200, 170)
+    move_to(tab, 200, 170)
     wait(100ms)
 
     (late_key, tool) = keys[(k + 1) % keys.size]
     tab.press(late_key)
     at = vec2(F32(160 + luck.below(40)), if at.y > 170 { 130 } else { 210 })
-    tab.point_at(css("canvas"), F64(at.x), F64(at.y))
+    move_to(tab, F64(at.x), F64(at.y))
     wait(1.5s)
     expect player_on_card(tab) == 531 and has_ring_at(tab, F64(at.x), F64(at.y))
     expect is_pressed(tab, tool)
@@ -1661,13 +1650,14 @@ test "a press that waits behind a key goes by where the picked player was drawn"
     with Lag = SlowGpu {} {
   set_time_limit(20m)
   tab = open_holding_player()
-  tab.point_at(css("canvas"), 400, 150)
+  move_to(tab, 400, 150)
   wait(300ms)
   tab.pointer_up()
   tab.press("5")
   tab.click("Pick")
   wait(300ms)
-  start_drag(tab, 173 - 10, 150, 130, 150)
+  press_at(tab, 173 - 10, 150)
+  move_to(tab, 130, 150)
   wait(2.5s)
   expect player_on_card(tab) == 531 and has_ring_at(tab, 130, 150)
 }
@@ -1681,14 +1671,15 @@ test "a drag goes on leading through R and 4, and Chase is the tool from the nex
   wait(300ms)
   picked = player_on_card(tab)
   (x, y) = start_of(picked)
-  start_drag(tab, x, y, 250, 200)
+  press_at(tab, x, y)
+  move_to(tab, 250, 200)
   wait(300ms)
-  for key in ["r", "4"] { tab.press(key) }
+  press_keys(tab, "r 4")
   wait(200ms)
   expect words_shown(tab) == ["Chase a ribbon!"] and is_pressed(tab, "Chase")
 
   spot = shout_spot(tab)
-  tab.point_at(css("canvas"), 120, 290)
+  move_to(tab, 120, 290)
   wait(1.8s)
   expect player_on_card(tab) == picked and has_ring_at(tab, 120, 290) and shout_spot(tab) == spot
 
@@ -1701,7 +1692,8 @@ test "a drag goes on leading through R and 4, and Chase is the tool from the nex
   wait(200ms)
   expect words_shown(tab) == ["Chase a ribbon!"]
 
-  start_drag(tab, 120, 290, 90, 260)
+  press_at(tab, 120, 290)
+  move_to(tab, 90, 260)
   wait(1.5s)
   expect player_on_card(tab) == picked and not has_ring_at(tab, 90, 260)
 }
@@ -1726,8 +1718,8 @@ test "cancelling, pinching and Esc each end a lead, after a key has chosen anoth
   set_time_limit(20m)
   tab = open_holding_player()
   tab.pointer_up()
-  tab.finger_down(css("canvas"), 130, 150, finger: 1)
-  tab.finger_move(css("canvas"), 110, 150, finger: 1)
+  put_finger(tab, 130, 150, finger: 1)
+  slide_finger(tab, 110, 150, finger: 1)
   tab.press("5")
   wait(700ms)
   expect has_ring_at(tab, 110, 150)
@@ -1735,12 +1727,12 @@ test "cancelling, pinching and Esc each end a lead, after a key has chosen anoth
   match each("cancel", "pinch", "escape") {
     "cancel" => tab.cancel_touch()
     "pinch" => {
-      tab.finger_down(css("canvas"), 200, 150, finger: 2)
-      tab.finger_move(css("canvas"), 190, 150, finger: 2)
+      put_finger(tab, 200, 150, finger: 2)
+      slide_finger(tab, 190, 150, finger: 2)
     }
     else => {
       tab.press("escape")
-      tab.finger_move(css("canvas"), 110, 151, finger: 1)
+      slide_finger(tab, 110, 151, finger: 1)
     }
   }
 
@@ -1805,11 +1797,8 @@ test "at the closest zoom a wider window keeps the same ground in the middle, an
   set_time_limit(20m)
   tab = open_playground()
   wait(100ms)
-  tab.finger_down(css("canvas"), 196, 120, finger: 1)
-  tab.finger_down(css("canvas"), 204, 120, finger: 2)
-  tab.finger_move(css("canvas"), 60, 120, finger: 1)
-  tab.finger_move(css("canvas"), 340, 120, finger: 2)
-  for finger in [1, 2] { tab.finger_up(finger: finger) }
+  spread_fingers(tab, from: (196, 204), to: (60, 340), y: 120)
+  lift_both_fingers(tab)
   tab.click("Wander")
   tap(tab, 320, 200)
   wait(200ms)
@@ -1829,7 +1818,7 @@ test "a tap that waits behind a key shouts on the same ground, though the phone 
   set_time_limit(20m)
   tab = open_playground()
   wait(300ms)
-  for key in ["+", "5"] { tab.press(key) }
+  press_keys(tab, "+ 5")
   wait(300ms)
   tap(tab, 400, 240)
   resize_to(tab, 390, 760)
@@ -1840,11 +1829,12 @@ test "a tap that waits behind a key shouts on the same ground, though the phone 
 
 // ## The card's buttons
 
-// From close up, P picks a young player, whom few depend on. The window has to be 960 pixels wide,
-// where a card this short has room beside the heading.
+// Few depend on a young player. The window has to be 960 pixels wide, where a card this short has
+// room beside the heading.
 fn pick_short_card(tab: BrowserTab) {
   for _ in 0..100 {
-    for key in "+ + + + + p 0".words() { tab.press(key) }
+    pick_from_close_up(tab)
+    tab.press("0")
     wait(300ms)
     if tab.bounding_box(css(".player-card")).width < 695 { return }
   }
@@ -1896,7 +1886,8 @@ test "the card's buttons are whole and clear of all others, at any width and wha
   set_time_limit(20m)
   tab = open_playground(has_touch_screen: each(false, true))
   wait(100ms)
-  for key in "+ + + + + p 0".words() { tab.press(key) }
+  pick_from_close_up(tab)
+  tab.press("0")
   wait(300ms)
   expect_clear_card_buttons_at_every_width(tab)
 

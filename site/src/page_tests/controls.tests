@@ -6,46 +6,70 @@ import ./tabs { has_card, player_on_card, shout_spot, start_of }
 
 // ## The mouse
 
+pub fn move_to(tab: BrowserTab, x: F64, y: F64) { tab.point_at(css("canvas"), x, y) }
+
+// The button stays down.
 pub fn press_at(tab: BrowserTab, x: F64, y: F64) {
-  tab.point_at(css("canvas"), x, y)
+  move_to(tab, x, y)
   tab.pointer_down()
 }
 
 pub fn tap(tab: BrowserTab, x: F64, y: F64) {
-  tab.point_at(css("canvas"), x, y)
-  tab.pointer_down()
+  press_at(tab, x, y)
   tab.pointer_up()
 }
 
-pub fn start_drag(tab: BrowserTab, x: F64, y: F64, to_x: F64, to_y: F64) {
-  tab.point_at(css("canvas"), x, y)
-  tab.pointer_down()
-  tab.point_at(css("canvas"), to_x, to_y)
-}
-
-pub fn drag_upright(tab: BrowserTab, x: F64) {
-  start_drag(tab, x, 100, x, 150)
+pub fn drag(tab: BrowserTab, x: F64, y: F64, to_x: F64, to_y: F64) {
+  press_at(tab, x, y)
+  move_to(tab, to_x, to_y)
   tab.pointer_up()
 }
+
+pub fn drag_upright(tab: BrowserTab, x: F64) { drag(tab, x, 100, x, 150) }
 
 // ## Fingers
+
+pub fn put_finger(tab: BrowserTab, x: F64, y: F64, finger: Int = 1) {
+  tab.finger_down(css("canvas"), x, y, finger: finger)
+}
+
+pub fn slide_finger(tab: BrowserTab, x: F64, y: F64, finger: Int = 1) {
+  tab.finger_move(css("canvas"), x, y, finger: finger)
+}
+
+// Two fingers come down side by side, the second after a pause. They slide across, and stay down.
+pub fn spread_fingers(
+  tab: BrowserTab,
+  from: (F64, F64),
+  to: (F64, F64),
+  y: F64,
+  pause: Duration? = none,
+) {
+  put_finger(tab, from.0, y, finger: 1)
+  if pause is some(time) { wait(time) }
+  put_finger(tab, from.1, y, finger: 2)
+  slide_finger(tab, to.0, y, finger: 1)
+  slide_finger(tab, to.1, y, finger: 2)
+}
+
+pub fn lift_both_fingers(tab: BrowserTab) {
+  for finger in [1, 2] { tab.finger_up(finger: finger) }
+}
 
 // Two fingers come down. Then up to three slide, lift and come down again, never all off at once.
 pub fn fumble_a_pinch(tab: BrowserTab, seed: u8) {
   var luck = random.new(seed), down = Set.of([1, 2])
-  for finger in down {
-    tab.finger_down(css("canvas"), F64(finger * 100), 200, finger: finger)
-  }
+  for finger in down { put_finger(tab, F64(finger * 100), 200, finger: finger) }
 
   for _ in 0..luck.below(9) {
     (finger, x, y) = (1 + luck.below(3), F64(50 + luck.below(250)), F64(100 + luck.below(200)))
     if down.add(finger) {
-      tab.finger_down(css("canvas"), x, y, finger: finger)
+      put_finger(tab, x, y, finger: finger)
     } else if down.size > 1 and luck.below(2) == 0 {
       _ = down.swap_remove(finger)
       tab.finger_up(finger: finger)
     } else {
-      tab.finger_move(css("canvas"), x, y, finger: finger)
+      slide_finger(tab, x, y, finger: finger)
     }
   }
 
@@ -63,6 +87,11 @@ pub const tool_keys: List<(Text, Text)> = [
   ("l", "Line"),
 ]
 
+// The keys are parted by spaces, and no frame comes between them.
+pub fn press_keys(tab: BrowserTab, keys: Str) {
+  for key in keys.words() { tab.press(key) }
+}
+
 pub fn repeat_key(tab: BrowserTab, key: Str, times: Int) {
   for _ in 0..times {
     tab.key_repeat(key)
@@ -76,6 +105,10 @@ pub fn pick_someone(tab: BrowserTab) {
   tab.press("p")
   expect becomes_true(1s, () => has_card(tab))
 }
+
+// From afar P picks one of the eldest, so this zooms right in, where it finds someone young. The
+// view stays there, and the card comes a few frames later.
+pub fn pick_from_close_up(tab: BrowserTab) { press_keys(tab, "+ + + + + p") }
 
 // The player has to be the eldest within a fingertip of where they started, and still near there.
 pub fn pick_at_start(tab: BrowserTab, player: roster.PlayerId) {
