@@ -8,8 +8,8 @@ import ./page_tests/controls {
   spread_fingers, tap, tool_keys, zoom_to_empty_corner,
 }
 import ./page_tests/pixels {
-  colors_around, draw_frames, has_ring_at, is_asphalt, is_hider, is_ribbon, is_ring_around,
-  is_wanderer, is_white, scattered_colors, shows_line_at, shows_ring_near,
+  colors_around, draw_frames, is_asphalt, is_hider, is_ribbon, is_wanderer, is_white,
+  scattered_colors, shows_line_at, shows_ring_at,
 }
 import ./page_tests/tabs {
   SlowGpu, button_labels, followers, has_card, is_pressed, is_within, notices, open_playground,
@@ -164,9 +164,7 @@ test "a drag from the picked player takes them, though someone older stands besi
   press_at(tab, x, y)
   move_to(tab, 70, 40)
   wait(3s)
-  expect player_on_card(tab) == picked
-  draw_frames(tab, 1)
-  expect is_ring_around(tab, 70, 40)
+  expect_picked_at(tab, picked, 70, 40)
 }
 
 fn is_shirt(color: TestColor) -> Bool { color.b > 150 }
@@ -374,7 +372,7 @@ test "zoomed in, P picks a player in the window" {
   (start_x, start_y) = start_of(player_on_card(tab))
   (x, y) = (320 + (start_x - 320) * 8, 200 + (start_y - 200) * 8)
   expect 0 < x < 640 and 0 < y < 400
-  expect shows_ring_near(tab, x, y)
+  expect shows_ring_at(tab, x, y, within: 15)
 }
 
 // The asphalt's grain is fixed to the ground, so it shows any move of the view.
@@ -387,7 +385,6 @@ test "with nobody in the window, the keys act elsewhere in the crowd, and the vi
   before = scattered_colors(tab)
   expect before.all(is_asphalt) and Set.of(before).size > 5
 
-  tab.set_gpu_drawing(false)
   tab.press("2")
   tab.press("p")
   wait(2s)
@@ -1135,7 +1132,6 @@ test "a line stays on its ground as the view moves, and is as plain after a minu
   expect not shows_line_at(tab, 320, 200)
   at_first = tab.color_at(css("canvas"), 384, 200)
 
-  tab.set_gpu_drawing(false)
   wait(1m)
   draw_frames(tab, 5)
   expect is_pressed(tab, "Shout automatically") and followers(tab)[4] < 100_000
@@ -1182,10 +1178,9 @@ test "the game starts again with no lines after the GPU is lost, though one was 
   expect shows_line_at(tab, 320, 190) and notices(tab).is_empty()
 }
 
-// Which of these columns of pixels have a line, or the dashes of one.
-fn lines_among(tab: BrowserTab, columns: [Int]) -> List<Int> {
+// Draws a frame, and says which of these columns of pixels have a line, or the dashes of one.
+fn draw_and_find_lines(tab: BrowserTab, columns: [Int]) -> List<Int> {
   draw_frames(tab, 1)
-  tab.set_gpu_drawing(false)
   columns.filter(x => [180.0, 190.0].any(y => shows_line_at(tab, F64(x), y)))
 }
 
@@ -1198,19 +1193,21 @@ test "a fourth line is refused, a tap rubs out one alone, and so does a held Bac
   for x in [200.0, 250.0, 150.0] { drag_upright(tab, x) }
   expect tab.is_visible("There are three lines already. Rub one out first.")
   columns = [150, 200, 250, 320]
-  expect lines_among(tab, columns) == [200, 250, 320]
+  expect draw_and_find_lines(tab, columns) == [200, 250, 320]
 
   // A fingertip reaches 12.6 pixels.
   tab.press("a")
   tap(tab, 334, 100)
-  expect lines_among(tab, columns) == [200, 250, 320] and is_pressed(tab, "Shout automatically")
+  expect draw_and_find_lines(tab, columns) == [200, 250, 320]
+    and is_pressed(tab, "Shout automatically")
   tap(tab, 331, 100)
-  expect lines_among(tab, columns) == [200, 250] and not is_pressed(tab, "Shout automatically")
+  expect draw_and_find_lines(tab, columns) == [200, 250]
+    and not is_pressed(tab, "Shout automatically")
 
   tab.key_down("backspace")
   repeat_key(tab, "backspace", 5)
   tab.key_up("backspace")
-  expect lines_among(tab, columns) == [200]
+  expect draw_and_find_lines(tab, columns) == [200]
   expect followers(tab)[4] == 100_000 and words_shown(tab).is_empty()
 }
 
@@ -1226,7 +1223,7 @@ test "a drag shows a dashed line through the ground where it began, and lifting 
   // That ground is now at (280, 0). The drag ends over a button.
   tab.press("+")
   move_to(tab, 280, 360)
-  expect lines_among(tab, [280, 300]) == [280]
+  expect draw_and_find_lines(tab, [280, 300]) == [280]
   tab.pointer_up()
   tab.press("0")
   draw_frames(tab, 1)
@@ -1255,17 +1252,17 @@ test "a drag draws nothing if it's cancelled, becomes a pinch, or another tool i
   for ending in ["cancel", "pinch", "tool"] {
     put_finger(tab, 200, 100, finger: 1)
     slide_finger(tab, 200, 150, finger: 1)
-    expect lines_among(tab, [200]) == [200]
+    expect draw_and_find_lines(tab, [200]) == [200]
     match ending {
       "cancel" => tab.cancel_touch()
       "pinch" => put_finger(tab, 300, 150, finger: 2)
       else => tab.press("p")
     }
 
-    expect lines_among(tab, [200]).is_empty()
+    expect draw_and_find_lines(tab, [200]).is_empty()
     if ending == "pinch" { tab.finger_up(finger: 2) }
     if ending != "cancel" { tab.finger_up(finger: 1) }
-    expect lines_among(tab, [200]).is_empty()
+    expect draw_and_find_lines(tab, [200]).is_empty()
     expect ending == "tool" or is_pressed(tab, "Shout automatically")
   }
 }
@@ -1301,9 +1298,7 @@ test "on the GPU too, a player who's dragged past a sharp corner stops in it" {
   press_at(tab, x, y)
   move_to(tab, 630, y)
   wait(3s)
-  expect player_on_card(tab) == 146
-  draw_frames(tab, 1)
-  expect is_ring_around(tab, 400, y)
+  expect_picked_at(tab, 146, 400, y)
 }
 
 // The first ribbon begins by trailing to the right of its holder.
@@ -1342,7 +1337,6 @@ test "the card's button gives the nearest ribbon, which is drawn in their hand, 
   draw_frames(tab, 1)
   expect not says_has_ribbon(tab) and not shows_ribbon_at(tab, 11) and shows_ribbon_at(tab, 10)
 
-  tab.set_gpu_drawing(false)
   for _ in 0..2 {
     tab.click("Give them a ribbon")
     wait(300ms)
@@ -1512,7 +1506,6 @@ test "with nobody picked, R moves no ribbon, and the lessons go on" {
   draw_frames(tab, 1)
   expect ribbons.Ribbons().holders.all(holder => shows_ribbon_at(tab, holder))
 
-  tab.set_gpu_drawing(false)
   expect becomes_true(6s, () => followers(tab)[0] > 0)
   expect is_pressed(tab, "Shout automatically")
 }
@@ -1550,6 +1543,13 @@ test "R takes its turn after a P that waits for the GPU, whether or not someone 
 
 // ## Leading a player
 
+// The card names this player, and the next frame has their ring here.
+fn expect_picked_at(tab: BrowserTab, player: roster.PlayerId, x: F64, y: F64) {
+  expect player_on_card(tab) == player
+  draw_frames(tab, 1)
+  expect shows_ring_at(tab, x, y)
+}
+
 // Yuki T is picked, and is sprinting off with a ribbon. Their ring is at (279, 191).
 const yuki = 44_909
 
@@ -1579,7 +1579,7 @@ test "a drag that's pressed on a running player takes them after a pause, by mou
     (x, y) = (to_x, to_y)
     move_to(tab, x, y)
     wait(2.2s)
-    expect player_on_card(tab) == yuki and has_ring_at(tab, x, y)
+    expect_picked_at(tab, yuki, x, y)
     tab.pointer_up()
   }
 
@@ -1587,7 +1587,7 @@ test "a drag that's pressed on a running player takes them after a pause, by mou
   wait(500ms)
   slide_finger(tab, 240, 160)
   wait(1.5s)
-  expect player_on_card(tab) == yuki and has_ring_at(tab, 240, 160)
+  expect_picked_at(tab, yuki, 240, 160)
 }
 
 test "a press on the picked player that becomes a pinch leads nobody, and a drag elsewhere takes another" {
@@ -1596,14 +1596,19 @@ test "a press on the picked player that becomes a pinch leads nobody, and a drag
   spread_fingers(tab, from: (279, 339), to: (249, 369), y: 191, pause: 300ms)
   wait(1s)
   expect tab.is_enabled("Zoom out") and player_on_card(tab) == yuki
-  expect not [249.0, 309.0, 369.0].any(x => has_ring_at(tab, x, 191))
+  for x in [249.0, 309.0, 369.0] {
+    draw_frames(tab, 1)
+    expect not shows_ring_at(tab, x, 191)
+  }
 
   lift_both_fingers(tab)
   tab.press("0")
   press_at(tab, 500, 120)
   move_to(tab, 480, 140)
   wait(2s)
-  expect player_on_card(tab) != yuki and has_ring_at(tab, 480, 140)
+  expect player_on_card(tab) != yuki
+  draw_frames(tab, 1)
+  expect shows_ring_at(tab, 480, 140)
 }
 
 // Player 531 is held at (130, 150), far from their place in the cloud. They'll run off as soon as
@@ -1640,7 +1645,7 @@ test "a drag that's pressed by the picked player leads them, through any pause a
     at = vec2(F32(160 + luck.below(40)), if at.y > 170 { 130 } else { 210 })
     move_to(tab, F64(at.x), F64(at.y))
     wait(1.5s)
-    expect player_on_card(tab) == 531 and has_ring_at(tab, F64(at.x), F64(at.y))
+    expect_picked_at(tab, 531, F64(at.x), F64(at.y))
     expect is_pressed(tab, tool)
   }
 }
@@ -1659,7 +1664,7 @@ test "a press that waits behind a key goes by where the picked player was drawn"
   press_at(tab, 173 - 10, 150)
   move_to(tab, 130, 150)
   wait(2.5s)
-  expect player_on_card(tab) == 531 and has_ring_at(tab, 130, 150)
+  expect_picked_at(tab, 531, 130, 150)
 }
 
 test "a drag goes on leading through R and 4, and Chase is the tool from the next press" {
@@ -1681,7 +1686,8 @@ test "a drag goes on leading through R and 4, and Chase is the tool from the nex
   spot = shout_spot(tab)
   move_to(tab, 120, 290)
   wait(1.8s)
-  expect player_on_card(tab) == picked and has_ring_at(tab, 120, 290) and shout_spot(tab) == spot
+  expect_picked_at(tab, picked, 120, 290)
+  expect shout_spot(tab) == spot
 
   wait(500ms)
   tab.pointer_up()
@@ -1695,7 +1701,9 @@ test "a drag goes on leading through R and 4, and Chase is the tool from the nex
   press_at(tab, 120, 290)
   move_to(tab, 90, 260)
   wait(1.5s)
-  expect player_on_card(tab) == picked and not has_ring_at(tab, 90, 260)
+  expect player_on_card(tab) == picked
+  draw_frames(tab, 1)
+  expect not shows_ring_at(tab, 90, 260)
 }
 
 test "a press with Pick that's lifted after a key has chosen another tool picks, and doesn't shout" {
@@ -1722,7 +1730,8 @@ test "cancelling, pinching and Esc each end a lead, after a key has chosen anoth
   slide_finger(tab, 110, 150, finger: 1)
   tab.press("5")
   wait(700ms)
-  expect has_ring_at(tab, 110, 150)
+  draw_frames(tab, 1)
+  expect shows_ring_at(tab, 110, 150)
 
   match each("cancel", "pinch", "escape") {
     "cancel" => tab.cancel_touch()
@@ -1737,7 +1746,8 @@ test "cancelling, pinching and Esc each end a lead, after a key has chosen anoth
   }
 
   wait(600ms)
-  expect not has_ring_at(tab, 110, 150)
+  draw_frames(tab, 1)
+  expect not shows_ring_at(tab, 110, 150)
 }
 
 // ## A change in the window's size
@@ -1774,14 +1784,12 @@ test "turning a phone keeps the picked player in sight, and turning it back brin
   // shrinks to six sevenths.
   resize_to(tab, 760, 390)
   draw_frames(tab, 1)
-  expect shows_ring_near(tab, 380 - 86, 195 + 37)
+  expect shows_ring_at(tab, 380 - 86, 195 + 37, within: 15)
 
-  tab.set_gpu_drawing(false)
   resize_to(tab, 390, 760)
   draw_frames(tab, 1)
-  expect shows_ring_near(tab, 195 - 43, 380 - 100)
+  expect shows_ring_at(tab, 195 - 43, 380 - 100, within: 15)
 
-  tab.set_gpu_drawing(false)
   tab.click("Wander")
   tap(tab, 195, 380)
   for (width, height) in [(760, 390), (390, 760)] {

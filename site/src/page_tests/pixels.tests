@@ -1,10 +1,13 @@
-// Reads back what's drawn on the canvas, in the page's tests.
+// Reads back what's drawn on the canvas, in the page's tests. Only `draw_frames` draws, and the
+// rest look at the last frame that it drew.
 import shading
 import test_tabs { BrowserTab, TestColor, css, wait }
 
+// Each frame is a tenth of a second. Drawing is slow, so it's turned off again afterward.
 pub fn draw_frames(tab: BrowserTab, count: Int) {
   tab.set_gpu_drawing(true)
   wait(100ms * count)
+  tab.set_gpu_drawing(false)
 }
 
 // The colors of a small square of pixels, since any one of them may fall between the players.
@@ -34,8 +37,19 @@ pub fn is_ribbon(color: TestColor) -> Bool { color.r > 180 and color.g < Int(col
 
 // ## Marks
 
-// The chosen player's ring is 6.3 pixels in radius, which is larger than their partners' rings.
-pub fn is_ring_around(tab: BrowserTab, x: F64, y: F64) -> Bool {
+// Whether the picked player's ring has its center here, give or take `within` pixels each way.
+pub fn shows_ring_at(tab: BrowserTab, x: F64, y: F64, within: u8 = 0) -> Bool {
+  for down in -Int(within)..=Int(within) {
+    for across in -Int(within)..=Int(within) {
+      if has_pale_circle(tab, x + F64(across), y + F64(down)) { return true }
+    }
+  }
+
+  false
+}
+
+// The picked player's ring is 6.3 pixels in radius, which is larger than their partners' rings.
+fn has_pale_circle(tab: BrowserTab, x: F64, y: F64) -> Bool {
   for k in 0..12 {
     out = shading.direction(F32(k) * 0.5236) * 6.3
     color = tab.color_at(css("canvas"), x + F64(out.x), y + F64(out.y))
@@ -43,21 +57,6 @@ pub fn is_ring_around(tab: BrowserTab, x: F64, y: F64) -> Bool {
   }
 
   true
-}
-
-pub fn shows_ring_near(tab: BrowserTab, x: F64, y: F64) -> Bool {
-  for k in 0..31 * 31 {
-    if is_ring_around(tab, x + F64(k % 31 - 15), y + F64(k / 31 - 15)) { return true }
-  }
-
-  false
-}
-
-// This leaves the drawing off again.
-pub fn has_ring_at(tab: BrowserTab, x: F64, y: F64) -> Bool {
-  draw_frames(tab, 1)
-  tab.set_gpu_drawing(false)
-  is_ring_around(tab, x, y)
 }
 
 fn is_black(color: TestColor) -> Bool { max(color.r, max(color.g, color.b)) < 12 }
