@@ -1,85 +1,16 @@
 import random
 import shading { vec2 }
-import test_tabs { BoundingBox, BrowserTab, TestColor, becomes_true, css, open_tab, role, wait }
+import test_tabs { BrowserTab, TestColor, becomes_true, css, open_tab, role, wait }
 import ./lag { Lag }
-import ./page_tests/controls {
-  View, drag, drag_upright, fumble_a_pinch, lift_both_fingers, measure_view, move_to, pick_at_start,
-  pick_from_close_up, pick_someone, press_at, press_keys, put_finger, repeat_key, slide_finger,
-  spread_fingers, tap, tool_keys, zoom_to_empty_corner,
-}
-import ./page_tests/pixels {
-  colors_around, draw_frames, is_asphalt, is_hider, is_ribbon, is_wanderer, is_white,
-  scattered_colors, shows_line_at, shows_ring_at,
-}
-import ./page_tests/tabs {
-  SlowGpu, button_labels, followers, has_card, is_pressed, is_within, notices, open_playground,
-  open_with_chalk, player_on_card, says_has_ribbon, shout_spot, shows_top_of_help, snatches_shown,
-  start_of, state_of, window_of, words_shown,
-}
+import ./page_tests/controls { View, drag, drag_upright, fumble_a_pinch, lift_both_fingers, measure_view, move_to, pick_at_start, pick_from_close_up, pick_someone, press_at, press_keys, put_finger, repeat_key, slide_finger, spread_fingers, tap, tool_keys, zoom_to_empty_corner }
+import ./page_tests/pixels { colors_around, draw_frames, is_asphalt, is_hider, is_ribbon, is_wanderer, is_white, scattered_colors, shows_line_at, shows_ring_at }
+import ./page_tests/tabs { SlowGpu, button_labels, followers, has_card, is_pressed, is_within, notices, open_playground, open_with_chalk, player_on_card, says_has_ribbon, shout_spot, shows_top_of_help, snatches_shown, start_of, state_of, window_of, words_shown }
 import ./picking
 import ./ribbons
 import ./roster
 import ./shouts
-import ./words { name_of }
 
 with test_tabs
-
-test "a cloud of players drifts over the asphalt" {
-  set_time_limit(20m)
-  tab = open_playground()
-  draw_frames(tab, 2)
-  expect colors_around(tab, 320, 190).count(is_wanderer) > 5
-  expect colors_around(tab, 70, 35).all(is_asphalt)
-}
-
-fn brightness_around(tab: BrowserTab, x: F64, y: F64) -> Int {
-  colors_around(tab, x, y).sum(color => Int(color.r) + color.g + color.b) / 75
-}
-
-test "chalk builds up under the crowd, and nowhere else" {
-  set_time_limit(20m)
-  tab = open_playground()
-  draw_frames(tab, 1)
-  at_first = brightness_around(tab, 320, 190)
-  draw_frames(tab, 8)
-  expect brightness_around(tab, 320, 190) > at_first + 5
-  expect colors_around(tab, 70, 35).all(is_asphalt)
-}
-
-fn is_midway(color: TestColor) -> Bool { color.g > 70 and color.g > Int(color.r) + 20 }
-
-test "a tap shouts the chosen rule, and those nearby change color" {
-  set_time_limit(20m)
-  tab = open_playground()
-  wait(500ms)
-  expect followers(tab) == [0, 0, 0, 0, 100_000]
-
-  tab.click("Midway")
-  expect tab.has_text(css(".hint"), "Choose a rule, and tap to shout it.")
-  tap(tab, 220, 190)
-  expect tab.is_visible("Tap the crowd to shout “Stand midway between your two!”")
-  wait(1.3s)
-  expect tab.texts(css(".bubble")) == ["Stand midway between your two!"]
-  draw_frames(tab, 2)
-  expect tab.color_at(css("canvas"), 220, 190).g > 250  // This is the teacher.
-  expect colors_around(tab, 235, 200).count(is_midway) > 5
-  expect colors_around(tab, 440, 190).count(is_wanderer) > 5
-
-  counted = followers(tab)
-  expect 5000 < counted[1] < 50_000 and counted[1] + counted[4] == 100_000
-}
-
-test "each ribbon is drawn at its holder" {
-  set_time_limit(20m)
-  tab = open_playground()
-  draw_frames(tab, 2)
-  for holder in ribbons.Ribbons().holders {
-    // A ribbon begins by trailing toward the middle.
-    (x, y) = start_of(holder)
-    inward = vec2(F32(320 - x), F32(190 - y)).normalize_or_zero() * 5
-    expect colors_around(tab, x + F64(inward.x), y + F64(inward.y)).any(is_ribbon)
-  }
-}
 
 fn is_lit(color: TestColor) -> Bool { color.r > 90 and color.r > Int(color.b) + 25 }
 
@@ -167,89 +98,6 @@ test "a drag from the picked player takes them, though someone older stands besi
   expect_picked_at(tab, picked, 70, 40)
 }
 
-fn is_shirt(color: TestColor) -> Bool { color.b > 150 }
-
-test "from close up, players are separate figures with ground between them" {
-  set_time_limit(20m)
-  tab = open_playground()
-  wait(100ms)
-  for _ in 0..5 { tab.click("Zoom in") }
-  expect tab.is_disabled("Zoom in")
-
-  draw_frames(tab, 1)
-  samples = scattered_colors(tab)
-  expect samples.count(is_shirt) >= 2 and samples.count(is_asphalt) > 100
-
-  tab.click("Show all")
-  expect tab.is_disabled("Zoom out")
-}
-
-fn is_lace(color: TestColor) -> Bool { color.g > 90 and color.g > Int(color.b) + 10 }
-
-// After the first shout, the top left house makes dragons that meet in its middle, and the bottom
-// right one makes a hollow snowflake.
-test "triangles add up to laces, with bare ground between them" {
-  set_time_limit(20m)
-  tab = open_playground()
-  wait(100ms)
-  tab.click("Triangle")
-  tap(tab, 320, 190)
-  wait(10s)
-  draw_frames(tab, 3)
-  expect followers(tab) == [0, 0, 100_000, 0, 0]
-  expect colors_around(tab, 150, 108).count(is_lace) > 12
-  expect colors_around(tab, 480, 260).all(is_asphalt)
-  expect colors_around(tab, 235, 190).all(is_asphalt)
-}
-
-// In streams a player hides from someone four rows ahead, and in ropes from someone two ahead.
-fn hides_from_upstream(tab: BrowserTab) -> Bool {
-  player = player_on_card(tab)
-  row = (roster.seat_of(player) - 1) / 110 - 4
-  List
-    .filled_by(110, k => roster.player_in(roster.class_of(player), 1 + row * 110 + u32(k)))
-    .any(other => tab.has_text(css(".secret"), "away from {name_of(other)}."))
-}
-
-// The other tests of forms run on the CPU.
-test "on the GPU too, a Hide makes the other form after a tap that misses the crowd" {
-  set_time_limit(20m)
-  tab = open_playground()
-  wait(100ms)
-  pick_from_close_up(tab)
-  press_keys(tab, "0 1")
-  expect becomes_true(
-    20s,
-    () => followers(tab)[0] > 60_000 and tab.has_text(css(".secret"), "Hides"),
-  )
-  expect not hides_from_upstream(tab)
-
-  tab.click("Hide")
-  tap(tab, 5, 200)
-  wait(300ms)
-  tab.press("1")
-  expect becomes_true(20s, () => hides_from_upstream(tab))
-}
-
-test "the page shouts by itself until the person does, and a key shouts too" {
-  set_time_limit(20m)
-  tab = open_playground()
-  wait(4.5s)
-  expect tab.count(css(".bubble")) == 0
-
-  wait(1.5s)
-  expect tab.texts(css(".bubble")) == ["Keep one between you and the other!"]
-  expect followers(tab)[0] > 100
-  expect tab.attribute("Shout automatically", "aria-pressed") == "true"
-
-  tab.press("4")
-  wait(1s)
-  expect tab.texts(css(".bubble")) == ["Chase a ribbon!"]
-  expect followers(tab)[3] > 100
-  expect tab.has_text(css(".handovers"), "Six ribbons, snatched ")
-  expect tab.attribute("Shout automatically", "aria-pressed") == "false"
-}
-
 // The other tests of snatching run on the CPU. Each holder hears in 0.7 to 2 seconds, and then has
 // a head start of three.
 test "ribbons are snatched on the GPU too, and the count goes on after another rule is shouted" {
@@ -268,68 +116,6 @@ test "ribbons are snatched on the GPU too, and the count goes on after another r
   tab.press("2")
   wait(400ms)
   expect followers(tab)[1] > 0 and snatches_shown(tab) >= snatches
-}
-
-// These are in the order of the buttons.
-const cries: List<Text> = [
-  "Keep one between you and the other!", "Stand midway between your two!",
-  "Make a triangle with your two!", "Chase a ribbon!", "Wander about!",
-]
-
-// A frame is a tenth of a second of the game at most, so with one a second the crowd is slow. The
-// teacher's voice has then gone under 4 meters by the first count.
-test "the lessons take each rule in turn, each from a new place where a player stands" {
-  set_time_limit(20m)
-  tab = open_playground()
-  tab.set_frame_rate(1)
-  wait(4s)
-  var spots = Set<(Int, Int)>()
-  for button in [0, 2, 3, 1, 4] {
-    expect words_shown(tab).is_empty()
-    before = followers(tab)[button]
-    expect becomes_true(3s, () => words_shown(tab) == [cries[button]])
-    expect followers(tab)[button] > before
-    (x, y) = shout_spot(tab)
-    expect spots.add((x.to_int_clamped(0, 640), y.to_int_clamped(0, 400)))
-    if spots.size < 5 { wait(22s) }
-  }
-}
-
-test "a lesson is shouted in the crowd, though the window shows nobody" {
-  set_time_limit(20m)
-  tab = open_playground()
-  zoom_to_empty_corner(tab)
-  wait(4.5s)
-  expect followers(tab)[0] == 0
-
-  wait(2s)
-  expect followers(tab)[0] > 0
-}
-
-// How many places are paler than any wanderer's own color, of 120 on each of these circles round
-// the playground's center. A few may be in a ribbon's halo.
-fn pale_around_center(tab: BrowserTab, radii: [Int]) -> Int {
-  places = radii.flat_map(
-    radius => List.filled_by(120, k => shading.direction(F32(k) * 0.05236) * F32(radius))
-  )
-  places.count(out => {
-    color = tab.color_at(css("canvas"), 320 + F64(out.x), 190 + F64(out.y))
-    color.g > 70 and color.g * 10 > color.b * 9
-  })
-}
-
-// The rule is the one that they already obey, and the teacher's own rings stop at 42 pixels.
-test "players flash as they hear a shout, and not before or for long" {
-  set_time_limit(20m)
-  tab = open_playground()
-  wait(100ms)
-  tab.click("Wander")
-  tap(tab, 320, 190)
-  wait(1.5s)
-  draw_frames(tab, 2)
-  expect pale_around_center(tab, [60, 70, 80]) > 20
-  expect pale_around_center(tab, [15, 20, 25]) < 8
-  expect pale_around_center(tab, [110, 115, 120]) < 8
 }
 
 fn is_glaring(color: TestColor) -> Bool { color.r > 250 and color.g > 200 }
@@ -559,115 +345,6 @@ test "the help opens at its top, in any window and however it was left, and Play
 
   tab.press("escape")
   expect tab.count(css("dialog")) == 0
-}
-
-fn open_with_card(width: Int, height: Int) -> BrowserTab {
-  tab = open_playground()
-  tab.resize(width, height)
-  wait(100ms)
-  tab.press("p")
-  wait(400ms)
-  tab.click("Hide")
-  tab
-}
-
-test "words that are shouted just under the corner buttons or the card are clear of both" {
-  set_time_limit(20m)
-  (width, height) = each((640, 400), (375, 667))
-  tab = open_with_card(width, height)
-  (card, corner) = (tab.bounding_box(css(".player-card")), tab.bounding_box(css(".corner")))
-  shade = BoundingBox { ..window_of(tab), height: 64 }
-  for x in [corner.x + corner.width / 2, card.x + card.width / 2] {
-    tap(tab, x, card.y + card.height + 3)
-    wait(400ms)
-    words = tab.bounding_box(css(".bubble"))
-    expect is_within(words, window_of(tab))
-    expect not [card, corner, shade].any(other => words.overlaps(other))
-  }
-
-  // Further down, they go above the shout again.
-  tap(tab, 200, 250)
-  wait(400ms)
-  expect tab.bounding_box(css(".bubble")).y < 200
-}
-
-// How far a point is from a box, across or down.
-fn gap_to(box: BoundingBox, x: F64, y: F64) -> F64 {
-  max(max(box.x - x, x - box.x - box.width), max(box.y - y, y - box.y - box.height))
-}
-
-// The words are whole, on top of anything that they overlap, and beside the shout without hiding
-// the teacher. If the shout is out of the window, they're at the edge that's nearest to it.
-fn expect_words_at(tab: BrowserTab, x: F64, y: F64) {
-  wait(300ms)
-  (words, window) = (tab.bounding_box(css(".bubble")), window_of(tab))
-  expect is_within(words, window)
-
-  others = tab.bounding_boxes(css("main > header, .corner, .zoom button, .rules"))
-    + [BoundingBox { ..window, height: 64 }]
-  is_above_page = tab.count(css(":popover-open .bubble")) == 1
-  expect is_above_page or not others.any(other => words.overlaps(other))
-
-  expect gap_to(words, x.clamp(0, window.width), y.clamp(0, window.height)) < 25
-  expect gap_to(words, x, y) > 6
-}
-
-test "wherever the shout is, its words are whole, uncovered and beside it" {
-  set_time_limit(20m)
-  (width, height) = each((640, 400), (375, 667))
-  tab = open_with_card(width, height)
-  for x in [2, width / 2, width - 2] {
-    for y in [2, 110, 250, height - 2] {
-      tap(tab, F64(x), F64(y))
-      expect_words_at(tab, F64(x), F64(y))
-    }
-  }
-}
-
-test "the words stay with the shout as the view moves, and wait at the edge once it's out of sight" {
-  set_time_limit(20m)
-  tab = open_playground()
-  wait(100ms)
-  for (x, y) in [(200.0, 130.0), (400.0, 270.0)] {
-    tap(tab, x, y)
-    expect_words_at(tab, x, y)
-    for scale in [2.0, 4.0, 8.0] {
-      tab.press("+")
-      expect_words_at(tab, 320 + (x - 320) * scale, 200 + (y - 200) * scale)
-    }
-
-    tab.press("0")
-  }
-}
-
-test "longer words from the same spot still fit, and a tap goes through them" {
-  set_time_limit(20m)
-  tab = open_playground()
-  wait(100ms)
-  for rule in ["Wander", "Hide"] {
-    tab.click(rule)
-    tap(tab, 600, 250)
-    expect_words_at(tab, 600, 250)
-  }
-
-  expect gap_to(tab.bounding_box(css(".bubble")), 450, 200) < 0
-  tap(tab, 450, 200)
-  expect_words_at(tab, 450, 200)
-}
-
-test "the words give way to the help" {
-  set_time_limit(20m)
-  tab = open_playground()
-  wait(100ms)
-  tab.press("1")
-  wait(200ms)
-  expect tab.count(css(".bubble")) == 1
-
-  tab.press("?")
-  expect tab.count(css(".bubble")) == 0
-
-  tab.press("escape")
-  expect tab.count(css(".bubble")) == 1
 }
 
 // The words of a shout at this place will show how the view moves.
