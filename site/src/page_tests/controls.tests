@@ -1,6 +1,6 @@
 // What a person does with a mouse, their fingers and the keys, in the page's tests.
 import random
-import test_tabs { BrowserTab, becomes_true, css, wait }
+import test_tabs { BrowserTab, becomes_true, css, role, wait }
 import ../roster
 import ./tabs { has_card, player_on_card, shout_spot, start_of }
 
@@ -150,4 +150,22 @@ pub fn zoom_to_empty_corner(tab: BrowserTab) {
 
   for _ in 0..3 { tab.press("+") }
   expect tab.is_disabled("Zoom in")
+}
+
+// ## Buttons
+
+pub type Touch = click | focus | hover
+
+// This zooms in first, so that Zoom out and Show all can be clicked. It leaves the help closed.
+pub fn touch_button(tab: BrowserTab, label: Str, touch: Touch) {
+  if tab.is_disabled("Zoom out") { tab.click("Zoom in") }
+  button = role(:button, label)
+  match touch {
+    :click => tab.click(button)
+    :focus => tab.focus(button)
+    :hover => tab.hover(button)
+  }
+
+  if tab.count(css("dialog")) == 1 { tab.click("Play") }
+  wait(500ms)
 }

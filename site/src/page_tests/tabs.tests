@@ -96,6 +96,8 @@ pub const button_labels: List<Text> = [
   "Triangle", "Chase", "Wander", "Pick", "Line", "Give them a ribbon", "Let them go",
 ]
 
+pub const card_labels: List<Text> = ["Give them a ribbon", "Let them go"]
+
 // What moving the view has to leave alone.
 pub data PageState {
   pressed: List<Bool>,
