@@ -2,9 +2,20 @@ import random
 import shading { vec2 }
 import test_tabs { BrowserTab, TestColor, becomes_true, css, open_tab, wait }
 import ./lag { Lag }
-import ./page_tests/controls { View, drag, drag_upright, fumble_a_pinch, lift_both_fingers, measure_view, move_to, pick_at_start, pick_from_close_up, pick_someone, press_at, press_keys, put_finger, repeat_key, slide_finger, spread_fingers, tap, tool_keys }
-import ./page_tests/pixels { colors_around, draw_frames, is_asphalt, is_hider, is_ribbon, is_wanderer, is_white, shows_line_at, shows_ring_at }
-import ./page_tests/tabs { SlowGpu, followers, has_card, is_pressed, is_within, notices, open_playground, open_with_chalk, player_on_card, says_has_ribbon, shout_spot, shows_top_of_help, snatches_shown, start_of, state_of, window_of, words_shown }
+import ./page_tests/controls {
+  View, drag, drag_upright, fumble_a_pinch, lift_both_fingers, measure_view, move_to, pick_at_start,
+  pick_from_close_up, press_at, press_keys, put_finger, repeat_key, slide_finger, spread_fingers,
+  tap, tool_keys,
+}
+import ./page_tests/pixels {
+  colors_around, draw_frames, is_asphalt, is_hider, is_ribbon, is_wanderer, is_white, shows_line_at,
+  shows_ring_at,
+}
+import ./page_tests/tabs {
+  SlowGpu, followers, has_card, is_pressed, is_within, notices, open_playground, open_with_chalk,
+  player_on_card, says_has_ribbon, shout_spot, shows_top_of_help, snatches_shown, start_of,
+  state_of, window_of, words_shown,
+}
 import ./picking
 import ./ribbons
 import ./roster
@@ -118,135 +129,6 @@ test "ribbons are snatched on the GPU too, and the count goes on after another r
   expect followers(tab)[1] > 0 and snatches_shown(tab) >= snatches
 }
 
-test "keys that are pressed while one waits for the GPU act once each, in order"
-    with Lag = SlowGpu {} {
-  set_time_limit(20m)
-  tab = open_playground()
-  wait(300ms)
-  tab.press("2")
-  wait(500ms)
-  expect words_shown(tab).is_empty()
-
-  press_keys(tab, "4 3")
-  wait(1s)
-  expect words_shown(tab) == ["Stand midway between your two!"]
-  wait(1s)
-  expect words_shown(tab) == ["Chase a ribbon!"]
-  wait(1s)
-  expect words_shown(tab) == ["Make a triangle with your two!"]
-
-  wait(3s)
-  expect words_shown(tab).is_empty()
-  expect becomes_true(20s, () => followers(tab) == [0, 0, 100_000, 0, 0])
-}
-
-// The tap and Esc need no answer from the GPU, so they could overtake the key.
-test "a tap or Esc that follows a key which waits for the GPU has the last word"
-    with Lag = SlowGpu {} {
-  set_time_limit(20m)
-  tab = open_playground()
-  wait(300ms)
-  tab.press("p")
-  wait(500ms)
-  tab.press("escape")
-  wait(1.5s)
-  expect not has_card(tab)
-
-  tab.press("2")
-  wait(500ms)
-  tab.click("Hide")
-  tap(tab, 320, 190)
-  wait(1.5s)
-  expect words_shown(tab) == ["Keep one between you and the other!"]
-  expect followers(tab)[0] > 1000
-
-  tab.press("p")
-  expect becomes_true(2s, () => has_card(tab))
-}
-
-test "a tap that waits behind a key shouts where it was made, though + comes next"
-    with Lag = SlowGpu {} {
-  set_time_limit(20m)
-  tab = open_playground()
-  wait(300ms)
-  tab.press("2")
-  wait(300ms)
-  tap(tab, 400, 240)
-  tab.press("+")
-  wait(1.2s)
-  expect shout_spot(tab) == (320 + 80 * 2, 200 + 40 * 2)
-}
-
-type ViewMove = key(Text) | button(Text) | wheel | drag
-
-fn make_move(tab: BrowserTab, view_move: ViewMove) {
-  match view_move {
-    :key(name) => tab.press(name)
-    :button(label) => tab.click(label)
-    :wheel => tab.scroll_by(css("canvas"), 0, -100)
-    :drag => drag(tab, 400, 240, 300, 150)
-  }
-}
-
-test "a tap that waits behind a key shouts on the same ground, however the view moves meanwhile"
-    with Lag = SlowGpu {} {
-  set_time_limit(20m)
-  tab = open_playground()
-  wait(300ms)
-  keys = ["-", "0", "left", "down"].map(name => ViewMove.key(name))
-  for view_move in keys + [:button("Zoom in"), :wheel, :drag] {
-    press_keys(tab, "+ 5")
-    wait(300ms)
-    tap(tab, 400, 240)
-    make_move(tab, view_move)
-    wait(1.2s)
-    tab.press("0")
-    wait(200ms)
-    expect shout_spot(tab) == (360, 220)
-  }
-}
-
-test "a tap or a drag that waits behind a key picks who was under it, though the view moves"
-    with Lag = SlowGpu {} {
-  set_time_limit(20m)
-  tab = open_playground()
-  wait(100ms)
-  tab.press("p")
-  wait(300ms)
-  (x, y) = start_of(146)
-  if each(false, true) { drag(tab, x, y, 300, 150) } else { tap(tab, x, y) }
-  tab.press("+")
-  wait(1.5s)
-  expect player_on_card(tab) == 146
-}
-
-test "the game starts again after the GPU is lost" {
-  set_time_limit(20m)
-  tab = open_playground()
-  wait(300ms)
-  tab.press("3")
-  wait(700ms)
-  expect followers(tab)[2] > 100
-
-  tab.lose_gpu(missing_for: 1s)
-  wait(3s)
-  expect followers(tab) == [0, 0, 0, 0, 100_000]
-}
-
-test "the game starts again after the GPU is lost while a key waits for it" with Lag = SlowGpu {} {
-  set_time_limit(20m)
-  tab = open_playground()
-  wait(300ms)
-  tab.press("3")
-  wait(500ms)
-  tab.lose_gpu(missing_for: 1s)
-  wait(3s)
-  expect followers(tab) == [0, 0, 0, 0, 100_000] and words_shown(tab).is_empty()
-
-  tab.press("2")
-  expect becomes_true(2s, () => followers(tab)[1] > 100)
-}
-
 test "the help explains the game, and closes again" {
   tab = open_tab("/")
   tab.click("How to play")
@@ -285,104 +167,6 @@ test "the help opens at its top, in any window and however it was left, and Play
   expect tab.count(css("dialog")) == 0
 }
 
-// The words of a shout at this place will show how the view moves.
-fn open_with_shout_at(x: F64, y: F64) -> BrowserTab {
-  tab = open_playground()
-  wait(100ms)
-  tap(tab, x, y)
-  wait(200ms)
-  expect shout_spot(tab) == (x, y)
-  tab
-}
-
-// A test's wheel turns in the middle of the window, and each turn zooms by 1.35.
-test "the wheel zooms in and out, and no further out than the whole playground" {
-  set_time_limit(20m)
-  tab = open_with_shout_at(360, 220)
-  for _ in 0..2 { tab.scroll_by(css("canvas"), 0, -100) }
-  wait(200ms)
-  expect shout_spot(tab) == (393, 236)
-
-  tab.scroll_by(css("canvas"), 0, 100)
-  wait(200ms)
-  expect shout_spot(tab) == (374, 227)
-
-  for _ in 0..3 { tab.scroll_by(css("canvas"), 0, 100) }
-  wait(200ms)
-  expect shout_spot(tab) == (360, 220) and tab.is_disabled("Zoom out")
-}
-
-test "a pinch zooms about the fingers, and neither shouts nor picks" {
-  set_time_limit(20m)
-  tab = open_with_shout_at(300, 220)
-  tab.click(each("Midway", "Pick"))
-  spread_fingers(tab, from: (200, 280), to: (160, 320), y: 170)
-  lift_both_fingers(tab)
-  wait(500ms)
-  expect shout_spot(tab) == (240 + 60 * 2, 170 + 50 * 2)
-  expect followers(tab)[1] == 0 and not has_card(tab)
-}
-
-test "a pinch keeps the picked player, though one finger lifts first and the other slides on" {
-  set_time_limit(20m)
-  tab = open_with_shout_at(300, 220)
-  pick_someone(tab)
-  picked = player_on_card(tab)
-  spread_fingers(tab, from: (200, 280), to: (160, 320), y: 170)
-  tab.finger_up(finger: 1)
-  slide_finger(tab, 322, 170, finger: 2)
-  tab.finger_up(finger: 2)
-  wait(500ms)
-  expect player_on_card(tab) == picked
-
-  // The finger that's left carries the ground along, as it does when a rule is chosen.
-  expect shout_spot(tab) == (240 + 60 * 2 + 2, 170 + 50 * 2)
-}
-
-// There's no GPU here, but a shout or a pick would still stop the lessons. A tab that takes touches
-// is slow to open, so the pinches share one.
-test "once two fingers are down, nothing shouts or picks until all have lifted" {
-  set_time_limit(10m)
-  tab = open_tab("/")
-  tool = each("Midway", "Pick")
-  tab.click(tool)
-  for seed in 0..16 {
-    fumble_a_pinch(tab, u8(seed))
-    expect is_pressed(tab, "Shout automatically")
-
-    // The next finger drags a player, or taps.
-    put_finger(tab, 100, 200)
-    if tool == "Pick" { slide_finger(tab, 150, 200) }
-    tab.finger_up()
-    expect not is_pressed(tab, "Shout automatically")
-    tab.press("a")
-  }
-}
-
-test "a drag carries the ground along, and doesn't shout" {
-  set_time_limit(20m)
-  tab = open_with_shout_at(320, 200)
-  tab.click("Midway")
-  tab.press("+")
-  drag(tab, 200, 220, 250, 250)
-  wait(500ms)
-  expect shout_spot(tab) == (370, 230) and followers(tab)[1] == 0
-}
-
-// Zoomed in eight times, four seconds are one of the game's. The count may be 200 ms old, so its
-// bounds are how many have heard after 0.8 and 1.1 seconds.
-test "time slows as the view closes in" {
-  set_time_limit(20m)
-  (zooms, time) = each((0, 1s), (3, 4s))
-  tab = open_playground()
-  wait(100ms)
-  for _ in 0..zooms { tab.press("+") }
-  tab.click("Midway")
-  tap(tab, 320, 200)
-  wait(time)
-  expect 6000 < followers(tab)[1] < 15_000
-}
-
 test "every button fits on a phone" {
   tab = open_tab("/")
   tab.resize(360, 740)
@@ -390,11 +174,6 @@ test "every button fits on a phone" {
     box = tab.bounding_box(label)
     expect box.x >= 0 and box.x + box.width <= 360 and box.y + box.height <= 740
   }
-}
-
-test "a browser with no GPU is told so" {
-  tab = open_tab("/")
-  expect tab.is_visible("This page needs a browser with WebGPU.")
 }
 
 // ## Chalk lines
@@ -499,24 +278,6 @@ test "on a phone, all seven tools are whole, and L draws its line from the top t
   notice = tab.bounding_box(css(".toast"))
   expect is_within(notice, window_of(tab))
   expect not tab.bounding_boxes(css(".zoom button, .rules")).any(other => notice.overlaps(other))
-}
-
-test "the game starts again with no lines after the GPU is lost, though one was waiting to be drawn"
-    with Lag = SlowGpu {} {
-  set_time_limit(20m)
-  tab = open_playground()
-  wait(300ms)
-  tab.press("3")
-  wait(500ms)
-  tab.press("l")
-  tab.lose_gpu(missing_for: 1s)
-  wait(3s)
-  draw_frames(tab, 1)
-  expect not shows_line_at(tab, 320, 190)
-
-  tab.press("l")
-  draw_frames(tab, 1)
-  expect shows_line_at(tab, 320, 190) and notices(tab).is_empty()
 }
 
 // Draws a frame, and says which of these columns of pixels have a line, or the dashes of one.
@@ -1089,91 +850,6 @@ test "cancelling, pinching and Esc each end a lead, after a key has chosen anoth
   wait(600ms)
   draw_frames(tab, 1)
   expect not shows_ring_at(tab, 110, 150)
-}
-
-// ## A change in the window's size
-
-fn resize_to(tab: BrowserTab, width: Int, height: Int) {
-  tab.resize(width, height)
-  wait(200ms)
-}
-
-fn is_shout_near(tab: BrowserTab, x: F64, y: F64) -> Bool {
-  (shout_x, shout_y) = shout_spot(tab)
-  (shout_x - x).abs() <= 2 and (shout_y - y).abs() <= 2
-}
-
-// The words of a shout mark the ground that's in the middle.
-test "turning a phone keeps the picked player in sight, and turning it back brings the view back" {
-  set_time_limit(20m)
-  tab = open_playground()
-  tab.resize(390, 760)
-  wait(100ms)
-  tab.click("Triangle")
-  tap(tab, 195, 360)
-  wait(12s)
-  for (key, times) in [("+", 3), ("up", 16), ("left", 12)] {
-    for _ in 0..times { tab.press(key) }
-  }
-
-  tab.click("Pick")
-  tap(tab, 195, 380)
-  wait(1.2s)
-  expect tab.texts(css(".player-card h2")) == ["Suki G no. 326"]
-
-  // They stand 43 pixels left of the middle and 100 above it. That turns with the playground, and
-  // shrinks to six sevenths.
-  resize_to(tab, 760, 390)
-  draw_frames(tab, 1)
-  expect shows_ring_at(tab, 380 - 86, 195 + 37, within: 15)
-
-  resize_to(tab, 390, 760)
-  draw_frames(tab, 1)
-  expect shows_ring_at(tab, 195 - 43, 380 - 100, within: 15)
-
-  tab.click("Wander")
-  tap(tab, 195, 380)
-  for (width, height) in [(760, 390), (390, 760)] {
-    resize_to(tab, width, height)
-    expect is_shout_near(tab, F64(width) / 2, F64(height) / 2)
-  }
-
-  for _ in 0..3 { tab.click("Zoom out") }
-  expect tab.is_disabled("Zoom out")
-}
-
-test "at the closest zoom a wider window keeps the same ground in the middle, and 0 stays whole" {
-  set_time_limit(20m)
-  tab = open_playground()
-  wait(100ms)
-  spread_fingers(tab, from: (196, 204), to: (60, 340), y: 120)
-  lift_both_fingers(tab)
-  tab.click("Wander")
-  tap(tab, 320, 200)
-  wait(200ms)
-
-  resize_to(tab, 720, 400)
-  expect is_shout_near(tab, 360, 200) and tab.is_disabled("Zoom in")
-
-  // That ground is 72.7 meters west of the center and 42.2 north. On its side, the whole playground
-  // has 1.82 pixels to a meter, and its center at (195, 361).
-  tab.press("0")
-  resize_to(tab, 390, 760)
-  expect is_shout_near(tab, 272, 229) and tab.is_disabled("Zoom out")
-}
-
-test "a tap that waits behind a key shouts on the same ground, though the phone is turned meanwhile"
-    with Lag = SlowGpu {} {
-  set_time_limit(20m)
-  tab = open_playground()
-  wait(300ms)
-  press_keys(tab, "+ 5")
-  wait(300ms)
-  tap(tab, 400, 240)
-  resize_to(tab, 390, 760)
-  wait(1s)
-  resize_to(tab, 640, 400)
-  expect shout_spot(tab) == (400, 240)
 }
 
 // ## The card's buttons

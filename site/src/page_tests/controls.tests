@@ -152,6 +152,11 @@ pub fn zoom_to_empty_corner(tab: BrowserTab) {
   expect tab.is_disabled("Zoom in")
 }
 
+pub fn resize_to(tab: BrowserTab, width: Int, height: Int) {
+  tab.resize(width, height)
+  wait(200ms)
+}
+
 // ## Buttons
 
 pub type Touch = click | focus | hover
