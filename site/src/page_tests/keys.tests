@@ -1,4 +1,4 @@
-// The keys that act on the game. R's tests are in gifts.tests, and L's in lines.tests.
+// The keys that act on the game. R's tests are in ribbons.tests, and L's in lines.tests.
 import test_tabs { BrowserTab, TestColor, becomes_true, css, open_tab, role, wait }
 import ./controls { Touch, pick_someone, repeat_key, tool_keys, touch_button, zoom_to_empty_corner }
 import ./pixels {
