@@ -1,19 +1,27 @@
+// Dragging a player about.
 import random
 import shading { vec2 }
 import test_tabs { BrowserTab, css, wait }
-import ./lag { Lag }
-import ./page_tests/controls {
+import ../lag { Lag }
+import ../roster
+import ./controls {
   drag, lift_both_fingers, move_to, press_at, press_keys, put_finger, slide_finger, spread_fingers,
   tap, tool_keys,
 }
-import ./page_tests/pixels { colors_around, draw_frames, is_asphalt, is_white, shows_ring_at }
-import ./page_tests/tabs {
+import ./pixels { colors_around, draw_frames, is_asphalt, is_white, shows_ring_at }
+import ./tabs {
   SlowGpu, is_pressed, open_playground, open_with_chalk, player_on_card, shout_spot, start_of,
   words_shown,
 }
-import ./roster
 
 with test_tabs
+
+// The card names this player, and the next frame has their ring here.
+fn expect_picked_at(tab: BrowserTab, player: roster.PlayerId, x: F64, y: F64) {
+  expect player_on_card(tab) == player
+  draw_frames(tab, 1)
+  expect shows_ring_at(tab, x, y)
+}
 
 // The red in ten pixels, one above another.
 fn redness_down(tab: BrowserTab, x: F64) -> Int {
@@ -45,26 +53,6 @@ test "a player can be dragged into an empty corner, and leaves a dusty chalk lin
   expect redness_down(tab, 48) == bare_away
 }
 
-// Player 75 is older, and stands within a fingertip of 531, but not of the tap that picks them.
-test "a drag from the picked player takes them, though someone older stands beside them" {
-  set_time_limit(20m)
-  tab = open_playground()
-  wait(100ms)
-  tab.click("Pick")
-  tap(tab, 299, 77)
-  wait(300ms)
-  picked = player_on_card(tab)
-  expect picked == 531
-
-  (x, y) = start_of(picked)
-  press_at(tab, x, y)
-  move_to(tab, 70, 40)
-  wait(3s)
-  expect_picked_at(tab, picked, 70, 40)
-}
-
-// ## Chalk lines
-
 // The triangle is round player 146, and its sharpest corner is level with them.
 test "on the GPU too, a player who's dragged past a sharp corner stops in it" {
   set_time_limit(20m)
@@ -85,13 +73,24 @@ test "on the GPU too, a player who's dragged past a sharp corner stops in it" {
   expect_picked_at(tab, 146, 400, y)
 }
 
-// ## Leading a player
+// ## Whom a drag takes
 
-// The card names this player, and the next frame has their ring here.
-fn expect_picked_at(tab: BrowserTab, player: roster.PlayerId, x: F64, y: F64) {
-  expect player_on_card(tab) == player
-  draw_frames(tab, 1)
-  expect shows_ring_at(tab, x, y)
+// Player 75 is older, and stands within a fingertip of 531, but not of the tap that picks them.
+test "a drag from the picked player takes them, though someone older stands beside them" {
+  set_time_limit(20m)
+  tab = open_playground()
+  wait(100ms)
+  tab.click("Pick")
+  tap(tab, 299, 77)
+  wait(300ms)
+  picked = player_on_card(tab)
+  expect picked == 531
+
+  (x, y) = start_of(picked)
+  press_at(tab, x, y)
+  move_to(tab, 70, 40)
+  wait(3s)
+  expect_picked_at(tab, picked, 70, 40)
 }
 
 // Yuki T is picked, and is sprinting off with a ribbon. Their ring is at (279, 191).
@@ -168,6 +167,25 @@ fn open_holding_player() -> BrowserTab {
   tab
 }
 
+// Led at 90 meters a second, they're 43 pixels on when the key stops the game.
+test "a press that waits behind a key goes by where the picked player was drawn"
+    with Lag = SlowGpu {} {
+  set_time_limit(20m)
+  tab = open_holding_player()
+  move_to(tab, 400, 150)
+  wait(300ms)
+  tab.pointer_up()
+  tab.press("5")
+  tab.click("Pick")
+  wait(300ms)
+  press_at(tab, 173 - 10, 150)
+  move_to(tab, 130, 150)
+  wait(2.5s)
+  expect_picked_at(tab, 531, 130, 150)
+}
+
+// ## Keys during a drag
+
 // A fingertip reaches 12.6 pixels. Each key comes once before the first move, and once after it.
 test "a drag that's pressed by the picked player leads them, through any pause and any tool's key" {
   set_time_limit(80m)
@@ -192,23 +210,6 @@ test "a drag that's pressed by the picked player leads them, through any pause a
     expect_picked_at(tab, 531, F64(at.x), F64(at.y))
     expect is_pressed(tab, tool)
   }
-}
-
-// Led at 90 meters a second, they're 43 pixels on when the key stops the game.
-test "a press that waits behind a key goes by where the picked player was drawn"
-    with Lag = SlowGpu {} {
-  set_time_limit(20m)
-  tab = open_holding_player()
-  move_to(tab, 400, 150)
-  wait(300ms)
-  tab.pointer_up()
-  tab.press("5")
-  tab.click("Pick")
-  wait(300ms)
-  press_at(tab, 173 - 10, 150)
-  move_to(tab, 130, 150)
-  wait(2.5s)
-  expect_picked_at(tab, 531, 130, 150)
 }
 
 test "a drag goes on leading through R and 4, and Chase is the tool from the next press" {
