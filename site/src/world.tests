@@ -670,6 +670,37 @@ test "the lessons' round of rules brings every form round" {
   expect seen.size == 2 + 6 + 6
 }
 
+// These are the numbers on their cards, which begin at 1.
+fn partner_numbers(world: World, numbers: [Int]) -> List<(Int, Int)> {
+  numbers.map(number => {
+    pair = world.crowd.minds.items()[number - 1].partners
+    (Int(pair.first) + 1, Int(pair.second) + 1)
+  })
+}
+
+test "a new game's first two Hides always give these players the same partners" {
+  set_time_limit(5m)
+  var world = World()
+  for expected in [
+    [(5305, 5281), (7945, 5305), (47_337, 44_673)],
+    [(5305, 1), (10_561, 361), (47_361, 37_089)],
+  ] {
+    world.shout(:hide, Vec2.zero())
+    play(edit world, 12)
+    expect partner_numbers(world, [10_561, 10_585, 50_001]) == expected
+  }
+}
+
+test "a new game's first Chase always has the same snatches" {
+  set_time_limit(5m)
+  var world = World()
+  world.shout(:chase, Vec2.zero())
+  play(edit world, 12)
+  expect world.crowd.chase.read()[0].handovers == 11
+  expect holders_in(world).map(holder => holder + 1)
+    == [26_413, 71_929, 88_331, 66_312, 96_355, 33_870]
+}
+
 test "nobody takes a ribbon unless they've been told to chase" {
   set_time_limit(5m)
   var world = World()

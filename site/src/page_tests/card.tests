@@ -3,7 +3,7 @@ import test_tabs { BrowserTab, TestColor, css, wait }
 import ../picking
 import ../roster
 import ../shouts
-import ./controls { drag_upright, pick_from_close_up, tap }
+import ./controls { drag_upright, pick_from_close_up, press_keys, tap }
 import ./pixels { colors_around, draw_frames, is_wanderer, is_white }
 import ./tabs {
   has_card, is_pressed, is_within, open_playground, player_on_card, says_has_ribbon, start_of,
@@ -177,4 +177,22 @@ test "the card's buttons are whole and clear of all others, at any width and wha
     tab.resize(width, height)
     expect_clear_card_buttons(tab)
   }
+}
+
+test "in a low window, only the newest refusal shows while there's a card" {
+  set_time_limit(20m)
+  tab = open_playground()
+  wait(100ms)
+  tab.press("p")
+  wait(400ms)
+  press_keys(tab, "l l")
+  drag_upright(tab, 50)
+  wait(500ms)
+  (older, newer) =
+    ("That's too close to a line that's already there.", "That line would miss the playground.")
+  expect tab.is_visible(newer) and not tab.is_visible(older)
+
+  tab.press("escape")
+  wait(500ms)
+  expect not has_card(tab) and tab.is_visible(newer) and tab.is_visible(older)
 }

@@ -166,6 +166,22 @@ test "the Esc that closes the help keeps the player, and the next lets them go" 
   expect becomes_true(1s, () => not has_card(tab))
 }
 
+test "a held Esc closes the help, and lets the player go at its first repeat" {
+  set_time_limit(20m)
+  tab = open_playground()
+  wait(100ms)
+  tab.press("p")
+  wait(400ms)
+  tab.press("?")
+  wait(300ms)
+  tab.key_down("escape")
+  wait(400ms)
+  expect tab.count(css("dialog")) == 0 and tab.texts(css(".player-card h2")) == ["Gus A no. 7"]
+
+  tab.key_repeat("escape")
+  expect becomes_true(1s, () => not has_card(tab))
+}
+
 test "after any button, Esc lets the player go" {
   set_time_limit(20m)
   tab = open_playground()

@@ -10,8 +10,8 @@ import ./controls {
 }
 import ./pixels { colors_around, draw_frames, is_asphalt, is_white, shows_ring_at }
 import ./tabs {
-  SlowGpu, is_pressed, open_playground, open_with_chalk, player_on_card, shout_spot, start_of,
-  words_shown,
+  SlowGpu, followers, is_pressed, open_playground, open_with_chalk, player_on_card, shout_spot,
+  start_of, words_shown,
 }
 
 with test_tabs
@@ -249,6 +249,47 @@ test "a drag goes on leading through R and 4, and Chase is the tool from the nex
   expect player_on_card(tab) == picked
   draw_frames(tab, 1)
   expect not shows_ring_at(tab, 90, 260)
+}
+
+test "a drag takes the player whom it was pressed on, though Esc or P comes before its first move" {
+  set_time_limit(20m)
+  (key, card_meanwhile) = each(("escape", List<Text>()), ("p", ["Esme D no. 172"]))
+  tab = open_playground()
+  wait(100ms)
+  tab.click("Pick")
+  tap(tab, 320, 190)
+  wait(300ms)
+  expect tab.texts(css(".player-card h2")) == ["Kaia W no. 1,071"]
+
+  press_at(tab, 320, 190)
+  wait(300ms)
+  tab.press(key)
+  wait(500ms)
+  expect tab.texts(css(".player-card h2")) == card_meanwhile
+
+  move_to(tab, 130, 150)
+  wait(2s)
+  expect_picked_at(tab, 1070, 130, 150)
+}
+
+test "P turns a drag of the view into a lead, of whoever is under the pointer" {
+  set_time_limit(20m)
+  tab = open_playground()
+  wait(100ms)
+  tab.click("Midway")
+  press_at(tab, 320, 190)
+  move_to(tab, 300, 190)
+  wait(200ms)
+  tab.press("p")
+  wait(500ms)
+  expect tab.texts(css(".player-card h2")) == ["Yuki A no. 25"]
+
+  move_to(tab, 130, 150)
+  wait(2s)
+  expect_picked_at(tab, 584, 130, 150)
+  tab.pointer_up()
+  wait(300ms)
+  expect is_pressed(tab, "Pick") and followers(tab) == [0, 0, 0, 0, 100_000]
 }
 
 test "a press with Pick that's lifted after a key has chosen another tool picks, and doesn't shout" {

@@ -128,6 +128,23 @@ test "a drag draws nothing if it's cancelled, becomes a pinch, or another tool i
   }
 }
 
+test "L in the middle of a drag draws its own line, and lifting still draws the drag's" {
+  set_time_limit(20m)
+  tab = open_with_chalk()
+  press_at(tab, 200, 100)
+  move_to(tab, 200, 150)
+  wait(200ms)
+  tab.press("l")
+  wait(200ms)
+  tab.pointer_up()
+  draw_frames(tab, 1)
+  for x in [200.0, 320.0] {
+    expect [24.0, 190.0, 300.0].all(y => shows_line_at(tab, x, y))
+  }
+
+  expect notices(tab).is_empty()
+}
+
 test "with the Line tool, no pinch draws a line or shouts, however it's fumbled" {
   set_time_limit(10m)
   tab = open_tab("/")

@@ -4,7 +4,7 @@ import ../roster
 import ../words { name_of }
 import ./controls { pick_from_close_up, press_keys, tap, zoom_to_empty_corner }
 import ./pixels { colors_around, draw_frames, is_wanderer }
-import ./tabs { followers, open_playground, player_on_card, shout_spot, words_shown }
+import ./tabs { followers, is_pressed, open_playground, player_on_card, shout_spot, words_shown }
 
 with test_tabs
 
@@ -29,6 +29,17 @@ test "a tap shouts the chosen rule, and those nearby change color" {
 
   counted = followers(tab)
   expect 5000 < counted[1] < 50_000 and counted[1] + counted[4] == 100_000
+}
+
+test "a right click shouts nothing, and the lessons go on" {
+  set_time_limit(20m)
+  tab = open_playground()
+  wait(100ms)
+  tab.click("Midway")
+  tab.right_click(css("canvas"))
+  wait(1s)
+  expect words_shown(tab).is_empty() and followers(tab) == [0, 0, 0, 0, 100_000]
+  expect is_pressed(tab, "Shout automatically")
 }
 
 // In streams a player hides from someone four rows ahead, and in ropes from someone two ahead.
