@@ -18,16 +18,18 @@ const census_every_ms = 200
 // `at` is in the playground, so that the words stay with the shout as the view moves.
 pub data Announcement { rule: Rule, at: Vec2 }
 
-// A place from (0, 0) to (1, 1) across the window, or where some player is. For `in_view` that's a
+// Where a shout is made: at a spot in the window, or where some player is. For `in_view` that's a
 // player in the window, unless there are none.
-pub type Place = in_window(Vec2) | in_view | in_crowd
+pub type Place = in_window(spot: Vec2) | in_view | in_crowd
 
-// Handlers can't reach the world, so they leave requests for the next frame.
+// Handlers can't reach the world, so they leave requests for the next frame. A spot is from (0, 0)
+// to (1, 1) across the window.
 pub type Request =
   | shout(Rule, Place)
-  | choose(Place)
-  | press(Place)
-  | take_hold(Place)
+  | choose_at(spot: Vec2)
+  | choose_in_view
+  | press(spot: Vec2)
+  | take_hold(spot: Vec2)
   | choose_nobody
   | give_ribbon
   | chalk(Lines)
@@ -55,7 +57,7 @@ var requests: List<(Request, Lens)> = []
 pub fn show_on(canvas: HTMLCanvasElement) { @screen = canvas }
 
 pub fn ask(request: Request) {
-  if @has_gpu == true { @requests.push((request, lens_now())) }
+  if @has_gpu == true { @requests.push((request, fit_to_window())) }
 }
 
 pub fn chalk(lines: Lines) {
@@ -65,18 +67,16 @@ pub fn chalk(lines: Lines) {
 
 pub fn preview(sketch: Sketch?) { @sketch = sketch }
 
-// What the next frame will show, unless the view moves again.
-pub fn lens_now() -> Lens {
-  fit_to_window()
-  @zoom.lens()
-}
+// Resizes the canvas and the zoom, since the window may have changed size since the last frame.
+// Returns the lens that the next frame will have, unless the view moves again.
+pub fn fit_to_window() -> ignorable Lens {
+  if @screen is some(canvas) {
+    graphics.resize_to_display(canvas, most_pixels: 2_600_000)
+    window = vec2(F32(max(canvas.width, 1)), F32(max(canvas.height, 1)))
+    if window != @zoom.window { @zoom.resize(window) }
+  }
 
-// The window may have changed size since the last frame.
-fn fit_to_window() {
-  canvas = @screen else return
-  graphics.resize_to_display(canvas, most_pixels: 2_600_000)
-  window = vec2(F32(max(canvas.width, 1)), F32(max(canvas.height, 1)))
-  if window != @zoom.window { @zoom.resize(window) }
+  @zoom.lens()
 }
 
 pub fn lead_to(at: Vec2?) { @hand = at }
@@ -123,12 +123,12 @@ task play {
       await carry_out(request, edit playground, lens_then)
     }
 
-    camera = lens_now()
-    playground.lead_to(@hand.map(at => camera.to_yard(at * camera.size)))
+    camera = fit_to_window()
+    playground.lead_to(@hand.map(spot => camera.ground_under(spot)))
     playground.advance(min((now - last_frame) / 1000, 0.1) * @zoom.pace())
     last_frame = now
     sketched = if @sketch is some(drag) {
-      Line.through(drag.ground, camera.to_yard(drag.pointer * camera.size))
+      Line.through(drag.ground, camera.ground_under(drag.pointer))
     } else {
       none
     }
@@ -171,22 +171,13 @@ fn carry_out(request: Request, edit playground: World, camera: Lens) {
       playground.shout(rule, at)
       announce(Announcement { rule, at })
     }
-    :choose(place) => {
-      at = await in_yard(place, playground, camera)
-      if place == :in_view {
-        playground.choose_in_view(at, camera)
-      } else {
-        playground.choose(at, camera.fingertip_meters())
-      }
+    :choose_at(spot) => playground.choose(camera.ground_under(spot), camera.fingertip_meters())
+    :choose_in_view => {
+      at = await in_yard(:in_view, playground, camera)
+      playground.choose_in_view(at, camera)
     }
-    :press(place) => {
-      at = await in_yard(place, playground, camera)
-      playground.press(at, camera)
-    }
-    :take_hold(place) => {
-      at = await in_yard(place, playground, camera)
-      playground.take_hold(at, camera)
-    }
+    :press(spot) => playground.press(camera.ground_under(spot), camera)
+    :take_hold(spot) => playground.take_hold(camera.ground_under(spot), camera)
     :choose_nobody => playground.choose_nobody()
     :give_ribbon => playground.give_ribbon()
     :chalk(lines) => playground.chalk(lines)
@@ -197,7 +188,7 @@ fn carry_out(request: Request, edit playground: World, camera: Lens) {
 // census won't do, since the players and the view may both have moved.
 fn in_yard(place: Place, playground: World, camera: Lens) -> Vec2 {
   match place {
-    :in_window(at) => camera.to_yard(at * camera.size)
+    :in_window(spot) => camera.ground_under(spot)
     :in_view => {
       answer = await playground.somewhere_in_view(camera).read()
       late_ms = Lag.added_ms()

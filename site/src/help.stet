@@ -35,7 +35,8 @@ pub fn press_key(event: KeyEvent) {
     game.ask never called
       and teaching.rub_out_newest never called
       and teaching.take_up never called
-      and teaching.use_tool never called
+      and teaching.use_by_key never called
+      and teaching.use_by_tap never called
       and teaching.toggle_automatic never called
   }
 
@@ -43,7 +44,8 @@ pub fn press_key(event: KeyEvent) {
   claim before game.ask(request) { not event.repeat or request == :choose_nobody }
   claim if event.repeat {
     teaching.take_up never called
-      and teaching.use_tool never called
+      and teaching.use_by_key never called
+      and teaching.use_by_tap never called
       and teaching.rub_out_newest never called
       and teaching.toggle_automatic never called
   }
@@ -74,7 +76,8 @@ fn carry_out(pressed: Action) {
   claim if pressed == :give_ribbon {
     game.move_view never called
       and teaching.take_up never called
-      and teaching.use_tool never called
+      and teaching.use_by_key never called
+      and teaching.use_by_tap never called
       and teaching.rub_out_newest never called
       and teaching.toggle_automatic never called
   }
@@ -82,7 +85,7 @@ fn carry_out(pressed: Action) {
   match pressed {
     :use(tool) => {
       teaching.take_up(tool)
-      teaching.use_tool(:in_view)
+      teaching.use_by_key()
     }
     :give_ribbon => game.ask(:give_ribbon)
     :rub_out => teaching.rub_out_newest()

@@ -26,6 +26,9 @@ pub fn Lens.to_yard(self, pixel: Vec2) -> Vec2 {
   (pixel - @origin).rotate(vec2(@east.x, -@east.y)) / @east.length_squared()
 }
 
+// `spot` is a place in the window, from (0, 0) at its top left to (1, 1) at its bottom right.
+pub fn Lens.ground_under(self, spot: Vec2) -> Vec2 { @to_yard(spot * @size) }
+
 // How far a place is from the nearest edge of the picture. It's negative for one that's outside.
 pub fn Lens.meters_inside(self, at: Vec2) -> F32 {
   pixel = @to_picture(at)

@@ -5,4 +5,5 @@ test "the whole playground is in the picture, whatever the window's shape" {
   pixel = lens.to_picture(corner)
   expect 0 <= pixel.x <= size.x and 0 <= pixel.y <= size.y
   expect (lens.to_yard(pixel) - corner).length() < 0.01
+  expect (lens.ground_under(pixel / size) - corner).length() < 0.01
 }

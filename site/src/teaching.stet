@@ -2,7 +2,7 @@
 import shading { Vec2, vec2 }
 import extra/gestures { Motion }
 import widgets/toasts
-import ./game { Place, Request, Sketch }
+import ./game { Request, Sketch }
 import ./lines { Lines }
 import ./shouts { Rule }
 import ./words
@@ -17,11 +17,19 @@ pub fn take_up(chosen: Tool) {
   if chosen != :line { put_down_chalk() }
 }
 
-pub fn use_tool(place: Place) {
+pub fn use_by_tap(spot: Vec2) {
   match @tool {
-    :shout(rule) => join_in(:shout(rule, place))
-    :pick => join_in(:choose(place))
-    :line => if place is :in_window(at) { rub_out_at(at) } else { draw_down_middle() }
+    :shout(rule) => join_in(:shout(rule, :in_window(spot)))
+    :pick => join_in(:choose_at(spot))
+    :line => rub_out_at(spot)
+  }
+}
+
+pub fn use_by_key() {
+  match @tool {
+    :shout(rule) => join_in(:shout(rule, :in_view))
+    :pick => join_in(:choose_in_view)
+    :line => draw_down_middle()
   }
 }
 
@@ -40,13 +48,9 @@ fn put_down_chalk() {
   game.preview(none)
 }
 
-fn ground_under(at: Vec2) -> Vec2 {
-  lens = game.lens_now()
-  lens.to_yard(at * lens.size)
-}
-
 fn draw_down_middle() {
-  draw_line(ground_under(vec2(0.5, 0)), ground_under(vec2(0.5, 1)))
+  lens = game.fit_to_window()
+  draw_line(lens.ground_under(vec2(0.5, 0)), lens.ground_under(vec2(0.5, 1)))
 }
 
 fn draw_line(one: Vec2, other: Vec2) {
@@ -59,10 +63,10 @@ fn draw_line(one: Vec2, other: Vec2) {
   chalk(changed)
 }
 
-fn rub_out_at(at: Vec2) {
-  lens = game.lens_now()
+fn rub_out_at(spot: Vec2) {
+  lens = game.fit_to_window()
   var changed = copy game.lines
-  if changed.rub_out_near(lens.to_yard(at * lens.size), lens.fingertip_meters()) { chalk(changed) }
+  if changed.rub_out_near(lens.ground_under(spot), lens.fingertip_meters()) { chalk(changed) }
 }
 
 pub fn rub_out_newest() {
@@ -109,7 +113,7 @@ var is_pinch = false
 // A press with the picking tool goes on picking or leading, whichever tool is chosen meanwhile.
 var is_picking = false
 
-fn fraction_of(x: F64, y: F64, event: PointerEvent) -> Vec2 {
+fn spot_at(x: F64, y: F64, event: PointerEvent) -> Vec2 {
   vec2(F32(x / max(event.width, 1)), F32(y / max(event.height, 1)))
 }
 
@@ -121,9 +125,9 @@ pub fn press(event: PointerEvent) {
   put_down_chalk()
   if @is_pinch { return }
 
-  at = fraction_of(event.x, event.y, event)
-  game.ask(:press(:in_window(at)))
-  if @tool == :line { @line_start = ground_under(at) }
+  spot = spot_at(event.x, event.y, event)
+  game.ask(:press(spot))
+  if @tool == :line { @line_start = game.fit_to_window().ground_under(spot) }
 }
 
 // With the line tool, one finger drags out a line, and with the picking tool it takes a player by
@@ -131,7 +135,7 @@ pub fn press(event: PointerEvent) {
 pub fn move(event: PointerEvent) {
   motion = @pointers.move(event) else return
   if @line_start is some(ground) {
-    game.preview(Sketch { ground, pointer: fraction_of(motion.x, motion.y, event) })
+    game.preview(Sketch { ground, pointer: spot_at(motion.x, motion.y, event) })
     return
   }
 
@@ -145,23 +149,24 @@ pub fn move(event: PointerEvent) {
 
   if game.hand is none {
     @is_automatic = false
-    game.ask(:take_hold(:in_window(fraction_of(motion.x - motion.dx, motion.y - motion.dy, event))))
+    game.ask(:take_hold(spot_at(motion.x - motion.dx, motion.y - motion.dy, event)))
   }
 
-  game.lead_to(fraction_of(motion.x, motion.y, event))
+  game.lead_to(spot_at(motion.x, motion.y, event))
 }
 
 pub fn lift(event: PointerEvent) {
   game.lead_to(none)
-  (at, is_tap) = (fraction_of(event.x, event.y, event), @pointers.lift(event))
+  (spot, is_tap) = (spot_at(event.x, event.y, event), @pointers.lift(event))
   if is_tap and @is_picking {
-    join_in(:choose(:in_window(at)))
+    join_in(:choose_at(spot))
   } else if is_tap {
-    use_tool(:in_window(at))
+    use_by_tap(spot)
   } else if @pointers.count() > 0 {
     return
-  } else if @line_start is some(start) and ground_under(at) != start {
-    draw_line(start, ground_under(at))
+  } else if @line_start is some(start) {
+    end = game.fit_to_window().ground_under(spot)
+    if end != start { draw_line(start, end) }
   }
 
   put_down_chalk()
