@@ -10,6 +10,7 @@ import ./game
 import ./help { Help }
 import ./lag { Lag, NoLag }
 import ./player_card { PlayerCard }
+import ./pointer
 import ./rule_bar { RuleBar }
 import ./teaching
 import ./words
@@ -31,11 +32,11 @@ view Page() {
       role="img"
       aria-label="A playground with a hundred thousand players"
       on.mount={game.show_on(element)}
-      on.pointerdown={teaching.press(event)}
-      on.pointermove={teaching.move(event)}
-      on.pointerup={teaching.lift(event)}
-      on.pointercancel={teaching.cancel(event)}
-      on.wheel.prevent={teaching.turn_wheel(event)}
+      on.pointerdown={pointer.press(event)}
+      on.pointermove={pointer.move(event)}
+      on.pointerup={pointer.lift(event)}
+      on.pointercancel={pointer.cancel(event)}
+      on.wheel.prevent={pointer.turn_wheel(event)}
     ></canvas>
     <header>
       <h1>"Keep Someone Between You"</h1>
@@ -76,7 +77,7 @@ view Page() {
       <buttons.Buttons
         can_zoom_in={game.zoom.scale() < zoom.closest}
         can_zoom_out={game.zoom.scale() > 1}
-        on.zoom={teaching.zoom_by(value)}
+        on.zoom={game.zoom_by(value)}
       />
     </div>
     <footer><RuleBar tool={teaching.tool} on.choose={teaching.take_up(value)}/></footer>

@@ -5,6 +5,7 @@ import graphics
 import shading { Vec2, vec2 }
 import extra/gestures { Motion }
 import ./census { Census }
+import ./gesture
 import ./lag { Lag }
 import ./lens { Lens }
 import ./lines { Line, Lines }
@@ -34,20 +35,13 @@ pub type Request =
   | give_ribbon
   | chalk(Lines)
 
-// A line that's being dragged out, from a place on the ground to one across the window.
-pub data Sketch { ground: Vec2, pointer: Vec2 }
-
 pub var has_gpu: Bool? = none
 pub var latest_census: Census? = none
 pub var announcement: Announcement? = none
 pub var zoom = Zoom(vec2(1, 1))
 
-// Where in the window the chosen player is being led to.
-pub var hand: Vec2? = none
-
 // The lines as they'll stand once every request has been carried out.
 pub var lines = Lines()
-var sketch: Sketch? = none
 
 var screen: HTMLCanvasElement? = none
 
@@ -65,8 +59,6 @@ pub fn chalk(lines: Lines) {
   ask(:chalk(lines))
 }
 
-pub fn preview(sketch: Sketch?) { @sketch = sketch }
-
 // Resizes the canvas and the zoom, since the window may have changed size since the last frame.
 // Returns the lens that the next frame will have, unless the view moves again.
 pub fn fit_to_window() -> ignorable Lens {
@@ -79,12 +71,13 @@ pub fn fit_to_window() -> ignorable Lens {
   @zoom.lens()
 }
 
-pub fn lead_to(at: Vec2?) { @hand = at }
-
 pub fn move_view(motion: Motion, width: F64, height: F64) {
   fit_to_window()
   @zoom.follow(motion, width, height)
 }
+
+// Zooms about the middle of the window.
+pub fn zoom_by(scale: F64) { move_view(Motion { x: 0.5, y: 0.5, scale }, 1, 1) }
 
 action announce(said: Announcement) {
   restart if running
@@ -124,11 +117,11 @@ task play {
     }
 
     camera = fit_to_window()
-    playground.lead_to(@hand.map(spot => camera.ground_under(spot)))
+    playground.lead_to(gesture.hand().map(spot => camera.ground_under(spot)))
     playground.advance(min((now - last_frame) / 1000, 0.1) * @zoom.pace())
     last_frame = now
-    sketched = if @sketch is some(drag) {
-      Line.through(drag.ground, camera.ground_under(drag.pointer))
+    sketched = if gesture.current is :drawing(start, some(pointer)) {
+      Line.through(start, camera.ground_under(pointer))
     } else {
       none
     }

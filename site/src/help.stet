@@ -37,6 +37,8 @@ pub fn press_key(event: KeyEvent) {
       and teaching.take_up never called
       and teaching.use_by_key never called
       and teaching.use_by_tap never called
+      and teaching.join_in never called
+      and teaching.draw_line never called
       and teaching.toggle_automatic never called
   }
 
@@ -46,6 +48,8 @@ pub fn press_key(event: KeyEvent) {
     teaching.take_up never called
       and teaching.use_by_key never called
       and teaching.use_by_tap never called
+      and teaching.join_in never called
+      and teaching.draw_line never called
       and teaching.rub_out_newest never called
       and teaching.toggle_automatic never called
   }
@@ -78,6 +82,8 @@ fn carry_out(pressed: Action) {
       and teaching.take_up never called
       and teaching.use_by_key never called
       and teaching.use_by_tap never called
+      and teaching.join_in never called
+      and teaching.draw_line never called
       and teaching.rub_out_newest never called
       and teaching.toggle_automatic never called
   }

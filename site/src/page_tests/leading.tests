@@ -307,6 +307,22 @@ test "a press with Pick that's lifted after a key has chosen another tool picks,
   expect player_on_card(tab) == 146 and shout_spot(tab) == spot
 }
 
+test "a second finger ends a lead when it moves, and not as it comes down" {
+  set_time_limit(20m)
+  tab = open_holding_player()
+  tab.pointer_up()
+  put_finger(tab, 130, 150, finger: 1)
+  slide_finger(tab, 110, 150, finger: 1)
+  put_finger(tab, 200, 150, finger: 2)
+  wait(700ms)
+  expect_picked_at(tab, 531, 110, 150)
+
+  slide_finger(tab, 190, 150, finger: 2)
+  wait(600ms)
+  draw_frames(tab, 1)
+  expect not shows_ring_at(tab, 110, 150)
+}
+
 // After each ending, they run back toward the cloud.
 test "cancelling, pinching and Esc each end a lead, after a key has chosen another tool too" {
   set_time_limit(20m)
