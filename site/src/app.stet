@@ -9,17 +9,18 @@ import ./bubble { Bubble }
 import ./game
 import ./help { Help }
 import ./lag { Lag, NoLag }
+import ./lessons
 import ./player_card { PlayerCard }
 import ./pointer
 import ./rule_bar { RuleBar }
-import ./teaching
+import ./tools
 import ./words
 import ./zoom
 
 with Lag = NoLag {}
 
-live hint = match teaching.tool {
-  :shout(_) if teaching.is_automatic =>
+live hint = match tools.chosen {
+  :shout(_) if lessons.are_on =>
     "Everyone has secretly picked two others. Choose a rule, and tap to shout it."
   :shout(rule) => "Tap the crowd to shout “{words.cry(rule)}”"
   :pick => "Tap a player to light up everyone who depends on them, or drag one about."
@@ -55,9 +56,9 @@ view Page() {
       <button
         class="ghost icon"
         aria-label="Shout automatically"
-        aria-pressed={teaching.is_automatic}
+        aria-pressed={lessons.are_on}
         data-tip="Shout automatically"
-        on.click={teaching.toggle_automatic()}
+        on.click={lessons.toggle()}
       >
         <Icon name={icons.repeat}/>
       </button>
@@ -80,6 +81,6 @@ view Page() {
         on.zoom={game.zoom_by(value)}
       />
     </div>
-    <footer><RuleBar tool={teaching.tool} on.choose={teaching.take_up(value)}/></footer>
+    <footer><RuleBar tool={tools.chosen} on.choose={tools.take_up(value)}/></footer>
   </main>
 }

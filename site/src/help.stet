@@ -3,7 +3,8 @@ import extra/gestures
 import widgets/dialog
 import widgets/shortcuts { Command }
 import ./game
-import ./teaching { Tool }
+import ./lessons
+import ./tools { Tool }
 
 type Action = use(Tool) | give_ribbon | rub_out | let_go | automatic | explain
 
@@ -33,25 +34,23 @@ pub fn press_key(event: KeyEvent) {
   // lessons.
   claim if game.move_view called {
     game.ask never called
-      and teaching.rub_out_newest never called
-      and teaching.take_up never called
-      and teaching.use_by_key never called
-      and teaching.use_by_tap never called
-      and teaching.join_in never called
-      and teaching.draw_line never called
-      and teaching.toggle_automatic never called
+      and tools.rub_out_newest never called
+      and tools.take_up never called
+      and tools.use_by_key never called
+      and tools.use_by_tap never called
+      and lessons.stop never called
+      and lessons.toggle never called
   }
 
   // Nor does the repeat of a key that's held down.
   claim before game.ask(request) { not event.repeat or request == :choose_nobody }
   claim if event.repeat {
-    teaching.take_up never called
-      and teaching.use_by_key never called
-      and teaching.use_by_tap never called
-      and teaching.join_in never called
-      and teaching.draw_line never called
-      and teaching.rub_out_newest never called
-      and teaching.toggle_automatic never called
+    tools.take_up never called
+      and tools.use_by_key never called
+      and tools.use_by_tap never called
+      and tools.rub_out_newest never called
+      and lessons.stop never called
+      and lessons.toggle never called
   }
 
   // gestures.key would leave a key to the button that has the focus, but no button wants these.
@@ -79,24 +78,23 @@ fn carry_out(pressed: Action) {
   // The key that gives a ribbon leaves the view, the tool and the lessons as they were.
   claim if pressed == :give_ribbon {
     game.move_view never called
-      and teaching.take_up never called
-      and teaching.use_by_key never called
-      and teaching.use_by_tap never called
-      and teaching.join_in never called
-      and teaching.draw_line never called
-      and teaching.rub_out_newest never called
-      and teaching.toggle_automatic never called
+      and tools.take_up never called
+      and tools.use_by_key never called
+      and tools.use_by_tap never called
+      and tools.rub_out_newest never called
+      and lessons.stop never called
+      and lessons.toggle never called
   }
 
   match pressed {
     :use(tool) => {
-      teaching.take_up(tool)
-      teaching.use_by_key()
+      tools.take_up(tool)
+      tools.use_by_key()
     }
     :give_ribbon => game.ask(:give_ribbon)
-    :rub_out => teaching.rub_out_newest()
+    :rub_out => tools.rub_out_newest()
     :let_go => game.ask(:choose_nobody)
-    :automatic => teaching.toggle_automatic()
+    :automatic => lessons.toggle()
     :explain => open()
   }
 }

@@ -3,7 +3,7 @@ import shading { Vec2, vec2 }
 import extra/gestures { Motion }
 import ./game
 import ./gesture
-import ./teaching
+import ./tools
 
 var pointers = gestures.Pointers.new()
 
@@ -22,7 +22,7 @@ pub fn press(event: PointerEvent) {
 
   spot = spot_at(event.x, event.y, event)
   game.ask(:press(spot))
-  gesture.become(match teaching.tool {
+  gesture.become(match tools.chosen {
     :shout(_) => :plain
     :pick => :picking
     :line => :drawing(game.fit_to_window().ground_under(spot), none)
@@ -37,7 +37,7 @@ pub fn move(event: PointerEvent) {
     :leading(_) => gesture.become(:leading(spot))
     :picking => start_leading(motion, event)
     // P turns a drag that began with another tool into a lead.
-    :plain if teaching.tool == :pick => start_leading(motion, event)
+    :plain if tools.chosen == :pick => start_leading(motion, event)
     :plain | :pinching(_) => {
       gesture.drop_hand()
       game.move_view(motion, event.width, event.height)
@@ -47,7 +47,7 @@ pub fn move(event: PointerEvent) {
 
 // It takes hold where this motion began.
 fn start_leading(motion: Motion, event: PointerEvent) {
-  teaching.join_in(:take_hold(spot_at(motion.x - motion.dx, motion.y - motion.dy, event)))
+  tools.join_in(:take_hold(spot_at(motion.x - motion.dx, motion.y - motion.dy, event)))
   gesture.become(:leading(spot_at(motion.x, motion.y, event)))
 }
 
@@ -59,11 +59,11 @@ pub fn lift(event: PointerEvent) {
   }
 
   match (gesture.current, is_tap) {
-    (:picking, true) => teaching.join_in(:choose_at(spot))
-    (:plain | :drawing(_, _), true) => teaching.use_by_tap(spot)
+    (:picking, true) => tools.join_in(:choose_at(spot))
+    (:plain | :drawing(_, _), true) => tools.use_by_tap(spot)
     (:drawing(start, _), false) => {
       end = game.fit_to_window().ground_under(spot)
-      if end != start { teaching.draw_line(start, end) }
+      if end != start { tools.draw_line(start, end) }
     }
     (:plain | :picking, false) | (:leading(_) | :pinching(_), _) => {}
   }

@@ -4,7 +4,7 @@ import widgets/tooltips
 import ./game
 import ./roster
 import ./shouts { Rule }
-import ./teaching { Tool }
+import ./tools { Tool }
 import ./words
 
 pub const rules: [Rule; 5] = [:hide, :midway, :triangle, :chase, :wander]

@@ -1,8 +1,9 @@
-// The teacher's part: what each tool does, and the lessons that go on when nobody's playing.
+// The teacher's tools, and what each does for a tap or a key.
 import shading { Vec2, vec2 }
 import widgets/toasts
 import ./game { Request }
 import ./gesture
+import ./lessons
 import ./lines { Lines }
 import ./shouts { Rule }
 import ./words
@@ -10,15 +11,15 @@ import ./words
 // What a tap does.
 pub type Tool = shout(Rule) | pick | line
 
-pub var tool = Tool.shout(:hide)
+pub var chosen = Tool.shout(:hide)
 
-pub fn take_up(chosen: Tool) {
-  @tool = chosen
-  if chosen != :line { gesture.drop_chalk() }
+pub fn take_up(tool: Tool) {
+  @chosen = tool
+  if tool != :line { gesture.drop_chalk() }
 }
 
 pub fn use_by_tap(spot: Vec2) {
-  match @tool {
+  match @chosen {
     :shout(rule) => join_in(:shout(rule, :in_window(spot)))
     :pick => join_in(:choose_at(spot))
     :line => rub_out_at(spot)
@@ -26,15 +27,16 @@ pub fn use_by_tap(spot: Vec2) {
 }
 
 pub fn use_by_key() {
-  match @tool {
+  match @chosen {
     :shout(rule) => join_in(:shout(rule, :in_view))
     :pick => join_in(:choose_in_view)
     :line => draw_down_middle()
   }
 }
 
+// The person has taken over from the lessons.
 pub fn join_in(request: Request) {
-  @is_automatic = false
+  lessons.stop()
   game.ask(request)
 }
 
@@ -67,30 +69,6 @@ pub fn rub_out_newest() {
 }
 
 fn chalk(changed: Lines) {
-  @is_automatic = false
+  lessons.stop()
   game.chalk(changed)
-}
-
-// ## Left alone
-
-const lessons: [Rule; 5] = [:hide, :triangle, :chase, :midway, :wander]
-
-// Until the person joins in, the page does the teaching.
-pub var is_automatic = true
-
-type Lesson = Int where 0 <= it < lessons.size
-
-var next_lesson: Lesson = 0
-
-pub fn toggle_automatic() { @is_automatic = not @is_automatic }
-
-task give_lessons {
-  run while @is_automatic and game.has_gpu == true
-
-  await sleep(5s)
-  loop {
-    game.ask(:shout(lessons[@next_lesson], :in_crowd))
-    @next_lesson = (@next_lesson + 1) % lessons.size
-    await sleep(24s)
-  }
 }
