@@ -6,8 +6,8 @@ import ./bodies { Aim }
 import ./capes { Cape }
 import ./lace
 import ./minds { Mind }
-import ./picking { line_width }
 import ./roster { PlayerId }
+import ./rows
 import ./seating
 import ./strolling { quirk }
 import ./yard
@@ -87,30 +87,30 @@ fn chase(mind: Mind, sight: Sight, time: F32) -> Aim {
     return flee(player, min(held, F32(mind.rule_age_ms) / 1000), time)
   }
 
-  (seat, cape) = (roster.seat_of(player), capes.of(mind.shout))
+  cape = capes.of(mind.shout)
   eagerness = F32(cape.eagerness)
-  if seat <= line_width {
+  if rows.is_in_front(player) {
     // A house's classes start one behind another, so that their rows fall between each other's.
     lag = 1.0 / 6 + F32(seating.corner_of(roster.class_of(player))) / 4 / eagerness
     return Aim { goal: sight.ribbon, eagerness: 1 / lag, top_speed: 46 }
   }
 
   sideways = (sight.ribbon - sight.middle()).normalize_or_zero().perpendicular()
-  goal = sight.middle() + sideways * step_aside(seat - 1, cape)
+  goal = sight.middle() + sideways * step_aside(player, cape)
   Aim { goal, eagerness, top_speed: 46, agility: eagerness * 2 }
 }
 
-// How many meters to the side of their partners a chaser runs, given their place in the line. The
-// tails spread apart, while each swells and narrows about its own middle.
-fn step_aside(place: u32, cape: Cape) -> F32 {
-  column = place % line_width
-  (first, last) = picking.tail_around(column, cape)
+// How many meters to the side of their partners a chaser runs. The tails spread apart, while each
+// swells and narrows about its own middle.
+fn step_aside(player: PlayerId, cape: Cape) -> F32 {
+  column = rows.column_of(player)
+  (first, last) = cape.tail_around(column)
   middle = (F32(first) + F32(last)) / 2
 
   // This runs from 0.0 at the front of the cape to 1.0 at its end.
-  along = F32(place - column) * roster.class_count / roster.player_count
+  along = F32(rows.row_of(player) * rows.width) * roster.class_count / roster.player_count
   aside = middle + (F32(column) - middle) * cos(along * F32(cape.turns) * math.pi)
-  (aside / (line_width - 1) * 2 - 1) * F32(cape.flare) / 100
+  (aside / (rows.width - 1) * 2 - 1) * F32(cape.flare) / 100
 }
 
 // Whoever has a ribbon sprints away with it, until they tire and are caught.

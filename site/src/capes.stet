@@ -1,4 +1,5 @@
 // The forms that chasers add up to, as they stream after a ribbon.
+import ./rows { Column }
 import ./shouts { Shout }
 
 // A cape forks into `tails`, and each of those turns between widening and narrowing `turns` times
@@ -11,6 +12,13 @@ pub table Cape | tails: u32 | turns: u32 | flare: u32 | eagerness: u32 {
   leaf         | 1          | 1          | 170        | 12
   plait        | 1          | 3          | 260        | 6
   swallowtail  | 2          | 2          | 170        | 8
+}
+
+// The first and last columns of the tail that a column is in.
+pub fn Cape.tail_around(self, column: Column) -> (Column, Column) {
+  width = rows.width / @tails
+  first = column - column % width
+  (first, min(first + width, rows.width) - 1)
 }
 
 // The forms come round in an order that keeps the most alike of them apart.

@@ -3,6 +3,7 @@ import shading { Rgb, sin, smoothstep, srgb }
 import ./minds { Mind }
 import ./picking
 import ./roster { PlayerId }
+import ./rows
 import ./seating
 import ./shouts { Rule }
 import ./strolling
@@ -42,7 +43,7 @@ fn shade_of(player: PlayerId, rule: Rule) -> F32 {
       - youth * 0.35
       + 0.4 * sin(
         F32(seating.house_of(roster.class_of(player))) * 2
-          + F32(roster.seat_of(player) % picking.line_width) * 0.05
+          + F32(roster.seat_of(player) % rows.width) * 0.05
       )
   }
 }

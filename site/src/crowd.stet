@@ -10,8 +10,8 @@ import ./hearing { Voices }
 import ./lines { Court }
 import ./minds { Mind }
 import ./partners { Partners }
-import ./picking
 import ./roster { PlayerId, player_count }
+import ./rows
 import ./seating
 import ./shouts { Shout }
 import ./spotlight { Spotlight }
@@ -116,8 +116,12 @@ fn sight_of(picked: Partners, bodies: [Body], courts: [Court], state: Chase) -> 
   require bodies.size == player_count and courts.size == player_count
 
   house = seating.house_of(roster.class_of(picked.player))
-  is_in_front = roster.seat_of(picked.player) <= picking.line_width
-  watched = if is_in_front { state.quarry(house, courts[picked.player], courts) } else { house }
+  watched = if rows.is_in_front(picked.player) {
+    state.quarry(house, courts[picked.player], courts)
+  } else {
+    house
+  }
+
   Sight {
     first: bodies[picked.first].at,
     second: bodies[picked.second].at,

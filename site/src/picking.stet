@@ -1,10 +1,11 @@
 // How a player picks two partners on hearing a rule. If everyone picked at random, every rule would
 // make the same blur. So players pick from those who are older, in a way that suits the rule, and
 // the shapes grow outward from the eldest.
-import ./capes { Cape }
+import ./capes
 import ./lace
 import ./partners { Partners }
 import ./roster { PlayerId, dice }
+import ./rows
 import ./seating { Desk, FullYear }
 import ./shouts { Shout }
 
@@ -20,7 +21,7 @@ fn wanted_by(player: PlayerId, shout: Shout) -> (PlayerId, PlayerId) {
   match shout.rule() {
     :wander => older_deskmates(player, shout)
     :midway => on_a_thread(player, shout)
-    :hide => ahead_in_line(player, shout)
+    :hide => one_behind_another(player, shout)
     :chase => either_side_ahead(player, shout)
     :triangle => ends_of_gap(player, shout)
   }
@@ -32,15 +33,19 @@ fn fellow_captains(captain: PlayerId) -> (PlayerId, PlayerId) {
   (next, seating.next_in_house(next))
 }
 
+// Those who come straight after their own captain take that one and the next.
+fn two_captains(player: PlayerId) -> (PlayerId, PlayerId) {
+  class = roster.class_of(player)
+  (class, seating.next_in_house(class))
+}
+
 // ## Deskmates
 
 // Players pick from the year above, and lean toward someone much older. That makes a few players
 // popular, and the crowd ties itself in knots around them. Some shouts make tighter knots.
 fn older_deskmates(player: PlayerId, shout: Shout) -> (PlayerId, PlayerId) {
   year = seating.year_of(player)
-  if year == 0 {
-    return (roster.class_of(player), seating.next_in_house(roster.class_of(player)))
-  }
+  if year == 0 { return two_captains(player) }
 
   own = seating.desk_of(player)
   idol = seating.desk_of(seating.nearest_in(max(year, 4) - 4, own))
@@ -78,66 +83,43 @@ fn on_a_thread(player: PlayerId, shout: Shout) -> (PlayerId, PlayerId) {
   (first, second)
 }
 
-// ## Lines
-
-// A class lines up behind its captain in rows of this many.
-pub const line_width = 110
-
-type Column = u32 where it < line_width
+// ## Rows
 
 // A player hides behind someone in the row ahead. The form says whom they hide from: their
-// partner's own partner, which twists the line into a rope, or anyone a few rows ahead, which fans
+// partner's own partner, which twists the class into a rope, or anyone a few rows ahead, which fans
 // it out into a stream.
-fn ahead_in_line(player: PlayerId, shout: Shout) -> (PlayerId, PlayerId) {
-  class = roster.class_of(player)
+fn one_behind_another(player: PlayerId, shout: Shout) -> (PlayerId, PlayerId) {
+  if rows.is_in_front(player) { return two_captains(player) }
+
   first = one_row_ahead(player, shout.code)
-  if first == class { return (first, seating.next_in_house(class)) }
   if shout.form() == 1 { return (first, one_row_ahead(first, shout.code)) }
   (first, upstream_of(player, shout.code))
 }
 
-// A line trails along its captain's loops. From much further ahead than this it would have doubled
+// Someone in the row ahead, either straight ahead or one place to the side. The rows wrap round.
+fn one_row_ahead(player: PlayerId, salt: u32) -> PlayerId {
+  to_the_left = rows.column_of(player) + rows.width - 1
+  rows.ahead_of(player, 1, (to_the_left + dice(player, salt) % 3) % rows.width)
+}
+
+// A class trails along its captain's loops. From much further ahead than this it would have doubled
 // back, and left the player on the wrong side of their first partner.
 const rows_upstream = 4
 
-// Anyone in the row that's `rows_upstream` ahead, or the captain if there's no such row.
 fn upstream_of(player: PlayerId, salt: u32) -> PlayerId {
-  (class, seat) = (roster.class_of(player), roster.seat_of(player))
-  if seat <= rows_upstream * line_width { return class }
-
-  (row, column) = ((seat - 1) / line_width, dice(dice(player, salt), 1) % line_width)
-  roster.player_in(class, 1 + (row - rows_upstream) * line_width + column)
+  rows.ahead_of(player, rows_upstream, dice(dice(player, salt), 1) % rows.width)
 }
 
-// Each chaser follows the two who are ahead and to either side, which weaves the line into a sheet.
+// Each chaser follows the two who are ahead and to either side, which weaves the rows into a sheet.
 // How far to the side is a matter of luck at each shout, but they stay within their own tail.
 fn either_side_ahead(player: PlayerId, shout: Shout) -> (PlayerId, PlayerId) {
-  (class, seat) = (roster.class_of(player), roster.seat_of(player))
-  if seat <= line_width { return (class, seating.next_in_house(class)) }
+  if rows.is_in_front(player) { return two_captains(player) }
 
-  column = (seat - 1) % line_width
-  row_start = seat - column - line_width
-  (first, last) = tail_around(column, capes.of(shout))
+  column = rows.column_of(player)
+  (first, last) = capes.of(shout).tail_around(column)
   reach = 1 + dice(player, shout.code) % 3
   (left, right) = (max(column, first + reach) - reach, min(column + reach, last))
-  (roster.player_in(class, row_start + left), roster.player_in(class, row_start + right))
-}
-
-// The first and last columns of the tail that a column is in.
-pub fn tail_around(column: Column, cape: Cape) -> (Column, Column) {
-  width = line_width / cape.tails
-  first = column - column % width
-  (first, min(first + width, line_width) - 1)
-}
-
-// Someone in the row ahead, either straight ahead or one place to the side.
-fn one_row_ahead(player: PlayerId, salt: u32) -> PlayerId {
-  (class, seat) = (roster.class_of(player), roster.seat_of(player))
-  if seat <= line_width { return class }
-
-  (row, column) = ((seat - 1) / line_width, (seat - 1) % line_width)
-  chosen = (column + line_width - 1 + dice(player, salt) % 3) % line_width
-  roster.player_in(class, 1 + (row - 1) * line_width + chosen)
+  (rows.ahead_of(player, 1, left), rows.ahead_of(player, 1, right))
 }
 
 // ## Gaps

@@ -4,8 +4,8 @@ import shading { vec2 }
 import extra/gestures { Motion }
 import ./capes
 import ./lace
-import ./picking
 import ./referee { Referee, Shape, latest_shout }
+import ./rows
 import ./zoom { Zoom }
 
 fn play(edit world: World, seconds: F64) {
@@ -91,7 +91,7 @@ test "a newer shout overrides an older one that's still spreading" {
 }
 
 // A rule that's shouted again leaves the gaps open, and another draws its followers away from those
-// who haven't heard. The youngest player stands at the end of a line.
+// who haven't heard. The youngest player stands in the last row.
 test "from each finished shape, a shout of any rule crosses the gaps to everyone" {
   set_time_limit(20m)
   var shaped = Referee()
@@ -438,17 +438,17 @@ fn outline_of(world: World, class: roster.Class) -> Outline {
     seat => world.crowd.bodies.items()[roster.player_in(class, u32(seat))].at,
   )
 
-  rows = seats[1..].chunks(picking.line_width).filter(row => row.size == picking.line_width)
-  last = rows[rows.size - 1]
+  full_rows = seats[1..].chunks(rows.width).filter(row => row.size == rows.width)
+  last = full_rows[full_rows.size - 1]
   Outline {
-    length: gaps_along(rows.map(row => row[50])).sum().to_int_clamped(0, 9999),
+    length: gaps_along(full_rows.map(row => row[50])).sum().to_int_clamped(0, 9999),
     hem: (last.map(at => (at - last[0]).length()).max() else 0).to_int_clamped(0, 9999),
     tails: 1 + gaps_along(last).count(gap => gap > 6),
   }
 }
 
-fn gaps_along(line: [Vec2]) -> List<F32> {
-  List.filled_by(line.size - 1, k => (line[k + 1] - line[k]).length())
+fn gaps_along(places: [Vec2]) -> List<F32> {
+  List.filled_by(places.size - 1, k => (places[k + 1] - places[k]).length())
 }
 
 // At any moment some capes are doubling back, so this watches them all for a few seconds.
