@@ -1,5 +1,6 @@
 // The game of tag that the ribbons are passed along by, and the teacher's gifts of them.
 import gpu
+import ./bids { no_bid }
 import ./bodies { Body }
 import ./lines { Court }
 import ./minds { Mind }
@@ -55,20 +56,18 @@ spec fn has_had_start(holder: Mind, held_ms: u32, ms: u8) -> Bool {
   holder.shout.rule() == :chase and holder.rule_age_ms - ms > 3000 and held_ms > 3000
 }
 
-// Thousands of players may grab at a ribbon in the same step. Each bids with some luck in the high
-// bits and their own number in the low ones, and the highest bid wins.
-const no_bid: u32 = 0
-const bids_per_luck = 1 << 17
-
+// Thousands of players may grab at a ribbon in the same step. The luckiest gets it, and on a tie
+// the youngest.
 fn bid_of(player: PlayerId, step: u32) -> u32 {
   claim result != no_bid and bidder(result) == some(player)
 
-  (roster.dice(player, step) % 1000 + 1) * bids_per_luck + player
+  bids.of(999 - roster.dice(player, step) % 1000, from_youngest(player))
 }
 
-fn bidder(bid: u32) -> PlayerId? {
-  if bid == no_bid { none } else { PlayerId.of(bid % bids_per_luck) }
-}
+fn bidder(bid: u32) -> PlayerId? { bids.turn_of(bid).map(from_youngest) }
+
+// Counts along the roster from its other end.
+fn from_youngest(place: PlayerId) -> PlayerId { player_count - 1 - place }
 
 // `chase` has just one item, so a single thread moves all of the ribbons, one after another.
 pub fn play(
@@ -94,10 +93,10 @@ pub fn play(
 
   is_fair =
     gpu.Buffer.filled_by(ribbon_count, k => chase.items()[0].is_fair_game(k, minds.items(), ms))
-  var bids = gpu.Buffer.filled(ribbon_count, no_bid)
-  bids.scatter(
+  var best_bids = gpu.Buffer.filled(ribbon_count, no_bid)
+  best_bids.scatter(
     player_count,
-    (a, b) => max(a, b),
+    (a, b) => min(a, b),
     k => {
       if minds.items()[k].shout.rule() != :chase { return none }
       ribbon = try chase.items()[0]
@@ -106,7 +105,9 @@ pub fn play(
     },
   )
 
-  chase.each((_, edit state) => state.settle_all(bids.items(), courts.items(), is_fair.items(), ms))
+  chase.each(
+    (_, edit state) => state.settle_all(best_bids.items(), courts.items(), is_fair.items(), ms)
+  )
 }
 
 // The head start has to be over as the step begins, and the minds have aged by its `ms` since.
@@ -142,8 +143,10 @@ fn Chase.within_reach(
   none
 }
 
-fn Chase.settle_all(edit self, bids: [u32], courts: [Court], is_fair: [Bool], ms: u8) {
-  require bids.size == ribbon_count and courts.size == player_count and is_fair.size == ribbon_count
+fn Chase.settle_all(edit self, best_bids: [u32], courts: [Court], is_fair: [Bool], ms: u8) {
+  require best_bids.size == ribbon_count
+    and courts.size == player_count
+    and is_fair.size == ribbon_count
   claim @handovers_since(old self) == @moves_since(old self)
   claim every k, holder in old @ribbons.holders {
     if @ribbons.holders[k] == holder {
@@ -160,7 +163,7 @@ fn Chase.settle_all(edit self, bids: [u32], courts: [Court], is_fair: [Bool], ms
     invariant every k in ribbon..ribbon_count { @ribbons.holders[k] == (old @ribbons).holders[k] }
 
     // A proof can't see the bids, so the head start and the lines are kept here too.
-    winner = bidder(bids[ribbon])
+    winner = bidder(best_bids[ribbon])
     is_allowed = is_fair[ribbon]
       and winner is some(taker)
       and courts[taker] == courts[@ribbons.holders[ribbon]]

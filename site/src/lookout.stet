@@ -1,14 +1,10 @@
 // Finds a player who's in view, for a key to act on.
 import gpu
 import shading { Vec2, abs, vec2 }
+import ./bids { no_bid }
 import ./bodies { Body }
 import ./lens { Lens }
 import ./roster { PlayerId, player_count }
-
-// Each player makes a bid, with how far they are from the middle of the view in the high bits, and
-// how far along the roster in the low ones. The lowest bid wins.
-const no_bid: u32 = 0xffff_ffff
-const bids_per_percent = 1 << 17
 
 type BestBid = gpu.Buffer<u32> where it.size == 1
 
@@ -29,12 +25,12 @@ pub fn find(view: Lens, start: PlayerId, bodies: gpu.Buffer<Body>) -> gpu.Buffer
     k => {
       out = (view.to_picture(bodies.items()[k].at) / view.size * 2 - vec2(1, 1)).map(abs)
       percent = (max(out.x, out.y) * 100).to_int_clamped(middle_percent, 100)
-      (0, u32(percent) * bids_per_percent + (u32(k) + player_count - start) % player_count)
+      (0, bids.of(u32(percent), (u32(k) + player_count - start) % player_count))
     },
   )
 
-  gpu.Buffer.filled_by(
-    1,
-    _ => bodies.items()[(start + best.items()[0] % bids_per_percent) % player_count].at,
-  )
+  gpu.Buffer.filled_by(1, _ => {
+    turn = bids.turn_of(best.items()[0]) else 0
+    bodies.items()[(start + turn) % player_count].at
+  })
 }

@@ -2,6 +2,7 @@
 // partner, those who have one of those as a partner, and so on.
 import gpu
 import shading { Vec2 }
+import ./bids { no_bid }
 import ./bodies { Body }
 import ./minds { Mind }
 import ./roster { PlayerId, player_count }
@@ -12,22 +13,19 @@ pub const unlinked = 100
 
 pub type Links = u32 where it <= unlinked
 
-// Each player makes a bid to be chosen, with how far off they are in the high bits and their own
-// number in the low ones. The lowest bid wins.
-const no_bid: u32 = 0xffff_ffff
-const bids_per_ring = 1 << 17
+// A player or nobody, as the only item of a buffer. It stays on the GPU, so the page needn't wait.
+pub type Someone = gpu.Buffer<PlayerId?> where it.size == 1
 
-// `winning_bid` has just one item. It stays on the GPU, so the page needn't wait for it.
 pub type Spotlight {
   pub readonly is_on: Bool = false,
   pub readonly links: gpu.Buffer<Links>,
   spare_links: gpu.Buffer<Links>,
-  winning_bid: gpu.Buffer<u32>,
-} where links.size == player_count and spare_links.size == player_count and winning_bid.size == 1
+  player: Someone,
+} where links.size == player_count and spare_links.size == player_count
 
 pub fn Spotlight.new() -> Spotlight {
   links = gpu.Buffer.filled(player_count, Links(unlinked))
-  Spotlight { links, spare_links: links, winning_bid: gpu.Buffer.filled(1, no_bid) }
+  Spotlight { links, spare_links: links, player: gpu.Buffer.filled(1, none) }
 }
 
 // Chooses the eldest player within `reach` of a place, since the young have few who depend on them.
@@ -35,24 +33,24 @@ pub fn Spotlight.new() -> Spotlight {
 pub fn Spotlight.at(place: Vec2, reach: F32, bodies: gpu.Buffer<Body>) -> Spotlight {
   require bodies.size == player_count
 
-  var light = Spotlight()
-  light.is_on = true
-  light.winning_bid.scatter(
+  var best = gpu.Buffer.filled(1, no_bid)
+  best.scatter(
     player_count,
     (a, b) => min(a, b),
     k => {
-      ring = ((bodies.items()[k].at - place).length() / reach).to_int_clamped(0, 30_000)
-      (0, u32(ring) * bids_per_ring + u32(k))
+      reaches_away = ((bodies.items()[k].at - place).length() / reach).to_int_clamped(0, 30_000)
+      (0, bids.of(u32(reaches_away), u32(k)))
     },
   )
 
+  var light = Spotlight()
+  light.is_on = true
+  light.player.each((_, edit player) => { player = bids.turn_of(best.items()[0]) })
   light
 }
 
-// The player whom a press was on, if it was on the chosen one. It's the only item of the buffer.
-pub type Grip = gpu.Buffer<PlayerId?> where it.size == 1
-
-pub fn Spotlight.grip_within(self, meters: F32, place: Vec2, bodies: gpu.Buffer<Body>) -> Grip {
+// The player whom a press at this place is on, if it's on the chosen one.
+pub fn Spotlight.grip_within(self, meters: F32, place: Vec2, bodies: gpu.Buffer<Body>) -> Someone {
   require bodies.size == player_count
 
   gpu.Buffer.filled_by(1, _ => {
@@ -65,7 +63,7 @@ pub fn Spotlight.grip_within(self, meters: F32, place: Vec2, bodies: gpu.Buffer<
 // does the light on their dependents.
 pub fn Spotlight.take_hold(
   edit self,
-  grip: Grip,
+  grip: Someone,
   place: Vec2,
   reach: F32,
   bodies: gpu.Buffer<Body>,
@@ -73,21 +71,19 @@ pub fn Spotlight.take_hold(
   require bodies.size == player_count
 
   var moved = Spotlight.at(place, reach, bodies)
-  moved.winning_bid.each((_, edit bid) => {
-    if grip.items()[0] is some(player) { bid = player }
+  moved.player.each((_, edit player) => {
+    if grip.items()[0] is some(pressed) { player = pressed }
   })
 
   moved.links.each((k, edit links) => {
-    if @chosen() == bidder(moved.winning_bid.items()[0]) { links = @links.items()[k] }
+    if @chosen() == moved.player.items()[0] { links = @links.items()[k] }
   })
 
   self = moved
 }
 
-fn bidder(bid: u32) -> PlayerId? { PlayerId.of(bid % bids_per_ring) }
-
 // Only code on the GPU can ask this.
-pub fn Spotlight.chosen(self) -> PlayerId? { bidder(@winning_bid.items()[0]) }
+pub fn Spotlight.chosen(self) -> PlayerId? { @player.items()[0] }
 
 // The light passes along one more link. It's worked out afresh each time, so it also leaves those
 // who've changed partners.
@@ -98,11 +94,7 @@ pub fn Spotlight.spread(edit self, minds: gpu.Buffer<Mind>) {
   @spare_links.each((k, edit links) => {
     picked = minds.items()[k].partners
     nearest = min(@links.items()[picked.first], @links.items()[picked.second])
-    links = if k == @winning_bid.items()[0] % bids_per_ring {
-      0
-    } else {
-      min(nearest + 1, unlinked)
-    }
+    links = if @player.items()[0] == some(PlayerId(k)) { 0 } else { min(nearest + 1, unlinked) }
   })
 
   swap(edit @links, edit @spare_links)

@@ -12,14 +12,14 @@ import ./lookout
 import ./ribbons { ribbon_count }
 import ./roster { PlayerId }
 import ./shouts { Rule, Shout }
-import ./spotlight { Grip, Spotlight }
+import ./spotlight { Someone, Spotlight }
 
 // A longer step than this would make the players overshoot.
 const longest_step = 0.034
 const most_steps = 3
 
-// `latest` is the teacher's last shout, though its form is in `forms`. `hand` is where the chosen
-// player is being led to.
+// `latest` is the teacher's last shout, though its form is in `forms`. `grip` is whom the last
+// press was on, and `hand` is where the chosen player is being led to.
 pub type World {
   pub readonly crowd: Crowd,
   pub readonly courts: Courts,
@@ -27,7 +27,7 @@ pub type World {
   pub readonly calls: Calls,
   pub readonly forms: Forms,
   pub readonly spotlight: Spotlight,
-  grip: Grip,
+  grip: Someone,
   hand: Vec2? = none,
   seconds: F64 = 0.0,
   steps: u32 = 0,
