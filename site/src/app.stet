@@ -43,8 +43,8 @@ view Page() {
       <h1>"Keep Someone Between You"</h1>
       if game.has_gpu == false {
         <p role="alert">"This page needs a browser with WebGPU."</p>
-      } else if game.latest_census?.chosen is some(chosen) {
-        <PlayerCard chosen={chosen}/>
+      } else if game.latest_census?.picked is some(picked) {
+        <PlayerCard picked={picked}/>
       } else {
         <p class="hint">{@hint}</p>
         if game.latest_census is some(counted) and counted.following(:chase) > 0 {

@@ -8,7 +8,7 @@ import ./spotlight { unlinked }
 import ./world { World }
 
 // `dependents` includes the `direct_dependents`, who have this player as a partner.
-pub data Chosen {
+pub data Picked {
   player: PlayerId,
   first: PlayerId,
   second: PlayerId,
@@ -19,7 +19,7 @@ pub data Chosen {
 }
 
 // `busy_spot` is where some player or other is, so a shout from there will be heard.
-pub data Census { followers: [u32; rule_count], handovers: u32, chosen: Chosen?, busy_spot: Vec2 }
+pub data Census { followers: [u32; rule_count], handovers: u32, picked: Picked?, busy_spot: Vec2 }
 
 pub fn Census.following(self, rule: Rule) -> Int { @followers[Int(rule)] }
 
@@ -32,13 +32,13 @@ pub fn of(playground: World) -> gpu.Buffer<Census> {
     Census {
       followers,
       handovers: playground.crowd.chase.items()[0].handovers,
-      chosen: describe_chosen(playground, counts),
+      picked: describe_picked(playground, counts),
       busy_spot: playground.somewhere_in_crowd(),
     }
   })
 }
 
-// `by_links` counts those who are one link from the chosen player, and then those who are further.
+// `by_links` counts those who are one link from the picked player, and then those who are further.
 data Counts { by_rule: gpu.Buffer<u32>, by_links: gpu.Buffer<u32> }
   where by_rule.size == rule_count and by_links.size == 2
 
@@ -60,10 +60,10 @@ fn count(playground: World) -> Counts {
   Counts { by_rule, by_links }
 }
 
-fn describe_chosen(playground: World, counts: Counts) -> Chosen? {
-  player = try playground.spotlight.chosen()
+fn describe_picked(playground: World, counts: Counts) -> Picked? {
+  player = try playground.spotlight.picked()
   (mind, direct) = (playground.crowd.minds.items()[player], counts.by_links.items()[0])
-  Chosen {
+  Picked {
     player,
     first: mind.partners.first,
     second: mind.partners.second,

@@ -198,7 +198,7 @@ pub fn Chase.prospect_of(self, player: PlayerId, courts: [Court]) -> Prospect {
   :cut_off
 }
 
-// Gives the chosen player a ribbon. Its distance is a matter of floats, so that's measured apart
+// Gives the picked player a ribbon. Its distance is a matter of floats, so that's measured apart
 // from the proved change of hands.
 pub fn give(
   edit chase: gpu.Buffer<Chase>,
@@ -209,12 +209,12 @@ pub fn give(
   require chase.size == 1 and bodies.size == player_count and courts.size == player_count
 
   distances = gpu.Buffer.filled_by(ribbon_count, ribbon => {
-    taker = light.chosen() else return 0
+    taker = light.picked() else return 0
     microns_between(bodies.items()[taker], bodies.items()[chase.items()[0].ribbons.holders[ribbon]])
   })
 
   chase.each((_, edit state) => {
-    if light.chosen() is some(taker) { state.give(taker, distances.items(), courts.items()) }
+    if light.picked() is some(taker) { state.give(taker, distances.items(), courts.items()) }
   })
 }
 

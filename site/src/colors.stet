@@ -1,7 +1,7 @@
 // The chalk box. Each rule has its own range of colors, so a shout can be seen as it spreads.
 import shading { Rgb, sin, smoothstep, srgb }
 import ./minds { Mind }
-import ./picking
+import ./pairing
 import ./roster { PlayerId }
 import ./rows
 import ./seating
@@ -36,7 +36,7 @@ fn shade_of(player: PlayerId, rule: Rule) -> F32 {
   class_shade = shading.fract(F32(roster.class_of(player)) * 0.618)
   match rule {
     :wander => 0.5 + 0.5 * sin(desk.y * 7 + desk.x * 3)
-    :midway => F32(player % picking.thread_count) / picking.thread_count
+    :midway => F32(player % pairing.thread_count) / pairing.thread_count
     :hide => class_shade * 0.6 + (1 - youth) * 0.4
     :triangle => 0.5 + 0.5 * sin(desk.y * 6.3 + class_shade * 6)
     :chase => 0.5
@@ -50,7 +50,7 @@ fn shade_of(player: PlayerId, rule: Rule) -> F32 {
 
 pub const lamplight = srgb(0xffd34d)
 
-// The color of someone who depends on the chosen player. Pulses run outward along the links.
+// The color of someone who depends on the picked player. Pulses run outward along the links.
 pub fn lit(links: u32, time: F32) -> Rgb {
   lamplight.mix(shading.white, smoothstep(0.4, 1, sin(F32(links) * 0.7 - time * 5)) * 0.8)
 }

@@ -36,7 +36,7 @@ test "a player who's dragged round a thin triangle slides along its edges, and n
   start = place_of(75, game)
   (tip, top, bottom) = (start + vec2(90, 0), start + vec2(-10, -4), start + vec2(-10, 4))
   for (one, other) in [(tip, top), (top, bottom), (bottom, tip)] { game.draw(one, other) }
-  game.world.choose(start, 0.0001)
+  game.world.pick(start, 0.0001)
   var undivided = copy game.world
   undivided.chalk(Lines())
   for _ in 0..20 { undivided.advance(0.1) }
@@ -65,7 +65,7 @@ test "a player who's exactly on a line as it's drawn keeps to one side of it" {
   var game = Referee()
   start = place_of(300, game)
   game.draw(start, start + each(vec2(0, 1), vec2(0, -1), vec2(3, 7)))
-  game.world.choose(start, 0.0001)
+  game.world.pick(start, 0.0001)
   reached = [F32(-20), 20].map(x => start + vec2(x, 0))
   var arrivals = 0
   for hand in reached {
@@ -80,7 +80,7 @@ test "once a line is rubbed out, players cross where it was, but not the lines t
   var game = Referee()
   start = place_of(300, game)
   for x in [F32(10), 20, -10] { draw_upright(edit game, start.x + x) }
-  game.world.choose(start, 0.0001)
+  game.world.pick(start, 0.0001)
   for end in [F32(10), 20, 30] {
     expect (lead(300, start + vec2(30, 0), edit game) - start - vec2(end, 0)).length() < 0.1
     game.rub_out(0)
@@ -160,8 +160,8 @@ test "a shout from outside the fence is heard only on its side of a line that ru
   set_time_limit(5m)
   var game = Referee()
   game.draw(vec2(0, -105), vec2(10, -95))
-  game.world.choose(vec2(-30, -105), 1)
-  led = Int(game.world.spotlight.chosen() else panic("nobody"))
+  game.world.pick(vec2(-30, -105), 1)
+  led = Int(game.world.spotlight.picked() else panic("nobody"))
   expect (lead(led, vec2(-5, -103), edit game) - vec2(-5, -103)).length() < 0.1
 
   // The line passes (-5, -110).

@@ -40,11 +40,8 @@ pub type Crowd {
 // claim can't read a Buffer, so World claims this of its start and of each change.
 pub spec fn Crowd.has_own_minds(self) -> Bool {
   every k, mind in @minds.items() {
-    picked = mind.partners
-    picked.player == k
-      and picked.first != k
-      and picked.second != k
-      and picked.first != picked.second
+    pair = mind.partners
+    pair.player == k and pair.first != k and pair.second != k and pair.first != pair.second
   }
 }
 
@@ -88,7 +85,7 @@ pub fn Crowd.give_ribbon(edit self, light: Spotlight, courts: Courts) {
   chase.give(edit @chase, light, @bodies, courts.of_players)
 }
 
-// If there's a `hand`, the chosen player goes to it and ignores their rule.
+// If there's a `hand`, the picked player goes to it and ignores their rule.
 pub fn Crowd.run(
   edit self,
   time: F32,
@@ -100,7 +97,7 @@ pub fn Crowd.run(
   @spare_bodies.each((k, edit body) => {
     mind = @minds.items()[k]
     sight = sight_of(mind.partners, @bodies.items(), courts.of_players.items(), @chase.items()[0])
-    aim = if hand is some(goal) and light.chosen() == some(PlayerId(k)) {
+    aim = if hand is some(goal) and light.picked() == some(PlayerId(k)) {
       aims.led_to(goal)
     } else {
       aims.aim_of(mind, sight, time)
@@ -112,20 +109,20 @@ pub fn Crowd.run(
   swap(edit @bodies, edit @spare_bodies)
 }
 
-fn sight_of(picked: Partners, bodies: [Body], courts: [Court], state: Chase) -> Sight {
+fn sight_of(pair: Partners, bodies: [Body], courts: [Court], state: Chase) -> Sight {
   require bodies.size == player_count and courts.size == player_count
 
-  house = seating.house_of(roster.class_of(picked.player))
-  watched = if rows.is_in_front(picked.player) {
-    state.quarry(house, courts[picked.player], courts)
+  house = seating.house_of(roster.class_of(pair.player))
+  watched = if rows.is_in_front(pair.player) {
+    state.quarry(house, courts[pair.player], courts)
   } else {
     house
   }
 
   Sight {
-    first: bodies[picked.first].at,
-    second: bodies[picked.second].at,
+    first: bodies[pair.first].at,
+    second: bodies[pair.second].at,
     ribbon: bodies[state.ribbons.holders[watched]].at,
-    held_seconds: state.ribbons.held_by(picked.player).map(ribbon => state.held_seconds(ribbon)),
+    held_seconds: state.ribbons.held_by(pair.player).map(ribbon => state.held_seconds(ribbon)),
   }
 }

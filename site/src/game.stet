@@ -27,11 +27,11 @@ pub type Place = in_window(spot: Vec2) | in_view | in_crowd
 // to (1, 1) across the window.
 pub type Request =
   | shout(Rule, Place)
-  | choose_at(spot: Vec2)
-  | choose_in_view
+  | pick_at(spot: Vec2)
+  | pick_in_view
   | press(spot: Vec2)
   | take_hold(spot: Vec2)
-  | choose_nobody
+  | pick_nobody
   | give_ribbon
   | chalk(Lines)
 
@@ -164,14 +164,14 @@ fn carry_out(request: Request, edit playground: World, camera: Lens) {
       playground.shout(rule, at)
       announce(Announcement { rule, at })
     }
-    :choose_at(spot) => playground.choose(camera.ground_under(spot), camera.fingertip_meters())
-    :choose_in_view => {
+    :pick_at(spot) => playground.pick(camera.ground_under(spot), camera.fingertip_meters())
+    :pick_in_view => {
       at = await in_yard(:in_view, playground, camera)
-      playground.choose_in_view(at, camera)
+      playground.pick_in_view(at, camera)
     }
     :press(spot) => playground.press(camera.ground_under(spot), camera)
     :take_hold(spot) => playground.take_hold(camera.ground_under(spot), camera)
-    :choose_nobody => playground.choose_nobody()
+    :pick_nobody => playground.pick_nobody()
     :give_ribbon => playground.give_ribbon()
     :chalk(lines) => playground.chalk(lines)
   }

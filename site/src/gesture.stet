@@ -16,7 +16,7 @@ pub type Gesture =
 
 pub var current = Gesture.plain
 
-// Where in the window the chosen player is being led to.
+// Where in the window the picked player is being led to.
 pub fn hand() -> Vec2? {
   match @current {
     :leading(spot) => spot

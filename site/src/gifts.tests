@@ -11,8 +11,8 @@ fn place_of(player: Int, game: Referee) -> Vec2 { game.world.crowd.bodies.items(
 
 // It's this player, unless someone older stands on the very same spot.
 fn pick(player: Int, edit game: Referee) -> u32 {
-  game.world.choose(place_of(player, game), 0.0001)
-  game.world.spotlight.chosen() else panic("nobody")
+  game.world.pick(place_of(player, game), 0.0001)
+  game.world.spotlight.picked() else panic("nobody")
 }
 
 // Which ribbon is nearest to a player, whatever lines there are.
@@ -52,7 +52,7 @@ test "with nobody picked, nobody is given a ribbon" {
   expect game.give_ribbon() is none
 
   _ = pick(146, edit game)
-  game.world.choose_nobody()
+  game.world.pick_nobody()
   expect game.give_ribbon() is none
 }
 
@@ -123,7 +123,7 @@ test "a nearer ribbon across a line is passed over for one in the player's court
 test "a player whose court has no ribbon is given none, until the line is rubbed out" {
   var game = Referee()
   game.draw(vec2(-110, -105), vec2(-110, 105))
-  game.world.choose(vec2(-165, 0), 1)
+  game.world.pick(vec2(-165, 0), 1)
   expect game.give_ribbon() is none
 
   game.rub_out(0)

@@ -43,7 +43,7 @@ pub fn press_key(event: KeyEvent) {
   }
 
   // Nor does the repeat of a key that's held down.
-  claim before game.ask(request) { not event.repeat or request == :choose_nobody }
+  claim before game.ask(request) { not event.repeat or request == :pick_nobody }
   claim if event.repeat {
     tools.take_up never called
       and tools.use_by_key never called
@@ -93,7 +93,7 @@ fn carry_out(pressed: Action) {
     }
     :give_ribbon => game.ask(:give_ribbon)
     :rub_out => tools.rub_out_newest()
-    :let_go => game.ask(:choose_nobody)
+    :let_go => game.ask(:pick_nobody)
     :automatic => lessons.toggle()
     :explain => open()
   }

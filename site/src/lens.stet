@@ -38,7 +38,7 @@ pub fn Lens.meters_inside(self, at: Vec2) -> F32 {
 // Marks that aren't part of the playground are sized in these, so they look the same at any zoom.
 pub fn Lens.mark_pixels(self) -> F32 { max(@size.length() / 1500, 0.7) }
 
-// The radius of the chosen player's ring, which grows to fit round them when the view is close.
+// The radius of the picked player's ring, which grows to fit round them when the view is close.
 pub fn Lens.ring_pixels(self) -> F32 { max(@mark_pixels() * 9, @pixels_per_meter() * 0.35) }
 
 pub fn Lens.fingertip_meters(self) -> F32 { @mark_pixels() * 18 / @pixels_per_meter() }

@@ -1,7 +1,7 @@
 // What one player knows. It's all whole numbers, so that its rules are proved on any GPU.
 import gpu
 import ./partners { Partners }
-import ./picking
+import ./pairing
 import ./roster { PlayerId }
 import ./shouts { Shout }
 
@@ -26,11 +26,11 @@ pub type Mind {
 pub fn Mind.new(player: PlayerId) -> Mind {
   claim result.partners.player == player and result.shout == shouts.silence
 
-  partners = picking.pick(player, shouts.silence)
+  partners = pairing.partners_of(player, shouts.silence)
   Mind { partners, shout: shouts.silence, news_age_ms: news_lasts_ms, rule_age_ms: 0 }
 }
 
-// A newer shout is adopted, with partners picked to suit it. Any other changes nothing.
+// A newer shout is adopted, with partners chosen to suit it. Any other changes nothing.
 pub fn Mind.hear(edit self, heard: Shout) {
   claim @partners.player == old @partners.player
   claim if heard.number() > old @shout.number() { @shout == heard } else { self == old self }
@@ -38,7 +38,7 @@ pub fn Mind.hear(edit self, heard: Shout) {
 
   if not heard.is_newer_than(@shout) { return }
   self = Mind {
-    partners: picking.pick(@partners.player, heard),
+    partners: pairing.partners_of(@partners.player, heard),
     shout: heard,
     news_age_ms: 0,
     rule_age_ms: if heard.rule() == @shout.rule() { @rule_age_ms } else { 0 },

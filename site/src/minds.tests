@@ -4,7 +4,7 @@ test "a player obeys the newest of whatever they hear" (player: PlayerId, heard:
 
   newest = heard.map(shout => shout.number()).max() else 0
   expect mind.shout.number() == newest
-  expect mind.partners == picking.pick(player, mind.shout)
+  expect mind.partners == pairing.partners_of(player, mind.shout)
 }
 
 test "a player takes a breath before passing a shout on" (player: PlayerId) {

@@ -1,8 +1,8 @@
 // A player's two partners.
 import ./roster { PlayerId }
 
-// Nobody picks the same partner twice, and nobody picks themselves. Other modules can only get a
-// Partners from `Partners.new`.
+// Nobody chooses the same partner twice, and nobody chooses themselves. Other modules can only get
+// a Partners from `Partners.new`.
 pub type Partners {
   pub readonly player: PlayerId,
   pub readonly first: PlayerId,

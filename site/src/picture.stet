@@ -97,7 +97,7 @@ fn Picture.dress_players(edit self, world: World, lens: Lens) {
   })
 }
 
-// Those who depend on the chosen player glow, and everyone else is dimmed. The chosen one presses
+// Those who depend on the picked player glow, and everyone else is dimmed. The picked one presses
 // hard enough to leave a line even at a sprint.
 fn light_up(edit figure: Figure, links: Links, time: F32) {
   if links == spotlight.unlinked {

@@ -59,7 +59,7 @@ pub fn lift(event: PointerEvent) {
   }
 
   match (gesture.current, is_tap) {
-    (:picking, true) => tools.join_in(:choose_at(spot))
+    (:picking, true) => tools.join_in(:pick_at(spot))
     (:plain | :drawing(_, _), true) => tools.use_by_tap(spot)
     (:drawing(start, _), false) => {
       end = game.fit_to_window().ground_under(spot)

@@ -6,7 +6,7 @@ import ./capes { Cape }
 import ./lace { Lace }
 import ./lines { Lines }
 import ./minds { Mind }
-import ./picking
+import ./pairing
 import ./shouts { Rule, Shout }
 import ./world { World }
 
@@ -176,10 +176,10 @@ fn Referee.judge_running(self, before: [Body]) {
 fn judge_partners(minds: [Mind], before: [Mind]) {
   expect minds.size == 100_000
   for k, mind in minds {
-    picked = mind.partners
-    expect picked.player == k and picked.first != k and picked.second != k
-    expect picked.first != picked.second
-    expect mind.shout != before[k].shout or picked == before[k].partners
+    pair = mind.partners
+    expect pair.player == k and pair.first != k and pair.second != k
+    expect pair.first != pair.second
+    expect mind.shout != before[k].shout or pair == before[k].partners
   }
 }
 
@@ -258,8 +258,8 @@ pub type Shape = ropes | streams | laces(List<Lace>) | cape(Cape)
 pub fn shape_of(shout: Shout) -> Shape? {
   match shout.rule() {
     :hide => {
-      picked = picking.pick(99_999, shout)
-      if picked.second == picking.pick(picked.first, shout).first {
+      pair = pairing.partners_of(99_999, shout)
+      if pair.second == pairing.partners_of(pair.first, shout).first {
         Shape.ropes
       } else {
         Shape.streams
@@ -337,13 +337,13 @@ pub fn Referee.give_ribbon(edit self) -> Int? {
   @world.give_ribbon()
   expect @world.crowd.bodies.items() == before.crowd.bodies.items()
   expect @world.crowd.minds.items() == before.crowd.minds.items()
-  expect @world.spotlight.chosen() == before.spotlight.chosen()
+  expect @world.spotlight.picked() == before.spotlight.picked()
   expect @world.spotlight.links.items() == before.spotlight.links.items()
 
   var expected = before.crowd.chase.read()[0]
   state = @world.crowd.chase.read()[0]
-  givers = before.spotlight.chosen().map(taker => @givers_to(taker)) else []
-  (some(taker), false) = (before.spotlight.chosen(), givers.is_empty()) else {
+  givers = before.spotlight.picked().map(taker => @givers_to(taker)) else []
+  (some(taker), false) = (before.spotlight.picked(), givers.is_empty()) else {
     expect state == expected
     return none
   }

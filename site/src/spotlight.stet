@@ -7,7 +7,7 @@ import ./bodies { Body }
 import ./minds { Mind }
 import ./roster { PlayerId, player_count }
 
-// How many links of partners lead from a player to the chosen one. No real chain is as long as
+// How many links of partners lead from a player to the picked one. No real chain is as long as
 // `unlinked`.
 pub const unlinked = 100
 
@@ -28,7 +28,7 @@ pub fn Spotlight.new() -> Spotlight {
   Spotlight { links, spare_links: links, player: gpu.Buffer.filled(1, none) }
 }
 
-// Chooses the eldest player within `reach` of a place, since the young have few who depend on them.
+// Picks the eldest player within `reach` of a place, since the young have few who depend on them.
 // If nobody's that near, it looks twice as far, then three times, and so on.
 pub fn Spotlight.at(place: Vec2, reach: F32, bodies: gpu.Buffer<Body>) -> Spotlight {
   require bodies.size == player_count
@@ -49,18 +49,18 @@ pub fn Spotlight.at(place: Vec2, reach: F32, bodies: gpu.Buffer<Body>) -> Spotli
   light
 }
 
-// The player whom a press at this place is on, if it's on the chosen one.
+// The player whom a press at this place is on, if it's on the picked one.
 pub fn Spotlight.grip_within(self, meters: F32, place: Vec2, bodies: gpu.Buffer<Body>) -> Someone {
   require bodies.size == player_count
 
   gpu.Buffer.filled_by(1, _ => {
-    player = try @chosen()
+    player = try @picked()
     if (bodies.items()[player].at - place).length() < meters { some(player) } else { none }
   })
 }
 
-// Chooses the player in `grip`, or if there's none, as `at` does. If the choice stays the same, so
-// does the light on their dependents.
+// Picks the player in `grip`, or if there's none, as `at` does. If it's the same player as before,
+// the light stays on their dependents.
 pub fn Spotlight.take_hold(
   edit self,
   grip: Someone,
@@ -76,14 +76,14 @@ pub fn Spotlight.take_hold(
   })
 
   moved.links.each((k, edit links) => {
-    if @chosen() == moved.player.items()[0] { links = @links.items()[k] }
+    if @picked() == moved.player.items()[0] { links = @links.items()[k] }
   })
 
   self = moved
 }
 
 // Only code on the GPU can ask this.
-pub fn Spotlight.chosen(self) -> PlayerId? { @player.items()[0] }
+pub fn Spotlight.picked(self) -> PlayerId? { @player.items()[0] }
 
 // The light passes along one more link. It's worked out afresh each time, so it also leaves those
 // who've changed partners.
@@ -92,8 +92,8 @@ pub fn Spotlight.spread(edit self, minds: gpu.Buffer<Mind>) {
 
   if not @is_on { return }
   @spare_links.each((k, edit links) => {
-    picked = minds.items()[k].partners
-    nearest = min(@links.items()[picked.first], @links.items()[picked.second])
+    pair = minds.items()[k].partners
+    nearest = min(@links.items()[pair.first], @links.items()[pair.second])
     links = if @player.items()[0] == some(PlayerId(k)) { 0 } else { min(nearest + 1, unlinked) }
   })
 

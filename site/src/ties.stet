@@ -1,4 +1,4 @@
-// The lines that show who the chosen player watches, and who watches them.
+// The lines that show who the picked player watches, and who watches them.
 import gpu
 import graphics { RenderPass }
 import shading { Quad, Vec2, abs, fract, saturate, smoothstep }
@@ -14,7 +14,7 @@ import ./world { World }
 // A line from a player to a partner, in pixels.
 data Tie { from: Vec2, to: Vec2 }
 
-// Each dependent is joined to whichever partner leads to the chosen player sooner. There are far
+// Each dependent is joined to whichever partner leads to the picked player sooner. There are far
 // more of the distant ones, so their lines are fainter.
 pub fn draw_dependents(edit pass: RenderPass, playground: World, players: Figures) {
   camera = pass.camera
@@ -32,20 +32,20 @@ pub fn draw_dependents(edit pass: RenderPass, playground: World, players: Figure
 }
 
 fn tie_of(player: PlayerId, playground: World, players: Figures) -> (Tie, Links)? {
-  picked = playground.crowd.minds.items()[player].partners
+  pair = playground.crowd.minds.items()[player].partners
   links = playground.spotlight.links.items()
   if links[player] == 0 or links[player] == unlinked { return none }
 
-  leader = if links[picked.first] <= links[picked.second] { picked.first } else { picked.second }
+  leader = if links[pair.first] <= links[pair.second] { pair.first } else { pair.second }
   (Tie { from: players.items()[player].at, to: players.items()[leader].at }, links[player])
 }
 
-// The chosen player has a large ring, with a dashed line to a small ring round each partner.
+// The picked player has a large ring, with a dashed line to a small ring round each partner.
 pub fn draw_partners(edit pass: RenderPass, playground: World, players: Figures, lens: Lens) {
   ties = gpu.Buffer.filled_by(2, k => {
-    picked = playground.crowd.minds.items()[playground.spotlight.chosen() else 0].partners
-    partner = if k == 0 { picked.first } else { picked.second }
-    Tie { from: players.items()[picked.player].at, to: players.items()[partner].at }
+    pair = playground.crowd.minds.items()[playground.spotlight.picked() else 0].partners
+    partner = if k == 0 { pair.first } else { pair.second }
+    Tie { from: players.items()[pair.player].at, to: players.items()[partner].at }
   })
 
   ring = lens.ring_pixels()

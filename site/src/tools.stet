@@ -21,7 +21,7 @@ pub fn take_up(tool: Tool) {
 pub fn use_by_tap(spot: Vec2) {
   match @chosen {
     :shout(rule) => join_in(:shout(rule, :in_window(spot)))
-    :pick => join_in(:choose_at(spot))
+    :pick => join_in(:pick_at(spot))
     :line => rub_out_at(spot)
   }
 }
@@ -29,7 +29,7 @@ pub fn use_by_tap(spot: Vec2) {
 pub fn use_by_key() {
   match @chosen {
     :shout(rule) => join_in(:shout(rule, :in_view))
-    :pick => join_in(:choose_in_view)
+    :pick => join_in(:pick_in_view)
     :line => draw_down_middle()
   }
 }

@@ -1,5 +1,5 @@
 // What the page calls things.
-import ./census { Chosen }
+import ./census { Picked }
 import ./chase { Prospect }
 import ./lines { Refusal }
 import ./roster { PlayerId }
@@ -49,10 +49,10 @@ fn name_among(player: PlayerId, others: [PlayerId]) -> Text {
   if has_namesake { "{name_of(player)} ({number_of(player)})" } else { name_of(player) }
 }
 
-pub fn secret_of(chosen: Chosen) -> Text {
-  first = name_among(chosen.first, [chosen.player, chosen.second])
-  second = name_among(chosen.second, [chosen.player, chosen.first])
-  match chosen.rule {
+pub fn secret_of(picked: Picked) -> Text {
+  first = name_among(picked.first, [picked.player, picked.second])
+  second = name_among(picked.second, [picked.player, picked.first])
+  match picked.rule {
     :hide => "Hides behind {first}, away from {second}."
     :midway => "Stands midway between {first} and {second}."
     :triangle => "Makes a triangle with {first} and {second}."
@@ -61,10 +61,10 @@ pub fn secret_of(chosen: Chosen) -> Text {
   }
 }
 
-pub fn dependents_of(chosen: Chosen) -> Text {
+pub fn dependents_of(picked: Picked) -> Text {
   (all, direct) =
-    (Int(chosen.dependents).with_commas(), Int(chosen.direct_dependents).with_commas())
-  match chosen.dependents {
+    (Int(picked.dependents).with_commas(), Int(picked.direct_dependents).with_commas())
+  match picked.dependents {
     0 => "Nobody depends on them."
     1 => "One player depends on them."
     else => "{all} players depend on them, {direct} directly."

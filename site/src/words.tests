@@ -1,12 +1,12 @@
-import ./picking
+import ./pairing
 import ./shouts { Shout }
 
-fn card_of(player: PlayerId, shout: Shout) -> Chosen {
-  picked = picking.pick(player, shout)
-  Chosen {
+fn card_of(player: PlayerId, shout: Shout) -> Picked {
+  pair = pairing.partners_of(player, shout)
+  Picked {
     player,
-    first: picked.first,
-    second: picked.second,
+    first: pair.first,
+    second: pair.second,
     rule: shout.rule(),
     dependents: 0,
     direct_dependents: 0,
@@ -44,6 +44,6 @@ test "no card in the crowd seems to name its own player, or the same partner twi
     (secret, own_name) = (secret_of(card), name_of(card.player))
     expect secret.contains(name_of(card.first)) and secret.contains(name_of(card.second))
     expect not [".", ",", " and"].any(ending => secret.contains(" {own_name}{ending}"))
-    expect secret != secret_of(Chosen { ..card, first: card.second, second: card.first })
+    expect secret != secret_of(Picked { ..card, first: card.second, second: card.first })
   }
 }

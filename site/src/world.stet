@@ -19,7 +19,7 @@ const longest_step = 0.034
 const most_steps = 3
 
 // `latest` is the teacher's last shout, though its form is in `forms`. `grip` is whom the last
-// press was on, and `hand` is where the chosen player is being led to.
+// press was on, and `hand` is where the picked player is being led to.
 pub type World {
   pub readonly crowd: Crowd,
   pub readonly courts: Courts,
@@ -32,7 +32,7 @@ pub type World {
   seconds: F64 = 0.0,
   steps: u32 = 0,
 }
-  // Everyone always has two different partners, and nobody picks themselves.
+  // Everyone always has two different partners, and nobody chooses themselves.
   claim every method {
     if (old @crowd).has_own_minds() { @crowd.has_own_minds() }
   }
@@ -122,17 +122,17 @@ pub fn World.chalk(edit self, lines: Lines) {
   @calls.regroup(lines)
 }
 
-pub fn World.choose(edit self, at: Vec2, reach: F32) {
+pub fn World.pick(edit self, at: Vec2, reach: F32) {
   @spotlight = Spotlight.at(at, reach, @crowd.bodies)
 }
 
-// Chooses as a tap at this place would, but only from those who are in view, if the place is.
-pub fn World.choose_in_view(edit self, at: Vec2, view: Lens) {
+// Picks as a tap at this place would, but only from those who are in view, if the place is.
+pub fn World.pick_in_view(edit self, at: Vec2, view: Lens) {
   (fingertip, room) = (view.fingertip_meters(), view.meters_inside(at))
-  @choose(at, if room > 0 { min(fingertip, room) } else { fingertip })
+  @pick(at, if room > 0 { min(fingertip, room) } else { fingertip })
 }
 
-// Notes whether this place is on the chosen player's ring or within a fingertip of them, since they
+// Notes whether this place is on the picked player's ring or within a fingertip of them, since they
 // may have run off by the time that the press becomes a drag.
 pub fn World.press(edit self, at: Vec2, view: Lens) {
   claim identical(@spotlight, old @spotlight) and identical(@hand, old @hand)
@@ -141,39 +141,39 @@ pub fn World.press(edit self, at: Vec2, view: Lens) {
   @grip = @spotlight.grip_within(meters, at, @crowd.bodies)
 }
 
-// Chooses whom a drag from this place will lead. That's the player whom its press was on, and
-// otherwise whoever a tap would choose.
+// Picks whom a drag from this place will lead. That's the player whom its press was on, and
+// otherwise whoever a tap would pick.
 pub fn World.take_hold(edit self, at: Vec2, view: Lens) {
-  claim if @grip.items()[0] is some(pressed) { @spotlight.chosen() == some(pressed) }
+  claim if @grip.items()[0] is some(pressed) { @spotlight.picked() == some(pressed) }
 
   @spotlight.take_hold(@grip, at, view.fingertip_meters(), @crowd.bodies)
 }
 
-pub fn World.choose_nobody(edit self) { @spotlight = Spotlight() }
+pub fn World.pick_nobody(edit self) { @spotlight = Spotlight() }
 
-// The chosen player gets the nearest ribbon in their court, unless they have one.
+// The picked player gets the nearest ribbon in their court, unless they have one.
 pub fn World.give_ribbon(edit self) {
   spec before = (old @crowd).chase.items()[0]
   spec courts = (old @courts).of_players.items()
-  claim if (old @spotlight).chosen() is some(taker) {
+  claim if (old @spotlight).picked() is some(taker) {
     @crowd.chase.items()[0].ribbons.holders.has(taker)
       == any holder in before.ribbons.holders { courts[holder] == courts[taker] }
   }
 
-  // A ribbon moves only to the chosen player, who had none, and then its head start begins again.
+  // A ribbon moves only to the picked player, who had none, and then its head start begins again.
   claim every ribbon, giver in before.ribbons.holders {
     after = @crowd.chase.items()[0]
     holder = after.ribbons.holders[ribbon]
     if holder == giver {
       after.held_ms[ribbon] == before.held_ms[ribbon]
     } else {
-      (old @spotlight).chosen() == some(holder)
+      (old @spotlight).picked() == some(holder)
         and not before.ribbons.holders.has(holder)
         and after.held_ms[ribbon] == 0
     }
   }
 
-  // It isn't counted as a snatch, and the same players stay chosen and lit.
+  // It isn't counted as a snatch, and the same players stay picked and lit.
   claim @crowd.chase.items()[0].handovers == before.handovers
   claim identical(@spotlight, old @spotlight)
 

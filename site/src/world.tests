@@ -160,10 +160,10 @@ test "a player who's led past the teacher hears the shout, but not once it has d
   var world = World()
   world.shout(:midway, corner)
   play(edit world, delay)
-  world.choose(corner, 1)
+  world.pick(corner, 1)
   world.lead_to(corner)
   play(edit world, 0.6)
-  led = world.spotlight.chosen() else panic("nobody")
+  led = world.spotlight.picked() else panic("nobody")
   expect (world.crowd.bodies.items()[led].at - corner).length() < 20
   expect followers(world, :midway) == expected
 }
@@ -175,11 +175,11 @@ data Trio { player: Vec2, first: Vec2, second: Vec2 }
 fn in_place(world: World, is_right: fn(Trio) -> Bool) -> Int {
   bodies = world.crowd.bodies.items()
   world.crowd.minds.items().count(mind => {
-    picked = mind.partners
+    pair = mind.partners
     is_right(Trio {
-      player: bodies[picked.player].at,
-      first: bodies[picked.first].at,
-      second: bodies[picked.second].at,
+      player: bodies[pair.player].at,
+      first: bodies[pair.first].at,
+      second: bodies[pair.second].at,
     })
   })
 }
@@ -420,7 +420,7 @@ fn shout_to_all(edit world: World, rule: Rule) {
   panic("someone never heard")
 }
 
-// Each player's two partners, in no matter which order they were picked.
+// Each player's two partners, in no matter which order they were chosen.
 fn pairs(world: World) -> List<(u32, u32)> {
   world.crowd.minds.items().map(mind => {
     (first, second) = (mind.partners.first, mind.partners.second)
@@ -709,7 +709,7 @@ test "nobody takes a ribbon unless they've been told to chase" {
 }
 
 // A plain search outward from one player, for the spotlight to be compared with.
-fn links_to(chosen: Int, world: World) -> List<Int> {
+fn links_to(picked: Int, world: World) -> List<Int> {
   var watchers = List.filled(100_000, List<Int>())
   for k, mind in world.crowd.minds.items() {
     watchers[mind.partners.first].push(k)
@@ -717,8 +717,8 @@ fn links_to(chosen: Int, world: World) -> List<Int> {
   }
 
   var links = List.filled(100_000, spotlight.unlinked), queue = Deque<Int>()
-  links[chosen] = 0
-  queue.push_back(chosen)
+  links[picked] = 0
+  queue.push_back(picked)
   while queue.pop_front() is some(player) {
     for watcher in watchers[player] {
       if links[watcher] != spotlight.unlinked { continue }
@@ -730,10 +730,10 @@ fn links_to(chosen: Int, world: World) -> List<Int> {
   links
 }
 
-test "the spotlight lights exactly those who depend on a player, even after everyone picks again" {
+test "the spotlight lights exactly those who depend on a player, even after everyone chooses again" {
   set_time_limit(5m)
   var world = World()
-  world.choose(world.crowd.bodies.items()[300].at, 0.001)
+  world.pick(world.crowd.bodies.items()[300].at, 0.001)
   play(edit world, 1)
   at_first = links_to(300, world)
   expect world.spotlight.links.read().map(links => Int(links)) == at_first
@@ -744,24 +744,24 @@ test "the spotlight lights exactly those who depend on a player, even after ever
   expect world.spotlight.links.read().map(links => Int(links)) == links_to(300, world)
 }
 
-test "a tap chooses the eldest player in reach, or failing that someone who's nearest" {
+test "a tap picks the eldest player in reach, or failing that someone who's nearest" {
   var world = World()
-  world.choose(world.crowd.bodies.items()[9].at + vec2(3, 0), 5)
-  expect world.spotlight.chosen() == some(9)
+  world.pick(world.crowd.bodies.items()[9].at + vec2(3, 0), 5)
+  expect world.spotlight.picked() == some(9)
 
   corner = vec2(165, 105)
-  world.choose(corner, 1)
+  world.pick(corner, 1)
   distances = world.crowd.bodies.read().map(body => (body.at - corner).length())
-  expect distances[world.spotlight.chosen() else panic("nobody")] < (distances.min() else 0) + 1
+  expect distances[world.spotlight.picked() else panic("nobody")] < (distances.min() else 0) + 1
 
-  world.choose_nobody()
-  expect world.spotlight.chosen() is none
+  world.pick_nobody()
+  expect world.spotlight.picked() is none
 }
 
 test "a player who's led goes to the hand, and back to the game when they're let go" {
   set_time_limit(5m)
   var world = World()
-  world.choose(world.crowd.bodies.items()[300].at, 0.001)
+  world.pick(world.crowd.bodies.items()[300].at, 0.001)
   world.lead_to(vec2(150, -95))
   play(edit world, 4)
   expect (world.crowd.bodies.items()[300].at - vec2(150, -95)).length() < 0.1
@@ -785,9 +785,9 @@ fn expect_keys_to_act_in(view: Lens, edit world: World) {
   expect bodies.any(body => body.at == spot)
   expect if is_empty { spot == world.somewhere_in_crowd() } else { is_in_view(spot, view) }
 
-  world.choose_in_view(spot, view)
-  chosen = world.spotlight.chosen() else panic("nobody")
-  expect is_empty or is_in_view(bodies[chosen].at, view)
+  world.pick_in_view(spot, view)
+  picked = world.spotlight.picked() else panic("nobody")
+  expect is_empty or is_in_view(bodies[picked].at, view)
 }
 
 type Doublings = Int where 0 <= it <= 5
@@ -833,25 +833,25 @@ test "a drag from on or beside the picked player keeps them, and any other picks
   var world = World(), zoomed = Zoom(vec2(1600, 900))
   zoomed.follow(Motion { x: 0, y: 0, scale: F64(2.pow(doublings)) }, 1, 1)
   view = zoomed.lens()
-  world.choose(world.crowd.bodies.items()[player].at, 0.0001)
+  world.pick(world.crowd.bodies.items()[player].at, 0.0001)
   world.advance(0.1)
-  (picked, lit) = (world.spotlight.chosen() else panic("nobody"), world.spotlight.links.read())
+  (picked, lit) = (world.spotlight.picked() else panic("nobody"), world.spotlight.links.read())
   at = world.crowd.bodies.items()[picked].at
   to_edge = shading.direction(F32(angle)) * max(22 / view.pixels_per_meter(), 0.35)
 
   beside = at + to_edge * (F32(out) / 100)
   world.press(beside, view)
   world.take_hold(beside, view)
-  expect world.spotlight.chosen() == some(picked)
+  expect world.spotlight.picked() == some(picked)
   expect world.spotlight.links.read() == lit
 
   elsewhere = at + to_edge * (1.02 + F32(out) / 10)
   var tapped = copy world
-  tapped.choose(elsewhere, view.fingertip_meters())
+  tapped.pick(elsewhere, view.fingertip_meters())
   world.press(elsewhere, view)
   world.take_hold(elsewhere, view)
-  expect world.spotlight.chosen() == tapped.spotlight.chosen()
-  expect world.spotlight.chosen() == some(picked)
+  expect world.spotlight.picked() == tapped.spotlight.picked()
+  expect world.spotlight.picked() == some(picked)
     or world.spotlight.links.read() == tapped.spotlight.links.read()
 }
 
@@ -859,7 +859,7 @@ test "a drag that's pressed away from the picked player doesn't keep them, thoug
   set_time_limit(5m)
   var world = World()
   (view, spot) = (Lens.fitting(vec2(640, 400)), world.crowd.bodies.items()[531].at)
-  world.choose(spot, 0.0001)
+  world.pick(spot, 0.0001)
   world.lead_to(spot + vec2(20, 0))
   play(edit world, 0.5)
 
@@ -869,8 +869,8 @@ test "a drag that's pressed away from the picked player doesn't keep them, thoug
   expect (world.crowd.bodies.items()[531].at - spot).length() < 2
 
   var tapped = copy world
-  tapped.choose(spot, view.fingertip_meters())
+  tapped.pick(spot, view.fingertip_meters())
   world.take_hold(spot, view)
-  expect world.spotlight.chosen() == tapped.spotlight.chosen()
-  expect world.spotlight.chosen() != some(531)
+  expect world.spotlight.picked() == tapped.spotlight.picked()
+  expect world.spotlight.picked() != some(531)
 }

@@ -1,6 +1,6 @@
 // The picked player's card: what it says, and that it's whole and clear of other buttons.
 import test_tabs { BrowserTab, TestColor, css, wait }
-import ../picking
+import ../pairing
 import ../roster
 import ../shouts
 import ./controls { drag_upright, pick_from_close_up, press_keys, tap }
@@ -14,12 +14,12 @@ with test_tabs
 
 fn is_lit(color: TestColor) -> Bool { color.r > 90 and color.r > Int(color.b) + 25 }
 
-// Before any shout, a player who isn't a captain is only picked by those who are younger.
-fn count_dependents(chosen: roster.PlayerId) -> Int {
-  var lit = Set.of([chosen])
-  for player in Int(chosen) + 1..roster.player_count {
-    picked = picking.pick(u32(player), shouts.silence)
-    if lit.has(picked.first) or lit.has(picked.second) { _ = lit.add(u32(player)) }
+// Before any shout, a player who isn't a captain is only the partner of those who are younger.
+fn count_dependents(picked: roster.PlayerId) -> Int {
+  var lit = Set.of([picked])
+  for player in Int(picked) + 1..roster.player_count {
+    pair = pairing.partners_of(u32(player), shouts.silence)
+    if lit.has(pair.first) or lit.has(pair.second) { _ = lit.add(u32(player)) }
   }
 
   lit.size - 1

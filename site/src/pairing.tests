@@ -8,17 +8,17 @@ fn shout_of(rule: Rule, number: ShoutNumber) -> Shout {
   shout.in_form(number % shouts.form_count(rule))
 }
 
-test "everyone but a captain picks an older player first, so no chain goes round in a circle" {
+test "everyone but a captain chooses an older player first, so no chain goes round in a circle" {
   shout = shout_of(each(Rule.all), u32(each(1..=3)))
   for player in roster.class_count..roster.player_count {
-    expect pick(u32(player), shout).first < player
+    expect partners_of(u32(player), shout).first < player
   }
 }
 
 test "a chain of triangles is made by filling each gap in turn" {
   ends = [1, 2, 3, 5, 6].map(seat => {
-    picked = pick(roster.player_in(0, u32(seat)), shout_of(:triangle, 5))
-    (picked.first, picked.second)
+    pair = partners_of(roster.player_in(0, u32(seat)), shout_of(:triangle, 5))
+    (pair.first, pair.second)
   })
 
   expect ends == [(0, 1), (0, 24), (24, 1), (48, 24), (24, 72)]
@@ -29,7 +29,7 @@ fn changing_pair(rule: Rule, earlier: ShoutNumber, later: ShoutNumber) -> Int {
   (one, other) = (shout_of(rule, earlier), shout_of(rule, later))
   var changed = 0
   for player in 0..roster.player_count {
-    (was, now) = (pick(u32(player), one), pick(u32(player), other))
+    (was, now) = (partners_of(u32(player), one), partners_of(u32(player), other))
     kept = [was.first, was.second]
     if not (kept.has(now.first) and kept.has(now.second)) { changed += 1 }
   }
@@ -37,7 +37,7 @@ fn changing_pair(rule: Rule, earlier: ShoutNumber, later: ShoutNumber) -> Int {
   changed
 }
 
-// The patterns of picking repeat every six shouts.
+// The patterns of choosing repeat every six shouts.
 test "a repeated rule changes most pairs, but one in seven for Midway, and none for Triangle" {
   earlier = u32(each(1, 2, 3, 4, 5, 6, 59_999_999))
   for rule in [Rule.hide, :chase, :wander] {

@@ -1,6 +1,6 @@
-// How a player picks two partners on hearing a rule. If everyone picked at random, every rule would
-// make the same blur. So players pick from those who are older, in a way that suits the rule, and
-// the shapes grow outward from the eldest.
+// How a player chooses two partners on hearing a rule. If everyone chose at random, every rule
+// would make the same blur. So players choose from those who are older, in a way that suits the
+// rule, and the shapes grow outward from the eldest.
 import ./capes
 import ./lace
 import ./partners { Partners }
@@ -9,7 +9,7 @@ import ./rows
 import ./seating { Desk, FullYear }
 import ./shouts { Shout }
 
-pub fn pick(player: PlayerId, shout: Shout) -> Partners {
+pub fn partners_of(player: PlayerId, shout: Shout) -> Partners {
   claim result.player == player
 
   (first, second) = wanted_by(player, shout)
@@ -27,7 +27,7 @@ fn wanted_by(player: PlayerId, shout: Shout) -> (PlayerId, PlayerId) {
   }
 }
 
-// Nobody is older than the captains, so they pick each other.
+// Nobody is older than the captains, so they choose each other.
 fn fellow_captains(captain: PlayerId) -> (PlayerId, PlayerId) {
   next = seating.next_in_house(roster.class_of(captain))
   (next, seating.next_in_house(next))
@@ -41,7 +41,7 @@ fn two_captains(player: PlayerId) -> (PlayerId, PlayerId) {
 
 // ## Deskmates
 
-// Players pick from the year above, and lean toward someone much older. That makes a few players
+// Players choose from the year above, and lean toward someone much older. That makes a few players
 // popular, and the crowd ties itself in knots around them. Some shouts make tighter knots.
 fn older_deskmates(player: PlayerId, shout: Shout) -> (PlayerId, PlayerId) {
   year = seating.year_of(player)
@@ -126,7 +126,7 @@ fn either_side_ahead(player: PlayerId, shout: Shout) -> (PlayerId, PlayerId) {
 
 // A class makes a chain from its captain to the next in the house. Seat 1 fills the gap between
 // them, seats 2 and 3 fill the two gaps that this leaves, and so on. A player stands to one side of
-// their gap, and which side depends on which end they pick first.
+// their gap, and which side depends on which end they choose first.
 fn ends_of_gap(player: PlayerId, shout: Shout) -> (PlayerId, PlayerId) {
   (class, seat) = (roster.class_of(player), roster.seat_of(player))
   (start_seat, end_seat) = gap_filled_on(seat)
