@@ -38,7 +38,7 @@ test "a player who's dragged round a thin triangle slides along its edges, and n
   for (one, other) in [(tip, top), (top, bottom), (bottom, tip)] { game.draw(one, other) }
   game.world.pick(start, 0.0001)
   var undivided = copy game.world
-  undivided.chalk(Lines())
+  undivided.set_lines(Lines())
   for _ in 0..20 { undivided.advance(0.1) }
 
   (upper, lower) = (tip.mix(top, 0.5), tip.mix(bottom, 0.5))

@@ -40,7 +40,7 @@ pub fn Figure.color_at(self, spot: Vec2, lens: Lens, time: F32) -> Rgba {
 fn Figure.child_at(self, at: Vec2, stride: F32, blur: F32) -> Rgba {
   side = shading.sign(at.y)
   twisted = at.rotate(shading.direction(stride * 0.25))
-  from_spine = shapes.distance_to_line(twisted, vec2(-0.1, -0.55), vec2(-0.1, 0.55))
+  from_spine = shapes.distance_to_segment(twisted, vec2(-0.1, -0.55), vec2(-0.1, 0.55))
   hand = vec2(0.15 + stride * side * 0.7, side * 0.95)
   foot = vec2(0.25 - stride * side * 0.8, side * 0.3)
 
@@ -52,10 +52,11 @@ fn Figure.child_at(self, at: Vec2, stride: F32, blur: F32) -> Rgba {
   var seen = painted(
     shadow,
     shading.gray(0.7),
-    shapes.distance_to_line(at, vec2(0, foot.y), foot) - 0.19,
+    shapes.distance_to_segment(at, vec2(0, foot.y), foot) - 0.19,
     blur,
   )
-  seen = painted(seen, skin, shapes.distance_to_line(at, vec2(-0.1, side * 0.8), hand) - 0.16, blur)
+  seen =
+    painted(seen, skin, shapes.distance_to_segment(at, vec2(-0.1, side * 0.8), hand) - 0.16, blur)
   seen = painted(seen, shirt * (1.1 - from_spine * 0.7), from_spine - 0.42, blur)
   seen = painted(seen, skin, (at - vec2(0.24, 0)).length() - 0.38, blur)
   painted(seen, hair, (at - vec2(0.08, 0)).length() - 0.42, blur)

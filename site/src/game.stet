@@ -33,7 +33,7 @@ pub type Request =
   | take_hold(spot: Vec2)
   | pick_nobody
   | give_ribbon
-  | chalk(Lines)
+  | set_lines(Lines)
 
 pub var has_gpu: Bool? = none
 pub var latest_census: Census? = none
@@ -54,9 +54,9 @@ pub fn ask(request: Request) {
   if @has_gpu == true { @requests.push((request, fit_to_window())) }
 }
 
-pub fn chalk(lines: Lines) {
+pub fn set_lines(lines: Lines) {
   if @has_gpu == true { @lines = lines }
-  ask(:chalk(lines))
+  ask(:set_lines(lines))
 }
 
 // Resizes the canvas and the zoom, since the window may have changed size since the last frame.
@@ -95,7 +95,7 @@ task find_gpu {
       await gpu.lost()
       publish.stop()
       (@has_gpu, @latest_census, @lines) = (none, none, Lines())
-      @requests.retain(((request, _)) => request is not :chalk(_))
+      @requests.retain(((request, _)) => request is not :set_lines(_))
     }
 
     await sleep(2s)
@@ -146,13 +146,13 @@ fn carry_out(request: Request, edit playground: World, camera: Lens) {
     :shout(rule, _) => if old playground.latest.number() < 60_000_000 {
       playground.latest.is_newer_than(old playground.latest) and playground.latest.rule() == rule
     }
-    :chalk(_) => playground.latest == old playground.latest
+    :set_lines(_) => playground.latest == old playground.latest
     else => playground.latest == old playground.latest
       and identical(playground.calls, old playground.calls)
   }
 
   // Only a request to draw or rub out touches a line, so the lessons' shouts never do.
-  claim if request is :chalk(lines) {
+  claim if request is :set_lines(lines) {
     identical(playground.courts.lines, lines)
   } else {
     identical(playground.courts, old playground.courts)
@@ -173,7 +173,7 @@ fn carry_out(request: Request, edit playground: World, camera: Lens) {
     :take_hold(spot) => playground.take_hold(camera.ground_under(spot), camera)
     :pick_nobody => playground.pick_nobody()
     :give_ribbon => playground.give_ribbon()
-    :chalk(lines) => playground.chalk(lines)
+    :set_lines(lines) => playground.set_lines(lines)
   }
 }
 

@@ -37,6 +37,6 @@ pub fn drop_hand() {
 }
 
 // No line will be drawn, though the press may go on.
-pub fn drop_chalk() {
+pub fn drop_line() {
   if @current is :drawing(_, _) { @current = :plain }
 }

@@ -48,22 +48,22 @@ pub fn Side.edge(self) -> Span? {
   edge
 }
 
-// `chalk` is the part that's drawn. Whoever is exactly on the line is on `side`.
-pub data Line { side: Side, chalk: Span }
+// `span` is the part that's drawn. Whoever is exactly on the line is on `side`.
+pub data Line { side: Side, span: Span }
 
 // It's none if it misses the playground, or if the two places are the same.
 pub fn Line.through(one: Vec2, other: Vec2) -> Line? {
   if one == other { return none }
   inward = (other - one).normalize_or_zero().perpendicular()
   side = Side { inward, offset: one.dot(inward) }
-  Line { side, chalk: try side.edge() }
+  Line { side, span: try side.edge() }
 }
 
-fn Line.distance_to(self, at: Vec2) -> F32 { shapes.distance_to_line(at, @chalk.from, @chalk.to) }
+fn Line.distance_to(self, at: Vec2) -> F32 { shapes.distance_to_segment(at, @span.from, @span.to) }
 
 fn Line.runs_along(self, other: Line) -> Bool {
-  abs(other.side.depth_of(@chalk.from)) <= least_gap_meters
-    and abs(other.side.depth_of(@chalk.to)) <= least_gap_meters
+  abs(other.side.depth_of(@span.from)) <= least_gap_meters
+    and abs(other.side.depth_of(@span.to)) <= least_gap_meters
 }
 
 pub type Refusal = too_many | misses | too_close

@@ -5,13 +5,13 @@ fn upright(places: [F32]) -> Lines {
 }
 
 fn places_of(lines: Lines) -> List<Int> {
-  lines.all.map(line => line.chalk.from.x.round().to_int() else 999)
+  lines.all.map(line => line.span.from.x.round().to_int() else 999)
 }
 
 // The ends of the line through two places, to the nearest centimeter and from left to right.
 fn ends_of(x: F32, y: F32, other_x: F32, other_y: F32) -> Text {
   line = Line.through(vec2(x, y), vec2(other_x, other_y)) else return "none"
-  ends = [line.chalk.from, line.chalk.to].map(
+  ends = [line.span.from, line.span.to].map(
     end => ((end.x * 100).round().to_int() else 0, (end.y * 100).round().to_int() else 0)
   )
   ends.sorted().map(((across, down)) => "{across},{down}").join(" ")

@@ -11,7 +11,7 @@ import ./shapes
 data Marking { from: Vec2, to: Vec2, is_dashed: Bool }
 
 fn Marking.of(line: Line, lens: Lens, is_dashed: Bool) -> Marking {
-  Marking { from: lens.to_picture(line.chalk.from), to: lens.to_picture(line.chalk.to), is_dashed }
+  Marking { from: lens.to_picture(line.span.from), to: lens.to_picture(line.span.to), is_dashed }
 }
 
 // `preview` is the line that a drag would draw, which is dashed.
@@ -32,7 +32,7 @@ pub fn draw(edit pass: RenderPass, lines: [Line], preview: Line?, lens: Lens) {
         return none
       }
 
-      out = shapes.distance_to_line(at, marking.from, marking.to)
+      out = shapes.distance_to_segment(at, marking.from, marking.to)
       shading.gray(saturate(radius + 0.5 - out) * 0.9).with_alpha(smoothstep(edge, edge - 1.5, out))
     },
   )

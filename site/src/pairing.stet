@@ -2,6 +2,7 @@
 // would make the same blur. So players choose from those who are older, in a way that suits the
 // rule, and the shapes grow outward from the eldest.
 import ./capes
+import ./hiding
 import ./lace
 import ./partners { Partners }
 import ./roster { PlayerId, dice }
@@ -85,15 +86,15 @@ fn on_a_thread(player: PlayerId, shout: Shout) -> (PlayerId, PlayerId) {
 
 // ## Rows
 
-// A player hides behind someone in the row ahead. The form says whom they hide from: their
-// partner's own partner, which twists the class into a rope, or anyone a few rows ahead, which fans
-// it out into a stream.
+// A player hides behind someone in the row ahead, and the form says whom they hide from.
 fn one_behind_another(player: PlayerId, shout: Shout) -> (PlayerId, PlayerId) {
   if rows.is_in_front(player) { return two_captains(player) }
 
   first = one_row_ahead(player, shout.code)
-  if shout.form() == 1 { return (first, one_row_ahead(first, shout.code)) }
-  (first, upstream_of(player, shout.code))
+  match hiding.of(shout) {
+    :ropes => (first, one_row_ahead(first, shout.code))
+    :streams => (first, upstream_of(player, shout.code))
+  }
 }
 
 // Someone in the row ahead, either straight ahead or one place to the side. The rows wrap round.

@@ -3,7 +3,7 @@ import browser
 import gpu
 import graphics { Fragment, Frame, Texture }
 import shading { Rgb, Vec2 }
-import ./chalk
+import ./trails
 import ./colors
 import ./figures { Figure, Figures }
 import ./hearing { Call }
@@ -45,11 +45,11 @@ pub fn Picture.draw(
   @dress_players(world, lens)
   seconds = max(time - @last_time, 0)
   @ribbons.follow(world.crowd, world.courts, seconds)
-  trails = chalk.update(edit frame, @players, lens, @last_lens else lens, seconds)
+  layer = trails.update(edit frame, @players, lens, @last_lens else lens, seconds)
   (@last_lens, @last_time) = (lens, time)
 
   frame.render_to_screen(shading.black, (edit pass) => {
-    pass.fill(pixel => ground_at(pixel, lens, trails, calls, lines))
+    pass.fill(pixel => ground_at(pixel, lens, layer, calls, lines))
     quads.draw(
       edit pass,
       @players,
@@ -70,14 +70,14 @@ pub fn Picture.draw(
 fn ground_at(
   pixel: Fragment,
   lens: Lens,
-  trails: Texture,
+  layer: Texture,
   calls: [Call; most_courts],
   lines: Lines,
 ) -> Rgb {
   (at, scale) = (lens.to_yard(pixel.position_2d()), lens.pixels_per_meter())
   roughness = yard.grain(at, scale)
-  chalked = chalk.over(yard.ground(at, scale, roughness), trails.sample(pixel.uv), roughness)
-  chalked + chalk.dust(trails, pixel.uv, lens) + teacher.voice(calls[lines.court_of(at)], at, scale)
+  chalked = trails.over(yard.ground(at, scale, roughness), layer.sample(pixel.uv), roughness)
+  chalked + trails.dust(layer, pixel.uv, lens) + teacher.voice(calls[lines.court_of(at)], at, scale)
 }
 
 fn Picture.dress_players(edit self, world: World, lens: Lens) {
@@ -98,7 +98,7 @@ fn Picture.dress_players(edit self, world: World, lens: Lens) {
 }
 
 // Those who depend on the picked player glow, and everyone else is dimmed. The picked one presses
-// hard enough to leave a line even at a sprint.
+// hard enough to leave a trail even at a sprint.
 fn light_up(edit figure: Figure, links: Links, time: F32) {
   if links == spotlight.unlinked {
     (figure.color, figure.boldness) = (figure.color * 0.3, 0.6)

@@ -73,7 +73,7 @@ pub fn lift(event: PointerEvent) {
 
 pub fn cancel(event: PointerEvent) {
   gesture.drop_hand()
-  gesture.drop_chalk()
+  gesture.drop_line()
   @pointers.cancel(event)
 }
 

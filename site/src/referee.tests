@@ -104,7 +104,7 @@ fn Mark.offset_of(self, at: Vec2) -> F64 {
 pub fn Referee.draw(edit self, one: Vec2, other: Vec2) {
   var lines = copy @world.courts.lines
   lines.draw(one, other)
-  @chalk(lines)
+  @set_lines(lines)
 
   var mark = Mark { one, other, sides: [] }
   for body in @world.crowd.bodies.items() {
@@ -119,9 +119,9 @@ pub fn Referee.draw(edit self, one: Vec2, other: Vec2) {
 // The oldest line's place is 0.
 pub fn Referee.rub_out(edit self, place: Int) {
   var lines = copy @world.courts.lines
-  chalk = lines.all[place].chalk
-  expect lines.rub_out_near(chalk.from.mix(chalk.to, 0.37), 0.01)
-  @chalk(lines)
+  span = lines.all[place].span
+  expect lines.rub_out_near(span.from.mix(span.to, 0.37), 0.01)
+  @set_lines(lines)
   _ = @marks.remove(place)
   @cut_off_old_calls()
 }
@@ -151,9 +151,9 @@ pub fn Referee.court_at(self, at: Vec2) -> Int {
   court
 }
 
-fn Referee.chalk(edit self, lines: Lines) {
+fn Referee.set_lines(edit self, lines: Lines) {
   crowd = copy @world.crowd
-  @world.chalk(lines)
+  @world.set_lines(lines)
   expect @world.crowd.bodies.items() == crowd.bodies.items()
   expect @world.crowd.minds.items() == crowd.minds.items()
   expect @world.crowd.chase.items() == crowd.chase.items()

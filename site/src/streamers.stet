@@ -75,7 +75,7 @@ pub fn Streamers.draw(self, edit pass: RenderPass, courts: Courts, lens: Lens, t
     :alpha,
     strip => Quad.stroke(strip.from, strip.to, strip.radius + 1),
     (pixel, strip) => {
-      inside = strip.radius - shapes.distance_to_line(pixel.position_2d(), strip.from, strip.to)
+      inside = strip.radius - shapes.distance_to_segment(pixel.position_2d(), strip.from, strip.to)
       silk.mix(sheen, (1 - strip.twist).powi(2)).with_alpha(saturate(inside + 0.5))
     },
   )

@@ -1,4 +1,4 @@
-// The lines that show who the picked player watches, and who watches them.
+// The ties that show who the picked player watches, and who watches them.
 import gpu
 import graphics { RenderPass }
 import shading { Quad, Vec2, abs, fract, saturate, smoothstep }
@@ -11,11 +11,11 @@ import ./shapes
 import ./spotlight { Links, unlinked }
 import ./world { World }
 
-// A line from a player to a partner, in pixels.
+// It runs from a player to a partner, in pixels.
 data Tie { from: Vec2, to: Vec2 }
 
 // Each dependent is joined to whichever partner leads to the picked player sooner. There are far
-// more of the distant ones, so their lines are fainter.
+// more of the distant ones, so their ties are fainter.
 pub fn draw_dependents(edit pass: RenderPass, playground: World, players: Figures) {
   camera = pass.camera
   pass.draw(
@@ -40,7 +40,7 @@ fn tie_of(player: PlayerId, playground: World, players: Figures) -> (Tie, Links)
   (Tie { from: players.items()[player].at, to: players.items()[leader].at }, links[player])
 }
 
-// The picked player has a large ring, with a dashed line to a small ring round each partner.
+// The picked player has a large ring, with a dashed tie to a small ring round each partner.
 pub fn draw_partners(edit pass: RenderPass, playground: World, players: Figures, lens: Lens) {
   ties = gpu.Buffer.filled_by(2, k => {
     pair = playground.crowd.minds.items()[playground.spotlight.picked() else 0].partners
@@ -64,5 +64,5 @@ fn Tie.distance_to(self, at: Vec2, ring: F32) -> F32 {
   (from_player, from_partner) = ((at - @from).length(), (at - @to).length())
   rings = min(abs(from_player - ring), abs(from_partner - ring * 0.65))
   is_dash = fract(from_player / ring) < 0.55 and from_player > ring and from_partner > ring * 0.65
-  if is_dash { min(rings, shapes.distance_to_line(at, @from, @to) + 0.3) } else { rings }
+  if is_dash { min(rings, shapes.distance_to_segment(at, @from, @to) + 0.3) } else { rings }
 }

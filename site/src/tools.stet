@@ -15,7 +15,7 @@ pub var chosen = Tool.shout(:hide)
 
 pub fn take_up(tool: Tool) {
   @chosen = tool
-  if tool != :line { gesture.drop_chalk() }
+  if tool != :line { gesture.drop_line() }
 }
 
 pub fn use_by_tap(spot: Vec2) {
@@ -54,21 +54,21 @@ pub fn draw_line(one: Vec2, other: Vec2) {
     return
   }
 
-  chalk(changed)
+  set_lines(changed)
 }
 
 fn rub_out_at(spot: Vec2) {
   lens = game.fit_to_window()
   var changed = copy game.lines
-  if changed.rub_out_near(lens.ground_under(spot), lens.fingertip_meters()) { chalk(changed) }
+  if changed.rub_out_near(lens.ground_under(spot), lens.fingertip_meters()) { set_lines(changed) }
 }
 
 pub fn rub_out_newest() {
   var changed = copy game.lines
-  if changed.rub_out_newest() { chalk(changed) }
+  if changed.rub_out_newest() { set_lines(changed) }
 }
 
-fn chalk(changed: Lines) {
+fn set_lines(changed: Lines) {
   lessons.stop()
-  game.chalk(changed)
+  game.set_lines(changed)
 }

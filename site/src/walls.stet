@@ -31,7 +31,7 @@ pub fn nearest_within(walls: [Wall], at: Vec2) -> Vec2? {
   var nearest: Vec2? = none
   for wall in walls {
     face = wall.face else continue
-    spot = shapes.nearest_on_line(at, face.from, face.to)
+    spot = shapes.nearest_on_segment(at, face.from, face.to)
 
     // This is the difference of the squared distances, which would be lost in rounding them.
     if nearest is some(best) and (best - spot).dot(best + spot - at * 2) <= 0 { continue }

@@ -46,7 +46,7 @@ pub type World {
   }
   // The teacher's shout stands until the next, and so does its form.
   claim every method except [shout] { @latest == old @latest and identical(@forms, old @forms) }
-  claim every method except [shout, chalk] {
+  claim every method except [shout, set_lines] {
     identical(@calls.said, old @calls.said)
       and every court, call in @calls.by_court { call.shout == (old @calls).by_court[court].shout }
   }
@@ -60,7 +60,7 @@ pub type World {
   // Whom a press was on stands until the next, whatever is shouted and however much time passes.
   claim every method except [press] { identical(@grip, old @grip) }
   // Everyone stays in their court until a line is drawn or rubbed out.
-  claim every method except [chalk] { identical(@courts, old @courts) }
+  claim every method except [set_lines] { identical(@courts, old @courts) }
   // No ribbon crosses a line, by a snatch or as a gift.
   claim every method {
     courts = (old @courts).of_players.items()
@@ -117,7 +117,7 @@ pub fn World.shout(edit self, rule: Rule, at: Vec2) {
 }
 
 // These become the lines on the ground, and everyone is in the court where they stand.
-pub fn World.chalk(edit self, lines: Lines) {
+pub fn World.set_lines(edit self, lines: Lines) {
   @courts = Courts(lines, @crowd.bodies)
   @calls.regroup(lines)
 }

@@ -23,14 +23,14 @@ pub fn grain(at: Vec2, pixels_per_meter: F32) -> F32 {
 
 pub fn ground(at: Vec2, pixels_per_meter: F32, roughness: F32) -> Rgb {
   patches = noise(at * 0.025) * 0.6 + noise(at * 0.11) * 0.4
-  line = smoothstep(1, 0, (distance_to_markings(at) - 0.15) * pixels_per_meter)
-  worn_line = line * smoothstep(0.15, 0.8, patches * 0.7 + roughness * 0.3) * 0.3
+  stripe = smoothstep(1, 0, (distance_to_paint(at) - 0.15) * pixels_per_meter)
+  worn_stripe = stripe * smoothstep(0.15, 0.8, patches * 0.7 + roughness * 0.3) * 0.3
   shade = 1 - 0.5 * smoothstep(0, 12, (at - inside(at, 0)).length())
-  asphalt.mix(paint, worn_line) * ((0.6 + patches * 0.35 + roughness * 0.45) * shade)
+  asphalt.mix(paint, worn_stripe) * ((0.6 + patches * 0.35 + roughness * 0.45) * shade)
 }
 
 // The old paint of a ball court: its edge, a halfway line, a center circle and an arc at each end.
-fn distance_to_markings(at: Vec2) -> F32 {
+fn distance_to_paint(at: Vec2) -> F32 {
   folded = at.map(abs)
   beyond_edge = max(folded.x - half_size.x, folded.y - half_size.y)
   if beyond_edge > 0 { return beyond_edge }

@@ -28,7 +28,7 @@ fn redness_down(tab: BrowserTab, x: F64) -> Int {
   List.filled_by(10, k => tab.color_at(css("canvas"), x, F64(65 + k)).r).sum()
 }
 
-test "a player can be dragged into an empty corner, and leaves a dusty chalk line on the way" {
+test "a player can be dragged into an empty corner, and leaves a dusty chalk trail on the way" {
   set_time_limit(20m)
   tab = open_playground()
   wait(100ms)
@@ -48,7 +48,7 @@ test "a player can be dragged into an empty corner, and leaves a dusty chalk lin
   expect not colors_around(tab, 64, 40).any(is_white)
   expect colors_around(tab, 70, 65).any(color => color.r > color.b)
 
-  // The line is two pixels wide, so what's four pixels from its middle is dust.
+  // The trail is two pixels wide, so what's four pixels from its middle is dust.
   expect redness_down(tab, 66) >= bare_beside + 20
   expect redness_down(tab, 48) == bare_away
 }
