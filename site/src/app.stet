@@ -12,7 +12,7 @@ import ./lag { Lag, NoLag }
 import ./lessons
 import ./player_card { PlayerCard }
 import ./pointer
-import ./rule_bar { RuleBar }
+import ./tool_bar { ToolBar }
 import ./tools
 import ./words
 import ./zoom
@@ -81,6 +81,6 @@ view Page() {
         on.zoom={game.zoom_by(value)}
       />
     </div>
-    <footer><RuleBar tool={tools.chosen} on.choose={tools.take_up(value)}/></footer>
+    <footer><ToolBar tool={tools.chosen} on.choose={tools.take_up(value)}/></footer>
   </main>
 }

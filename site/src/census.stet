@@ -24,16 +24,16 @@ pub data Census { followers: [u32; rule_count], handovers: u32, picked: Picked?,
 pub fn Census.following(self, rule: Rule) -> Int { @followers[Int(rule)] }
 
 // The answer is the only item of the buffer.
-pub fn of(playground: World) -> gpu.Buffer<Census> {
-  counts = count(playground)
+pub fn of(world: World) -> gpu.Buffer<Census> {
+  counts = count(world)
   gpu.Buffer.filled_by(1, _ => {
     var followers = [u32(0); rule_count]
     for rule in 0..rule_count { followers[rule] = counts.by_rule.items()[rule] }
     Census {
       followers,
-      handovers: playground.crowd.chase.items()[0].handovers,
-      picked: describe_picked(playground, counts),
-      busy_spot: playground.somewhere_in_crowd(),
+      handovers: world.crowd.chase.items()[0].handovers,
+      picked: describe_picked(world, counts),
+      busy_spot: world.somewhere_in_crowd(),
     }
   })
 }
@@ -42,9 +42,9 @@ pub fn of(playground: World) -> gpu.Buffer<Census> {
 data Counts { by_rule: gpu.Buffer<u32>, by_links: gpu.Buffer<u32> }
   where by_rule.size == rule_count and by_links.size == 2
 
-fn count(playground: World) -> Counts {
-  minds = playground.crowd.minds
-  light = playground.spotlight
+fn count(world: World) -> Counts {
+  minds = world.crowd.minds
+  light = world.spotlight
   var by_rule = gpu.Buffer.filled(rule_count, u32(0)), by_links = gpu.Buffer.filled(2, u32(0))
   by_rule.scatter(player_count, (a, b) => a +% b, k => (Int(minds.items()[k].shout.rule()), u32(1)))
   by_links.scatter(
@@ -60,9 +60,9 @@ fn count(playground: World) -> Counts {
   Counts { by_rule, by_links }
 }
 
-fn describe_picked(playground: World, counts: Counts) -> Picked? {
-  player = try playground.spotlight.picked()
-  (mind, direct) = (playground.crowd.minds.items()[player], counts.by_links.items()[0])
+fn describe_picked(world: World, counts: Counts) -> Picked? {
+  player = try world.spotlight.picked()
+  (mind, direct) = (world.crowd.minds.items()[player], counts.by_links.items()[0])
   Picked {
     player,
     first: mind.partners.first,
@@ -70,7 +70,6 @@ fn describe_picked(playground: World, counts: Counts) -> Picked? {
     rule: mind.shout.rule(),
     dependents: direct +% counts.by_links.items()[1],
     direct_dependents: direct,
-    prospect: playground.crowd.chase.items()[0]
-      .prospect_of(player, playground.courts.of_players.items()),
+    prospect: world.crowd.chase.items()[0].prospect_of(player, world.courts.of_players.items()),
   }
 }

@@ -105,7 +105,7 @@ task find_gpu {
 task play {
   run while @has_gpu == true and @screen is some(canvas)
 
-  var playground = World(), scene = Picture()
+  var world = World(), picture = Picture()
   var last_frame = await Window.next_frame(), census_due = 0.0
   loop {
     now = await Window.next_frame()
@@ -113,77 +113,76 @@ task play {
     // More may come while one waits for the GPU, and they too mean the players as last drawn.
     while not @requests.is_empty() {
       (request, lens_then) = @requests.remove(0)
-      await carry_out(request, edit playground, lens_then)
+      await carry_out(request, edit world, lens_then)
     }
 
-    camera = fit_to_window()
-    playground.lead_to(gesture.hand().map(spot => camera.ground_under(spot)))
-    playground.advance(min((now - last_frame) / 1000, 0.1) * @zoom.pace())
+    lens = fit_to_window()
+    world.lead_to(gesture.hand().map(spot => lens.ground_under(spot)))
+    world.advance(min((now - last_frame) / 1000, 0.1) * @zoom.pace())
     last_frame = now
     sketched = if gesture.current is :drawing(start, some(pointer)) {
-      Line.through(start, camera.ground_under(pointer))
+      Line.through(start, lens.ground_under(pointer))
     } else {
       none
     }
 
-    scene.draw(playground, sketched, camera, canvas)
+    picture.draw(world, sketched, lens, canvas)
     if now >= census_due {
       census_due = now + census_every_ms
-      publish(census.of(playground))
+      publish(census.of(world))
     }
   }
 }
 
-fn carry_out(request: Request, edit playground: World, camera: Lens) {
+fn carry_out(request: Request, edit world: World, lens: Lens) {
   claim if request == :give_ribbon {
-    identical(playground.crowd.bodies, old playground.crowd.bodies)
-      and identical(playground.crowd.minds, old playground.crowd.minds)
+    identical(world.crowd.bodies, old world.crowd.bodies)
+      and identical(world.crowd.minds, old world.crowd.minds)
   } else {
-    identical(playground.crowd, old playground.crowd)
+    identical(world.crowd, old world.crowd)
   }
 
   claim match request {
-    :shout(rule, _) => if old playground.latest.number() < 60_000_000 {
-      playground.latest.is_newer_than(old playground.latest) and playground.latest.rule() == rule
+    :shout(rule, _) => if old world.latest.number() < 60_000_000 {
+      world.latest.is_newer_than(old world.latest) and world.latest.rule() == rule
     }
-    :set_lines(_) => playground.latest == old playground.latest
-    else => playground.latest == old playground.latest
-      and identical(playground.calls, old playground.calls)
+    :set_lines(_) => world.latest == old world.latest
+    else => world.latest == old world.latest and identical(world.calls, old world.calls)
   }
 
   // Only a request to draw or rub out touches a line, so the lessons' shouts never do.
   claim if request is :set_lines(lines) {
-    identical(playground.courts.lines, lines)
+    identical(world.courts.lines, lines)
   } else {
-    identical(playground.courts, old playground.courts)
+    identical(world.courts, old world.courts)
   }
 
   match request {
     :shout(rule, place) => {
-      at = await in_yard(place, playground, camera)
-      playground.shout(rule, at)
+      at = await in_yard(place, world, lens)
+      world.shout(rule, at)
       announce(Announcement { rule, at })
     }
-    :pick_at(spot) => playground.pick(camera.ground_under(spot), camera.fingertip_meters())
+    :pick_at(spot) => world.pick(lens.ground_under(spot), lens.fingertip_meters())
     :pick_in_view => {
-      at = await in_yard(:in_view, playground, camera)
-      playground.pick_in_view(at, camera)
+      at = await in_yard(:in_view, world, lens)
+      world.pick_in_view(at, lens)
     }
-    :press(spot) => playground.press(camera.ground_under(spot), camera)
-    :take_hold(spot) => playground.take_hold(camera.ground_under(spot), camera)
-    :pick_nobody => playground.pick_nobody()
-    :give_ribbon => playground.give_ribbon()
-    :set_lines(lines) => playground.set_lines(lines)
+    :press(spot) => world.press(lens.ground_under(spot), lens)
+    :take_hold(spot) => world.take_hold(lens.ground_under(spot), lens)
+    :pick_nobody => world.pick_nobody()
+    :give_ribbon => world.give_ribbon()
+    :set_lines(lines) => world.set_lines(lines)
   }
 }
 
 // To find who's in view, this waits for the GPU, and the game stands still meanwhile. The latest
 // census won't do, since the players and the view may both have moved.
-fn in_yard(place: Place, playground: World, camera: Lens) -> Vec2 {
+fn in_yard(place: Place, world: World, lens: Lens) -> Vec2 {
   match place {
-    :in_window(spot) => camera.ground_under(spot)
+    :in_window(spot) => lens.ground_under(spot)
     :in_view => {
-      answer = await playground.somewhere_in_view(camera).read()
+      answer = await world.somewhere_in_view(lens).read()
       late_ms = Lag.added_ms()
       if late_ms > 0 { await sleep(Duration.from_ms(late_ms)) }
       answer.first() else panic("no answer")

@@ -15,7 +15,7 @@ const middle_percent = 50
 
 // The answer is the only item of the buffer. Of those who are equally good, it's where the first
 // from `start` on the roster is standing, so with nobody in view it's where `start` is.
-pub fn find(view: Lens, start: PlayerId, bodies: gpu.Buffer<Body>) -> gpu.Buffer<Vec2> {
+pub fn find(lens: Lens, start: PlayerId, bodies: gpu.Buffer<Body>) -> gpu.Buffer<Vec2> {
   require bodies.size == player_count
 
   var best: BestBid = gpu.Buffer.filled(1, no_bid)
@@ -23,7 +23,7 @@ pub fn find(view: Lens, start: PlayerId, bodies: gpu.Buffer<Body>) -> gpu.Buffer
     player_count,
     (a, b) => min(a, b),
     k => {
-      out = (view.to_picture(bodies.items()[k].at) / view.size * 2 - vec2(1, 1)).map(abs)
+      out = (lens.to_picture(bodies.items()[k].at) / lens.size * 2 - vec2(1, 1)).map(abs)
       percent = (max(out.x, out.y) * 100).to_int_clamped(middle_percent, 100)
       (0, bids.of(u32(percent), (u32(k) + player_count - start) % player_count))
     },

@@ -33,13 +33,13 @@ pub type Referee {
 data Teacher { shout: Shout, at: Vec2, shouted_at_ms: Int }
 
 pub fn Referee.new() -> Referee {
-  playground = World()
-  holders = playground.crowd.chase.read()[0].ribbons.holders.map(holder => u32(holder))
-  minds = playground.crowd.minds.read()
-  Referee { world: playground, holders, taken_at_ms: List.filled(6, 0), minds }
+  world = World()
+  holders = world.crowd.chase.read()[0].ribbons.holders.map(holder => u32(holder))
+  minds = world.crowd.minds.read()
+  Referee { world: world, holders, taken_at_ms: List.filled(6, 0), minds }
 }
 
-pub fn latest_shout(playground: World) -> Shout { playground.forms.applied_to(playground.latest) }
+pub fn latest_shout(world: World) -> Shout { world.forms.applied_to(world.latest) }
 
 pub fn Referee.shout(edit self, rule: Rule, at: Vec2) {
   @world.shout(rule, at)

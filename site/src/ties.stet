@@ -16,7 +16,7 @@ data Tie { from: Vec2, to: Vec2 }
 
 // Each dependent is joined to whichever partner leads to the picked player sooner. There are far
 // more of the distant ones, so their ties are fainter.
-pub fn draw_dependents(edit pass: RenderPass, playground: World, players: Figures) {
+pub fn draw_dependents(edit pass: RenderPass, world: World, players: Figures) {
   camera = pass.camera
   pass.draw(
     :lines,
@@ -24,16 +24,16 @@ pub fn draw_dependents(edit pass: RenderPass, playground: World, players: Figure
     1,
     :add,
     (vertex, _) => {
-      (tie, links) = try tie_of(try PlayerId.of(vertex / 2), playground, players)
+      (tie, links) = try tie_of(try PlayerId.of(vertex / 2), world, players)
       (camera.project(if vertex % 2 == 0 { tie.from } else { tie.to }), 0.5 / F32(links).powi(2))
     },
     (_, strength, _) => colors.lamplight.with_alpha(strength),
   )
 }
 
-fn tie_of(player: PlayerId, playground: World, players: Figures) -> (Tie, Links)? {
-  pair = playground.crowd.minds.items()[player].partners
-  links = playground.spotlight.links.items()
+fn tie_of(player: PlayerId, world: World, players: Figures) -> (Tie, Links)? {
+  pair = world.crowd.minds.items()[player].partners
+  links = world.spotlight.links.items()
   if links[player] == 0 or links[player] == unlinked { return none }
 
   leader = if links[pair.first] <= links[pair.second] { pair.first } else { pair.second }
@@ -41,9 +41,9 @@ fn tie_of(player: PlayerId, playground: World, players: Figures) -> (Tie, Links)
 }
 
 // The picked player has a large ring, with a dashed tie to a small ring round each partner.
-pub fn draw_partners(edit pass: RenderPass, playground: World, players: Figures, lens: Lens) {
+pub fn draw_partners(edit pass: RenderPass, world: World, players: Figures, lens: Lens) {
   ties = gpu.Buffer.filled_by(2, k => {
-    pair = playground.crowd.minds.items()[playground.spotlight.picked() else 0].partners
+    pair = world.crowd.minds.items()[world.spotlight.picked() else 0].partners
     partner = if k == 0 { pair.first } else { pair.second }
     Tie { from: players.items()[pair.player].at, to: players.items()[partner].at }
   })

@@ -127,26 +127,26 @@ pub fn World.pick(edit self, at: Vec2, reach: F32) {
 }
 
 // Picks as a tap at this place would, but only from those who are in view, if the place is.
-pub fn World.pick_in_view(edit self, at: Vec2, view: Lens) {
-  (fingertip, room) = (view.fingertip_meters(), view.meters_inside(at))
+pub fn World.pick_in_view(edit self, at: Vec2, lens: Lens) {
+  (fingertip, room) = (lens.fingertip_meters(), lens.meters_inside(at))
   @pick(at, if room > 0 { min(fingertip, room) } else { fingertip })
 }
 
 // Notes whether this place is on the picked player's ring or within a fingertip of them, since they
 // may have run off by the time that the press becomes a drag.
-pub fn World.press(edit self, at: Vec2, view: Lens) {
+pub fn World.press(edit self, at: Vec2, lens: Lens) {
   claim identical(@spotlight, old @spotlight) and identical(@hand, old @hand)
 
-  meters = max(view.fingertip_meters(), view.ring_pixels() / view.pixels_per_meter())
+  meters = max(lens.fingertip_meters(), lens.ring_pixels() / lens.pixels_per_meter())
   @grip = @spotlight.grip_within(meters, at, @crowd.bodies)
 }
 
 // Picks whom a drag from this place will lead. That's the player whom its press was on, and
 // otherwise whoever a tap would pick.
-pub fn World.take_hold(edit self, at: Vec2, view: Lens) {
+pub fn World.take_hold(edit self, at: Vec2, lens: Lens) {
   claim if @grip.items()[0] is some(pressed) { @spotlight.picked() == some(pressed) }
 
-  @spotlight.take_hold(@grip, at, view.fingertip_meters(), @crowd.bodies)
+  @spotlight.take_hold(@grip, at, lens.fingertip_meters(), @crowd.bodies)
 }
 
 pub fn World.pick_nobody(edit self) { @spotlight = Spotlight() }
@@ -189,8 +189,8 @@ pub fn World.somewhere_in_crowd(self) -> Vec2 { @crowd.bodies.items()[@anyone()]
 
 // Where some player in view is standing, or any player if nobody's in view. The answer is the only
 // item of the buffer.
-pub fn World.somewhere_in_view(self, view: Lens) -> gpu.Buffer<Vec2> {
-  lookout.find(view, @anyone(), @crowd.bodies)
+pub fn World.somewhere_in_view(self, lens: Lens) -> gpu.Buffer<Vec2> {
+  lookout.find(lens, @anyone(), @crowd.bodies)
 }
 
 // This takes at most three steps, so it covers no more than about a tenth of a second.

@@ -772,22 +772,22 @@ test "a player who's led goes to the hand, and back to the game when they're let
   expect (world.crowd.bodies.items()[300].at - vec2(150, -95)).length() > 10
 }
 
-fn is_in_view(at: Vec2, view: Lens) -> Bool {
-  pixel = view.to_picture(at)
-  0 <= pixel.x <= view.size.x and 0 <= pixel.y <= view.size.y
+fn is_in_view(at: Vec2, lens: Lens) -> Bool {
+  pixel = lens.to_picture(at)
+  0 <= pixel.x <= lens.size.x and 0 <= pixel.y <= lens.size.y
 }
 
 // A key acts where a player stands, and in view unless nobody is.
-fn expect_keys_to_act_in(view: Lens, edit world: World) {
+fn expect_keys_to_act_in(lens: Lens, edit world: World) {
   bodies = world.crowd.bodies.read()
-  is_empty = not bodies.any(body => is_in_view(body.at, view))
-  spot = world.somewhere_in_view(view).read()[0]
+  is_empty = not bodies.any(body => is_in_view(body.at, lens))
+  spot = world.somewhere_in_view(lens).read()[0]
   expect bodies.any(body => body.at == spot)
-  expect if is_empty { spot == world.somewhere_in_crowd() } else { is_in_view(spot, view) }
+  expect if is_empty { spot == world.somewhere_in_crowd() } else { is_in_view(spot, lens) }
 
-  world.pick_in_view(spot, view)
+  world.pick_in_view(spot, lens)
   picked = world.spotlight.picked() else panic("nobody")
-  expect is_empty or is_in_view(bodies[picked].at, view)
+  expect is_empty or is_in_view(bodies[picked].at, lens)
 }
 
 type Doublings = Int where 0 <= it <= 5
@@ -811,13 +811,13 @@ test "the keys find a few players who are barely in view, at any edge of the cro
   outward = each(vec2(1, 0), vec2(-1, 0), vec2(0, 1), vec2(0, -1))
   reaches = world.crowd.bodies.read().map(body => (body.at.dot(outward) * 1000).to_int() else 0)
   edge = F32(reaches.sorted()[100_000 - each(1, 3, 30)]) / 1000 - 0.01
-  view = Lens {
+  lens = Lens {
     size: vec2(400, 400),
     origin: vec2(200, 200) - outward * (200 + edge),
     east: vec2(1, 0),
   }
 
-  expect_keys_to_act_in(view, edit world)
+  expect_keys_to_act_in(lens, edit world)
 }
 
 type Percent = Int where 0 <= it <= 99
@@ -832,24 +832,24 @@ test "a drag from on or beside the picked player keeps them, and any other picks
   set_time_limit(10m)
   var world = World(), zoomed = Zoom(vec2(1600, 900))
   zoomed.follow(Motion { x: 0, y: 0, scale: F64(2.pow(doublings)) }, 1, 1)
-  view = zoomed.lens()
+  lens = zoomed.lens()
   world.pick(world.crowd.bodies.items()[player].at, 0.0001)
   world.advance(0.1)
   (picked, lit) = (world.spotlight.picked() else panic("nobody"), world.spotlight.links.read())
   at = world.crowd.bodies.items()[picked].at
-  to_edge = shading.direction(F32(angle)) * max(22 / view.pixels_per_meter(), 0.35)
+  to_edge = shading.direction(F32(angle)) * max(22 / lens.pixels_per_meter(), 0.35)
 
   beside = at + to_edge * (F32(out) / 100)
-  world.press(beside, view)
-  world.take_hold(beside, view)
+  world.press(beside, lens)
+  world.take_hold(beside, lens)
   expect world.spotlight.picked() == some(picked)
   expect world.spotlight.links.read() == lit
 
   elsewhere = at + to_edge * (1.02 + F32(out) / 10)
   var tapped = copy world
-  tapped.pick(elsewhere, view.fingertip_meters())
-  world.press(elsewhere, view)
-  world.take_hold(elsewhere, view)
+  tapped.pick(elsewhere, lens.fingertip_meters())
+  world.press(elsewhere, lens)
+  world.take_hold(elsewhere, lens)
   expect world.spotlight.picked() == tapped.spotlight.picked()
   expect world.spotlight.picked() == some(picked)
     or world.spotlight.links.read() == tapped.spotlight.links.read()
@@ -858,19 +858,19 @@ test "a drag from on or beside the picked player keeps them, and any other picks
 test "a drag that's pressed away from the picked player doesn't keep them, though they run there" {
   set_time_limit(5m)
   var world = World()
-  (view, spot) = (Lens.fitting(vec2(640, 400)), world.crowd.bodies.items()[531].at)
+  (lens, spot) = (Lens.fitting(vec2(640, 400)), world.crowd.bodies.items()[531].at)
   world.pick(spot, 0.0001)
   world.lead_to(spot + vec2(20, 0))
   play(edit world, 0.5)
 
-  world.press(spot, view)
+  world.press(spot, lens)
   world.lead_to(spot)
   play(edit world, 0.5)
   expect (world.crowd.bodies.items()[531].at - spot).length() < 2
 
   var tapped = copy world
-  tapped.pick(spot, view.fingertip_meters())
-  world.take_hold(spot, view)
+  tapped.pick(spot, lens.fingertip_meters())
+  world.take_hold(spot, lens)
   expect world.spotlight.picked() == tapped.spotlight.picked()
   expect world.spotlight.picked() != some(531)
 }

@@ -26,7 +26,7 @@ type Side = Int where 200 <= it <= 4000
 // The person zooms and drags, and then the window changes to this size.
 data Change { scale: u8, x: u8, y: u8, dx: i8, dy: i8, width: Side, height: Side }
 
-fn middle_of(view: Lens) -> Vec2 { view.to_yard(view.size / 2) }
+fn middle_of(lens: Lens) -> Vec2 { lens.to_yard(lens.size / 2) }
 
 // A view can't show ground that the whole picture doesn't, so its middle keeps this far inside.
 fn nearest_middle_to(ground: Vec2, whole: Lens, scale: F32) -> Vec2 {
@@ -56,9 +56,9 @@ test "a new size keeps the zoom, and moves the middle no further than the view's
 
     size = vec2(F32(change.width), F32(change.height))
     zoom.resize(size)
-    (view, whole) = (zoom.lens(), Lens.fitting(size))
-    expect view.size == size and view.east == whole.east * scale
-    expect (middle_of(view) - nearest_middle_to(middle, whole, scale)).length() < 0.002
-    expect scale > 1 or view == whole
+    (lens, whole) = (zoom.lens(), Lens.fitting(size))
+    expect lens.size == size and lens.east == whole.east * scale
+    expect (middle_of(lens) - nearest_middle_to(middle, whole, scale)).length() < 0.002
+    expect scale > 1 or lens == whole
   }
 }

@@ -48,7 +48,7 @@ fn expect_words_at(tab: BrowserTab, x: F64, y: F64) {
   (words, window) = (tab.bounding_box(css(".bubble")), window_of(tab))
   expect is_within(words, window)
 
-  others = tab.bounding_boxes(css("main > header, .corner, .zoom button, .rules"))
+  others = tab.bounding_boxes(css("main > header, .corner, .zoom button, .tools"))
     + [BoundingBox { ..window, height: 64 }]
   is_above_page = tab.count(css(":popover-open .bubble")) == 1
   expect is_above_page or not others.any(other => words.overlaps(other))

@@ -22,10 +22,10 @@ test "on a phone, all seven tools are whole, and L draws its line from the top t
   draw_frames(tab, 3)
   expect [70.0, 380.0, 650.0].all(y => shows_line_at(tab, 195, y))
 
-  tools = tab.bounding_boxes(css(".rule"))
+  tools = tab.bounding_boxes(css(".tool"))
   expect tools.size == 7 and tools.all(tool => is_within(tool, window_of(tab)))
   expect followers(tab)[4] == 100_000
-  for part in tab.bounding_boxes(css(".rule > span, .rule > small, .rule > svg")) {
+  for part in tab.bounding_boxes(css(".tool > span, .tool > small, .tool > svg")) {
     expect tools.any(tool => is_within(part, tool))
   }
 
@@ -33,5 +33,5 @@ test "on a phone, all seven tools are whole, and L draws its line from the top t
   wait(500ms)
   notice = tab.bounding_box(css(".toast"))
   expect is_within(notice, window_of(tab))
-  expect not tab.bounding_boxes(css(".zoom button, .rules")).any(other => notice.overlaps(other))
+  expect not tab.bounding_boxes(css(".zoom button, .tools")).any(other => notice.overlaps(other))
 }

@@ -9,12 +9,12 @@ import ./words
 
 pub const rules: [Rule; 5] = [:hide, :midway, :triangle, :chase, :wander]
 
-pub view RuleBar(tool: Tool, on.choose: Tool) {
-  <div class="rules" role="group" aria-label="What a tap does">
+pub view ToolBar(tool: Tool, on.choose: Tool) {
+  <div class="tools" role="group" aria-label="What a tap does">
     for rule in rules key rule {
       followers = game.latest_census?.following(rule) else 0
       <button
-        class="plain rule rule-{rule.name}"
+        class="plain tool rule-{rule.name}"
         aria-label={words.name(rule)}
         aria-pressed={tool == :shout(rule)}
         data-tip={words.cry(rule)}
@@ -27,7 +27,7 @@ pub view RuleBar(tool: Tool, on.choose: Tool) {
       </button>
     }
     <button
-      class="plain rule pick"
+      class="plain tool pick"
       aria-label="Pick"
       aria-pressed={tool == :pick}
       data-tip="See who depends on one player"
@@ -38,7 +38,7 @@ pub view RuleBar(tool: Tool, on.choose: Tool) {
       <small>"a player"</small>
     </button>
     <button
-      class="plain rule line"
+      class="plain tool line"
       aria-label="Line"
       aria-pressed={tool == :line}
       data-tip="Divide the playground"
