@@ -1,7 +1,7 @@
 import shading { vec2 }
 import ./lines { Lines }
 
-const shout = shouts.silence.next(:hide) else panic("the numbers ran out")
+const shout = shouts.numbered(1, :hide)
 
 // A player who heard `heard` this many milliseconds ago.
 fn speaker(heard: Shout, known_ms: Int) -> Mind {
@@ -57,7 +57,7 @@ test "a player says nothing until they've taken a breath" {
 
 // Hide comes after Wander in the list of rules, so the newer shout has to win by its number.
 test "of two players who stand together, only the one with the newer shout is heard" {
-  newer = shout.next(:wander) else panic("the numbers ran out")
+  newer = shouts.next_after(shout, :wander)
   known_ms = each(600, 2000)
   (old_hand, new_hand) = (speaker(shout, known_ms), speaker(newer, known_ms))
   speakers = if each(true, false) { [old_hand, new_hand] } else { [new_hand, old_hand] }
@@ -84,7 +84,7 @@ test "in each court, a voice carries as it would with no lines and no others, an
   known_ms = each(600, 2000)
   for _ in places {
     speakers.push(speaker(heard, known_ms))
-    heard = heard.next(:midway) else panic("the numbers ran out")
+    heard = shouts.next_after(heard, :midway)
   }
 
   bodies = gpu.Buffer.of(List.filled_by(100_000, k => Body { at: places[k % 4] }))

@@ -8,7 +8,7 @@ test "a player obeys the newest of whatever they hear" (player: PlayerId, heard:
 }
 
 test "a player takes a breath before passing a shout on" (player: PlayerId) {
-  shout = shouts.silence.next(:midway) else panic("the numbers ran out")
+  shout = shouts.numbered(1, :midway)
   var mind = Mind(player)
   mind.hear(shout)
   mind.wait(100)

@@ -15,8 +15,7 @@ fn card_of(player: PlayerId, shout: Shout) -> Picked {
 }
 
 fn shout_after(last: Shout, rule: Rule) -> Shout {
-  shout = last.next(rule) else panic("the numbers ran out")
-  shout.in_form(last.form() + 1)
+  shouts.next_after(last, rule).in_form(last.form() + 1)
 }
 
 fn triangle_secret(player: PlayerId) -> Text {

@@ -4,6 +4,8 @@ import shading { vec2 }
 import extra/gestures { Motion }
 import ./capes
 import ./lace
+import ./pairing { changed_pairs }
+import ./partners { Partners }
 import ./referee { Referee, Shape, latest_shout }
 import ./rows
 import ./zoom { Zoom }
@@ -205,7 +207,7 @@ test "a second Hide gives most players another pair, and they stay hidden, at an
   var world = World()
   world.shout(:hide, Vec2.zero())
   for _ in 0..12 * frame_rate { world.advance(1 / F64(frame_rate)) }
-  in_ropes = pairs(world)
+  in_ropes = pairs_in(world)
 
   world.shout(:hide, Vec2.zero())
   for seconds in [12, 8, 20, 20] {
@@ -213,8 +215,7 @@ test "a second Hide gives most players another pair, and they stay hidden, at an
     expect in_place(world, is_hidden) > 90_000
   }
 
-  in_streams = pairs(world)
-  expect List.filled_by(100_000, k => k).count(k => in_streams[k] != in_ropes[k]) > 50_000
+  expect changed_pairs(in_ropes, pairs_in(world)) > 50_000
 }
 
 test "after Triangle, each of two Hides leaves over nine in ten hidden" {
@@ -420,13 +421,7 @@ fn shout_to_all(edit world: World, rule: Rule) {
   panic("someone never heard")
 }
 
-// Each player's two partners, in no matter which order they were chosen.
-fn pairs(world: World) -> List<(u32, u32)> {
-  world.crowd.minds.items().map(mind => {
-    (first, second) = (mind.partners.first, mind.partners.second)
-    (min(first, second), max(first, second))
-  })
-}
+fn pairs_in(world: World) -> List<Partners> { world.crowd.minds.items().map(mind => mind.partners) }
 
 // What a cape looks like at a glance, with its sizes in meters. `hem` is the width at its end.
 data Outline { length: Int, hem: Int, tails: Int }
@@ -480,7 +475,7 @@ test "each of seven Chases in a row makes other capes from other pairs, and ribb
   shout_to_all(edit world, :chase)
   var last_outline = watch_capes(edit world)
   for _ in 2..=7 {
-    (before, snatches) = (pairs(world), world.crowd.chase.read()[0].handovers)
+    (before, snatches) = (pairs_in(world), world.crowd.chase.read()[0].handovers)
     shout_to_all(edit world, :chase)
     expect world.crowd.chase.read()[0].handovers > snatches
     expect Set.of(world.crowd.chase.read()[0].ribbons.holders).size == 6
@@ -488,13 +483,7 @@ test "each of seven Chases in a row makes other capes from other pairs, and ribb
     outline = watch_capes(edit world)
     expect outline.is_plainly_unlike(last_outline) and outline.length > 30
     last_outline = outline
-
-    var changed = 0
-    for k, pair in pairs(world) {
-      if pair != before[k] { changed += 1 }
-    }
-
-    expect changed > 50_000
+    expect changed_pairs(before, pairs_in(world)) > 50_000
   }
 }
 
@@ -505,7 +494,7 @@ test "a second Triangle leaves everyone the same pair, and changes the laces" {
   var left_alone = copy world
   play(edit left_alone, 10)
   shout_to_all(edit world, :triangle)
-  expect pairs(world) == pairs(left_alone)
+  expect changed_pairs(pairs_in(left_alone), pairs_in(world)) == 0
 
   var moved = 0
   for k, body in world.crowd.bodies.items() {
@@ -595,19 +584,17 @@ test "after five shouts that nobody hears, a Triangle makes other laces, and a C
   rule = each(Rule.triangle, Rule.chase)
   var world = World()
   shout_to_all(edit world, rule)
-  (before, pairs_before) = (world.crowd.minds.read(), pairs(world))
+  (before, pairs_before) = (world.crowd.minds.read(), pairs_in(world))
   for missed in each(Rule.all, [rule; 5]) { miss_the_crowd(edit world, missed, 0.1) }
   shout_to_all(edit world, rule)
 
-  var changed = 0
-  for k, pair in pairs(world) {
-    (was, now) = (before[k].shout, world.crowd.minds.items()[k].shout)
+  for k, mind in world.crowd.minds.items() {
+    (was, now) = (before[k].shout, mind.shout)
     if rule == :triangle { expect lace.of(u32(k), now) != lace.of(u32(k), was) }
     if rule == :chase { expect capes.of(now) != capes.of(was) }
-    if pair != pairs_before[k] { changed += 1 }
   }
 
-  expect rule != :chase or changed > 50_000
+  expect rule != :chase or changed_pairs(pairs_before, pairs_in(world)) > 50_000
 }
 
 // The referee judges each shout's shape. Some shouts are drowned out by the next, some miss the
