@@ -1,28 +1,22 @@
 // These run the whole crowd on the CPU.
 import random
-import shading { vec2 }
+import shading { Vec2, vec2 }
 import extra/gestures { Motion }
 import ./capes
+import ./crowd_tests/playing {
+  followers, holders_in, one_of, pairs_in, place_of, play, shout_to_all,
+}
+import ./crowd_tests/referee { Referee, Shape, latest_shout }
 import ./lace
 import ./pairing { changed_pairs }
-import ./partners { Partners }
-import ./referee { Referee, Shape, latest_shout }
 import ./rows
 import ./zoom { Zoom }
-
-fn play(edit world: World, seconds: F64) {
-  for _ in 0..(seconds * 10).round().to_int_clamped(0, 1000) { world.advance(0.1) }
-}
-
-fn followers(world: World, rule: Rule) -> Int {
-  world.crowd.minds.items().count(mind => mind.shout.rule() == rule)
-}
 
 // Where everyone is who has heard a shout.
 fn listeners(world: World) -> List<Vec2> {
   world.crowd.minds.items()
     .filter(mind => mind.shout.number() > 0)
-    .map(mind => world.crowd.bodies.items()[mind.partners.player].at)
+    .map(mind => place_of(mind.partners.player, world))
 }
 
 fn spread(world: World, from: Vec2) -> F32 {
@@ -166,7 +160,7 @@ test "a player who's led past the teacher hears the shout, but not once it has d
   world.lead_to(corner)
   play(edit world, 0.6)
   led = world.spotlight.picked() else panic("nobody")
-  expect (world.crowd.bodies.items()[led].at - corner).length() < 20
+  expect (place_of(led, world) - corner).length() < 20
   expect followers(world, :midway) == expected
 }
 
@@ -224,7 +218,7 @@ test "after Triangle, each of two Hides leaves over nine in ten hidden" {
   world.shout(:triangle, Vec2.zero())
   play(edit world, 15)
   for _ in 0..2 {
-    world.shout(:hide, world.crowd.bodies.items()[50_000].at)
+    world.shout(:hide, place_of(50_000, world))
     play(edit world, 30)
     expect in_place(world, is_hidden) > 90_000
   }
@@ -314,15 +308,11 @@ test "ribbons stay where they are when another rule ends a chase, and the next g
   expect game.handovers > handovers
 }
 
-fn holders_in(world: World) -> List<u32> {
-  world.crowd.chase.read()[0].ribbons.holders.map(holder => u32(holder))
-}
-
 // Shouts Chase where the first holder stands, and plays until each has followed it for three
 // seconds.
 fn expect_head_starts(edit world: World) {
   holders = holders_in(world)
-  world.shout(:chase, world.crowd.bodies.items()[holders[0]].at)
+  world.shout(:chase, place_of(holders[0], world))
   var chased_ms = List.filled(6, 0)
   for _ in 0..1000 {
     world.advance(0.025)
@@ -361,7 +351,7 @@ test "each holder sprints off on hearing a Chase, however long they've had the r
   var world = World(), fastest = List.filled(6, F32(0))
   shout_to_all(edit world, :midway)
   holders = holders_in(world)
-  world.shout(:chase, world.crowd.bodies.items()[holders[0]].at)
+  world.shout(:chase, place_of(holders[0], world))
   for _ in 0..150 {
     play(edit world, 0.1)
     for ribbon, holder in holders {
@@ -378,9 +368,7 @@ test "a Chase that's shouted every two seconds gives no new start, so ribbons ar
   set_time_limit(10m)
   var world = World(), holders = List<u32>()
   for second in 0..30 {
-    if second % 2 == 0 {
-      world.shout(:chase, world.crowd.bodies.items()[holders_in(world)[0]].at)
-    }
+    if second % 2 == 0 { world.shout(:chase, place_of(holders_in(world)[0], world)) }
 
     play(edit world, 1)
     if second >= 15 { holders.push(holders_in(world)[0]) }
@@ -404,34 +392,13 @@ test "no ribbon is snatched in its holder's head start, however Chases and other
   expect game.handovers > 12
 }
 
-// Shouts from the middle at first, and later from where a player stands. It waits ten seconds, or
-// longer if someone still hasn't heard.
-fn shout_to_all(edit world: World, rule: Rule) {
-  holders = world.crowd.chase.read()[0].ribbons.holders
-  is_first = world.latest == shouts.silence
-  world.shout(rule, if is_first { Vec2.zero() } else { world.crowd.bodies.items()[50_000].at })
-  expect world.crowd.chase.read()[0].ribbons.holders == holders
-
-  play(edit world, 10)
-  for _ in 0..20 {
-    if world.crowd.minds.items().all(mind => mind.shout == latest_shout(world)) { return }
-    play(edit world, 1)
-  }
-
-  panic("someone never heard")
-}
-
-fn pairs_in(world: World) -> List<Partners> { world.crowd.minds.items().map(mind => mind.partners) }
-
 // What a cape looks like at a glance, with its sizes in meters. `hem` is the width at its end.
 data Outline { length: Int, hem: Int, tails: Int }
 
 // It's measured from where a class's players stand, down the middle and across the last full row.
 fn outline_of(world: World, class: roster.Class) -> Outline {
-  seats = List.filled_by(
-    roster.seat_count,
-    seat => world.crowd.bodies.items()[roster.player_in(class, u32(seat))].at,
-  )
+  seats =
+    List.filled_by(roster.seat_count, seat => place_of(roster.player_in(class, u32(seat)), world))
 
   full_rows = seats[1..].chunks(rows.width).filter(row => row.size == rows.width)
   last = full_rows[full_rows.size - 1]
@@ -568,7 +535,7 @@ test "a double click of Hide leaves everyone on its second shout, in the other f
   set_time_limit(10m)
   var world = World()
   shout_to_all(edit world, :hide)
-  (was_in_streams, spot) = (is_in_streams(world), world.crowd.bodies.items()[50_000].at)
+  (was_in_streams, spot) = (is_in_streams(world), place_of(50_000, world))
   world.shout(:hide, spot)
   play(edit world, 0.2)
   expect world.crowd.minds.items()[50_000].shout.number() == 2
@@ -616,12 +583,10 @@ test "a shout never brings the shape that most are making, whatever was shouted 
   expect game.new_shapes > 12
 }
 
-fn one_of(times: [Duration], edit luck: random.Rng) -> Duration { times[luck.below(times.size)] }
-
 // The shape that a player takes up when the teacher shouts beside them. The game goes on until this
 // many have heard.
 fn shape_from(edit world: World, rule: Rule, hearers: Int) -> Shape? {
-  world.shout(rule, world.crowd.bodies.items()[50_000].at)
+  world.shout(rule, place_of(50_000, world))
   shout = latest_shout(world)
   for _ in 0..200 {
     play(edit world, 0.1)
@@ -720,7 +685,7 @@ fn links_to(picked: Int, world: World) -> List<Int> {
 test "the spotlight lights exactly those who depend on a player, even after everyone chooses again" {
   set_time_limit(5m)
   var world = World()
-  world.pick(world.crowd.bodies.items()[300].at, 0.001)
+  world.pick(place_of(300, world), 0.001)
   play(edit world, 1)
   at_first = links_to(300, world)
   expect world.spotlight.links.read().map(links => Int(links)) == at_first
@@ -733,7 +698,7 @@ test "the spotlight lights exactly those who depend on a player, even after ever
 
 test "a tap picks the eldest player in reach, or failing that someone who's nearest" {
   var world = World()
-  world.pick(world.crowd.bodies.items()[9].at + vec2(3, 0), 5)
+  world.pick(place_of(9, world) + vec2(3, 0), 5)
   expect world.spotlight.picked() == some(9)
 
   corner = vec2(165, 105)
@@ -748,15 +713,15 @@ test "a tap picks the eldest player in reach, or failing that someone who's near
 test "a player who's led goes to the hand, and back to the game when they're let go" {
   set_time_limit(5m)
   var world = World()
-  world.pick(world.crowd.bodies.items()[300].at, 0.001)
+  world.pick(place_of(300, world), 0.001)
   world.lead_to(vec2(150, -95))
   play(edit world, 4)
-  expect (world.crowd.bodies.items()[300].at - vec2(150, -95)).length() < 0.1
+  expect (place_of(300, world) - vec2(150, -95)).length() < 0.1
   expect world.crowd.bodies.items().count(body => (body.at - vec2(150, -95)).length() < 5) == 1
 
   world.lead_to(none)
   play(edit world, 1)
-  expect (world.crowd.bodies.items()[300].at - vec2(150, -95)).length() > 10
+  expect (place_of(300, world) - vec2(150, -95)).length() > 10
 }
 
 fn is_in_view(at: Vec2, lens: Lens) -> Bool {
@@ -820,10 +785,10 @@ test "a drag from on or beside the picked player keeps them, and any other picks
   var world = World(), zoomed = Zoom(vec2(1600, 900))
   zoomed.follow(Motion { x: 0, y: 0, scale: F64(2.pow(doublings)) }, 1, 1)
   lens = zoomed.lens()
-  world.pick(world.crowd.bodies.items()[player].at, 0.0001)
+  world.pick(place_of(player, world), 0.0001)
   world.advance(0.1)
   (picked, lit) = (world.spotlight.picked() else panic("nobody"), world.spotlight.links.read())
-  at = world.crowd.bodies.items()[picked].at
+  at = place_of(picked, world)
   to_edge = shading.direction(F32(angle)) * max(22 / lens.pixels_per_meter(), 0.35)
 
   beside = at + to_edge * (F32(out) / 100)
@@ -845,7 +810,7 @@ test "a drag from on or beside the picked player keeps them, and any other picks
 test "a drag that's pressed away from the picked player doesn't keep them, though they run there" {
   set_time_limit(5m)
   var world = World()
-  (lens, spot) = (Lens.fitting(vec2(640, 400)), world.crowd.bodies.items()[531].at)
+  (lens, spot) = (Lens.fitting(vec2(640, 400)), place_of(531, world))
   world.pick(spot, 0.0001)
   world.lead_to(spot + vec2(20, 0))
   play(edit world, 0.5)
@@ -853,7 +818,7 @@ test "a drag that's pressed away from the picked player doesn't keep them, thoug
   world.press(spot, lens)
   world.lead_to(spot)
   play(edit world, 0.5)
-  expect (world.crowd.bodies.items()[531].at - spot).length() < 2
+  expect (place_of(531, world) - spot).length() < 2
 
   var tapped = copy world
   tapped.pick(spot, lens.fingertip_meters())

@@ -1,18 +1,16 @@
 // These run the whole crowd on the CPU, between chalk lines. The referee judges every step.
 import random
 import shading { Vec2, vec2 }
+import ../lines { Lines }
+import ../shouts { Rule }
+import ../spotlight
+import ./playing { front_rows, one_of, place_of }
 import ./referee { Referee, Shape }
-import ./roster
-import ./seating
-import ./shouts { Rule }
-import ./spotlight
 
 const left = vec2(-80, 0)
 const right = vec2(80, 0)
 
 fn draw_upright(edit game: Referee, x: F32) { game.draw(vec2(x, -105), vec2(x, 105)) }
-
-fn place_of(player: Int, game: Referee) -> Vec2 { game.world.crowd.bodies.items()[player].at }
 
 // How many in a hundred follow a rule, in the court that this place is in.
 fn percent_following(rule: Rule, at: Vec2, game: Referee) -> F64 {
@@ -26,14 +24,14 @@ fn percent_following(rule: Rule, at: Vec2, game: Referee) -> F64 {
 fn lead(player: Int, hand: Vec2, edit game: Referee) -> Vec2 {
   game.world.lead_to(hand)
   game.watch(2s)
-  place_of(player, game)
+  place_of(player, game.world)
 }
 
 // The triangle is 100 meters long, and 8 across at its blunt end. Player 75 stands 10 from that.
 test "a player who's dragged round a thin triangle slides along its edges, and never leaves it" {
   set_time_limit(10m)
   var game = Referee()
-  start = place_of(75, game)
+  start = place_of(75, game.world)
   (tip, top, bottom) = (start + vec2(90, 0), start + vec2(-10, -4), start + vec2(-10, 4))
   for (one, other) in [(tip, top), (top, bottom), (bottom, tip)] { game.draw(one, other) }
   game.world.pick(start, 0.0001)
@@ -63,7 +61,7 @@ test "a player who's dragged round a thin triangle slides along its edges, and n
 test "a player who's exactly on a line as it's drawn keeps to one side of it" {
   set_time_limit(5m)
   var game = Referee()
-  start = place_of(300, game)
+  start = place_of(300, game.world)
   game.draw(start, start + each(vec2(0, 1), vec2(0, -1), vec2(3, 7)))
   game.world.pick(start, 0.0001)
   reached = [F32(-20), 20].map(x => start + vec2(x, 0))
@@ -78,7 +76,7 @@ test "a player who's exactly on a line as it's drawn keeps to one side of it" {
 test "once a line is rubbed out, players cross where it was, but not the lines that are left" {
   set_time_limit(5m)
   var game = Referee()
-  start = place_of(300, game)
+  start = place_of(300, game.world)
   for x in [F32(10), 20, -10] { draw_upright(edit game, start.x + x) }
   game.world.pick(start, 0.0001)
   for end in [F32(10), 20, 30] {
@@ -204,12 +202,12 @@ test "a second Hide in a small court brings the other form there, whatever the l
 
 // ## Ribbons
 
-fn is_on_left(player: Int, game: Referee) -> Bool { place_of(player, game).x < 0 }
+fn is_on_left(player: Int, game: Referee) -> Bool { place_of(player, game.world).x < 0 }
 
 // Whether a holder has a chaser within a step of them, on the other side of the middle line.
 fn is_tempting(game: Referee) -> Bool {
   game.holders.any(holder => {
-    at = place_of(holder, game)
+    at = place_of(holder, game.world)
     game.world.crowd.bodies.items()
       .any(body => body.at.x * at.x < 0 and (body.at - at).length() < 1)
   })
@@ -240,18 +238,17 @@ test "ribbons are snatched only where there's a Chase, and each side keeps its o
   for ribbon, holder in first_holders { expect game.holders[ribbon] != holder }
 }
 
-// Those of a house's first 110 seats who are in the court that this place is in.
-fn front_rows(house: Int, at: Vec2, game: Referee) -> List<Int> {
-  List.filled_by(111 * 24, k => k).filter(player => {
-    seating.house_of(roster.class_of(u32(player))) == house
-      and game.court_of(player) == game.court_at(at)
-      and not game.holders.has(u32(player))
+// Those of a house's front rows who have no ribbon, and are in the court that this place is in.
+fn chasers_in_front(house: Int, at: Vec2, game: Referee) -> List<Int> {
+  front_rows(house).filter(player => {
+    game.court_of(player) == game.court_at(at) and not game.holders.has(u32(player))
   })
 }
 
 // How far most of these players are from a place.
 fn median_distance(players: [Int], to: Vec2, game: Referee) -> F32 {
-  meters = players.map(player => ((place_of(player, game) - to).length() * 100).to_int() else 0)
+  meters =
+    players.map(player => ((place_of(player, game.world) - to).length() * 100).to_int() else 0)
   F32(meters.sorted()[meters.size / 2]) / 100
 }
 
@@ -266,12 +263,12 @@ test "a front row goes for a ribbon in its own court, or with none gets as near 
   game.watch(10s)
   for _ in 0..10 {
     game.watch(320ms)
-    ribbons = game.holders.map(holder => place_of(holder, game))
+    ribbons = game.holders.map(holder => place_of(holder, game.world))
     expect -110 < ribbons[0].x < -70 and ribbons.all(at => at.x > -110)
-    expect median_distance(front_rows(0, middle, game), ribbons[0], game) < 12
-    expect median_distance(front_rows(0, west, game), vec2(-110, ribbons[0].y), game) < 12
+    expect median_distance(chasers_in_front(0, middle, game), ribbons[0], game) < 12
+    expect median_distance(chasers_in_front(0, west, game), vec2(-110, ribbons[0].y), game) < 12
     expect ribbons[1].x > -70
-    expect median_distance(front_rows(0, right, game), ribbons[1], game) < 12
+    expect median_distance(chasers_in_front(0, right, game), ribbons[1], game) < 12
   }
 }
 
@@ -287,7 +284,7 @@ test "no player, voice or ribbon crosses a line, whatever is drawn, rubbed out a
     if luck.below(4) < count {
       game.rub_out(luck.below(count))
     } else {
-      spot = place_of(luck.below(100_000), game)
+      spot = place_of(luck.below(100_000), game.world)
       _ = game.draw(spot, spot + shading.direction(F32(luck.float() * 7)) * 40) catch :too_close {}
     }
 
@@ -296,7 +293,7 @@ test "no player, voice or ribbon crosses a line, whatever is drawn, rubbed out a
       game.shout(rule, spot + shading.direction(F32(luck.float() * 7)) * 3)
     }
 
-    game.watch([0ms, 32ms, 200ms, 1s, 3s][luck.below(5)])
+    game.watch(one_of([0ms, 32ms, 200ms, 1s, 3s], edit luck))
   }
 
   expect game.handovers > 3

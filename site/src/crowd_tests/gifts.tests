@@ -2,16 +2,14 @@
 // every step.
 import random
 import shading { Vec2, vec2 }
+import ../roster { PlayerId }
+import ../shouts { Rule }
+import ./playing { front_rows, one_of, place_of }
 import ./referee { Referee }
-import ./roster { PlayerId }
-import ./seating
-import ./shouts { Rule }
-
-fn place_of(player: Int, game: Referee) -> Vec2 { game.world.crowd.bodies.items()[player].at }
 
 // It's this player, unless someone older stands on the very same spot.
 fn pick(player: Int, edit game: Referee) -> u32 {
-  game.world.pick(place_of(player, game), 0.0001)
+  game.world.pick(place_of(player, game.world), 0.0001)
   game.world.spotlight.picked() else panic("nobody")
 }
 
@@ -63,11 +61,10 @@ fn start_chase(time: Duration) -> Referee {
   game
 }
 
-// How many of a house's first 110 seats are within 40 meters of a place, in a hundred.
+// How many of a house's front rows are within 40 meters of a place, in a hundred.
 fn percent_of_front_rows_near(at: Vec2, house: Int, game: Referee) -> Int {
-  rows =
-    List.filled_by(111 * 24, k => k).filter(k => seating.house_of(roster.class_of(u32(k))) == house)
-  rows.count(k => (place_of(k, game) - at).length() < 40) * 100 / rows.size
+  players = front_rows(house)
+  players.count(k => (place_of(k, game.world) - at).length() < 40) * 100 / players.size
 }
 
 test "a chaser who's given a ribbon and held in a corner draws its front rows, who snatch it" {
@@ -114,7 +111,7 @@ test "a nearer ribbon across a line is passed over for one in the player's court
   var game = Referee()
   picked = pick(146, edit game)
   nearest = nearest_ribbon(picked, game)
-  (at, holder_at) = (place_of(picked, game), place_of(game.holders[nearest], game))
+  (at, holder_at) = (place_of(picked, game.world), place_of(game.holders[nearest], game.world))
   middle = at.mix(holder_at, 0.5)
   game.draw(middle, middle + (holder_at - at).perpendicular())
   expect game.give_ribbon() is some(gift) and gift != nearest
@@ -140,7 +137,7 @@ test "no ribbon is copied, lost or taken across a line, whatever is given, drawn
     match luck.below(8) {
       0 if count > 0 => game.rub_out(luck.below(count))
       1 | 2 if count < 3 => {
-        (spot, way) = (place_of(anyone, game), shading.direction(F32(luck.float() * 7)))
+        (spot, way) = (place_of(anyone, game.world), shading.direction(F32(luck.float() * 7)))
         _ = game.draw(spot, spot + way * 40) catch :too_close {}
       }
       3 => game.shout_beside(anyone, Rule.all[luck.below(5)])
@@ -150,7 +147,7 @@ test "no ribbon is copied, lost or taken across a line, whatever is given, drawn
 
     _ = pick(if luck.below(5) == 0 { game.holders[luck.below(6)] } else { anyone }, edit game)
     if game.give_ribbon() is not none { gifts += 1 }
-    game.watch([0ms, 0ms, 32ms, 200ms, 2s][luck.below(5)])
+    game.watch(one_of([0ms, 0ms, 32ms, 200ms, 2s], edit luck))
   }
 
   expect 20 < gifts < 55 and game.handovers > 3

@@ -1,14 +1,14 @@
 // A referee, who watches the whole crowd at every step. The limits are written out here, and not
 // taken from the game, so that a slip in the game can't move them too.
 import shading { Vec2 }
-import ./bodies { Body }
-import ./capes { Cape }
-import ./lace { Lace }
-import ./lines { Lines }
-import ./minds { Mind }
-import ./pairing
-import ./shouts { Rule, Shout }
-import ./world { World }
+import ../bodies { Body }
+import ../capes { Cape }
+import ../lace { Lace }
+import ../lines { Lines }
+import ../minds { Mind }
+import ../pairing
+import ../shouts { Rule, Shout }
+import ../world { World }
 
 const step_ms = 32
 
