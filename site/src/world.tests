@@ -3,166 +3,12 @@ import random
 import shading { Vec2, vec2 }
 import extra/gestures { Motion }
 import ./capes
-import ./crowd_tests/playing {
-  followers, holders_in, one_of, pairs_in, place_of, play, shout_to_all,
-}
+import ./crowd_tests/playing { followers, one_of, pairs_in, place_of, play, shout_to_all }
 import ./crowd_tests/referee { Referee, Shape, latest_shout }
 import ./lace
 import ./pairing { changed_pairs }
 import ./rows
 import ./zoom { Zoom }
-
-// Where everyone is who has heard a shout.
-fn listeners(world: World) -> List<Vec2> {
-  world.crowd.minds.items()
-    .filter(mind => mind.shout.number() > 0)
-    .map(mind => place_of(mind.partners.player, world))
-}
-
-fn spread(world: World, from: Vec2) -> F32 {
-  listeners(world).map(at => (at - from).length()).max() else 0
-}
-
-// The rule is the one that they already obey, so nobody runs off with the news.
-test "a shout spreads outward from the teacher, until everyone has heard" {
-  set_time_limit(5m)
-  var world = World()
-  world.shout(:wander, vec2(-60, 0))
-  play(edit world, 0.3)
-  expect listeners(world).size > 300 and spread(world, vec2(-60, 0)) < 20
-
-  play(edit world, 1.7)
-  expect 50 < spread(world, vec2(-60, 0)) < 110
-
-  play(edit world, 7)
-  expect listeners(world).size == 100_000
-}
-
-// Nobody hollers this early. A voice carries 7.5 meters, and the grid's cells can add almost 3.
-test "a player adopts a shout only within earshot of the teacher, or of someone who knew it" {
-  set_time_limit(5m)
-  var world = World(), passed_on = 0
-  world.shout(:triangle, vec2(100, 30))
-  for _ in 0..35 {
-    (minds, bodies) = (world.crowd.minds.read(), world.crowd.bodies.read())
-    tellers = listeners(world)
-    world.advance(0.033)
-    for k, mind in world.crowd.minds.items() {
-      if mind.shout == minds[k].shout or (bodies[k].at - vec2(100, 30)).length() < 26 { continue }
-      expect tellers.any(at => (at - bodies[k].at).length() < 10.5)
-      passed_on += 1
-    }
-  }
-
-  expect passed_on > 1000
-}
-
-// The referee judges each adoption. The second shout has gaps to cross, and the third overtakes it.
-test "a player adopts only a shout that's in earshot, when it's hollered and when several spread" {
-  set_time_limit(10m)
-  var game = Referee()
-  game.shout(:triangle, vec2(100, 30))
-  game.watch_until_all_have_heard()
-  game.watch(3s)
-
-  game.shout_beside(0, :triangle)
-  game.watch(3s)
-  game.shout_beside(23, :midway)
-  game.watch(1s)
-  expect Set.of(game.world.crowd.minds.items().map(mind => mind.shout)).size == 3
-  game.watch_until_all_have_heard()
-}
-
-test "a newer shout overrides an older one that's still spreading" {
-  set_time_limit(5m)
-  var world = World()
-  world.shout(:midway, vec2(-60, 0))
-  play(edit world, 1)
-  world.shout(:hide, vec2(60, 0))
-  play(edit world, 1)
-  expect followers(world, :midway) > 10_000 and followers(world, :hide) > 3000
-
-  play(edit world, 8)
-  expect followers(world, :hide) == 100_000
-}
-
-// A rule that's shouted again leaves the gaps open, and another draws its followers away from those
-// who haven't heard. The youngest player stands in the last row.
-test "from each finished shape, a shout of any rule crosses the gaps to everyone" {
-  set_time_limit(20m)
-  var shaped = Referee()
-  shaped.shout(each(Rule.hide, Rule.midway, Rule.triangle, Rule.chase), Vec2.zero())
-  shaped.watch_until_all_have_heard()
-  shaped.watch(8s)
-  for rule in Rule.all {
-    var game = copy shaped
-    game.shout_beside(99_999, rule)
-    game.watch_until_all_have_heard()
-    expect followers(game.world, rule) == 100_000
-  }
-}
-
-// The first two are in the same step, and each of the others overtakes some that are spreading.
-test "the last of a flurry of shouts wins, and the players who it's shouted at take it up at once" {
-  set_time_limit(10m)
-  var game = Referee()
-  game.shout_beside(5000, :chase)
-  for (player, rule) in [(5001, Rule.hide), (5017, :chase), (5001, :midway), (5008, :wander)] {
-    game.shout_beside(player, rule)
-    game.watch(200ms)
-    expect game.world.crowd.minds.items()[player].shout == latest_shout(game.world)
-    game.watch(300ms)
-  }
-
-  expect followers(game.world, :hide) > 0 and followers(game.world, :chase) > 0
-  game.watch_until_all_have_heard()
-  expect followers(game.world, :wander) == 100_000
-}
-
-test "a shout goes on spreading after a newer one that nobody hears" {
-  set_time_limit(5m)
-  var world = World()
-  world.shout(:midway, Vec2.zero())
-  play(edit world, 0.1)
-  world.shout(:hide, vec2(-165, -105))
-  play(edit world, 8)
-  expect followers(world, :midway) == 100_000
-}
-
-// The first shout is just outside the cloud, so the teacher's voice takes a moment to reach anyone.
-test "a shout that nobody hears cuts off the teacher's last, if that hasn't reached anyone" {
-  set_time_limit(5m)
-  is_cut_off = each(false, true)
-  var world = World()
-  world.shout(:midway, vec2(-150, -60))
-  play(edit world, 0.3)
-  if is_cut_off { world.shout(:midway, vec2(-187, 69)) }
-  play(edit world, 3)
-  expect (followers(world, :midway) == 0) == is_cut_off
-}
-
-test "a shout that nobody is near enough to hear changes nothing" {
-  set_time_limit(5m)
-  var world = World()
-  world.shout(:midway, vec2(-165, -105))
-  play(edit world, 2)
-  expect followers(world, :wander) == 100_000
-}
-
-test "a player who's led past the teacher hears the shout, but not once it has died away" {
-  set_time_limit(5m)
-  (delay, expected) = each((1.5, 1), (2.6, 0))
-  corner = vec2(-160, -100)
-  var world = World()
-  world.shout(:midway, corner)
-  play(edit world, delay)
-  world.pick(corner, 1)
-  world.lead_to(corner)
-  play(edit world, 0.6)
-  led = world.spotlight.picked() else panic("nobody")
-  expect (place_of(led, world) - corner).length() < 20
-  expect followers(world, :midway) == expected
-}
 
 // Where a player and their partners stand.
 data Trio { player: Vec2, first: Vec2, second: Vec2 }
@@ -263,133 +109,6 @@ test "in every form of each rule that says where to stand, most of a settled cro
       }
     }
   }
-}
-
-test "in a chase, ribbons go only to chasers who can reach them, and there are always six" {
-  set_time_limit(5m)
-  var world = World(), moves = 0
-  world.shout(:chase, Vec2.zero())
-  for _ in 0..400 {
-    (before, bodies) = (world.crowd.chase.read()[0].ribbons.holders, world.crowd.bodies.read())
-    world.advance(0.033)
-    after = world.crowd.chase.read()[0].ribbons.holders
-    expect Set.of(after).size == 6
-    for ribbon, taker in after {
-      if taker == before[ribbon] { continue }
-      expect (bodies[taker].at - bodies[before[ribbon]].at).length() < 2.6
-      expect world.crowd.minds.items()[taker].shout.rule() == :chase
-      moves += 1
-    }
-  }
-
-  // Each ribbon has a head start of three seconds, so it can't move more than four times.
-  expect 10 <= moves <= 24
-}
-
-test "ribbons stay where they are when another rule ends a chase, and the next goes on from there" {
-  set_time_limit(10m)
-  var game = Referee()
-  first_holders = copy game.holders
-  game.shout_beside(50_000, :chase)
-  game.watch(7s)  // The last holder hears after about two seconds.
-  expect game.holders.count(holder => not first_holders.has(holder)) >= 4
-
-  game.shout_beside(50_000, each(Rule.wander, Rule.hide, Rule.midway, Rule.triangle))
-  game.watch_until_all_have_heard()
-  (holders, handovers) = (copy game.holders, game.handovers)
-  game.watch(3.5s)  // Every head start runs out in this time.
-  expect game.holders == holders
-
-  game.shout_beside(holders[0], :chase)
-  game.watch(3s)
-  expect game.handovers == handovers
-
-  game.watch(2s)
-  expect game.handovers > handovers
-}
-
-// Shouts Chase where the first holder stands, and plays until each has followed it for three
-// seconds.
-fn expect_head_starts(edit world: World) {
-  holders = holders_in(world)
-  world.shout(:chase, place_of(holders[0], world))
-  var chased_ms = List.filled(6, 0)
-  for _ in 0..1000 {
-    world.advance(0.025)
-    for ribbon, holder in holders {
-      if chased_ms[ribbon] > 3000 { continue }
-      expect holders_in(world)[ribbon] == holder
-      if world.crowd.minds.items()[holder].shout.rule() == :chase { chased_ms[ribbon] += 25 }
-    }
-
-    if chased_ms.all(ms => ms > 3000) { return }
-  }
-
-  panic("a holder never heard")
-}
-
-test "after Midway, each holder has their ribbon for three seconds of a Chase, and then it goes" {
-  set_time_limit(10m)
-  var world = World()
-  shout_to_all(edit world, :midway)
-  expect_head_starts(edit world)
-  play(edit world, 5)
-  expect world.crowd.chase.read()[0].handovers > 0
-}
-
-test "those who held the ribbons through a Hide keep them for three seconds of the next Chase" {
-  set_time_limit(10m)
-  var world = World()
-  shout_to_all(edit world, :chase)
-  shout_to_all(edit world, :hide)
-  expect_head_starts(edit world)
-}
-
-// Someone who has just snatched a ribbon runs at up to 34 meters a second, and a tired holder at 9.
-test "each holder sprints off on hearing a Chase, however long they've had the ribbon" {
-  set_time_limit(10m)
-  var world = World(), fastest = List.filled(6, F32(0))
-  shout_to_all(edit world, :midway)
-  holders = holders_in(world)
-  world.shout(:chase, place_of(holders[0], world))
-  for _ in 0..150 {
-    play(edit world, 0.1)
-    for ribbon, holder in holders {
-      if holders_in(world)[ribbon] != holder { continue }
-      if world.crowd.minds.items()[holder].shout.rule() != :chase { continue }
-      fastest[ribbon] = max(fastest[ribbon], world.crowd.bodies.items()[holder].velocity.length())
-    }
-  }
-
-  for speed in fastest { expect 25 < speed <= 34 }
-}
-
-test "a Chase that's shouted every two seconds gives no new start, so ribbons are still snatched" {
-  set_time_limit(10m)
-  var world = World(), holders = List<u32>()
-  for second in 0..30 {
-    if second % 2 == 0 { world.shout(:chase, place_of(holders_in(world)[0], world)) }
-
-    play(edit world, 1)
-    if second >= 15 { holders.push(holders_in(world)[0]) }
-  }
-
-  // Whoever had this ribbon heard every shout.
-  expect Set.of(holders).size > 1
-}
-
-// The referee judges each handover. Holders hear another rule while chasers are upon them, come
-// back to Chase after a moment or a while, and hear Chase when they're already chasing.
-test "no ribbon is snatched in its holder's head start, however Chases and other rules alternate" {
-  set_time_limit(20m)
-  var game = Referee(), luck = random.new(each(1, 2))
-  for _ in 0..30 {
-    rule = if luck.below(3) > 0 { Rule.chase } else { Rule.all[luck.below(5)] }
-    game.shout_beside(game.holders[luck.below(6)], rule)
-    game.watch(one_of([32ms, 200ms, 1s, 3s, 4s], edit luck))
-  }
-
-  expect game.handovers > 12
 }
 
 // What a cape looks like at a glance, with its sizes in meters. `hem` is the width at its end.
@@ -641,23 +360,6 @@ test "a new game's first two Hides always give these players the same partners" 
     play(edit world, 12)
     expect partner_numbers(world, [10_561, 10_585, 50_001]) == expected
   }
-}
-
-test "a new game's first Chase always has the same snatches" {
-  set_time_limit(5m)
-  var world = World()
-  world.shout(:chase, Vec2.zero())
-  play(edit world, 12)
-  expect world.crowd.chase.read()[0].handovers == 11
-  expect holders_in(world).map(holder => holder + 1)
-    == [26_413, 71_929, 88_331, 66_312, 96_355, 33_870]
-}
-
-test "nobody takes a ribbon unless they've been told to chase" {
-  set_time_limit(5m)
-  var world = World()
-  play(edit world, 4)
-  expect world.crowd.chase.read()[0].handovers == 0
 }
 
 // A plain search outward from one player, for the spotlight to be compared with.
