@@ -52,3 +52,6 @@ pub fn front_rows(house: Int) -> List<Int> {
 pub fn one_of(times: [Duration], edit luck: random.Rng) -> Duration {
   times[luck.below(times.size)]
 }
+
+// How many times the view is zoomed in by two. Five is the closest.
+pub type Doublings = Int where 0 <= it <= 5
