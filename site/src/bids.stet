@@ -8,10 +8,11 @@ const bids_per_score = 1 << 17
 
 pub type Turn = u32 where it < player_count
 
-// It has the other 15 bits.
+// A score has the other 15 bits.
 pub type Score = u32 where it < 1 << 15
 
-// What's left if nobody bids. It's above every bid, since no turn fills its 17 bits.
+// What's left if nobody bids. Its low bits make 131,071, which is nobody's turn, so it has no
+// winner and is above every real bid.
 pub const no_bid: u32 = 0xffff_ffff
 
 pub fn of(score: Score, turn: Turn) -> u32 {

@@ -30,7 +30,7 @@ pub fn find(lens: Lens, start: PlayerId, bodies: gpu.Buffer<Body>) -> gpu.Buffer
   )
 
   gpu.Buffer.filled_by(1, _ => {
-    turn = bids.turn_of(best.items()[0]) else 0
+    turn = bids.turn_of(best.items()[0]) else 0  // Everyone bids, so there's always a winner.
     bodies.items()[(start + turn) % player_count].at
   })
 }
